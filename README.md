@@ -1,0 +1,3 @@
+# pagelend
+
+Passes large frames between simulated processes by remapping their pages.
