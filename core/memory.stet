@@ -1,0 +1,83 @@
+// The machine's physical memory, and which of its pages are free.
+import ./costs { Work }
+import ./span { Span, page_size }
+
+// The number of a physical page.
+pub type Page = u32
+
+// Page 0 is never handed out, so a table can use it for an entry that maps nothing.
+pub const no_page: Page = 0
+
+pub const max_pages = 0xffff_ffff
+
+pub type Memory {
+  bytes: List<u8>,
+  is_free: List<Bool>,
+  pub readonly free_pages: Size,
+  next_search: Size,
+}
+
+pub fn Memory.new(pages: Size) -> Memory {
+  require pages <= max_pages
+
+  var is_free = List.filled(pages + 1, true)
+  is_free[no_page] = false
+  bytes = List.filled((pages + 1) * page_size, u8(0))
+  Memory { bytes, is_free, free_pages: pages, next_search: 0 }
+}
+
+pub fn Memory.is_available(self, page: Page) -> Bool { @is_free[page] }
+
+// Takes a particular page. It still holds whatever its last owner left there.
+pub fn Memory.take_page(edit self, page: Page) {
+  require @is_available(page)
+
+  @is_free[page] = false
+  @free_pages -= 1
+}
+
+// Takes some free page. The search goes round memory, so a page that was just freed is left alone
+// for as long as possible, and a mapping that's kept ready can usually have its old pages back.
+pub fn Memory.take_any(edit self) -> Page {
+  require @free_pages > 0
+
+  page = if @is_free[@next_search..].find(true) is some(skipped) {
+    @next_search + skipped
+  } else {
+    @is_free.find(true) else panic("free_pages counts the free pages")
+  }
+
+  @take_page(Page(page))
+  @next_search = page + 1
+  Page(page)
+}
+
+pub fn Memory.free(edit self, page: Page) {
+  require page != no_page, not @is_available(page)
+
+  @is_free[page] = true
+  @free_pages += 1
+}
+
+pub fn Memory.contents(self, page: Page) -> edit [u8] {
+  start = Int(page) * page_size
+  @bytes[start..start + page_size]
+}
+
+pub fn Memory.zero(edit self, page: Page, edit work: Work) {
+  @contents(page).fill(0)
+  work.zeroed_bytes += page_size
+}
+
+// Copies part of one page to the same place in another, and zeroes the rest of that one.
+pub fn Memory.copy_part(edit self, from: Page, to: Page, part: Span, edit work: Work) {
+  require from != to, part.end <= page_size
+
+  source = Int(from) * page_size
+  target = Int(to) * page_size
+  @bytes.copy_items(source + part.start, target + part.start, part.size())
+  @bytes[target..target + part.start].fill(0)
+  @bytes[target + part.end..target + page_size].fill(0)
+  work.copied_bytes += part.size()
+  work.zeroed_bytes += page_size - part.size()
+}

@@ -1,0 +1,41 @@
+// Runs of bytes and of pages, and the arithmetic between the two.
+
+pub const page_size = 4096
+
+// The numbers from start up to, but not including, end. They count either bytes or pages.
+pub data Span { start: Size, end: Size } where start <= end
+
+pub const nothing = Span { start: 0, end: 0 }
+
+pub fn Span.size(self) -> Size { @end - @start }
+
+pub fn Span.has(self, number: Int) -> Bool { @start <= number < @end }
+
+// Returns the units of the given size that hold any of these numbers, such as the pages that a run
+// of bytes touches.
+pub fn Span.touched(self, unit: Size) -> Span {
+  require unit > 0
+
+  if @start == @end { return nothing }
+  Span { start: @start / unit, end: (@end - 1) / unit + 1 }
+}
+
+// Returns the pages that lie wholly inside these bytes. Only those may be shared with a receiver.
+pub fn Span.whole_pages(self) -> Span {
+  claim every page: Size {
+    result.has(page) == (@start <= page * page_size and (page + 1) * page_size <= @end)
+  }
+
+  start = (@start + page_size - 1) / page_size
+  end = @end / page_size
+  if start < end { Span { start, end } } else { nothing }
+}
+
+// Returns the part of these bytes that's in a page, as offsets from the start of that page.
+pub fn Span.in_page(self, page: Size) -> Span {
+  claim result.end <= page_size
+  claim every offset in 0..page_size { result.has(offset) == @has(page * page_size + offset) }
+
+  base = page * page_size
+  Span { start: (@start - base).clamp(0, page_size), end: (@end - base).clamp(0, page_size) }
+}
