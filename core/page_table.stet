@@ -1,0 +1,59 @@
+// The part of an address space's page table that maps one buffer.
+//
+// It has two levels, as on x86-64. Each page has an entry that says where it is in physical memory,
+// and each 512 pages have a directory entry that says what the process may do with them. No two
+// buffers share a directory entry, so access to a large one is changed by a few edits.
+import ./costs { Work }
+import ./memory { Memory, Page, no_page }
+import ./span { Span, page_size }
+
+pub const pages_per_directory_entry = 512
+pub const directory_entry_bytes = pages_per_directory_entry * page_size
+
+pub type Access = closed | read_only | read_write
+
+type DirectoryEntry { access: Access = :closed }
+
+pub type PageTable {
+  pub readonly base: Size,  // The virtual address of the first page.
+  pub readonly pages: List<Page>,
+  directory: List<DirectoryEntry>,
+}
+
+// Makes a table that's closed, and maps nothing.
+pub fn PageTable.new(base: Size, page_count: Size) -> PageTable {
+  require page_count > 0
+
+  directory = List.filled(page_count.ceil_div(pages_per_directory_entry), DirectoryEntry {})
+  PageTable { base, pages: List.filled(page_count, no_page), directory }
+}
+
+// Returns the numbers that this table's directory entries have in the whole address space.
+pub fn PageTable.slots(self) -> Span {
+  first = @base / directory_entry_bytes
+  Span { start: first, end: first + @directory.size }
+}
+
+pub fn PageTable.access(self) -> Access { @directory[0].access }
+
+pub fn PageTable.set_access(edit self, access: Access, edit work: Work) {
+  for edit entry in @directory { entry.access = access }
+  work.directory_edits += @directory.size
+}
+
+// Whether all of these bytes are mapped. They're counted from the table's base.
+pub fn PageTable.maps(self, bytes: Span) -> Bool {
+  @access() != :closed and bytes.touched(page_size).end <= @pages.size
+}
+
+// Gives each entry a free page of its own.
+pub fn PageTable.take_pages(edit self, edit memory: Memory, edit work: Work) {
+  for edit page in @pages {
+    page = memory.take_any()
+    work.page_edits += 1
+  }
+}
+
+pub fn PageTable.free_pages(self, edit memory: Memory) {
+  for page in @pages { memory.free(page) }
+}

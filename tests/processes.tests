@@ -1,0 +1,90 @@
+import pagelend { Buffer, Machine }
+import ./helpers { pattern, zeros }
+
+test "a process reads back what it wrote, across pages" {
+  var machine = Machine.new(8)
+  capture = machine.spawn()
+  buffer = machine.allocate(capture, 10_000)
+  machine.write(capture, buffer.address + 100, pattern(9000, 1))
+  expect machine.read(capture, buffer) == zeros(100) + pattern(9000, 1) + zeros(900)
+
+  var sizes = List<Int>()
+  machine.scan(capture, buffer.part(100, 9000), piece => sizes.push(piece.size))
+  expect sizes == [3996, 4096, 908]
+}
+
+test "each process has addresses of its own" {
+  var machine = Machine.new(8)
+  capture = machine.spawn()
+  preview = machine.spawn()
+  buffer = machine.allocate(capture, 100)
+  machine.write(capture, buffer.address, pattern(100, 1))
+  expect machine.read(preview, buffer) fails :unmapped
+  expect machine.allocate(preview, 100) == buffer
+  expect machine.read(preview, buffer) == zeros(100)
+}
+
+test "a page that's used again shows nothing of its last owner" {
+  var machine = Machine.new(1)
+  capture = machine.spawn()
+  preview = machine.spawn()
+  machine.write(capture, machine.allocate(capture, 4096).address, pattern(4096, 1))
+  expect machine.allocate(preview, 1) fails :out_of_memory
+  machine.exit(capture)
+  expect machine.read(preview, Buffer { ..machine.allocate(preview, 1), size: 4096 }) == zeros(4096)
+}
+
+test "only a whole buffer can be released, and only once" {
+  var machine = Machine.new(8)
+  capture = machine.spawn()
+  buffer = machine.allocate(capture, 5000)
+  expect machine.release(capture, buffer.part(0, 4096)) fails :not_a_buffer
+  expect machine.free_pages() == 6
+  machine.release(capture, buffer)
+  expect machine.free_pages() == 8
+  expect machine.release(capture, buffer) fails :unmapped
+  expect machine.read(capture, buffer) fails :unmapped
+}
+
+test "a write that runs off the end writes nothing" {
+  var machine = Machine.new(1024)
+  capture = machine.spawn()
+  buffer = machine.allocate(capture, each(4096, 512 * 4096))
+  _ = machine.allocate(capture, 4096)
+  last = buffer.part(buffer.size - 1, 1)
+  expect machine.write(capture, last.address, [1, 2]) fails :unmapped
+  expect machine.read(capture, last) == [0]
+}
+
+test "absurd numbers are refused" {
+  var machine = Machine.new(8)
+  capture = machine.spawn()
+  buffer = machine.allocate(capture, 100)
+  expect machine.allocate(capture, 0) fails :bad_size
+  expect machine.allocate(capture, Int.min_value()) fails :bad_size
+  expect machine.allocate(capture, Int.max_value()) fails :out_of_memory
+  expect machine.read(capture, Buffer { ..buffer, size: -1 }) fails :bad_size
+  expect machine.read(capture, Buffer { ..buffer, size: Int.max_value() }) fails :unmapped
+  for address in [Int.min_value(), -1, 0, buffer.address - 1, Int.max_value()] {
+    expect machine.write(capture, address, [1]) fails :unmapped
+  }
+}
+
+test "reading or writing no bytes does nothing" {
+  var machine = Machine.new(0)
+  capture = machine.spawn()
+  machine.write(capture, 0, [])
+  expect machine.read(capture, Buffer { address: 0, size: 0 }) == []
+}
+
+test "a process that has exited can do nothing" {
+  var machine = Machine.new(8)
+  capture = machine.spawn()
+  buffer = machine.allocate(capture, 100)
+  machine.exit(capture)
+  expect machine.spawn() != capture
+  expect machine.read(capture, buffer) fails :exited
+  expect machine.write(capture, buffer.address, []) fails :exited
+  expect machine.allocate(capture, 1) fails :exited
+  expect machine.exit(capture) fails :exited
+}
