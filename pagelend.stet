@@ -6,6 +6,8 @@
 
 pub module
 
+part transfers
+
 import ./core/costs
 import ./core/mapping { Mapping, MappingId }
 import ./core/memory { Memory }
@@ -39,6 +41,9 @@ pub table Refusal | reason: Str {
   out_of_memory   | "the machine has too few free pages"
   unmapped        | "the process has nothing at some of those addresses"
   not_a_buffer    | "that isn't a whole buffer that the process holds"
+  past_the_end    | "some of those bytes are outside the process's buffer"
+  borrowed        | "the process has only borrowed those bytes"
+  lent            | "some of those bytes are on loan"
 }
 
 Refusal is Shown {
@@ -69,7 +74,8 @@ pub fn Machine.spawn(edit self) -> Process {
 // Ends a process, and releases every buffer that it holds.
 pub fn Machine.exit(edit self, process: Process) fails Refusal {
   exited = @spaces.swap_remove(process.id) else fail :exited
-  for id in exited.mappings() { @close(id) }
+  open = exited.mappings().filter(id => @mapping(id).is_open())
+  for id in open { @close(id) }
 }
 
 // Gives a process a buffer of zeros, which starts at the start of a page.
@@ -88,7 +94,8 @@ pub fn Machine.allocate(edit self, process: Process, size: Int) -> Buffer fails 
   Buffer { address: held.address(), size }
 }
 
-// Frees a buffer.
+// Returns a borrowed buffer, or frees one that the process owns. If any of it is on loan, the
+// borrowers can go on reading it, and its memory is freed when the last of them has finished.
 pub fn Machine.release(edit self, process: Process, buffer: Buffer) fails Refusal {
   (id, bytes) = @locate(process, buffer)
   if bytes != @mapping(id).bytes { fail :not_a_buffer }
@@ -119,6 +126,12 @@ pub fn Machine.write(edit self, process: Process, address: Int, contents: [u8]) 
   if contents.is_empty() and @spaces.has(process.id) { return }
   (id, bytes) = @locate(process, Buffer { address, size: contents.size })
   held = mapping_in(@mappings, id)
+  if not held.table.is_writable(bytes) {
+    // This is the fault handler. A loan protects whole directory entries, so the handler lets a
+    // write through if it's only near a loan.
+    if held.lender is not none { fail :borrowed }
+    if held.has_lent(bytes) { fail :lent }
+  }
 
   touched = bytes.touched(page_size)
   var done = 0
@@ -153,11 +166,23 @@ fn Machine.add_mapping(edit self, process: Process, page_count: Size) -> Mapping
   id
 }
 
-// Ends a process's access to a buffer, and frees its pages.
+// Ends a process's access to a buffer. The mapping stays until its own loans have ended, and so
+// does the loan that it came from, so the last borrower in a chain may finish off several.
 fn Machine.close(edit self, id: MappingId) {
-  edit held = mapping_in(edit @mappings, id)
-  held.table.set_access(:closed, edit @work)
-  held.table.free_pages(edit @memory)
+  mapping_in(edit @mappings, id).table.set_access(:closed, edit @work)
+  var current = id
+  while not @mapping(current).is_open() and @mapping(current).loans.is_empty() {
+    lender = @mapping(current).lender
+    @retire(current)
+    next = lender else return
+    mapping_in(edit @mappings, next).end_loan(current, edit @work)
+    current = next
+  }
+}
+
+// Frees the pages of a mapping that nobody is using any more.
+fn Machine.retire(edit self, id: MappingId) {
+  mapping_in(@mappings, id).table.free_pages(edit @memory)
   @remove_mapping(id)
 }
 
@@ -173,6 +198,8 @@ fn Machine.remove_mapping(edit self, id: MappingId) {
 fn Machine.mapping(self, id: MappingId) -> edit Mapping { mapping_in(edit @mappings, id) }
 
 // This borrows only the list, so the caller can use the machine's other fields meanwhile.
-fn mapping_in(mappings: [Mapping?], id: MappingId) -> edit Mapping {
-  mappings[id] else panic("nothing keeps the id of a mapping that was removed")
+fn mapping_in(mappings: [Mapping?], id: MappingId) -> edit Mapping { present(edit mappings[id]) }
+
+fn present(slot: Mapping?) -> edit Mapping {
+  slot else panic("nothing keeps the id of a mapping that was removed")
 }

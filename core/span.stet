@@ -11,6 +11,16 @@ pub fn Span.size(self) -> Size { @end - @start }
 
 pub fn Span.has(self, number: Int) -> Bool { @start <= number < @end }
 
+pub fn Span.covers(self, other: Span) -> Bool { @start <= other.start and other.end <= @end }
+
+pub fn Span.overlaps(self, other: Span) -> Bool { max(@start, other.start) < min(@end, other.end) }
+
+pub fn Span.minus(self, amount: Size) -> Span {
+  require amount <= @start
+
+  Span { start: @start - amount, end: @end - amount }
+}
+
 // Returns the units of the given size that hold any of these numbers, such as the pages that a run
 // of bytes touches.
 pub fn Span.touched(self, unit: Size) -> Span {

@@ -21,3 +21,8 @@ test "a run of bytes is cut at the ends of each page" {
   expect bytes.in_page(2) == span(0, 808)
   expect bytes.in_page(3).size() == 0
 }
+
+test "spans that only meet don't overlap" {
+  expect span(0, 10).overlaps(span(9, 20)) and span(9, 20).overlaps(span(0, 10))
+  expect not span(0, 10).overlaps(span(10, 20)) and not span(0, 10).overlaps(span(5, 5))
+}

@@ -1,0 +1,116 @@
+import pagelend { Buffer, Machine }
+import ./helpers { filled, pattern, with_margins, zeros }
+
+// A small frame and a large one.
+const sizes = [5000, 50_000]
+
+test "a borrower sees the frame, and only zeros around it" {
+  var machine = Machine.new(64)
+  capture = machine.spawn()
+  preview = machine.spawn()
+
+  // Every free page holds an old secret.
+  machine.release(capture, filled(edit machine, capture, 64 * 4096))
+
+  offset = each(0, 1, 4095, 4096)
+  size = each(1, 4095, 4096, 4097, 49_152, 50_000)
+  frame = filled(edit machine, capture, 60_000).part(offset, size)
+  seen = machine.lend(capture, preview, frame).buffer
+  pages = with_margins(seen)
+  before = offset % 4096
+  expect machine.read(preview, pages)
+    == zeros(before) + pattern(size, offset) + zeros(pages.size - before - size)
+  expect machine.read(preview, Buffer { address: pages.address - 1, size: 1 }) fails :unmapped
+  expect machine.read(preview, Buffer { ..pages, size: pages.size + 1 }) fails :unmapped
+}
+
+test "a frame is frozen until its last borrower returns it or exits" {
+  var machine = Machine.new(64)
+  capture = machine.spawn()
+  preview = machine.spawn()
+  recorder = machine.spawn()
+  frame = filled(edit machine, capture, each(sizes))
+  shown = machine.lend(capture, preview, frame).buffer
+  recorded = machine.lend(capture, recorder, frame).buffer
+  expect machine.write(preview, shown.address, [0]) fails :borrowed
+
+  machine.release(preview, shown)
+  expect machine.read(preview, shown) fails :unmapped
+  expect machine.write(capture, frame.address, [0]) fails :lent
+
+  if each(true, false) { machine.exit(recorder) } else { machine.release(recorder, recorded) }
+  expect machine.write(capture, frame.address, [0]) succeeds
+}
+
+test "the bytes next to a lent frame can still be written" {
+  var machine = Machine.new(64)
+  capture = machine.spawn()
+  frame = filled(edit machine, capture, 60_000).part(100, each(sizes))
+  _ = machine.lend(capture, machine.spawn(), frame)
+  end = frame.address + frame.size
+  expect machine.write(capture, frame.address - 1, [0]) succeeds
+  expect machine.write(capture, end, [0]) succeeds
+  expect machine.write(capture, frame.address - 1, [0, 0]) fails :lent
+  expect machine.write(capture, end - 1, [0, 0]) fails :lent
+  expect machine.read(capture, frame) == pattern(frame.size, 100)
+}
+
+test "a loan that crosses directory entries is frozen at both ends" {
+  var machine = Machine.new(2200)
+  capture = machine.spawn()
+  preview = machine.spawn()
+  pool = machine.allocate(capture, 1100 * 4096)
+  first = machine.lend(capture, preview, pool.part(0, 512 * 4096 + 1)).buffer
+  second = pool.part(512 * 4096 + 1, 512 * 4096)
+  _ = machine.lend(capture, preview, second)
+  expect machine.write(capture, second.address - 1, [0]) fails :lent
+
+  machine.release(preview, first)
+  expect machine.write(capture, second.address - 1, [0]) succeeds
+  expect machine.write(capture, second.address, [0]) fails :lent
+  expect machine.write(capture, second.address + second.size - 1, [0]) fails :lent
+}
+
+test "a frame outlives a lender that frees it or exits" {
+  var machine = Machine.new(32)
+  capture = machine.spawn()
+  preview = machine.spawn()
+  frame = filled(edit machine, capture, each(sizes))
+  seen = machine.lend(capture, preview, frame).buffer
+  if each(true, false) { machine.exit(capture) } else { machine.release(capture, frame) }
+
+  _ = machine.allocate(preview, machine.free_pages() * 4096)
+  expect machine.read(preview, seen) == pattern(frame.size, 0)
+  machine.exit(preview)
+  expect machine.free_pages() == 32
+}
+
+test "a frame that's lent onward stays frozen until the end of the chain" {
+  var machine = Machine.new(64)
+  capture = machine.spawn()
+  preview = machine.spawn()
+  recorder = machine.spawn()
+  frame = filled(edit machine, capture, each(sizes))
+  shown = machine.lend(capture, preview, frame).buffer
+  recorded = machine.lend(preview, recorder, shown).buffer
+  machine.exit(preview)
+  expect machine.write(capture, frame.address, [0]) fails :lent
+  expect machine.read(recorder, recorded) == pattern(frame.size, 0)
+
+  machine.release(recorder, recorded)
+  expect machine.write(capture, frame.address, [0]) succeeds
+}
+
+test "a loan that's refused freezes nothing" {
+  var machine = Machine.new(1)
+  capture = machine.spawn()
+  preview = machine.spawn()
+  frame = machine.allocate(capture, 100)
+  expect machine.lend(capture, preview, frame) fails :out_of_memory
+  expect machine.lend(capture, preview, frame.part(0, 0)) fails :bad_size
+  expect machine.lend(capture, preview, Buffer { ..frame, size: 101 }) fails :past_the_end
+  expect machine.lend(preview, capture, frame) fails :unmapped
+  machine.exit(preview)
+  expect machine.lend(capture, preview, frame) fails :exited
+  expect machine.write(capture, frame.address, [0]) succeeds
+}
