@@ -8,6 +8,7 @@ pub module
 
 part transfers
 
+import ./core/choice { Choice, remapped_pages }
 import ./core/costs
 import ./core/mapping { Mapping, MappingId }
 import ./core/memory { Memory }
@@ -17,6 +18,7 @@ import ./core/span { Span }
 pub const page_size = span.page_size
 
 pub type Costs = costs.Costs
+pub type Method = choice.Method
 pub type Work = costs.Work
 pub type PageCount = Int where 0 <= it <= memory.max_pages
 
@@ -44,6 +46,7 @@ pub table Refusal | reason: Str {
   past_the_end    | "some of those bytes are outside the process's buffer"
   borrowed        | "the process has only borrowed those bytes"
   lent            | "some of those bytes are on loan"
+  no_whole_page   | "there is no whole page to remap"
 }
 
 Refusal is Shown {
@@ -52,6 +55,7 @@ Refusal is Shown {
 
 pub type Machine {
   pub readonly work: Work = Work {},  // Everything that the machine has done so far.
+  pub costs: Costs,                   // This may be changed at any time.
   memory: Memory,
   spaces: Map<Int, Space> = Map(),
   next_process: Int = 1,
@@ -59,7 +63,9 @@ pub type Machine {
   vacant_ids: List<MappingId> = [],
 }
 
-pub fn Machine.new(pages: PageCount) -> Machine { Machine { memory: Memory.new(pages) } }
+pub fn Machine.new(pages: PageCount, costs: Costs = Costs {}) -> Machine {
+  Machine { costs, memory: Memory.new(pages) }
+}
 
 pub fn Machine.free_pages(self) -> Size { @memory.free_pages }
 
@@ -88,10 +94,10 @@ pub fn Machine.allocate(edit self, process: Process, size: Int) -> Buffer fails 
   id = @add_mapping(process, page_count)
   edit held = mapping_in(edit @mappings, id)
   held.bytes = Span { start: 0, end: size }
-  held.table.take_pages(edit @memory, edit @work)
+  held.table.take_pages(span.nothing, edit @memory, edit @work)
   for page in held.table.pages { @memory.zero(page, edit @work) }
   held.table.set_access(:read_write, edit @work)
-  Buffer { address: held.address(), size }
+  buffer_of(held)
 }
 
 // Returns a borrowed buffer, or frees one that the process owns. If any of it is on loan, the
@@ -182,7 +188,8 @@ fn Machine.close(edit self, id: MappingId) {
 
 // Frees the pages of a mapping that nobody is using any more.
 fn Machine.retire(edit self, id: MappingId) {
-  mapping_in(@mappings, id).table.free_pages(edit @memory)
+  held = mapping_in(@mappings, id)
+  held.table.free_pages(held.foreign, edit @memory)
   @remove_mapping(id)
 }
 
@@ -193,6 +200,10 @@ fn Machine.remove_mapping(edit self, id: MappingId) {
   if edit @spaces.get(process) is some(addresses) { addresses.remove_slots(slots) }
   @mappings[id] = none
   @vacant_ids.push(id)
+}
+
+fn buffer_of(held: Mapping) -> Buffer {
+  Buffer { address: held.address(), size: held.bytes.size() }
 }
 
 fn Machine.mapping(self, id: MappingId) -> edit Mapping { mapping_in(edit @mappings, id) }

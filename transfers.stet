@@ -2,22 +2,37 @@ part of pagelend
 
 pub data Transfer {
   buffer: Buffer,  // Where the receiver has the bytes.
+  method: Method,
   work: Work,
+}
+
+// How a transfer will be made. Once there's a plan, nothing can be refused.
+data Plan {
+  method: Method,
+  pages: Span,  // The sender's entries that the bytes touch.
+  bytes: Span,  // These are counted from the first of those pages.
 }
 
 // Lets another process read some bytes, which may be any part of a buffer that the lender owns or
 // has borrowed. Writes to them are refused until every borrower has released them or exited.
-pub fn Machine.lend(edit self, from: Process, to: Process, buffer: Buffer) -> Transfer
-    fails Refusal {
+pub fn Machine.lend(
+  edit self,
+  from: Process,
+  to: Process,
+  buffer: Buffer,
+  only: Method? = none,
+) -> Transfer fails Refusal {
   (source, bytes) = @locate_source(from, to, buffer)
+  plan = @plan(bytes, only)
 
   before = @work
-  target = @deliver(source, bytes, to)
+  target = @deliver(source, to, plan)
   mapping_in(edit @mappings, source).start_loan(target, bytes, edit @work)
   edit received = mapping_in(edit @mappings, target)
   received.lender = source
+  received.foreign = remapped_pages(plan.method, plan.bytes)
   received.table.set_access(:read_only, edit @work)
-  Transfer { buffer: Buffer { ..buffer, address: received.address() }, work: @work.since(before) }
+  Transfer { buffer: buffer_of(received), method: plan.method, work: @work.since(before) }
 }
 
 fn Machine.locate_source(self, from: Process, to: Process, buffer: Buffer) -> (MappingId, Span)
@@ -28,23 +43,32 @@ fn Machine.locate_source(self, from: Process, to: Process, buffer: Buffer) -> (M
   (source, bytes)
 }
 
-// Puts the bytes in a mapping of the receiver's, at the same offset in a page, and leaves it
-// closed.
-fn Machine.deliver(edit self, source: MappingId, bytes: Span, to: Process) -> MappingId
-    fails Refusal {
-  touched = bytes.touched(page_size)
-  if touched.size() > @memory.free_pages { fail :out_of_memory }
+fn Machine.plan(self, sent: Span, only: Method?) -> Plan fails Refusal {
+  pages = sent.touched(page_size)
+  bytes = sent.minus(pages.start * page_size)
+  if only == :remapping and bytes.whole_pages().size() == 0 { fail :no_whole_page }
 
-  target = @add_mapping(to, touched.size())
+  facts = Choice {
+    bytes,
+    free_pages: @memory.free_pages,
+    only,
+    edits_to_copy: pages.size(),
+    edits_to_remap: pages.size(),
+  }
+
+  method = facts.cheapest(@costs) else fail :out_of_memory
+  Plan { method, pages, bytes }
+}
+
+// Puts the bytes in a mapping of the receiver's, and leaves it closed.
+fn Machine.deliver(edit self, source: MappingId, to: Process, plan: Plan) -> MappingId {
+  target = @add_mapping(to, plan.pages.size())
+  remapped = remapped_pages(plan.method, plan.bytes)
   @mappings.edit_two(source, target, (edit sent, edit received) => {
-    pages = present(sent).table.pages[touched.start..touched.end]
-    edit held = present(edit received)
-    held.bytes = bytes.minus(touched.start * page_size)
-    held.table.take_pages(edit @memory, edit @work)
-    for index, page in pages {
-      @memory.copy_part(page, held.table.pages[index], held.bytes.in_page(index), edit @work)
-    }
+    pages = present(sent).table.pages[plan.pages.start..plan.pages.end]
+    present(edit received).receive(pages, plan.bytes, remapped, edit @memory, edit @work)
   })
 
+  if plan.method == :remapping { @work.remaps += 1 }
   target
 }

@@ -1,7 +1,8 @@
 // One buffer, as one process has it.
 import ./costs { Work }
+import ./memory { Memory, Page }
 import ./page_table { PageTable }
-import ./span { Span }
+import ./span { Span, nothing }
 
 // A position in the machine's list of mappings.
 pub type MappingId = Size
@@ -10,6 +11,7 @@ pub data Mapping {
   process: Int,
   table: PageTable,
   bytes: Span,                          // Where the buffer is, counted from the table's base.
+  foreign: Span = nothing,              // The entries whose pages belong to some other mapping.
   lender: MappingId? = none,            // The mapping that this one was borrowed from.
   loans: Map<MappingId, Span> = Map(),  // The bytes that each borrower's mapping has from this one.
 }
@@ -17,6 +19,28 @@ pub data Mapping {
 pub fn Mapping.address(self) -> Size { @table.base + @bytes.start }
 
 pub fn Mapping.is_open(self) -> Bool { @table.access() != :closed }
+
+// Makes this mapping show some bytes of the given pages. The pages in `remapped` are shared, and
+// the buffer's part of each other page is copied.
+pub fn Mapping.receive(
+  edit self,
+  pages: [Page],
+  bytes: Span,
+  remapped: Span,
+  edit memory: Memory,
+  edit work: Work,
+) {
+  require pages.size == @table.pages.size
+
+  @bytes = bytes
+  @table.remap(remapped, pages[remapped.start..remapped.end], edit work)
+  @table.take_pages(remapped, edit memory, edit work)
+  for run in remapped.gaps(pages.size) {
+    for index in run.start..run.end {
+      memory.copy_part(pages[index], @table.pages[index], bytes.in_page(index), edit work)
+    }
+  }
+}
 
 pub fn Mapping.has_lent(self, bytes: Span) -> Bool { @loans.any((_, lent) => lent.overlaps(bytes)) }
 

@@ -21,6 +21,13 @@ pub fn Span.minus(self, amount: Size) -> Span {
   Span { start: @start - amount, end: @end - amount }
 }
 
+// Returns what's left of 0..end on each side of this span.
+pub fn Span.gaps(self, end: Size) -> [Span; 2] {
+  require @end <= end
+
+  [Span { start: 0, end: @start }, Span { start: @end, end }]
+}
+
 // Returns the units of the given size that hold any of these numbers, such as the pages that a run
 // of bytes touches.
 pub fn Span.touched(self, unit: Size) -> Span {

@@ -1,7 +1,7 @@
 import pagelend { Buffer, Machine }
 import ./helpers { filled, pattern, with_margins, zeros }
 
-// A small frame and a large one.
+// With the default costs, the first is copied and the second is remapped.
 const sizes = [5000, 50_000]
 
 test "a borrower sees the frame, and only zeros around it" {

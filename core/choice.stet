@@ -1,0 +1,64 @@
+// Weighs copying against remapping.
+import ./costs { Costs, Work }
+import ./span { Span, nothing, page_size }
+
+// Remapping still copies any partial pages.
+pub type Method = copying | remapping
+
+// Returns the pages that a method puts in the receiver's table without copying them.
+pub fn remapped_pages(method: Method, bytes: Span) -> Span {
+  match method {
+    :copying => nothing
+    :remapping => bytes.whole_pages()
+  }
+}
+
+// The facts that decide how one transfer is made.
+pub data Choice {
+  bytes: Span,
+  free_pages: Size,
+  only: Method?,  // The method that the caller insists on.
+  // How many of the receiver's page entries each method would have to edit.
+  edits_to_copy: Size,
+  edits_to_remap: Size,
+}
+
+pub fn Choice.permits(self, method: Method) -> Bool {
+  remapped = remapped_pages(method, @bytes).size()
+  (@only else method) == method
+    and (method == :copying or remapped > 0)
+    and @bytes.touched(page_size).size() - remapped <= @free_pages
+}
+
+// Returns the work that a method would take. It leaves out the edits to directories and to the
+// sender's table, which are the same for both.
+pub fn Choice.estimate(self, method: Method) -> Work {
+  Work {
+    copied_bytes: @bytes.size() - remapped_pages(method, @bytes).size() * page_size,
+    zeroed_bytes: @bytes.touched(page_size).size() * page_size - @bytes.size(),
+    page_edits: if method == :copying { @edits_to_copy } else { @edits_to_remap },
+    remaps: Int(method == :remapping),
+  }
+}
+
+// Returns the cheaper of the permitted methods. A tie is remapped.
+pub fn Choice.cheapest(self, costs: Costs) -> Method? {
+  claim (result is none) == (not @permits(:copying) and not @permits(:remapping))
+  claim if result is some(chosen) {
+    @permits(chosen) and every other: Method {
+      if @permits(other) {
+        costs.price(@estimate(chosen)) <= costs.price(@estimate(other))
+      }
+    }
+  }
+
+  match (@permits(:copying), @permits(:remapping)) {
+    (false, false) => none
+    (true, false) => :copying
+    (false, true) => :remapping
+    (true, true) => {
+      is_cheaper = costs.price(@estimate(:copying)) < costs.price(@estimate(:remapping))
+      if is_cheaper { :copying } else { :remapping }
+    }
+  }
+}
