@@ -103,8 +103,8 @@ pub fn Machine.allocate(edit self, process: Process, size: Int) -> Buffer fails 
 // Returns a borrowed buffer, or frees one that the process owns. If any of it is on loan, the
 // borrowers can go on reading it, and its memory is freed when the last of them has finished.
 pub fn Machine.release(edit self, process: Process, buffer: Buffer) fails Refusal {
-  (id, bytes) = @locate(process, buffer)
-  if bytes != @mapping(id).bytes { fail :not_a_buffer }
+  id = @open_mapping_at(process, buffer.address)
+  if buffer != buffer_of(@mapping(id)) { fail :not_a_buffer }
   @close(id)
 }
 
@@ -152,15 +152,21 @@ pub fn Machine.write(edit self, process: Process, address: Int, contents: [u8]) 
 // Finds the mapping that has some addresses, and their offsets from its base. As with real
 // hardware, a process can reach all of any page that it has, even beyond the ends of its buffer.
 fn Machine.locate(self, process: Process, buffer: Buffer) -> (MappingId, Span) fails Refusal {
-  addresses = @spaces.get(process.id) else fail :exited
+  id = @open_mapping_at(process, buffer.address)
   if buffer.size <= 0 { fail :bad_size }
-  id = addresses.mapping_at(buffer.address) else fail :unmapped
   table = @mapping(id).table
   start = buffer.address - table.base
   if buffer.size > table.pages.size * page_size - start { fail :unmapped }
   bytes = Span { start, end: start + buffer.size }
   if not table.maps(bytes) { fail :unmapped }
   (id, bytes)
+}
+
+fn Machine.open_mapping_at(self, process: Process, address: Int) -> MappingId fails Refusal {
+  addresses = @spaces.get(process.id) else fail :exited
+  id = addresses.mapping_at(address) else fail :unmapped
+  if not @mapping(id).is_open() { fail :unmapped }
+  id
 }
 
 // Adds a mapping that's closed, and has no pages yet.

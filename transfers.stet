@@ -35,6 +35,36 @@ pub fn Machine.lend(
   Transfer { buffer: buffer_of(received), method: plan.method, work: @work.since(before) }
 }
 
+// Makes another process the owner of some bytes, which mustn't be borrowed or on loan. If they're a
+// whole buffer, the giver no longer has it. If they're part of one, the giver loses just the pages
+// that are wholly inside that part, and still has to release the buffer.
+pub fn Machine.give(
+  edit self,
+  from: Process,
+  to: Process,
+  buffer: Buffer,
+  only: Method? = none,
+) -> Transfer fails Refusal {
+  (source, bytes) = @locate_source(from, to, buffer)
+  if @mapping(source).lender is not none { fail :borrowed }
+  if @mapping(source).has_lent(bytes) { fail :lent }
+  plan = @plan(bytes, only)
+
+  before = @work
+  target = @deliver(source, to, plan)
+  edit sent = mapping_in(edit @mappings, source)
+  if bytes == sent.bytes {
+    sent.foreign = remapped_pages(plan.method, bytes)
+    @close(source)
+  } else {
+    sent.cut_out(bytes, plan.method == :copying, edit @memory, edit @work)
+  }
+
+  edit received = mapping_in(edit @mappings, target)
+  received.table.set_access(:read_write, edit @work)
+  Transfer { buffer: buffer_of(received), method: plan.method, work: @work.since(before) }
+}
+
 fn Machine.locate_source(self, from: Process, to: Process, buffer: Buffer) -> (MappingId, Span)
     fails Refusal {
   if not @spaces.has(to.id) { fail :exited }

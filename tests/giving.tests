@@ -1,0 +1,68 @@
+import pagelend { Machine, Method }
+import ./helpers { filled, pattern, with_margins, zeros }
+
+test "the receiver owns a gift, and the giver has lost it" {
+  var machine = Machine.new(16)
+  capture = machine.spawn()
+  recorder = machine.spawn()
+  frame = filled(edit machine, capture, 10_000)
+  gift = machine.give(capture, recorder, frame, each(Method.all)).buffer
+  expect machine.read(capture, frame.part(9999, 1)) fails :unmapped
+  expect machine.release(capture, frame) fails :unmapped
+
+  machine.exit(capture)
+  expect machine.free_pages() == 13
+  machine.write(recorder, gift.address, [0])
+  expect machine.read(recorder, gift) == zeros(1) + pattern(9999, 1)
+  machine.release(recorder, gift)
+  expect machine.free_pages() == 16
+}
+
+test "what the giver wrote past the end of its buffer doesn't go along" {
+  var machine = Machine.new(16)
+  capture = machine.spawn()
+  recorder = machine.spawn()
+  frame = machine.allocate(capture, 5000)
+  machine.write(capture, frame.address, pattern(8192, 0))
+  gift = machine.give(capture, recorder, frame, each(Method.all)).buffer
+  expect machine.read(recorder, with_margins(gift)) == pattern(5000, 0) + zeros(3192)
+}
+
+test "giving part of a buffer takes only that part's whole pages" {
+  var machine = Machine.new(16)
+  capture = machine.spawn()
+  recorder = machine.spawn()
+  packet = filled(edit machine, capture, 4 * 4096)
+  payload = packet.part(100, 3 * 4096)
+  gift = machine.give(capture, recorder, payload, each(Method.all)).buffer
+  expect machine.read(recorder, with_margins(gift))
+    == zeros(100) + pattern(3 * 4096, 100) + zeros(3996)
+  expect machine.read(capture, packet.part(0, 4096)) == pattern(4096, 0)
+  expect machine.read(capture, packet.part(3 * 4096, 4096)) == pattern(4096, 3 * 4096)
+  expect machine.read(capture, packet.part(4096, 1)) fails :unmapped
+  expect machine.write(capture, packet.address + 3 * 4096 - 1, [0]) fails :unmapped
+  expect machine.give(capture, recorder, payload) fails :unmapped
+  expect machine.lend(capture, recorder, packet) fails :unmapped
+
+  machine.release(capture, packet)
+  expect machine.free_pages() == 12
+  machine.release(recorder, gift)
+  expect machine.free_pages() == 16
+}
+
+test "a frame on loan can't be given by either side, but its neighbor can" {
+  var machine = Machine.new(64)
+  capture = machine.spawn()
+  preview = machine.spawn()
+  recorder = machine.spawn()
+  method = each(Method.all)
+  pool = filled(edit machine, capture, 20_000)
+  shown = machine.lend(capture, preview, pool.part(0, 10_000), method).buffer
+  expect machine.give(capture, recorder, pool) fails :lent
+  expect machine.give(capture, recorder, pool.part(9999, 10_001)) fails :lent
+  expect machine.give(preview, recorder, shown) fails :borrowed
+
+  gift = machine.give(capture, recorder, pool.part(10_000, 10_000), method).buffer
+  machine.write(recorder, with_margins(gift).address, zeros(3 * 4096))
+  expect machine.read(preview, shown) == pattern(10_000, 0)
+}
