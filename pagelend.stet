@@ -6,12 +6,12 @@
 
 pub module
 
-part transfers
+part routes, transfers
 
 import ./core/choice { Choice, remapped_pages }
 import ./core/costs
 import ./core/mapping { Mapping, MappingId }
-import ./core/memory { Memory }
+import ./core/memory { Memory, Page }
 import ./core/space { Space }
 import ./core/span { Span }
 
@@ -19,6 +19,7 @@ pub const page_size = span.page_size
 
 pub type Costs = costs.Costs
 pub type Method = choice.Method
+pub type Routes = space.Routes
 pub type Work = costs.Work
 pub type PageCount = Int where 0 <= it <= memory.max_pages
 
@@ -56,6 +57,7 @@ Refusal is Shown {
 pub type Machine {
   pub readonly work: Work = Work {},  // Everything that the machine has done so far.
   pub costs: Costs,                   // This may be changed at any time.
+  routes: Routes,
   memory: Memory,
   spaces: Map<Int, Space> = Map(),
   next_process: Int = 1,
@@ -63,8 +65,12 @@ pub type Machine {
   vacant_ids: List<MappingId> = [],
 }
 
-pub fn Machine.new(pages: PageCount, costs: Costs = Costs {}) -> Machine {
-  Machine { costs, memory: Memory.new(pages) }
+pub fn Machine.new(
+  pages: PageCount,
+  costs: Costs = Costs {},
+  routes: Routes = Routes {},
+) -> Machine {
+  Machine { costs, routes, memory: Memory.new(pages) }
 }
 
 pub fn Machine.free_pages(self) -> Size { @memory.free_pages }
@@ -82,6 +88,7 @@ pub fn Machine.exit(edit self, process: Process) fails Refusal {
   exited = @spaces.swap_remove(process.id) else fail :exited
   open = exited.mappings().filter(id => @mapping(id).is_open())
   for id in open { @close(id) }
+  for id in exited.ready { @remove_mapping(id) }
 }
 
 // Gives a process a buffer of zeros, which starts at the start of a page.
@@ -91,7 +98,7 @@ pub fn Machine.allocate(edit self, process: Process, size: Int) -> Buffer fails 
   page_count = (size - 1) / page_size + 1
   if page_count > @memory.free_pages { fail :out_of_memory }
 
-  id = @add_mapping(process, page_count)
+  id = @reuse_or_add(process, @ready_with_free_pages(process, page_count), page_count)
   edit held = mapping_in(edit @mappings, id)
   held.bytes = Span { start: 0, end: size }
   held.table.take_pages(span.nothing, edit @memory, edit @work)
@@ -194,9 +201,11 @@ fn Machine.close(edit self, id: MappingId) {
 
 // Frees the pages of a mapping that nobody is using any more.
 fn Machine.retire(edit self, id: MappingId) {
-  held = mapping_in(@mappings, id)
+  edit held = mapping_in(edit @mappings, id)
   held.table.free_pages(held.foreign, edit @memory)
-  @remove_mapping(id)
+  held.foreign = span.nothing
+  held.lender = none
+  @keep_or_remove(id)
 }
 
 fn Machine.remove_mapping(edit self, id: MappingId) {

@@ -9,8 +9,9 @@ pub data Transfer {
 // How a transfer will be made. Once there's a plan, nothing can be refused.
 data Plan {
   method: Method,
-  pages: Span,  // The sender's entries that the bytes touch.
-  bytes: Span,  // These are counted from the first of those pages.
+  pages: Span,   // The sender's entries that the bytes touch.
+  bytes: Span,   // These are counted from the first of those pages.
+  ready: Size?,  // Which of the receiver's ready mappings to use.
 }
 
 // Lets another process read some bytes, which may be any part of a buffer that the lender owns or
@@ -23,7 +24,7 @@ pub fn Machine.lend(
   only: Method? = none,
 ) -> Transfer fails Refusal {
   (source, bytes) = @locate_source(from, to, buffer)
-  plan = @plan(bytes, only)
+  plan = @plan(source, bytes, to, only)
 
   before = @work
   target = @deliver(source, to, plan)
@@ -48,7 +49,7 @@ pub fn Machine.give(
   (source, bytes) = @locate_source(from, to, buffer)
   if @mapping(source).lender is not none { fail :borrowed }
   if @mapping(source).has_lent(bytes) { fail :lent }
-  plan = @plan(bytes, only)
+  plan = @plan(source, bytes, to, only)
 
   before = @work
   target = @deliver(source, to, plan)
@@ -73,26 +74,37 @@ fn Machine.locate_source(self, from: Process, to: Process, buffer: Buffer) -> (M
   (source, bytes)
 }
 
-fn Machine.plan(self, sent: Span, only: Method?) -> Plan fails Refusal {
-  pages = sent.touched(page_size)
-  bytes = sent.minus(pages.start * page_size)
-  if only == :remapping and bytes.whole_pages().size() == 0 { fail :no_whole_page }
+fn Machine.plan(self, source: MappingId, sent: Span, to: Process, only: Method?) -> Plan
+    fails Refusal {
+  touched = sent.touched(page_size)
+  pages = @mapping(source).table.pages[touched.start..touched.end]
+  bytes = sent.minus(touched.start * page_size)
+  whole = bytes.whole_pages()
+  if only == :remapping and whole.size() == 0 { fail :no_whole_page }
 
+  for_copy = @ready_with_free_pages(to, pages.size)
+  for_remap = @ready_with_pages(to, pages, whole)
   facts = Choice {
     bytes,
     free_pages: @memory.free_pages,
     only,
-    edits_to_copy: pages.size(),
-    edits_to_remap: pages.size(),
+    edits_to_copy: @edits_needed(to, for_copy, pages, span.nothing),
+    edits_to_remap: @edits_needed(to, for_remap, pages, whole),
   }
 
   method = facts.cheapest(@costs) else fail :out_of_memory
-  Plan { method, pages, bytes }
+  Plan {
+    method,
+    pages: touched,
+    bytes,
+    ready: if method == :copying { for_copy } else { for_remap },
+  }
 }
 
 // Puts the bytes in a mapping of the receiver's, and leaves it closed.
 fn Machine.deliver(edit self, source: MappingId, to: Process, plan: Plan) -> MappingId {
-  target = @add_mapping(to, plan.pages.size())
+  target = @reuse_or_add(to, plan.ready, plan.pages.size())
+  @note_route(source, target)
   remapped = remapped_pages(plan.method, plan.bytes)
   @mappings.edit_two(source, target, (edit sent, edit received) => {
     pages = present(sent).table.pages[plan.pages.start..plan.pages.end]

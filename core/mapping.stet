@@ -1,4 +1,11 @@
-// One buffer, as one process has it.
+// One buffer, as one process has it. A mapping goes through these stages:
+//
+//   open     The process can use it.
+//   waiting  The process has let go, but some of it is on loan, so it still has its pages.
+//   ready    It's closed and has freed its pages, but its entries are kept for a later buffer.
+//
+// The entries of a ready mapping go stale as their pages are reused. Nothing has to track that,
+// since nobody can reach through a closed directory, and every entry is checked before it reopens.
 import ./costs { Work }
 import ./memory { Memory, Page }
 import ./page_table { PageTable }
@@ -11,6 +18,7 @@ pub data Mapping {
   process: Int,
   table: PageTable,
   bytes: Span,                          // Where the buffer is, counted from the table's base.
+  is_on_busy_route: Bool = false,       // Only such a mapping is kept ready.
   foreign: Span = nothing,              // The entries whose pages belong to some other mapping.
   lender: MappingId? = none,            // The mapping that this one was borrowed from.
   loans: Map<MappingId, Span> = Map(),  // The bytes that each borrower's mapping has from this one.

@@ -75,16 +75,53 @@ pub fn PageTable.unprotect(edit self, bytes: Span, edit work: Work) {
   }
 }
 
-// Points some entries at another table's pages.
-pub fn PageTable.remap(edit self, entries: Span, pages: [Page], edit work: Work) {
-  @pages[entries.start..entries.end].copy_from(pages)
-  work.page_edits += pages.size
+// Returns how many entries would change in a call of remap and then of take_pages. `pages` has an
+// item for every entry.
+pub fn PageTable.edits_needed(self, remapped: Span, pages: [Page], memory: Memory) -> Size {
+  var edits = differences(@pages[remapped.start..remapped.end], pages[remapped.start..remapped.end])
+  for run in remapped.gaps(@pages.size) {
+    edits += @pages[run.start..run.end].count(page => not memory.is_available(page))
+  }
+
+  edits
 }
 
-// Gives a free page of its own to each entry that isn't one of the remapped ones.
+// Points some entries at another table's pages. Those that already do are left alone.
+pub fn PageTable.remap(edit self, entries: Span, pages: [Page], edit work: Work) {
+  edits = differences(@pages[entries.start..entries.end], pages)
+  if edits > 0 { @pages[entries.start..entries.end].copy_from(pages) }
+  work.page_edits += edits
+}
+
+fn differences(a: [Page], b: [Page]) -> Size {
+  require a.size == b.size
+
+  if a == b { return 0 }
+  var count = 0
+  for index, page in a { count += Int(page != b[index]) }
+  count
+}
+
+// Gives a free page of its own to each entry that isn't one of the remapped ones. An entry keeps
+// the page that it names if that's free, and all of those are taken first so that none is lost to
+// another entry.
 pub fn PageTable.take_pages(edit self, remapped: Span, edit memory: Memory, edit work: Work) {
+  @has_holes = false
+  var missing = 0
   for run in remapped.gaps(@pages.size) {
     for edit page in @pages[run.start..run.end] {
+      if memory.is_available(page) {
+        memory.take_page(page)
+      } else {
+        page = no_page
+        missing += 1
+      }
+    }
+  }
+
+  if missing == 0 { return }
+  for edit page in @pages {
+    if page == no_page {
       page = memory.take_any()
       work.page_edits += 1
     }

@@ -1,6 +1,6 @@
 // Runs random calls on a Machine and on a plain model, in which each process has a private copy of
 // whatever it receives, and there are no page tables.
-import pagelend { Buffer, Costs, Machine, Method, Process, Refusal, Transfer }
+import pagelend { Buffer, Costs, Machine, Method, Process, Refusal, Routes, Transfer }
 import random
 import ./helpers { pattern, with_margins, zeros }
 
@@ -267,10 +267,11 @@ fn World.pick_costs(edit self) -> Costs {
   }
 }
 
-test "a machine agrees with a plain model" (seed: u64, is_tight: Bool) {
+test "a machine agrees with a plain model" (seed: u64, is_tight: Bool, keeps_few: Bool) {
   set_time_limit(120s)
   pages = if is_tight { 16 } else { 64 }
-  var machine = Machine.new(pages)
+  routes = if keeps_few { Routes { history: 2, max_ready: 2 } } else { Routes {} }
+  var machine = Machine.new(pages, routes: routes)
   processes = List.filled_by(3, _ => machine.spawn())
   var world = World { machine, pages, processes, rng: random.new(seed) }
   for _ in 0..150 {

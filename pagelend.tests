@@ -1,0 +1,19 @@
+test "a long run with a turnover of processes leaves no tables behind" {
+  var machine = Machine.new(64, routes: Routes { max_ready: 4 })
+  capture = machine.spawn()
+  for round in 0..200 {
+    preview = machine.spawn()
+    frame = machine.allocate(capture, (1 + round % 20) * page_size)
+    for _ in 0..3 {
+      machine.release(preview, machine.lend(capture, preview, frame).buffer)
+    }
+
+    _ = machine.lend(capture, preview, frame)
+    machine.release(capture, frame)
+    machine.exit(preview)
+    expect machine.mappings.size <= 8 and machine.spaces[capture.id].mappings().size <= 4
+  }
+
+  machine.exit(capture)
+  expect machine.mappings.all(slot => slot is none) and machine.free_pages() == 64
+}
