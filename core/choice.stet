@@ -52,6 +52,11 @@ pub fn Choice.cheapest(self, costs: Costs) -> Method? {
     }
   }
 
+  // Copying needs a reason.
+  claim if result == :copying and @permits(:remapping) {
+    costs.price(@estimate(:copying)) < costs.price(@estimate(:remapping))
+  }
+
   match (@permits(:copying), @permits(:remapping)) {
     (false, false) => none
     (true, false) => :copying

@@ -16,6 +16,8 @@ pub type Memory {
   pub readonly free_pages: Size,
   next_search: Size,
 }
+  claim @free_pages == @is_free.count(is_free => is_free)
+  claim @is_free.size > 0 and not @is_free[no_page]
 
 pub fn Memory.new(pages: Size) -> Memory {
   require pages <= max_pages
@@ -40,6 +42,8 @@ pub fn Memory.take_page(edit self, page: Page) {
 // for as long as possible, and a mapping that's kept ready can usually have its old pages back.
 pub fn Memory.take_any(edit self) -> Page {
   require @free_pages > 0
+  claim (old self).is_available(result) and result != no_page
+  claim every page in 0..@is_free.size { @is_free[page] == (old @is_free[page] and page != result) }
 
   page = if @is_free[@next_search..].find(true) is some(skipped) {
     @next_search + skipped
@@ -72,6 +76,17 @@ pub fn Memory.zero(edit self, page: Page, edit work: Work) {
 // Copies part of one page to the same place in another, and zeroes the rest of that one.
 pub fn Memory.copy_part(edit self, from: Page, to: Page, part: Span, edit work: Work) {
   require from != to, part.end <= page_size
+  claim @bytes.size == old @bytes.size
+  claim every at in 0..@bytes.size {
+    @bytes[at]
+      == if at / page_size != to {
+        old @bytes[at]
+      } else if part.has(at % page_size) {
+        old @bytes[from * page_size + at % page_size]
+      } else {
+        0
+      }
+  }
 
   source = Int(from) * page_size
   target = Int(to) * page_size

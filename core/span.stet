@@ -13,7 +13,13 @@ pub fn Span.has(self, number: Int) -> Bool { @start <= number < @end }
 
 pub fn Span.covers(self, other: Span) -> Bool { @start <= other.start and other.end <= @end }
 
-pub fn Span.overlaps(self, other: Span) -> Bool { max(@start, other.start) < min(@end, other.end) }
+pub fn Span.overlaps(self, other: Span) -> Bool {
+  claim result == any number in @start..@end { other.has(number) }
+
+  first = max(@start, other.start)
+  prove if first < min(@end, other.end) { @has(first) and other.has(first) }
+  first < min(@end, other.end)
+}
 
 pub fn Span.minus(self, amount: Size) -> Span {
   require amount <= @start
@@ -32,6 +38,7 @@ pub fn Span.gaps(self, end: Size) -> [Span; 2] {
 // of bytes touches.
 pub fn Span.touched(self, unit: Size) -> Span {
   require unit > 0
+  claim every number in @start..@end { result.has(number / unit) }
 
   if @start == @end { return nothing }
   Span { start: @start / unit, end: (@end - 1) / unit + 1 }
