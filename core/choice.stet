@@ -7,6 +7,11 @@ pub type Method = copying | remapping
 
 // Returns the pages that a method puts in the receiver's table without copying them.
 pub fn remapped_pages(method: Method, bytes: Span) -> Span {
+  // A receiver is never handed a page that has a byte from outside the buffer.
+  claim every at: Size {
+    if result.has(at / page_size) { bytes.has(at) }
+  }
+
   match method {
     :copying => nothing
     :remapping => bytes.whole_pages()

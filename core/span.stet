@@ -16,9 +16,7 @@ pub fn Span.covers(self, other: Span) -> Bool { @start <= other.start and other.
 pub fn Span.overlaps(self, other: Span) -> Bool {
   claim result == any number in @start..@end { other.has(number) }
 
-  first = max(@start, other.start)
-  prove if first < min(@end, other.end) { @has(first) and other.has(first) }
-  first < min(@end, other.end)
+  max(@start, other.start) < min(@end, other.end)
 }
 
 pub fn Span.minus(self, amount: Size) -> Span {
