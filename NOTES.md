@@ -8,8 +8,20 @@
 ## Rules that must always hold
 1. A frame that I lent can't change until every borrower has returned it or exited, even if I free it or exit first.
 2. I receive exactly the buffer's bytes, and never see a byte from outside it.
-3. Once I've returned a frame or given it away, I can't reach its pages, even where a mapping is kept ready.
+3. Once I've returned a frame or given it away, I can't reach the pages that its receiver or lender has, even where a mapping is kept ready.
 4. Each transfer uses whichever permitted method costs less according to the table.
-5. A steady stream copies only its partial pages, and edits no page's entry.
+5. A steady stream of large frames copies only their partial pages, and edits no page's entry.
 6. No memory is lost: when everyone has let go of a buffer, its pages are free again.
 7. A call that's refused changes nothing.
+
+## Other rules that a user would notice
+- Both methods have the same effect on what each process may read and write. A frame that's lent by copying is frozen too.
+- A receiver's address has the same offset in its page as the sender's had.
+- A process can read all of any page that it has, and write all of one that it owns, even past its buffer's ends. It can only transfer what's inside the buffer.
+- The bytes next to a lent frame can be written, even in the same page. The fault that lets such a write through isn't counted as work.
+- The holes that a partial gift leaves can't be filled again.
+- A borrower that lends a frame onward keeps its whole loan going until the later borrower is done.
+- An empty buffer can't be allocated or transferred. Reading or writing no bytes succeeds at any address.
+- A process may lend or give to itself.
+- A ready mapping holds no physical memory, and its addresses are used again. So an address that was released may come to name a later buffer, as a freed pointer can.
+- A Process is only meaningful to the machine that spawned it.

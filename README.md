@@ -1,3 +1,78 @@
 # pagelend
+Passes large frames between simulated processes by remapping their pages. It copies only the partial pages at a buffer's ends, or a whole buffer where a table of costs says that's cheaper. Mappings are kept ready along busy routes, so a steady stream edits no page entries.
 
-Passes large frames between simulated processes by remapping their pages.
+Add it to a project with `stet add DIR video/pagelend`, where DIR is this folder.
+
+```stet
+import video/pagelend { Machine }
+
+fn main() {
+  var machine = Machine.new(pages: 4096)  // 16 MiB of physical memory.
+  capture = machine.spawn()
+  preview = machine.spawn()
+
+  frame = machine.allocate(capture, 1920 * 1080 * 3)
+  machine.write(capture, frame.address, "pixels")
+
+  loan = machine.lend(capture, preview, frame)
+  seen = machine.read(preview, loan.buffer.part(0, 6))
+  Console.print("{seen.utf8_lossy()}, by {loan.method}")  // pixels, by remapping
+
+  // Until the frame is returned, a write to it would fail with :lent.
+  machine.release(preview, loan.buffer)
+  machine.write(capture, frame.address, "next")
+}
+```
+
+demo/main.stet is a longer example, with a ring of frames and a recorder. Build it with `stet build demo/main.stet -o tmp/demo`, and run tmp/demo.
+
+## Calls
+A `Buffer` is just an address and a size, and `buffer.part(offset, size)` is a piece of one. A call that's refused fails with a `Refusal`, and changes nothing.
+
+| Call | What it does |
+|-|-|
+| `Machine.new(pages, costs, routes)` | Makes a machine with that many pages of 4,096 bytes. The last two are optional. |
+| `spawn()`, `exit(process)` | Starts or ends a process. An exit releases all that the process holds. |
+| `allocate(process, size)` | Returns a buffer of zeros. |
+| `write(process, address, bytes)`, `read(process, buffer)` | Reaches memory through the process's page table. |
+| `scan(process, buffer, visit)` | Reads a page at a time, without copying. |
+| `lend(from, to, buffer)` | Lets `to` read the bytes. Nobody can write or give them until every borrower has released them or exited. A borrower may lend them onward. |
+| `give(from, to, buffer)` | Makes `to` their owner. The giver loses a whole buffer entirely. If it gives part of one, it loses that part's whole pages, and still has to release the buffer. |
+| `release(process, buffer)` | Returns a loan, or frees a buffer. Memory that's on loan is freed when its borrowers are done. |
+| `work`, `free_pages()` | Say what the machine has done so far, and what memory is left. |
+
+`lend` and `give` return a `Transfer`, with the receiver's `buffer`, the `method` and the `work` that it took. To insist on a method, pass `only: :copying` or `only: :remapping`.
+
+`Costs` has a price for each kind of `Work`, and `costs.price(work)` adds them up. With the defaults, remapping pays from about five whole pages, and a tie is remapped.
+
+| Price | Default, in picoseconds | For |
+|-|-:|-|
+| `copied_byte` | 100 | A byte that's copied |
+| `zeroed_byte` | 50 | A byte that's cleared |
+| `page_edit` | 50,000 | A change to one page's entry |
+| `directory_edit` | 100,000 | A change to the entry that controls access to 512 pages |
+| `remap` | 2,000,000 | The fixed part of a remap |
+
+## Steady streams
+A route is busy if its sender made one of its receiver's last 64 transfers. When a mapping on a busy route is released, its directory entries are closed but its page entries stay, and each process keeps up to 64 of those. `Routes { history, max_ready }` changes both numbers. The next time the same pages come by, the directory is just reopened: lending a 1080p frame and getting it back takes 12 directory edits, in place of 1,519 page edits and those 12.
+
+So to settle down, a stream should lend from a ring of frames, allocate frames of one size, or give whole buffers round a circle. A frame that starts and ends on page boundaries needs no copying at all.
+
+bench/main.stet gave these times for a loan and its return, on one x86-64 core:
+
+| Frame | Steady | With no ready mapping | By copying |
+|-|-:|-:|-:|
+| 1080p RGB, 6 MB | 0.6 µs | 2 µs | 450 µs |
+| 4K RGBA, 33 MB | 2.7 µs | 9 µs | 2,800 µs |
+| 8K RGBA, 133 MB | 10 µs | 34 µs | 18,000 µs |
+
+## What's proved, and what's only tested
+Proved:
+- Of the methods that are permitted, the one that's chosen has the lowest estimated price, and copying never wins a tie. Which methods are permitted, and that the estimates rank them as their real work does, are only tested.
+- The pages that are picked for remapping lie wholly inside the buffer.
+- Copying a page brings just the bytes that it's asked for, zeroes the rest of the new page, and changes no other. That transfers use these two steps correctly is only tested.
+- The count of free pages is exact, and a search for a page finds one that's free.
+
+Only tested: that a lent frame can't change, that a receiver sees the buffer and only zeros around it, that a released buffer can't be reached, and that no memory is lost. Besides examples, random calls are compared with a plain model, and both methods of each transfer are tried on a copy of the machine to see which really costs less. Examples show that streams settle down, and test/real_size.stet does that with 4K frames.
+
+Checked at run time: that a page isn't taken or freed twice, and the indexes and sums. A failure there is a panic, and means a bug in the package, or a call of `part` or `since` with arguments out of range.
