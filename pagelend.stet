@@ -165,7 +165,7 @@ fn Machine.locate(self, process: Process, buffer: Buffer) -> (MappingId, Span) f
   start = buffer.address - table.base
   if buffer.size > table.pages.size * page_size - start { fail :unmapped }
   bytes = Span { start, end: start + buffer.size }
-  if not table.maps(bytes) { fail :unmapped }
+  if table.has_hole_in(bytes) { fail :unmapped }
   (id, bytes)
 }
 
