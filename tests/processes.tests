@@ -53,6 +53,7 @@ test "a write that runs off the end writes nothing" {
   _ = machine.allocate(capture, 4096)
   last = buffer.part(buffer.size - 1, 1)
   expect machine.write(capture, last.address, [1, 2]) fails :unmapped
+  expect machine.write(capture, last.address + 1, [2]) fails :unmapped
   expect machine.read(capture, last) == [0]
 }
 

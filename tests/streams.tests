@@ -142,3 +142,34 @@ test "a ready mapping counts in the choice of method" {
   expect machine.lend(capture, preview, frame).method == :copying
   expect machine.lend(capture, preview, frame).method == :remapping
 }
+
+test "a stale entry in a ready mapping is paid for and mended" {
+  remap = each(u32(9), 10)
+  var machine = Machine.new(400)
+  capture = machine.spawn()
+  preview = machine.spawn()
+  first = machine.allocate(capture, 40_960)
+  for _ in 0..2 { _ = lend_and_return(edit machine, capture, preview, first) }
+
+  // The second frame has all of the first one's pages except its last.
+  _ = machine.give(capture, machine.spawn(), first.part(9 * 4096, 4096), only: :remapping)
+  machine.release(capture, first)
+  second = filled(edit machine, capture, 40_960)
+
+  // A copy takes ten edits, and a remap takes one.
+  machine.costs = Costs { copied_byte: 0, page_edit: 1, remap }
+  loan = machine.lend(capture, preview, second)
+  expect (loan.method, loan.work.page_edits)
+    == if remap == 9 { (:remapping, 1) } else { (:copying, 10) }
+  expect machine.read(preview, loan.buffer) == pattern(40_960, 0)
+}
+
+test "a borrower's own buffer of the same size doesn't spoil its ready mapping" {
+  var machine = Machine.new(400)
+  capture = machine.spawn()
+  preview = machine.spawn()
+  frame = machine.allocate(capture, frame_size)
+  for _ in 0..2 { _ = lend_and_return(edit machine, capture, preview, frame) }
+  _ = machine.allocate(preview, frame_size)
+  expect lend_and_return(edit machine, capture, preview, frame).page_edits == 0
+}
