@@ -1,0 +1,28 @@
+// Compares the package with the plain machine, for longer than an ordinary test can, and on buffers
+// that span several directory entries.
+import pagelend { Routes }
+import ../tests/twins { Trial, compare }
+
+fn main() {
+  for seed in 0..12 {
+    routes = [
+      Routes {},
+      Routes { history: 3, max_ready: 5 },
+      Routes { history: 1, max_ready: 1000 },
+      Routes { history: seed % 8, max_ready: seed % 8 % 3 },
+    ][seed % 4]
+
+    // With so many sizes, memory is soon in fragments.
+    assorted = List.filled_by(140, number => 1 + number * 3001)
+    compare(Trial {
+      seed: u64(seed),
+      steps: 8000,
+      pages: 200 + seed * 127,
+      sizes: assorted,
+      routes,
+    })
+
+    large = [6400, 262_144, 1_000_000, 512 * 4096, 3_110_400, 4_500_000]
+    compare(Trial { seed: u64(seed), steps: 600, pages: 2000 + seed * 500, sizes: large, routes })
+  }
+}
