@@ -102,7 +102,7 @@ pub fn Machine.allocate(edit self, process: Process, size: Int) -> Buffer fails 
   edit held = mapping_in(edit @mappings, id)
   held.bytes = Span { start: 0, end: size }
   held.table.take_pages(span.nothing, edit @memory, edit @work)
-  for page in held.table.pages { @memory.zero(page, edit @work) }
+  @work.zeroed_bytes += page_count * page_size
   held.table.set_access(:read_write, edit @work)
   buffer_of(held)
 }
@@ -150,8 +150,7 @@ pub fn Machine.write(edit self, process: Process, address: Int, contents: [u8]) 
   var done = 0
   for index in touched.start..touched.end {
     piece = bytes.in_page(index)
-    edit page = @memory.contents(held.table.pages[index])
-    page[piece.start..piece.end].copy_from(contents[done..done + piece.size()])
+    @memory.write(held.table.pages[index], piece.start, contents[done..done + piece.size()])
     done += piece.size()
   }
 }

@@ -17,12 +17,16 @@ test "a page that was just freed is taken last" {
 
 test "a partial copy brings nothing else along, and leaves nothing behind" {
   var memory = Memory.new(2), work = Work {}
-  memory.contents(1).fill(7)
-  memory.contents(2).fill(9)
+  for page in [memory.take_any(), memory.take_any()] {
+    memory.write(page, 0, List.filled(page_size, u8(5 + 2 * page)))
+  }
+
+  memory.free(2)
+  memory.take_page(2)
   memory.copy_part(1, 2, Span { start: 10, end: 30 }, edit work)
   expect memory.contents(2) == List.filled_by(page_size, i => u8(if 10 <= i < 30 { 7 } else { 0 }))
   expect work == Work { copied_bytes: 20, zeroed_bytes: 4076 }
 
-  memory.zero(2, edit work)
+  memory.free(2)
   expect memory.contents(2).all(byte => byte == 0) and memory.contents(1).all(byte => byte == 7)
 }

@@ -1,0 +1,112 @@
+// Holds what's in each physical page, and spends as little as it can on zeros.
+//
+// A page gets a cell of 4,096 real bytes when it's first written, and gives it back when it's
+// cleared. Until then it reads from cell 0, which is always blank. Each cell also notes which part
+// of it has been written, so that copying it or wiping it can skip the rest.
+import hint
+import ./bits { Bits }
+import ./span { Span, page_size }
+
+// The number of a physical page.
+pub type Page = u32
+
+type Cell = u32
+
+const blank: Cell = 0
+
+// The runtime puts a large list in huge pages, so a store that needs few cells keeps a small one.
+const first_cells = 256
+
+// The offsets in a cell outside which it's all zeros.
+data Written { start: u16 = 0, end: u16 = 0 }
+
+pub type Store {
+  cell_of: List<Cell>,  // For each page.
+  has_cell: Bits,       // The same, in a form that's quick to search.
+  bytes: List<u8>,
+  written: List<Written>,
+  in_use: Bits,
+  lowest_spare: Size = 1,  // Every cell below this one is in use.
+}
+
+// Makes a store whose pages are all zeros. Page 0 is never written, so there's a cell for the rest.
+pub fn Store.new(pages: Size) -> Store {
+  cells = min(pages, first_cells)
+  Store {
+    cell_of: List.filled(pages, blank),
+    has_cell: Bits.new(pages),
+    bytes: List.filled(cells * page_size, u8(0)),
+    written: List.filled(pages, Written {}),
+    in_use: Bits.new(pages),
+  }
+}
+
+pub fn Store.contents(self, page: Page) -> [u8] { @bytes.chunk(@cell_of[page], page_size) }
+
+// Writes to part of a page.
+pub fn Store.write(edit self, page: Page, offset: Size, contents: [u8]) {
+  require 0 < contents.size <= page_size - offset
+
+  start = @prepare(page, Span { start: offset, end: offset + contents.size }) + offset
+  @bytes[start..start + contents.size].copy_from(contents)
+}
+
+// Copies part of one page to the same place in another, which has been cleared.
+pub fn Store.copy_part(edit self, from: Page, to: Page, part: Span) {
+  require from != to, @cell_of[to] == blank
+
+  source = @cell_of[from]
+  start = max(part.start, @written[source].start)
+  end = min(part.end, @written[source].end)
+  if start >= end { return }
+  target = @prepare(to, Span { start, end })
+  @bytes.copy_items(Int(source) * page_size + start, target + start, end - start)
+}
+
+// Makes some pages all zeros.
+pub fn Store.clear(edit self, pages: Span) {
+  @has_cell.drain(pages, page => {
+    cell = replace(edit @cell_of[page], blank)
+    @in_use.remove(cell)
+    @lowest_spare = min(@lowest_spare, cell)
+  })
+}
+
+// Returns where a page starts in `bytes`. The caller has to overwrite all of the given part, which
+// may still hold another page's old bytes.
+fn Store.prepare(edit self, page: Page, part: Span) -> Size {
+  var cell = @cell_of[page]
+  var now = Written { start: u16(part.start), end: u16(part.end) }
+  if cell == blank {
+    cell = @take_cell()
+    @cell_of[page] = cell
+    @has_cell.add(page)
+    stale = @written[cell]
+    if stale.start < now.start or stale.end > now.end {
+      @bytes.chunk(cell, page_size)[stale.start..stale.end].fill(0)
+    }
+  } else {
+    earlier = @written[cell]
+    now = Written { start: min(earlier.start, now.start), end: max(earlier.end, now.end) }
+  }
+
+  @written[cell] = now
+  Int(cell) * page_size
+}
+
+// Takes the lowest spare cell, which keeps the store small and its cells in the processor's cache.
+fn Store.take_cell(edit self) -> Cell {
+  cell = @in_use.first_absent(Span { start: @lowest_spare, end: @cell_of.size })
+  @in_use.add(cell)
+  @lowest_spare = cell + 1
+  if cell * page_size == @bytes.size { @grow() }
+  Cell(cell)
+}
+
+// Makes room for every page at once. The system only supplies the memory as it's touched.
+fn Store.grow(edit self) {
+  hint.no_inline()
+  var all = List.filled(@cell_of.size * page_size, u8(0))
+  all[..@bytes.size].copy_from(@bytes)
+  @bytes = all
+}
