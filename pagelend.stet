@@ -10,8 +10,9 @@ part routes, transfers
 
 import ./core/choice { Choice, remapped_pages }
 import ./core/costs
+import ./core/entries { Entries }
 import ./core/mapping { Mapping, MappingId }
-import ./core/memory { Memory, Page }
+import ./core/memory { Memory }
 import ./core/space { Space }
 import ./core/span { Span }
 
@@ -101,7 +102,7 @@ pub fn Machine.allocate(edit self, process: Process, size: Int) -> Buffer fails 
   id = @reuse_or_add(process, @ready_with_free_pages(process, page_count), page_count)
   edit held = mapping_in(edit @mappings, id)
   held.bytes = Span { start: 0, end: size }
-  held.table.take_pages(span.nothing, edit @memory, edit @work)
+  held.table.entries.take_pages(span.nothing, edit @memory, edit @work)
   @work.zeroed_bytes += page_count * page_size
   held.table.set_access(:read_write, edit @work)
   buffer_of(held)
@@ -127,11 +128,11 @@ pub fn Machine.scan<E>(self, process: Process, buffer: Buffer, visit: fn([u8]) f
     fails Refusal | E {
   if buffer.size == 0 and @spaces.has(process.id) { return }
   (id, bytes) = @locate(process, buffer)
-  pages = @mapping(id).table.pages
+  entries = @mapping(id).table.entries
   touched = bytes.touched(page_size)
   for index in touched.start..touched.end {
     piece = bytes.in_page(index)
-    visit(@memory.contents(pages[index])[piece.start..piece.end])
+    visit(@memory.contents(entries.page(index))[piece.start..piece.end])
   }
 }
 
@@ -150,7 +151,7 @@ pub fn Machine.write(edit self, process: Process, address: Int, contents: [u8]) 
   var done = 0
   for index in touched.start..touched.end {
     piece = bytes.in_page(index)
-    @memory.write(held.table.pages[index], piece.start, contents[done..done + piece.size()])
+    @memory.write(held.table.entries.page(index), piece.start, contents[done..done + piece.size()])
     done += piece.size()
   }
 }
@@ -162,9 +163,9 @@ fn Machine.locate(self, process: Process, buffer: Buffer) -> (MappingId, Span) f
   if buffer.size <= 0 { fail :bad_size }
   table = @mapping(id).table
   start = buffer.address - table.base
-  if buffer.size > table.pages.size * page_size - start { fail :unmapped }
+  if buffer.size > table.entries.size * page_size - start { fail :unmapped }
   bytes = Span { start, end: start + buffer.size }
-  if table.has_hole_in(bytes) { fail :unmapped }
+  if table.entries.has_hole_in(bytes.touched(page_size)) { fail :unmapped }
   (id, bytes)
 }
 
@@ -201,7 +202,10 @@ fn Machine.close(edit self, id: MappingId) {
 // Frees the pages of a mapping that nobody is using any more.
 fn Machine.retire(edit self, id: MappingId) {
   edit held = mapping_in(edit @mappings, id)
-  held.table.free_pages(held.foreign, edit @memory)
+  for own in held.foreign.gaps(held.table.entries.size) {
+    held.table.entries.free_pages(own, edit @memory)
+  }
+
   held.foreign = span.nothing
   held.lender = none
   @keep_or_remove(id)

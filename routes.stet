@@ -5,25 +5,32 @@ part of pagelend
 // are checked later. A ready mapping is named by its position in its process's list.
 
 // Finds a ready mapping that has shown these pages before, given which of them are whole.
-fn Machine.ready_with_pages(self, process: Process, pages: [Page], whole: Span) -> Size? {
+fn Machine.ready_with_pages(
+  self,
+  process: Process,
+  sent: Entries,
+  pages: Span,
+  whole: Span,
+) -> Size? {
   if whole.size() == 0 { return none }
-  @find_ready(process, pages.size, entries => entries[whole.start] == pages[whole.start])
+  page = sent.page(pages.start + whole.start)
+  @find_ready(process, pages.size(), entries => entries.page(whole.start) == page)
 }
 
 // Finds a ready mapping that can have its old pages back. It looks at the middle one, since the
 // pages at the ends of a borrower's mapping are free even while the lender has the rest.
 fn Machine.ready_with_free_pages(self, process: Process, page_count: Size) -> Size? {
-  @find_ready(process, page_count, entries => @memory.is_available(entries[page_count / 2]))
+  @find_ready(process, page_count, entries => @memory.is_available(entries.page(page_count / 2)))
 }
 
 fn Machine.find_ready(
   self,
   process: Process,
   page_count: Size,
-  suits: fn([Page]) -> Bool,
+  suits: fn(Entries) -> Bool,
 ) -> Size? {
   @spaces[process.id].ready.find_last_where(id => {
-    entries = @mapping(id).table.pages
+    entries = @mapping(id).table.entries
     entries.size == page_count and suits(entries)
   })
 }
@@ -32,11 +39,13 @@ fn Machine.edits_needed(
   self,
   process: Process,
   ready: Size?,
-  pages: [Page],
+  sent: Entries,
+  pages: Span,
   remapped: Span,
 ) -> Size {
-  position = ready else return pages.size
-  @mapping(@spaces[process.id].ready[position]).table.edits_needed(remapped, pages, @memory)
+  position = ready else return pages.size()
+  @mapping(@spaces[process.id].ready[position]).table.entries
+    .edits_needed(remapped, sent, pages.start, @memory)
 }
 
 fn Machine.reuse_or_add(edit self, process: Process, ready: Size?, page_count: Size) -> MappingId {

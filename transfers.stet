@@ -77,19 +77,19 @@ fn Machine.locate_source(self, from: Process, to: Process, buffer: Buffer) -> (M
 fn Machine.plan(self, source: MappingId, sent: Span, to: Process, only: Method?) -> Plan
     fails Refusal {
   touched = sent.touched(page_size)
-  pages = @mapping(source).table.pages[touched.start..touched.end]
+  entries = @mapping(source).table.entries
   bytes = sent.minus(touched.start * page_size)
   whole = bytes.whole_pages()
   if only == :remapping and whole.size() == 0 { fail :no_whole_page }
 
-  for_copy = @ready_with_free_pages(to, pages.size)
-  for_remap = @ready_with_pages(to, pages, whole)
+  for_copy = @ready_with_free_pages(to, touched.size())
+  for_remap = @ready_with_pages(to, entries, touched, whole)
   facts = Choice {
     bytes,
     free_pages: @memory.free_pages,
     only,
-    edits_to_copy: @edits_needed(to, for_copy, pages, span.nothing),
-    edits_to_remap: @edits_needed(to, for_remap, pages, whole),
+    edits_to_copy: @edits_needed(to, for_copy, entries, touched, span.nothing),
+    edits_to_remap: @edits_needed(to, for_remap, entries, touched, whole),
   }
 
   method = facts.cheapest(@costs) else fail :out_of_memory
@@ -107,8 +107,9 @@ fn Machine.deliver(edit self, source: MappingId, to: Process, plan: Plan) -> Map
   @note_route(source, target)
   remapped = remapped_pages(plan.method, plan.bytes)
   @mappings.edit_two(source, target, (edit sent, edit received) => {
-    pages = present(sent).table.pages[plan.pages.start..plan.pages.end]
-    present(edit received).receive(pages, plan.bytes, remapped, edit @memory, edit @work)
+    entries = present(sent).table.entries
+    present(edit received)
+      .receive(entries, plan.pages.start, plan.bytes, remapped, edit @memory, edit @work)
   })
 
   if plan.method == :remapping { @work.remaps += 1 }

@@ -20,16 +20,45 @@ pub fn Bits.remove(edit self, number: Size) {
   @words[number / 64] &= ~bit(number)
 }
 
+pub fn Bits.add_run(edit self, span: Span) {
+  each_word(span, (word, mask) => {
+    if @words[word] & mask != 0 { panic("none of a run that's added is in the set") }
+    @words[word] |= mask
+  })
+}
+
+pub fn Bits.remove_run(edit self, span: Span) {
+  each_word(span, (word, mask) => {
+    if @words[word] & mask != mask { panic("all of a run that's removed is in the set") }
+    @words[word] &= ~mask
+  })
+}
+
+// Returns the first number in a span that's in the set, or the span's end if none is.
+pub fn Bits.first_present(self, span: Span) -> Size { @first_set(span, word => word) }
+
 // Returns the first number in a span that isn't in the set, or the span's end if they all are.
-pub fn Bits.first_absent(self, span: Span) -> Size {
+pub fn Bits.first_absent(self, span: Span) -> Size { @first_set(span, word => ~word) }
+
+inline fn Bits.first_set(self, span: Span, wanted: fn(u64) -> u64) -> Size {
   var at = span.start
   while at < span.end {
-    found = ~@words[at / 64] >> (at % 64)
+    found = wanted(@words[at / 64]) >> (at % 64)
     if found != 0 { return min(at + found.trailing_zeros(), span.end) }
     at = next_word(at)
   }
 
   span.end
+}
+
+pub fn Bits.count(self, span: Span) -> Size {
+  var count = 0
+  each_word(span, (word, mask) => {
+    found = @words[word] & mask
+    if found != 0 { count += found.count_ones() }
+  })
+
+  count
 }
 
 // Removes the numbers in a span that are in the set, and calls visit with each.

@@ -1,4 +1,5 @@
 // The machine's physical memory, and which of its pages are free.
+import ./bits { Bits }
 import ./costs { Work }
 import ./span { Span, page_size }
 import ./store { Store }
@@ -12,55 +13,61 @@ pub const max_pages = 0xffff_ffff
 
 pub type Memory {
   store: Store,
-  is_free: List<Bool>,
+  pages: Size,  // This includes page 0.
+  taken: Bits,
   pub readonly free_pages: Size,
-  next_search: Size,
+  next_search: Size = 0,
 }
-  claim @free_pages == @is_free.count(is_free => is_free)
-  claim @is_free.size > 0 and not @is_free[no_page]
 
 pub fn Memory.new(pages: Size) -> Memory {
   require pages <= max_pages
 
-  var is_free = List.filled(pages + 1, true)
-  is_free[no_page] = false
-  Memory { store: Store.new(pages + 1), is_free, free_pages: pages, next_search: 0 }
+  var taken = Bits.new(pages + 1)
+  taken.add(no_page)
+  Memory { store: Store.new(pages + 1), pages: pages + 1, taken, free_pages: pages }
 }
 
-pub fn Memory.is_available(self, page: Page) -> Bool { @is_free[page] }
+pub fn Memory.is_available(self, page: Page) -> Bool { not @taken.has(page) }
 
-// Takes a particular page. Like every free page, it's all zeros.
-pub fn Memory.take_page(edit self, page: Page) {
-  require @is_available(page)
+pub fn Memory.count_taken(self, pages: Span) -> Size { @taken.count(pages) }
 
-  @is_free[page] = false
-  @free_pages -= 1
+// Returns the first run of free pages among some, which is empty and at their end if there's none.
+pub fn Memory.first_free(self, pages: Span) -> Span {
+  start = @taken.first_absent(pages)
+  Span { start, end: @taken.first_present(Span { start, end: pages.end }) }
 }
 
-// Takes some free page. The search goes round memory, so a page that was just freed is left alone
-// for as long as possible, and a mapping that's kept ready can usually have its old pages back.
-pub fn Memory.take_any(edit self) -> Page {
-  require @free_pages > 0
-  claim (old self).is_available(result) and result != no_page
-  claim every page in 0..@is_free.size { @is_free[page] == (old @is_free[page] and page != result) }
+// Takes particular pages. Like every free page, they're all zeros.
+pub fn Memory.take_pages(edit self, pages: Span) {
+  @taken.add_run(pages)
+  @free_pages -= pages.size()
+}
 
-  page = if @is_free[@next_search..].find(true) is some(skipped) {
-    @next_search + skipped
-  } else {
-    @is_free.find(true) else panic("free_pages counts the free pages")
+// Takes a run of free pages, which may be shorter than was wanted. The search goes round memory, so
+// a page that was just freed is left alone for as long as possible, and a mapping that's kept ready
+// can usually have its old pages back.
+pub fn Memory.take_any(edit self, wanted: Size) -> Span {
+  require @free_pages > 0, wanted > 0
+
+  var start = @taken.first_absent(Span { start: @next_search, end: @pages })
+  if start == @pages { start = @taken.first_absent(Span { start: 0, end: @pages }) }
+  if start == @pages { panic("free_pages counts the free pages") }
+  found = Span {
+    start,
+    end: @taken.first_present(Span { start, end: min(start + wanted, @pages) }),
   }
 
-  @take_page(Page(page))
-  @next_search = page + 1
-  Page(page)
+  @take_pages(found)
+  @next_search = found.end
+  found
 }
 
-pub fn Memory.free(edit self, page: Page) {
-  require page != no_page, not @is_available(page)
+pub fn Memory.free(edit self, pages: Span) {
+  require pages.start != no_page
 
-  @store.clear(Span { start: page, end: Int(page) + 1 })
-  @is_free[page] = true
-  @free_pages += 1
+  @taken.remove_run(pages)
+  @store.clear(pages)
+  @free_pages += pages.size()
 }
 
 pub fn Memory.contents(self, page: Page) -> [u8] { @store.contents(page) }

@@ -19,6 +19,8 @@ pub fn Span.overlaps(self, other: Span) -> Bool {
   max(@start, other.start) < min(@end, other.end)
 }
 
+pub fn Span.plus(self, amount: Size) -> Span { Span { start: @start + amount, end: @end + amount } }
+
 pub fn Span.minus(self, amount: Size) -> Span {
   require amount <= @start
 

@@ -8,7 +8,7 @@ import ./bits { Bits }
 import ./span { Span, page_size }
 
 // The number of a physical page.
-pub type Page = u32
+pub type Page = Size
 
 type Cell = u32
 

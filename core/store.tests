@@ -15,8 +15,8 @@ test "a cell that's used again shows nothing of its last page" {
 test "every page can be written, and keeps its bytes as the store grows" {
   pages = each(2, first_cells, first_cells + 1, 320)
   var store = Store.new(pages)
-  for page in 1..pages { store.write(Page(page), 4094, u16(page).le_bytes()) }
-  for page in 0..pages { expect store.contents(Page(page)).le16(4094) == u16(page) }
+  for page in 1..pages { store.write(page, 4094, u16(page).le_bytes()) }
+  for page in 0..pages { expect store.contents(page).le16(4094) == u16(page) }
 }
 
 type Offset = Int where 0 <= it < page_size
@@ -29,7 +29,7 @@ test "a copy brings just the part that it's asked for, and changes no other page
   var store = Store.new(4)
   for page in 1..4 {
     filled = between(ends[page - 1], ends[page])
-    store.write(Page(page), filled.start, List.filled(filled.size(), u8(page)))
+    store.write(page, filled.start, List.filled(filled.size(), u8(page)))
   }
 
   store.clear(Span { start: 2, end: 3 })
@@ -38,7 +38,5 @@ test "a copy brings just the part that it's asked for, and changes no other page
   store.copy_part(1, 2, part)
   expect store.contents(2)
     == List.filled_by(page_size, at => if part.has(at) { before.contents(1)[at] } else { 0 })
-  for page in [0, 1, 3] {
-    expect store.contents(Page(page)) == before.contents(Page(page))
-  }
+  for page in [0, 1, 3] { expect store.contents(page) == before.contents(page) }
 }

@@ -1,0 +1,204 @@
+// The page entries of one buffer, each of which says where a page is in physical memory.
+//
+// Entries that name consecutive pages are kept together as a run, so a frame of thousands of pages
+// is usually checked or changed in a step or two. Work is still counted for each entry.
+import ./costs { Work }
+import ./memory { Memory, Page, no_page }
+import ./span { Span }
+
+// The entries from start up to end. The first of them names `page`, unless that's no_page, and then
+// they're a hole.
+data Run { start: u32, end: u32, page: u32 }
+
+fn Run.page_at(self, entry: Size) -> Page {
+  if @page == no_page { no_page } else { entry - @start + @page }
+}
+
+pub type Entries {
+  pub readonly size: Size,
+  runs: List<Run>,          // They're in order, and cover every entry.
+  has_holes: Bool = false,  // This saves searching the runs of most tables.
+}
+
+// Makes entries that map nothing. They can't be used until they've had remap and take_pages.
+pub fn Entries.new(size: Size) -> Entries {
+  require size > 0
+
+  Entries { size, runs: [Run { start: 0, end: u32(size), page: u32(no_page) }] }
+}
+
+pub fn Entries.page(self, entry: Size) -> Page { @runs[@run_at(entry)].page_at(entry) }
+
+// Cuts a span of entries where its runs end, and calls visit with each part and its first page.
+pub inline fn Entries.each_run<E>(self, span: Span, visit: fn(Span, Page) fails E) fails E {
+  if span.size() == 0 { return }
+  var position = @run_at(span.start), start = span.start
+  loop {
+    run = @runs[position]
+    end = min(span.end, run.end)
+    visit(Span { start, end }, run.page_at(start))
+    if end == span.end { return }
+    position += 1
+    start = end
+  }
+}
+
+// Whether the page of any of these entries has been given away.
+pub fn Entries.has_hole_in(self, span: Span) -> Bool {
+  var has_hole = false
+  if @has_holes {
+    @each_run(span, (_, page) => { has_hole = has_hole or page == no_page })
+  }
+
+  has_hole
+}
+
+// Returns how many entries would change in a call of remap and then of take_pages.
+pub fn Entries.edits_needed(
+  self,
+  remapped: Span,
+  sent: Entries,
+  first: Size,
+  memory: Memory,
+) -> Size {
+  @differences(remapped, sent, first) + @missing_pages(remapped, memory)
+}
+
+// Points some entries at the sender's pages, which are counted from its entry `first`. Those that
+// already name the right page aren't edits.
+pub fn Entries.remap(edit self, remapped: Span, sent: Entries, first: Size, edit work: Work) {
+  edits = @differences(remapped, sent, first)
+  if edits == 0 { return }
+  @replace(remapped, (edit runs) => {
+    sent.each_run(remapped.plus(first), (part, page) => append(edit runs, part.minus(first), page))
+  })
+
+  work.page_edits += edits
+}
+
+// Gives a free page of its own to each entry that isn't one of the remapped ones. An entry keeps
+// the page that it names if that's free, and all of those are taken first so that none is lost to
+// another entry.
+pub fn Entries.take_pages(edit self, remapped: Span, edit memory: Memory, edit work: Work) {
+  @has_holes = false
+  missing = @missing_pages(remapped, memory)
+  if missing == 0 {
+    for gap in remapped.gaps(@size) {
+      @each_run(gap, (part, page) => memory.take_pages(pages_from(page, part)))
+    }
+
+    return
+  }
+
+  [before, after] = remapped.gaps(@size)
+  var kept = List<Run>()
+  @each_run(before, (part, page) => keep_if_free(edit kept, part, page, edit memory))
+  @each_run(remapped, (part, page) => append(edit kept, part, page))
+  @each_run(after, (part, page) => keep_if_free(edit kept, part, page, edit memory))
+
+  @runs.clear()
+  for run in kept {
+    var start: Size = run.start
+    while start < run.end {
+      left = Span { start, end: run.end }
+      pages = if run.page == no_page {
+        memory.take_any(left.size())
+      } else {
+        pages_from(run.page, left)
+      }
+
+      append(edit @runs, Span { start, end: start + pages.size() }, pages.start)
+      start += pages.size()
+    }
+  }
+
+  work.page_edits += missing
+}
+
+// Leaves a hole where some pages were, and doesn't free them.
+pub fn Entries.unmap(edit self, span: Span, edit work: Work) {
+  if span.size() == 0 { return }
+  @replace(span, (edit runs) => append(edit runs, span, no_page))
+  @has_holes = true
+  work.page_edits += span.size()
+}
+
+// Frees the pages that some entries name, and leaves the entries as they are.
+pub fn Entries.free_pages(self, span: Span, edit memory: Memory) {
+  @each_run(span, (part, page) => {
+    if page != no_page { memory.free(pages_from(page, part)) }
+  })
+}
+
+fn Entries.run_at(self, entry: Size) -> Size {
+  if @runs.size > 8 { return @runs.partition_point(run => run.end <= entry) }
+  var position = 0
+  while @runs[position].end <= entry { position += 1 }
+  position
+}
+
+fn Entries.differences(self, remapped: Span, sent: Entries, first: Size) -> Size {
+  var count = 0
+  sent.each_run(remapped.plus(first), (theirs, their_page) => {
+    @each_run(theirs.minus(first), (part, page) => {
+      if page != their_page + (first + part.start - theirs.start) { count += part.size() }
+    })
+  })
+
+  count
+}
+
+// Counts the entries, apart from the remapped ones, that don't name a free page.
+fn Entries.missing_pages(self, remapped: Span, memory: Memory) -> Size {
+  var count = 0
+  for gap in remapped.gaps(@size) {
+    @each_run(gap, (part, page) => {
+      count += if page == no_page {
+        part.size()
+      } else {
+        memory.count_taken(pages_from(page, part))
+      }
+    })
+  }
+
+  count
+}
+
+// Replaces a span of entries with those that `add` appends. The runs on each side are rebuilt too,
+// so that they join the new ones if they can.
+fn Entries.replace(edit self, span: Span, add: fn(edit List<Run>)) {
+  first = @run_at(max(span.start - 1, 0))
+  last = @run_at(min(span.end, @size - 1))
+  var runs = List<Run>()
+  append(edit runs, Span { start: @runs[first].start, end: span.start }, @runs[first].page)
+  add(edit runs)
+  append(edit runs, Span { start: span.end, end: @runs[last].end }, @runs[last].page_at(span.end))
+  @runs.replace_range(first, last + 1, runs)
+}
+
+// Appends some entries, with a hole for each page that's in use. It takes the other pages.
+fn keep_if_free(edit runs: List<Run>, span: Span, page: Page, edit memory: Memory) {
+  if page == no_page { return append(edit runs, span, no_page) }
+  var left = pages_from(page, span)
+  while left.size() > 0 {
+    free = memory.first_free(left)
+    memory.take_pages(free)
+    in_use = Span { start: left.start, end: free.start }
+    append(edit runs, in_use.plus(span.start).minus(page), no_page)
+    append(edit runs, free.plus(span.start).minus(page), free.start)
+    left = Span { start: free.end, end: left.end }
+  }
+}
+
+// Adds the next entries to a list of runs, and joins them to the last run if they carry it on.
+fn append(edit runs: List<Run>, span: Span, page: Page) {
+  if span.size() == 0 { return }
+  if edit runs.last() is some(last) and last.page_at(span.start) == page {
+    last.end = u32(span.end)
+  } else {
+    runs.push(Run { start: u32(span.start), end: u32(span.end), page: u32(page) })
+  }
+}
+
+// Returns the pages that the entries of one run name, given the first.
+fn pages_from(page: Page, span: Span) -> Span { Span { start: page, end: page + span.size() } }
