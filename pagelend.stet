@@ -8,6 +8,7 @@ pub module
 
 part routes, transfers
 
+import ./core/access
 import ./core/choice { Choice, remapped_pages }
 import ./core/costs
 import ./core/entries { Entries }
@@ -118,9 +119,9 @@ pub fn Machine.release(edit self, process: Process, buffer: Buffer) fails Refusa
 
 // Returns a copy of the bytes at some addresses.
 pub fn Machine.read(self, process: Process, buffer: Buffer) -> List<u8> fails Refusal {
-  var contents = List<u8>()
-  @scan(process, buffer, piece => contents.extend(piece))
-  contents
+  if buffer.size == 0 and @spaces.has(process.id) { return [] }
+  (id, bytes) = @locate(process, buffer)
+  access.read(@mapping(id).table.entries, bytes, @memory)
 }
 
 // Reads without copying, by calling visit with the bytes in each page, in order.
@@ -128,12 +129,7 @@ pub fn Machine.scan<E>(self, process: Process, buffer: Buffer, visit: fn([u8]) f
     fails Refusal | E {
   if buffer.size == 0 and @spaces.has(process.id) { return }
   (id, bytes) = @locate(process, buffer)
-  entries = @mapping(id).table.entries
-  touched = bytes.touched(page_size)
-  for index in touched.start..touched.end {
-    piece = bytes.in_page(index)
-    visit(@memory.contents(entries.page(index))[piece.start..piece.end])
-  }
+  access.scan(@mapping(id).table.entries, bytes, @memory, visit)
 }
 
 pub fn Machine.write(edit self, process: Process, address: Int, contents: [u8]) fails Refusal {
@@ -147,13 +143,7 @@ pub fn Machine.write(edit self, process: Process, address: Int, contents: [u8]) 
     if held.has_lent(bytes) { fail :lent }
   }
 
-  touched = bytes.touched(page_size)
-  var done = 0
-  for index in touched.start..touched.end {
-    piece = bytes.in_page(index)
-    @memory.write(held.table.entries.page(index), piece.start, contents[done..done + piece.size()])
-    done += piece.size()
-  }
+  access.write(held.table.entries, bytes, contents, edit @memory)
 }
 
 // Finds the mapping that has some addresses, and their offsets from its base. As with real

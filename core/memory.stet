@@ -76,6 +76,14 @@ pub fn Memory.write(edit self, page: Page, offset: Size, contents: [u8]) {
   @store.write(page, offset, contents)
 }
 
+pub fn Memory.write_run(edit self, first: Page, offset: Size, contents: [u8]) {
+  @store.write_run(first, offset, contents)
+}
+
+pub inline fn Memory.read_run(self, first: Page, offset: Size, size: Size, visit: fn([u8])) {
+  @store.read_run(first, offset, size, visit)
+}
+
 // Copies part of one page to the same place in another that was just taken.
 pub fn Memory.copy_part(edit self, from: Page, to: Page, part: Span, edit work: Work) {
   @store.copy_part(from, to, part)

@@ -17,6 +17,10 @@ const blank: Cell = 0
 // The runtime puts a large list in huge pages, so a store that needs few cells keeps a small one.
 const first_cells = 256
 
+// A copy of this many bytes is worth sharing among the cores, in chunks of the second size.
+pub const parallel_bytes = 256 << 10
+pub const chunk_bytes = 64 << 10
+
 // The offsets in a cell outside which it's all zeros.
 data Written { start: u16 = 0, end: u16 = 0 }
 
@@ -49,6 +53,50 @@ pub fn Store.write(edit self, page: Page, offset: Size, contents: [u8]) {
 
   start = @prepare(page, Span { start: offset, end: offset + contents.size }) + offset
   @bytes[start..start + contents.size].copy_from(contents)
+}
+
+// Writes to consecutive pages, starting at an offset in the first.
+pub fn Store.write_run(edit self, first: Page, offset: Size, contents: [u8]) {
+  require offset < page_size
+
+  // Pages that were first written together usually have consecutive cells, and get a single copy.
+  all = Span { start: offset, end: offset + contents.size }
+  var done = 0, prepared = 0, target = 0
+  for number in 0..all.touched(page_size).end {
+    part = all.in_page(number)
+    start = @prepare(first + number, part) + part.start
+    if start != target + prepared {
+      copy_bytes(edit @bytes[target..target + prepared], contents[done..done + prepared])
+      (done, prepared, target) = (done + prepared, 0, start)
+    }
+
+    prepared += part.size()
+  }
+
+  copy_bytes(edit @bytes[target..target + prepared], contents[done..])
+}
+
+fn copy_bytes(edit to: [u8], from: [u8]) {
+  if from.size < parallel_bytes { return to.copy_from(from) }
+  to.parallel_chunks(chunk_bytes, (at, edit chunk) => chunk.copy_from(from[at..at + chunk.size]))
+}
+
+// Reads from consecutive pages, by calling visit with as many bytes at a time as are together.
+pub inline fn Store.read_run(self, first: Page, offset: Size, size: Size, visit: fn([u8])) {
+  all = Span { start: offset, end: offset + size }
+  var start = Int(@cell_of[first]) * page_size + offset, end = start
+  for number in 0..all.touched(page_size).end {
+    part = all.in_page(number)
+    next = Int(@cell_of[first + number]) * page_size + part.start
+    if next != end {
+      visit(@bytes[start..end])
+      start = next
+    }
+
+    end = next + part.size()
+  }
+
+  visit(@bytes[start..end])
 }
 
 // Copies part of one page to the same place in another, which has been cleared.

@@ -89,3 +89,16 @@ test "a process that has exited can do nothing" {
   expect machine.allocate(capture, 1) fails :exited
   expect machine.exit(capture) fails :exited
 }
+
+test "a large write is read back whole, wherever its pages and their earlier writes are" {
+  var machine = Machine.new(200)
+  capture = machine.spawn()
+  small = List.filled_by(20, _ => machine.allocate(capture, 4096))
+  for number in 0..20 by 2 { machine.release(capture, small[number]) }
+  buffer = machine.allocate(capture, 190 * 4096)
+  for page in [150, 3, 90] { machine.write(capture, buffer.address + page * 4096, [7]) }
+
+  machine.write(capture, buffer.address + 5000, pattern(760_000, 0))
+  expect machine.read(capture, buffer) == zeros(5000) + pattern(760_000, 0) + zeros(13_240)
+  expect machine.read(capture, buffer.part(5001, 300_000)) == pattern(300_000, 1)
+}
