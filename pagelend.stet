@@ -14,6 +14,7 @@ import ./core/costs
 import ./core/entries { Entries }
 import ./core/mapping { Mapping, MappingId }
 import ./core/memory { Memory }
+import ./core/ready { Seat }
 import ./core/space { Space }
 import ./core/span { Span }
 
@@ -87,10 +88,10 @@ pub fn Machine.spawn(edit self) -> Process {
 
 // Ends a process, and releases every buffer that it holds.
 pub fn Machine.exit(edit self, process: Process) fails Refusal {
-  exited = @spaces.swap_remove(process.id) else fail :exited
+  var exited = @spaces.swap_remove(process.id) else fail :exited
   open = exited.mappings().filter(id => @mapping(id).is_open())
   for id in open { @close(id) }
-  for id in exited.ready { @remove_mapping(id) }
+  while exited.ready.size > 0 { @remove_mapping(exited.ready.remove(exited.ready.oldest())) }
 }
 
 // Gives a process a buffer of zeros, which starts at the start of a page.

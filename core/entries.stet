@@ -14,8 +14,13 @@ fn Run.page_at(self, entry: Size) -> Page {
   if @page == no_page { no_page } else { entry - @start + @page }
 }
 
+// All that a search for a ready mapping looks at. A buffer's first whole page is its first or
+// second.
+pub data Landmarks { page_count: u32 = 0, first_pages: [u32; 2] = [0, 0], middle_page: u32 = 0 }
+
 pub type Entries {
   pub readonly size: Size,
+  pub readonly landmarks: Landmarks = Landmarks {},
   runs: List<Run>,          // They're in order, and cover every entry.
   has_holes: Bool = false,  // This saves searching the runs of most tables.
 }
@@ -112,6 +117,7 @@ pub fn Entries.take_pages(edit self, remapped: Span, edit memory: Memory, edit w
     }
   }
 
+  @update_landmarks()
   work.page_edits += missing
 }
 
@@ -174,6 +180,15 @@ fn Entries.replace(edit self, span: Span, add: fn(edit List<Run>)) {
   add(edit runs)
   append(edit runs, Span { start: span.end, end: @runs[last].end }, @runs[last].page_at(span.end))
   @runs.replace_range(first, last + 1, runs)
+  @update_landmarks()
+}
+
+fn Entries.update_landmarks(edit self) {
+  @landmarks = Landmarks {
+    page_count: u32(@size),
+    first_pages: [u32(@page(0)), u32(@page(min(1, @size - 1)))],
+    middle_page: u32(@page(@size / 2)),
+  }
 }
 
 // Appends some entries, with a hole for each page that's in use. It takes the other pages.

@@ -1,6 +1,7 @@
 // A process's address space.
 import ./mapping { MappingId }
 import ./page_table { PageTable, directory_entry_bytes }
+import ./ready { Ready }
 import ./span { Span }
 
 // Which mappings are kept ready. Either limit can be 0, to keep none.
@@ -16,8 +17,8 @@ pub type Space {
   // The mapping that each directory entry belongs to.
   slots: Map<Int, MappingId> = Map(),
   next_slot: Size = 1,
-  recent_senders: Deque<Int> = Deque(),      // The latest is first.
-  pub readonly ready: List<MappingId> = [],  // The latest is last.
+  recent_senders: Deque<Int> = Deque(),  // The latest is first.
+  pub ready: Ready = Ready(),
 }
 
 pub fn Space.new() -> Space { Space {} }
@@ -49,11 +50,3 @@ pub fn Space.note_sender(edit self, sender: Int, routes: Routes) -> Bool {
   if @recent_senders.size > routes.history { @recent_senders.pop_back() }
   is_busy
 }
-
-// Keeps a mapping ready, and returns the one to drop if there are now too many.
-pub fn Space.keep_ready(edit self, id: MappingId, routes: Routes) -> MappingId? {
-  @ready.push(id)
-  if @ready.size > routes.max_ready { @ready.remove(0) } else { none }
-}
-
-pub fn Space.take_ready(edit self, position: Size) -> MappingId { @ready.remove(position) }
