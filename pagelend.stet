@@ -8,6 +8,7 @@ pub module
 
 part routes, transfers
 
+import hint
 import ./core/access
 import ./core/choice { Choice, remapped_pages }
 import ./core/costs
@@ -15,7 +16,9 @@ import ./core/entries { Entries }
 import ./core/mapping { Mapping, MappingId }
 import ./core/memory { Memory }
 import ./core/ready { Seat }
-import ./core/space { Space }
+import ./core/page_table { Access, directory_entry_bytes }
+import ./core/space { SpaceId }
+import ./core/spaces { Spaces }
 import ./core/span { Span }
 
 pub const page_size = span.page_size
@@ -27,7 +30,7 @@ pub type Work = costs.Work
 pub type PageCount = Int where 0 <= it <= memory.max_pages
 
 // Names a process of the machine that spawned it. It's never used again for another.
-pub type Process { id: Int }
+pub type Process { id: SpaceId }
 
 Process is Equal
 
@@ -62,11 +65,21 @@ pub type Machine {
   pub costs: Costs,                   // This may be changed at any time.
   routes: Routes,
   memory: Memory,
-  spaces: Map<Int, Space> = Map(),
-  next_process: Int = 1,
+  spaces: Spaces = Spaces(),
   mappings: List<Mapping?> = [],
   vacant_ids: List<MappingId> = [],
+  // The mapping that an address was in lately, by a hash. It's only a guess, and is always checked.
+  guesses: List<MappingId> = List.filled(guess_count, 0),
 }
+
+const guess_count = 512
+
+fn guess_for(process: SpaceId, slot: Int) -> Size {
+  Int((u64.wrap(process.serial) *% 157 +% u64.wrap(slot)) % guess_count)
+}
+
+// Returns the number of the directory entry that an address comes under.
+fn slot_of(address: Int) -> Int { address.floor_div(directory_entry_bytes) }
 
 pub fn Machine.new(
   pages: PageCount,
@@ -79,16 +92,12 @@ pub fn Machine.new(
 pub fn Machine.free_pages(self) -> Size { @memory.free_pages }
 
 // Starts a process, whose address space is empty.
-pub fn Machine.spawn(edit self) -> Process {
-  id = @next_process
-  @next_process += 1
-  @spaces[id] = Space()
-  Process { id }
-}
+pub fn Machine.spawn(edit self) -> Process { Process { id: @spaces.add() } }
 
 // Ends a process, and releases every buffer that it holds.
 pub fn Machine.exit(edit self, process: Process) fails Refusal {
-  var exited = @spaces.swap_remove(process.id) else fail :exited
+  if not @spaces.has(process.id) { fail :exited }
+  var exited = @spaces.remove(process.id)
   open = exited.mappings().filter(id => @mapping(id).is_open())
   for id in open { @close(id) }
   while exited.ready.size > 0 { @remove_mapping(exited.ready.remove(exited.ready.oldest())) }
@@ -106,8 +115,7 @@ pub fn Machine.allocate(edit self, process: Process, size: Int) -> Buffer fails 
   held.bytes = Span { start: 0, end: size }
   held.table.entries.take_pages(span.nothing, edit @memory, edit @work)
   @work.zeroed_bytes += page_count * page_size
-  held.table.set_access(:read_write, edit @work)
-  buffer_of(held)
+  @open(id, :read_write)
 }
 
 // Returns a borrowed buffer, or frees one that the process owns. If any of it is on loan, the
@@ -136,6 +144,7 @@ pub fn Machine.scan<E>(self, process: Process, buffer: Buffer, visit: fn([u8]) f
 pub fn Machine.write(edit self, process: Process, address: Int, contents: [u8]) fails Refusal {
   if contents.is_empty() and @spaces.has(process.id) { return }
   (id, bytes) = @locate(process, Buffer { address, size: contents.size })
+  @guesses[guess_for(process.id, slot_of(address))] = id
   held = mapping_in(@mappings, id)
   if not held.table.is_writable(bytes) {
     // This is the fault handler. A loan protects whole directory entries, so the handler lets a
@@ -160,19 +169,40 @@ fn Machine.locate(self, process: Process, buffer: Buffer) -> (MappingId, Span) f
   (id, bytes)
 }
 
-fn Machine.open_mapping_at(self, process: Process, address: Int) -> MappingId fails Refusal {
-  addresses = @spaces.get(process.id) else fail :exited
-  id = addresses.mapping_at(address) else fail :unmapped
+inline fn Machine.open_mapping_at(self, process: Process, address: Int) -> MappingId fails Refusal {
+  slot = slot_of(address)
+  guess = @guesses[guess_for(process.id, slot)]
+  if guess < @mappings.size
+      and @mappings[guess] is some(held)
+      and held.is_open_at(process.id, slot) {
+    return guess
+  }
+
+  @look_up(process, slot)
+}
+
+fn Machine.look_up(self, process: Process, slot: Int) -> MappingId fails Refusal {
+  hint.no_inline()
+  if not @spaces.has(process.id) { fail :exited }
+  id = @spaces.at(process.id).mapping_at(slot) else fail :unmapped
   if not @mapping(id).is_open() { fail :unmapped }
   id
+}
+
+// Lets a process use a mapping, and returns the buffer that it has there.
+fn Machine.open(edit self, id: MappingId, allowed: Access) -> Buffer {
+  edit held = mapping_in(edit @mappings, id)
+  held.table.set_access(allowed, edit @work)
+  @guesses[guess_for(held.owner, held.table.slots().start)] = id
+  buffer_of(held)
 }
 
 // Adds a mapping that's closed, and has no pages yet.
 fn Machine.add_mapping(edit self, process: Process, page_count: Size) -> MappingId {
   id = @vacant_ids.pop() else @mappings.size
   if id == @mappings.size { @mappings.push(none) }
-  table = @spaces[process.id].add_table(id, page_count)
-  @mappings[id] = Mapping { process: process.id, table, bytes: span.nothing }
+  table = @spaces.at(process.id).add_table(id, page_count)
+  @mappings[id] = Mapping { owner: process.id, table, bytes: span.nothing }
   id
 }
 
@@ -205,8 +235,8 @@ fn Machine.retire(edit self, id: MappingId) {
 fn Machine.remove_mapping(edit self, id: MappingId) {
   held = @mapping(id)
   slots = held.table.slots()
-  process = held.process
-  if edit @spaces.get(process) is some(addresses) { addresses.remove_slots(slots) }
+  owner = held.owner
+  if @spaces.has(owner) { @spaces.at(owner).remove_slots(slots) }
   @mappings[id] = none
   @vacant_ids.push(id)
 }

@@ -11,7 +11,7 @@ test "a long run with a turnover of processes leaves no tables behind" {
     _ = machine.lend(capture, preview, frame)
     machine.release(capture, frame)
     machine.exit(preview)
-    expect machine.mappings.size <= 8 and machine.spaces[capture.id].mappings().size <= 4
+    expect machine.mappings.size <= 8 and machine.spaces.at(capture.id).mappings().size <= 4
   }
 
   machine.exit(capture)

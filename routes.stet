@@ -14,13 +14,13 @@ fn Machine.ready_with_pages(
 ) -> Seat? {
   if whole.size() == 0 { return none }
   page = sent.page(pages.start + whole.start)
-  @spaces[process.id].ready.find(pages.size(), marks => marks.first_pages[whole.start] == page)
+  @spaces.at(process.id).ready.find(pages.size(), marks => marks.first_pages[whole.start] == page)
 }
 
 // Finds a ready mapping that can have its old pages back. It looks at the middle one, since the
 // pages at the ends of a borrower's mapping are free even while the lender has the rest.
 fn Machine.ready_with_free_pages(self, process: Process, page_count: Size) -> Seat? {
-  @spaces[process.id].ready.find(page_count, marks => @memory.is_available(marks.middle_page))
+  @spaces.at(process.id).ready.find(page_count, marks => @memory.is_available(marks.middle_page))
 }
 
 fn Machine.edits_needed(
@@ -32,27 +32,27 @@ fn Machine.edits_needed(
   remapped: Span,
 ) -> Size {
   seat = ready else return pages.size()
-  @mapping(@spaces[process.id].ready.id(seat)).table.entries
+  @mapping(@spaces.at(process.id).ready.id(seat)).table.entries
     .edits_needed(remapped, sent, pages.start, @memory)
 }
 
 fn Machine.reuse_or_add(edit self, process: Process, ready: Seat?, page_count: Size) -> MappingId {
   seat = ready else return @add_mapping(process, page_count)
-  @spaces[process.id].ready.remove(seat)
+  @spaces.at(process.id).ready.remove(seat)
 }
 
 // The sender's mapping is kept too, for when it gets the buffer back or allocates the next one.
 fn Machine.note_route(edit self, source: MappingId, target: MappingId) {
-  sender = @mapping(source).process
-  receiver = @mapping(target).process
-  if not @spaces[receiver].note_sender(sender, @routes) { return }
+  sender = @mapping(source).owner
+  receiver = @mapping(target).owner
+  if not @spaces.at(receiver).note_sender(sender.serial, @routes) { return }
   for id in [source, target] { mapping_in(edit @mappings, id).is_on_busy_route = true }
 }
 
 fn Machine.keep_or_remove(edit self, id: MappingId) {
-  process = @mapping(id).process
+  process = @mapping(id).owner
   if not @mapping(id).is_on_busy_route or not @spaces.has(process) { return @remove_mapping(id) }
-  edit ready = @spaces[process].ready
+  edit ready = @spaces.at(process).ready
   ready.add(id, mapping_in(@mappings, id).table.entries.landmarks)
   if ready.size > @routes.max_ready { @remove_mapping(ready.remove(ready.oldest())) }
 }

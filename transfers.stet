@@ -32,8 +32,8 @@ pub fn Machine.lend(
   edit received = mapping_in(edit @mappings, target)
   received.lender = source
   received.foreign = remapped_pages(plan.method, plan.bytes)
-  received.table.set_access(:read_only, edit @work)
-  Transfer { buffer: buffer_of(received), method: plan.method, work: @work.since(before) }
+  shown = @open(target, :read_only)
+  Transfer { buffer: shown, method: plan.method, work: @work.since(before) }
 }
 
 // Makes another process the owner of some bytes, which mustn't be borrowed or on loan. If they're a
@@ -61,9 +61,8 @@ pub fn Machine.give(
     sent.cut_out(bytes, plan.method == :copying, edit @memory, edit @work)
   }
 
-  edit received = mapping_in(edit @mappings, target)
-  received.table.set_access(:read_write, edit @work)
-  Transfer { buffer: buffer_of(received), method: plan.method, work: @work.since(before) }
+  given = @open(target, :read_write)
+  Transfer { buffer: given, method: plan.method, work: @work.since(before) }
 }
 
 fn Machine.locate_source(self, from: Process, to: Process, buffer: Buffer) -> (MappingId, Span)

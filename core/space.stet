@@ -13,15 +13,25 @@ pub data Routes {
   max_ready: Size = 64,
 }
 
+// A position may be used again for a later process, but a serial number never is.
+pub data SpaceId { serial: Int, position: Size }
+
+pub const no_serial = 0
+
+// A sender, and how many transfers the receiver had had by the end of a streak from that sender.
+data Streak { sender: Int = no_serial, transfers: Int = 0 }
+
 pub type Space {
+  pub readonly serial: Int,
   // The mapping that each directory entry belongs to.
   slots: Map<Int, MappingId> = Map(),
   next_slot: Size = 1,
-  recent_senders: Deque<Int> = Deque(),  // The latest is first.
+  streak: Streak = Streak {},
+  earlier_streaks: Deque<Streak> = Deque(),  // The latest is first.
   pub ready: Ready = Ready(),
 }
 
-pub fn Space.new() -> Space { Space {} }
+pub fn Space.new(serial: Int) -> Space { Space { serial } }
 
 // Makes a table at addresses that haven't been used before. A gap is left after it, so no read or
 // write can run from one buffer into another.
@@ -37,16 +47,30 @@ pub fn Space.remove_slots(edit self, slots: Span) {
   for slot in slots.start..slots.end { @slots.swap_remove(slot) }
 }
 
-pub fn Space.mapping_at(self, address: Int) -> MappingId? {
-  @slots.get(address.floor_div(directory_entry_bytes))
-}
+pub fn Space.mapping_at(self, slot: Int) -> MappingId? { @slots.get(slot) }
 
 pub fn Space.mappings(self) -> Set<MappingId> { Set.of(@slots.values()) }
 
 // Notes a transfer to this process, and returns whether it came along a busy route.
 pub fn Space.note_sender(edit self, sender: Int, routes: Routes) -> Bool {
-  is_busy = @recent_senders.has(sender)
-  @recent_senders.push_front(sender)
-  if @recent_senders.size > routes.history { @recent_senders.pop_back() }
+  is_busy = if sender == @streak.sender {
+    routes.history > 0
+  } else {
+    @start_streak(sender, routes)
+  }
+
+  @streak.transfers += 1
   is_busy
+}
+
+// Returns whether the new sender has an earlier streak that's recent enough to count.
+fn Space.start_streak(edit self, sender: Int, routes: Routes) -> Bool {
+  if @streak.sender != no_serial { @earlier_streaks.push_front(@streak) }
+  @streak.sender = sender
+  forgotten = @streak.transfers - routes.history
+  while @earlier_streaks.last() is some(oldest) and oldest.transfers <= forgotten {
+    @earlier_streaks.pop_back()
+  }
+
+  @earlier_streaks.any(streak => streak.sender == sender)
 }

@@ -1,4 +1,4 @@
-import pagelend { Buffer, Machine }
+import pagelend { Buffer, Machine, Process }
 import ./helpers { pattern, zeros }
 
 test "a process reads back what it wrote, across pages" {
@@ -101,4 +101,32 @@ test "a large write is read back whole, wherever its pages and their earlier wri
   machine.write(capture, buffer.address + 5000, pattern(760_000, 0))
   expect machine.read(capture, buffer) == zeros(5000) + pattern(760_000, 0) + zeros(13_240)
   expect machine.read(capture, buffer.part(5001, 300_000)) == pattern(300_000, 1)
+}
+
+test "a later process can't be reached by the name of one that has exited" {
+  var machine = Machine.new(8)
+  first = machine.spawn()
+  _ = machine.allocate(first, 100)
+  machine.exit(first)
+  second = machine.spawn()
+  buffer = machine.allocate(second, 100)
+  expect machine.read(first, buffer) fails :exited
+  expect machine.lend(second, first, buffer) fails :exited
+  expect machine.exit(first) fails :exited
+}
+
+test "many processes with many buffers each reach only their own" {
+  var machine = Machine.new(1200)
+  var held = List<(Process, Buffer)>()
+  processes = List.filled_by(each(2, 600), _ => machine.spawn())
+  for number in 0..1200 {
+    process = processes[number % processes.size]
+    buffer = machine.allocate(process, 2)
+    machine.write(process, buffer.address, u16(number).le_bytes())
+    held.push((process, buffer))
+  }
+
+  for number, (process, buffer) in held {
+    expect machine.read(process, buffer) == u16(number).le_bytes()
+  }
 }

@@ -1,0 +1,39 @@
+// The address spaces of the processes that are running.
+import ./space { Space, SpaceId }
+
+pub type Spaces {
+  all: List<Space> = [],
+  vacant: List<Size> = [],  // Positions whose process has exited.
+  next_serial: Int = 1,
+}
+
+pub fn Spaces.new() -> Spaces { Spaces {} }
+
+pub fn Spaces.add(edit self) -> SpaceId {
+  id = SpaceId { serial: @next_serial, position: @vacant.pop() else @all.size }
+  @next_serial += 1
+  if id.position == @all.size {
+    @all.push(Space(id.serial))
+  } else {
+    @all[id.position] = Space(id.serial)
+  }
+
+  id
+}
+
+pub fn Spaces.has(self, id: SpaceId) -> Bool {
+  @all.get(id.position) is some(space) and space.serial == id.serial
+}
+
+pub fn Spaces.at(self, id: SpaceId) -> edit Space {
+  require @has(id)
+
+  @all[id.position]
+}
+
+pub fn Spaces.remove(edit self, id: SpaceId) -> Space {
+  require @has(id)
+
+  @vacant.push(id.position)
+  replace(edit @all[id.position], Space(space.no_serial))
+}
