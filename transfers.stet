@@ -78,6 +78,26 @@ fn Machine.plan(self, source: MappingId, sent: Span, to: Process, only: Method?)
   touched = sent.touched(page_size)
   entries = @mapping(source).table.entries
   bytes = sent.minus(touched.start * page_size)
+  method = choice.foregone(bytes, @memory.free_pages, only, @costs)
+    else @weigh(entries, touched, bytes, to, only)
+  ready = match method {
+    :copying => @ready_with_free_pages(to, touched.size())
+    :remapping => @ready_with_pages(to, entries, touched, bytes.whole_pages())
+  }
+
+  Plan { method, pages: touched, bytes, ready }
+}
+
+// Prices both methods, with the ready mapping that each would use.
+fn Machine.weigh(
+  self,
+  entries: Entries,
+  touched: Span,
+  bytes: Span,
+  to: Process,
+  only: Method?,
+) -> Method fails Refusal {
+  hint.no_inline()
   whole = bytes.whole_pages()
   if only == :remapping and whole.size() == 0 { fail :no_whole_page }
 
@@ -91,13 +111,7 @@ fn Machine.plan(self, source: MappingId, sent: Span, to: Process, only: Method?)
     edits_to_remap: @edits_needed(to, for_remap, entries, touched, whole),
   }
 
-  method = facts.cheapest(@costs) else fail :out_of_memory
-  Plan {
-    method,
-    pages: touched,
-    bytes,
-    ready: if method == :copying { for_copy } else { for_remap },
-  }
+  facts.cheapest(@costs) else fail :out_of_memory
 }
 
 // Puts the bytes in a mapping of the receiver's, and leaves it closed.

@@ -72,3 +72,22 @@ pub fn Choice.cheapest(self, costs: Costs) -> Method? {
     }
   }
 }
+
+// Returns the method that's sure to be chosen however many entries each has to edit, if there's an
+// obvious one. It usually saves searching for a ready mapping that wouldn't be used.
+pub inline fn foregone(bytes: Span, free_pages: Size, only: Method?, costs: Costs) -> Method? {
+  spec pages = bytes.touched(page_size).size()
+  claim every edits_to_copy: Size, edits_to_remap: Size {
+    if result is not none and edits_to_copy <= pages and edits_to_remap <= pages {
+      result == Choice { bytes, free_pages, only, edits_to_copy, edits_to_remap }.cheapest(costs)
+    }
+  }
+
+  touched = bytes.touched(page_size).size()
+  whole = bytes.whole_pages().size()
+  if only is not none or touched > free_pages { return none }
+  if whole == 0 { return :copying }
+  saving = i128(whole * page_size) * costs.copied_byte - costs.remap
+  most_edits = i128(touched) * costs.page_edit
+  if saving >= most_edits { :remapping } else if saving < -most_edits { :copying } else { none }
+}
