@@ -223,10 +223,7 @@ fn Machine.close(edit self, id: MappingId) {
 // Frees the pages of a mapping that nobody is using any more.
 fn Machine.retire(edit self, id: MappingId) {
   edit held = mapping_in(edit @mappings, id)
-  for own in held.foreign.gaps(held.table.entries.size) {
-    held.table.entries.free_pages(own, edit @memory)
-  }
-
+  held.table.entries.free_all_but(held.foreign, edit @memory)
   held.foreign = span.nothing
   held.lender = none
   @keep_or_remove(id)

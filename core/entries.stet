@@ -2,6 +2,7 @@
 //
 // Entries that name consecutive pages are kept together as a run, so a frame of thousands of pages
 // is usually checked or changed in a step or two. Work is still counted for each entry.
+import hint
 import ./costs { Work }
 import ./memory { Memory, Page, no_page }
 import ./span { Span }
@@ -14,9 +15,16 @@ fn Run.page_at(self, entry: Size) -> Page {
   if @page == no_page { no_page } else { entry - @start + @page }
 }
 
-// All that a search for a ready mapping looks at. A buffer's first whole page is its first or
-// second.
-pub data Landmarks { page_count: u32 = 0, first_pages: [u32; 2] = [0, 0], middle_page: u32 = 0 }
+fn Run.pages(self) -> Span { Span { start: @page, end: Int(@page) + (@end - @start) } }
+
+// The pages that are asked for most often. A buffer's first whole page is its first or its second,
+// and only the first and the last can be partial.
+pub data Landmarks {
+  page_count: u32 = 0,
+  first_pages: [u32; 2] = [0, 0],
+  middle_page: u32 = 0,
+  last_page: u32 = 0,
+}
 
 pub type Entries {
   pub readonly size: Size,
@@ -32,7 +40,7 @@ pub fn Entries.new(size: Size) -> Entries {
   Entries { size, runs: [Run { start: 0, end: u32(size), page: u32(no_page) }] }
 }
 
-pub fn Entries.page(self, entry: Size) -> Page { @runs[@run_at(entry)].page_at(entry) }
+pub inline fn Entries.page(self, entry: Size) -> Page { @runs[@run_at(entry)].page_at(entry) }
 
 // Cuts a span of entries where its runs end, and calls visit with each part and its first page.
 pub inline fn Entries.each_run<E>(self, span: Span, visit: fn(Span, Page) fails E) fails E {
@@ -46,6 +54,14 @@ pub inline fn Entries.each_run<E>(self, span: Span, visit: fn(Span, Page) fails 
     position += 1
     start = end
   }
+}
+
+// Calls visit with the entry and the page at each end that isn't among a buffer's whole pages.
+pub inline fn Entries.each_end(self, whole: Span, visit: fn(Size, Page)) {
+  require whole.start <= 1, @size - 1 <= whole.end, whole.size() > 0
+
+  if whole.start == 1 { visit(0, @landmarks.first_pages[0]) }
+  if whole.end < @size { visit(@size - 1, @landmarks.last_page) }
 }
 
 // Whether the page of any of these entries has been given away.
@@ -71,7 +87,24 @@ pub fn Entries.edits_needed(
 
 // Points some entries at the sender's pages, which are counted from its entry `first`. Those that
 // already name the right page aren't edits.
-pub fn Entries.remap(edit self, remapped: Span, sent: Entries, first: Size, edit work: Work) {
+pub inline fn Entries.remap(
+  edit self,
+  remapped: Span,
+  sent: Entries,
+  first: Size,
+  edit work: Work,
+) {
+  // In a steady stream, the same run of pages is on both sides.
+  ours = @runs[@run_at(remapped.start)]
+  theirs = sent.runs[sent.run_at(first + remapped.start)]
+  is_same = ours.end >= remapped.end
+    and theirs.end >= first + remapped.end
+    and ours.page_at(remapped.start) == theirs.page_at(first + remapped.start)
+  if not is_same { @edit_to_match(remapped, sent, first, edit work) }
+}
+
+fn Entries.edit_to_match(edit self, remapped: Span, sent: Entries, first: Size, edit work: Work) {
+  hint.no_inline()
   edits = @differences(remapped, sent, first)
   if edits == 0 { return }
   @replace(remapped, (edit runs) => {
@@ -84,17 +117,26 @@ pub fn Entries.remap(edit self, remapped: Span, sent: Entries, first: Size, edit
 // Gives a free page of its own to each entry that isn't one of the remapped ones. An entry keeps
 // the page that it names if that's free, and all of those are taken first so that none is lost to
 // another entry.
-pub fn Entries.take_pages(edit self, remapped: Span, edit memory: Memory, edit work: Work) {
+pub inline fn Entries.take_pages(edit self, remapped: Span, edit memory: Memory, edit work: Work) {
   @has_holes = false
-  missing = @missing_pages(remapped, memory)
-  if missing == 0 {
-    for gap in remapped.gaps(@size) {
-      @each_run(gap, (part, page) => memory.take_pages(pages_from(page, part)))
+  if remapped.size() > 0 {
+    var are_free = true
+    @each_end(remapped, (_, page) => { are_free = are_free & memory.is_available(page) })
+    if are_free {
+      return @each_end(remapped, (_, page) => memory.take_page(page))
     }
-
+  } else if @runs.all(run => run.page != no_page and memory.are_available(run.pages())) {
+    for run in @runs { memory.take_pages(run.pages()) }
     return
   }
 
+  @mend(remapped, edit memory, edit work)
+}
+
+// Does the job of take_pages when some entries need other pages.
+fn Entries.mend(edit self, remapped: Span, edit memory: Memory, edit work: Work) {
+  hint.no_inline()
+  work.page_edits += @missing_pages(remapped, memory)
   [before, after] = remapped.gaps(@size)
   var kept = List<Run>()
   @each_run(before, (part, page) => keep_if_free(edit kept, part, page, edit memory))
@@ -118,7 +160,6 @@ pub fn Entries.take_pages(edit self, remapped: Span, edit memory: Memory, edit w
   }
 
   @update_landmarks()
-  work.page_edits += missing
 }
 
 // Leaves a hole where some pages were, and doesn't free them.
@@ -136,11 +177,24 @@ pub fn Entries.free_pages(self, span: Span, edit memory: Memory) {
   })
 }
 
-fn Entries.run_at(self, entry: Size) -> Size {
-  if @runs.size > 8 { return @runs.partition_point(run => run.end <= entry) }
-  var position = 0
-  while @runs[position].end <= entry { position += 1 }
-  position
+// Frees every page except a buffer's whole ones, if those are some other table's to free.
+pub inline fn Entries.free_all_but(self, foreign: Span, edit memory: Memory) {
+  if foreign.size() > 0 {
+    return @each_end(foreign, (_, page) => memory.free_page(page))
+  }
+
+  for run in @runs {
+    if run.page != no_page { memory.free(run.pages()) }
+  }
+}
+
+inline fn Entries.run_at(self, entry: Size) -> Size {
+  if entry < @runs[0].end { 0 } else if entry < @runs[1].end { 1 } else { @search_runs(entry) }
+}
+
+fn Entries.search_runs(self, entry: Size) -> Size {
+  hint.no_inline()
+  @runs.partition_point(run => run.end <= entry)
 }
 
 fn Entries.differences(self, remapped: Span, sent: Entries, first: Size) -> Size {
@@ -188,6 +242,7 @@ fn Entries.update_landmarks(edit self) {
     page_count: u32(@size),
     first_pages: [u32(@page(0)), u32(@page(min(1, @size - 1)))],
     middle_page: u32(@page(@size / 2)),
+    last_page: u32(@page(@size - 1)),
   }
 }
 

@@ -48,14 +48,18 @@ pub fn Mapping.receive(
 ) {
   @bytes = bytes
   edit entries = @table.entries
-  entries.remap(remapped, sent, first, edit work)
+  if remapped.size() > 0 { entries.remap(remapped, sent, first, edit work) }
   entries.take_pages(remapped, edit memory, edit work)
-  for run in remapped.gaps(entries.size) {
-    for index in run.start..run.end {
+  if remapped.size() > 0 {
+    entries.each_end(remapped, (entry, page) => {
+      memory.copy_part(sent.page(first + entry), page, bytes.in_page(entry), edit work)
+    })
+  } else {
+    for entry in 0..entries.size {
       memory.copy_part(
-        sent.page(first + index),
-        entries.page(index),
-        bytes.in_page(index),
+        sent.page(first + entry),
+        entries.page(entry),
+        bytes.in_page(entry),
         edit work,
       )
     }

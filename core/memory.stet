@@ -29,6 +29,8 @@ pub fn Memory.new(pages: Size) -> Memory {
 
 pub fn Memory.is_available(self, page: Page) -> Bool { not @taken.has(page) }
 
+pub fn Memory.are_available(self, pages: Span) -> Bool { @taken.first_present(pages) == pages.end }
+
 pub fn Memory.count_taken(self, pages: Span) -> Size { @taken.count(pages) }
 
 // Returns the first run of free pages among some, which is empty and at their end if there's none.
@@ -41,6 +43,11 @@ pub fn Memory.first_free(self, pages: Span) -> Span {
 pub fn Memory.take_pages(edit self, pages: Span) {
   @taken.add_run(pages)
   @free_pages -= pages.size()
+}
+
+pub fn Memory.take_page(edit self, page: Page) {
+  @taken.add(page)
+  @free_pages -= 1
 }
 
 // Takes a run of free pages, which may be shorter than was wanted. The search goes round memory, so
@@ -68,6 +75,14 @@ pub fn Memory.free(edit self, pages: Span) {
   @taken.remove_run(pages)
   @store.clear(pages)
   @free_pages += pages.size()
+}
+
+pub fn Memory.free_page(edit self, page: Page) {
+  require page != no_page
+
+  @taken.remove(page)
+  @store.clear_page(page)
+  @free_pages += 1
 }
 
 pub fn Memory.contents(self, page: Page) -> [u8] { @store.contents(page) }

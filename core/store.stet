@@ -24,13 +24,28 @@ pub const chunk_bytes = 64 << 10
 // The offsets in a cell outside which it's all zeros.
 data Written { start: u16 = 0, end: u16 = 0 }
 
+// Which cells no page has. Every cell below `lowest` is in use.
+data Spares { cells: Size, in_use: Bits, lowest: Size = 1 }
+
+// The lowest cell is taken, which keeps the store small and its cells in the processor's cache.
+fn Spares.take_one(edit self) -> Cell {
+  cell = @in_use.first_absent(Span { start: @lowest, end: @cells })
+  @in_use.add(cell)
+  @lowest = cell + 1
+  Cell(cell)
+}
+
+fn Spares.give_back(edit self, cell: Cell) {
+  @in_use.remove(cell)
+  @lowest = min(@lowest, cell)
+}
+
 pub type Store {
   cell_of: List<Cell>,  // For each page.
   has_cell: Bits,       // The same, in a form that's quick to search.
   bytes: List<u8>,
   written: List<Written>,
-  in_use: Bits,
-  lowest_spare: Size = 1,  // Every cell below this one is in use.
+  spares: Spares,
 }
 
 // Makes a store whose pages are all zeros. Page 0 is never written, so there's a cell for the rest.
@@ -41,7 +56,7 @@ pub fn Store.new(pages: Size) -> Store {
     has_cell: Bits.new(pages),
     bytes: List.filled(cells * page_size, u8(0)),
     written: List.filled(pages, Written {}),
-    in_use: Bits.new(pages),
+    spares: Spares { cells: pages, in_use: Bits.new(pages) },
   }
 }
 
@@ -113,11 +128,13 @@ pub fn Store.copy_part(edit self, from: Page, to: Page, part: Span) {
 
 // Makes some pages all zeros.
 pub fn Store.clear(edit self, pages: Span) {
-  @has_cell.drain(pages, page => {
-    cell = replace(edit @cell_of[page], blank)
-    @in_use.remove(cell)
-    @lowest_spare = min(@lowest_spare, cell)
-  })
+  @has_cell.drain(pages, page => @spares.give_back(replace(edit @cell_of[page], blank)))
+}
+
+pub fn Store.clear_page(edit self, page: Page) {
+  if @cell_of[page] == blank { return }
+  @has_cell.remove(page)
+  @spares.give_back(replace(edit @cell_of[page], blank))
 }
 
 // Returns where a page starts in `bytes`. The caller has to overwrite all of the given part, which
@@ -126,7 +143,8 @@ fn Store.prepare(edit self, page: Page, part: Span) -> Size {
   var cell = @cell_of[page]
   var now = Written { start: u16(part.start), end: u16(part.end) }
   if cell == blank {
-    cell = @take_cell()
+    cell = @spares.take_one()
+    if Int(cell) * page_size == @bytes.size { @grow() }
     @cell_of[page] = cell
     @has_cell.add(page)
     stale = @written[cell]
@@ -140,15 +158,6 @@ fn Store.prepare(edit self, page: Page, part: Span) -> Size {
 
   @written[cell] = now
   Int(cell) * page_size
-}
-
-// Takes the lowest spare cell, which keeps the store small and its cells in the processor's cache.
-fn Store.take_cell(edit self) -> Cell {
-  cell = @in_use.first_absent(Span { start: @lowest_spare, end: @cell_of.size })
-  @in_use.add(cell)
-  @lowest_spare = cell + 1
-  if cell * page_size == @bytes.size { @grow() }
-  Cell(cell)
 }
 
 // Makes room for every page at once. The system only supplies the memory as it's touched.
