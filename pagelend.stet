@@ -13,7 +13,7 @@ import ./core/access
 import ./core/choice { Choice, remapped_pages }
 import ./core/costs
 import ./core/entries { Entries }
-import ./core/mapping { Mapping, MappingId }
+import ./core/mapping { Loan, Mapping, MappingId }
 import ./core/memory { Memory }
 import ./core/ready { Seat }
 import ./core/page_table { Access, directory_entry_bytes }
@@ -162,7 +162,7 @@ fn Machine.locate(self, process: Process, buffer: Buffer) -> (MappingId, Span) f
   id = @open_mapping_at(process, buffer.address)
   if buffer.size <= 0 { fail :bad_size }
   table = @mapping(id).table
-  start = buffer.address - table.base
+  start = buffer.address - table.base()
   if buffer.size > table.entries.size * page_size - start { fail :unmapped }
   bytes = Span { start, end: start + buffer.size }
   if table.entries.has_hole_in(bytes.touched(page_size)) { fail :unmapped }
@@ -193,7 +193,7 @@ fn Machine.look_up(self, process: Process, slot: Int) -> MappingId fails Refusal
 fn Machine.open(edit self, id: MappingId, allowed: Access) -> Buffer {
   edit held = mapping_in(edit @mappings, id)
   held.table.set_access(allowed, edit @work)
-  @guesses[guess_for(held.owner, held.table.slots().start)] = id
+  @guesses[guess_for(held.owner, held.table.slots.start)] = id
   buffer_of(held)
 }
 
@@ -212,26 +212,30 @@ fn Machine.close(edit self, id: MappingId) {
   mapping_in(edit @mappings, id).table.set_access(:closed, edit @work)
   var current = id
   while not @mapping(current).is_open() and @mapping(current).loans.is_empty() {
-    lender = @mapping(current).lender
-    @retire(current)
-    next = lender else return
-    mapping_in(edit @mappings, next).end_loan(current, edit @work)
-    current = next
+    current = @retire(current) else return
   }
 }
 
-// Frees the pages of a mapping that nobody is using any more.
-fn Machine.retire(edit self, id: MappingId) {
+// Frees the pages of a mapping that nobody is using any more. If it was borrowed, this ends the
+// loan and returns the lender.
+fn Machine.retire(edit self, id: MappingId) -> MappingId? {
   edit held = mapping_in(edit @mappings, id)
   held.table.entries.free_all_but(held.foreign, edit @memory)
   held.foreign = span.nothing
-  held.lender = none
+  lender = held.lender.take()
+  position = held.loan_position
+  if lender is some(source) {
+    moved = mapping_in(edit @mappings, source).end_loan(id, position, edit @work)
+    mapping_in(edit @mappings, moved).loan_position = position
+  }
+
   @keep_or_remove(id)
+  lender
 }
 
 fn Machine.remove_mapping(edit self, id: MappingId) {
   held = @mapping(id)
-  slots = held.table.slots()
+  slots = held.table.slots
   owner = held.owner
   if @spaces.has(owner) { @spaces.at(owner).remove_slots(slots) }
   @mappings[id] = none

@@ -28,9 +28,11 @@ pub fn Machine.lend(
 
   before = @work
   target = @deliver(source, to, plan)
-  mapping_in(edit @mappings, source).start_loan(target, bytes, edit @work)
+  loan = Loan { borrower: target, bytes }
+  position = mapping_in(edit @mappings, source).start_loan(loan, edit @work)
   edit received = mapping_in(edit @mappings, target)
   received.lender = source
+  received.loan_position = position
   received.foreign = remapped_pages(plan.method, plan.bytes)
   shown = @open(target, :read_only)
   Transfer { buffer: shown, method: plan.method, work: @work.since(before) }

@@ -12,57 +12,61 @@ pub const directory_entry_bytes = pages_per_directory_entry * page_size
 
 pub type Access = closed | read_only | read_write
 
-// An entry is write-protected for as long as any loan has bytes under it.
-type DirectoryEntry { access: Access = :closed, loans: Size = 0 }
-
 pub type PageTable {
-  pub readonly base: Size,  // The virtual address of the first page.
+  pub readonly slots: Span,  // The numbers that its directory entries have in the address space.
   pub entries: Entries,
-  directory: List<DirectoryEntry>,
+  // All of a buffer's directory entries allow the same, so that's only stored once. But each is
+  // write-protected for as long as any loan has bytes under it.
+  pub readonly access: Access = :closed,
+  loans_under: List<Size>,
 }
 
 // Makes a table that's closed, and maps nothing.
-pub fn PageTable.new(base: Size, page_count: Size) -> PageTable {
+pub fn PageTable.new(first_slot: Size, page_count: Size) -> PageTable {
   require page_count > 0
 
-  directory = List.filled(page_count.ceil_div(pages_per_directory_entry), DirectoryEntry {})
-  PageTable { base, entries: Entries.new(page_count), directory }
+  count = page_count.ceil_div(pages_per_directory_entry)
+  PageTable {
+    slots: Span { start: first_slot, end: first_slot + count },
+    entries: Entries.new(page_count),
+    loans_under: List.filled(count, 0),
+  }
 }
 
-// Returns the numbers that this table's directory entries have in the whole address space.
-pub fn PageTable.slots(self) -> Span {
-  first = @base / directory_entry_bytes
-  Span { start: first, end: first + @directory.size }
-}
-
-pub fn PageTable.access(self) -> Access { @directory[0].access }
+// Returns the virtual address of the first page.
+pub fn PageTable.base(self) -> Size { @slots.start * directory_entry_bytes }
 
 pub fn PageTable.set_access(edit self, access: Access, edit work: Work) {
-  for edit entry in @directory { entry.access = access }
-  work.directory_edits += @directory.size
+  @access = access
+  work.directory_edits += @loans_under.size
 }
 
-// Whether the hardware would let a write to these bytes through, with no fault.
+// Whether the hardware would let a write to these bytes through, with no fault. They're counted
+// from the table's base.
 pub fn PageTable.is_writable(self, bytes: Span) -> Bool {
   entries = bytes.touched(directory_entry_bytes)
-  @directory[entries.start..entries.end].all(
-    entry => entry.access == :read_write and entry.loans == 0
-  )
+  @access == :read_write and @loans_under[entries.start..entries.end].all(loans => loans == 0)
 }
 
 pub fn PageTable.protect(edit self, bytes: Span, edit work: Work) {
   entries = bytes.touched(directory_entry_bytes)
-  for edit entry in @directory[entries.start..entries.end] {
-    if entry.access == :read_write and entry.loans == 0 { work.directory_edits += 1 }
-    entry.loans += 1
+  var edits = 0
+  for edit loans in @loans_under[entries.start..entries.end] {
+    edits += Int(loans == 0)
+    loans += 1
   }
+
+  if @access == :read_write { work.directory_edits += edits }
 }
 
 // Undoes one call of protect.
 pub fn PageTable.unprotect(edit self, bytes: Span, edit work: Work) {
   entries = bytes.touched(directory_entry_bytes)
-  for edit entry in @directory[entries.start..entries.end] {
-    entry.loans -= 1
-    if entry.access == :read_write and entry.loans == 0 { work.directory_edits += 1 }
+  var edits = 0
+  for edit loans in @loans_under[entries.start..entries.end] {
+    loans -= 1
+    edits += Int(loans == 0)
   }
+
+  if @access == :read_write { work.directory_edits += edits }
 }

@@ -1,6 +1,6 @@
 // A process's address space.
 import ./mapping { MappingId }
-import ./page_table { PageTable, directory_entry_bytes }
+import ./page_table { PageTable }
 import ./ready { Ready }
 import ./span { Span }
 
@@ -36,8 +36,8 @@ pub fn Space.new(serial: Int) -> Space { Space { serial } }
 // Makes a table at addresses that haven't been used before. A gap is left after it, so no read or
 // write can run from one buffer into another.
 pub fn Space.add_table(edit self, id: MappingId, page_count: Size) -> PageTable {
-  table = PageTable.new(@next_slot * directory_entry_bytes, page_count)
-  slots = table.slots()
+  table = PageTable.new(@next_slot, page_count)
+  slots = table.slots
   for slot in slots.start..slots.end { @slots[slot] = id }
   @next_slot = slots.end + 1
   table
