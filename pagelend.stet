@@ -158,14 +158,15 @@ pub fn Machine.write(edit self, process: Process, address: Int, contents: [u8]) 
 
 // Finds the mapping that has some addresses, and their offsets from its base. As with real
 // hardware, a process can reach all of any page that it has, even beyond the ends of its buffer.
-fn Machine.locate(self, process: Process, buffer: Buffer) -> (MappingId, Span) fails Refusal {
+inline fn Machine.locate(self, process: Process, buffer: Buffer) -> (MappingId, Span)
+    fails Refusal {
   id = @open_mapping_at(process, buffer.address)
   if buffer.size <= 0 { fail :bad_size }
   table = @mapping(id).table
-  start = buffer.address - table.base()
+  start = buffer.address - table.base
   if buffer.size > table.entries.size * page_size - start { fail :unmapped }
   bytes = Span { start, end: start + buffer.size }
-  if table.entries.has_hole_in(bytes.touched(page_size)) { fail :unmapped }
+  if table.entries.has_hole_in(bytes) { fail :unmapped }
   (id, bytes)
 }
 
@@ -174,7 +175,7 @@ inline fn Machine.open_mapping_at(self, process: Process, address: Int) -> Mappi
   guess = @guesses[guess_for(process.id, slot)]
   if guess < @mappings.size
       and @mappings[guess] is some(held)
-      and held.is_open_at(process.id, slot) {
+      and held.is_open_at(process.id, address) {
     return guess
   }
 

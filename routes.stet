@@ -5,7 +5,7 @@ part of pagelend
 // are checked later.
 
 // Finds a ready mapping that has shown these pages before, given which of them are whole.
-fn Machine.ready_with_pages(
+inline fn Machine.ready_with_pages(
   self,
   process: Process,
   sent: Entries,
@@ -36,7 +36,12 @@ fn Machine.edits_needed(
     .edits_needed(remapped, sent, pages.start, @memory)
 }
 
-fn Machine.reuse_or_add(edit self, process: Process, ready: Seat?, page_count: Size) -> MappingId {
+inline fn Machine.reuse_or_add(
+  edit self,
+  process: Process,
+  ready: Seat?,
+  page_count: Size,
+) -> MappingId {
   seat = ready else return @add_mapping(process, page_count)
   @spaces.at(process.id).ready.remove(seat)
 }

@@ -67,15 +67,19 @@ pub fn Machine.give(
   Transfer { buffer: given, method: plan.method, work: @work.since(before) }
 }
 
-fn Machine.locate_source(self, from: Process, to: Process, buffer: Buffer) -> (MappingId, Span)
-    fails Refusal {
+inline fn Machine.locate_source(
+  self,
+  from: Process,
+  to: Process,
+  buffer: Buffer,
+) -> (MappingId, Span) fails Refusal {
   if not @spaces.has(to.id) { fail :exited }
   (source, bytes) = @locate(from, buffer)
   if not @mapping(source).bytes.covers(bytes) { fail :past_the_end }
   (source, bytes)
 }
 
-fn Machine.plan(self, source: MappingId, sent: Span, to: Process, only: Method?) -> Plan
+inline fn Machine.plan(self, source: MappingId, sent: Span, to: Process, only: Method?) -> Plan
     fails Refusal {
   touched = sent.touched(page_size)
   entries = @mapping(source).table.entries
@@ -117,7 +121,7 @@ fn Machine.weigh(
 }
 
 // Puts the bytes in a mapping of the receiver's, and leaves it closed.
-fn Machine.deliver(edit self, source: MappingId, to: Process, plan: Plan) -> MappingId {
+inline fn Machine.deliver(edit self, source: MappingId, to: Process, plan: Plan) -> MappingId {
   target = @reuse_or_add(to, plan.ready, plan.pages.size())
   @note_route(source, target)
   remapped = remapped_pages(plan.method, plan.bytes)

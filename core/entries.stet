@@ -4,12 +4,14 @@
 // is usually checked or changed in a step or two. Work is still counted for each entry.
 import hint
 import ./costs { Work }
-import ./memory { Memory, Page, no_page }
-import ./span { Span }
+import ./memory { Memory, Page, PageCount, no_page }
+import ./span { Span, page_size }
 
 // The entries from start up to end. The first of them names `page`, unless that's no_page, and then
 // they're a hole.
 data Run { start: u32, end: u32, page: u32 }
+
+const no_run = Run { start: 0, end: 0, page: 0 }
 
 fn Run.page_at(self, entry: Size) -> Page {
   if @page == no_page { no_page } else { entry - @start + @page }
@@ -27,20 +29,24 @@ pub data Landmarks {
 }
 
 pub type Entries {
-  pub readonly size: Size,
+  pub readonly size: PageCount,
   pub readonly landmarks: Landmarks = Landmarks {},
+  main: Run = no_run,       // A copy of the middle run, unless that's a hole.
   runs: List<Run>,          // They're in order, and cover every entry.
   has_holes: Bool = false,  // This saves searching the runs of most tables.
 }
 
 // Makes entries that map nothing. They can't be used until they've had remap and take_pages.
-pub fn Entries.new(size: Size) -> Entries {
+pub fn Entries.new(size: PageCount) -> Entries {
   require size > 0
 
   Entries { size, runs: [Run { start: 0, end: u32(size), page: u32(no_page) }] }
 }
 
-pub inline fn Entries.page(self, entry: Size) -> Page { @runs[@run_at(entry)].page_at(entry) }
+pub inline fn Entries.page(self, entry: Size) -> Page {
+  if @main.start <= entry < @main.end { return entry - @main.start + @main.page }
+  if entry == 0 { @landmarks.first_pages[0] } else { @search_for_page(entry) }
+}
 
 // Cuts a span of entries where its runs end, and calls visit with each part and its first page.
 pub inline fn Entries.each_run<E>(self, span: Span, visit: fn(Span, Page) fails E) fails E {
@@ -64,13 +70,15 @@ pub inline fn Entries.each_end(self, whole: Span, visit: fn(Size, Page)) {
   if whole.end < @size { visit(@size - 1, @landmarks.last_page) }
 }
 
-// Whether the page of any of these entries has been given away.
-pub fn Entries.has_hole_in(self, span: Span) -> Bool {
-  var has_hole = false
-  if @has_holes {
-    @each_run(span, (_, page) => { has_hole = has_hole or page == no_page })
-  }
+// Whether any page of these bytes has been given away. They're counted from the first page.
+pub inline fn Entries.has_hole_in(self, bytes: Span) -> Bool {
+  @has_holes and @search_for_hole(bytes)
+}
 
+fn Entries.search_for_hole(self, bytes: Span) -> Bool {
+  hint.no_inline()
+  var has_hole = false
+  @each_run(bytes.touched(page_size), (_, page) => { has_hole = has_hole or page == no_page })
   has_hole
 }
 
@@ -94,12 +102,12 @@ pub inline fn Entries.remap(
   first: Size,
   edit work: Work,
 ) {
-  // In a steady stream, the same run of pages is on both sides.
-  ours = @runs[@run_at(remapped.start)]
-  theirs = sent.runs[sent.run_at(first + remapped.start)]
-  is_same = ours.end >= remapped.end
-    and theirs.end >= first + remapped.end
-    and ours.page_at(remapped.start) == theirs.page_at(first + remapped.start)
+  // In a steady stream, the pages are in the main run on both sides.
+  is_same = @main.start <= remapped.start
+    and remapped.end <= @main.end
+    and sent.main.start <= first + remapped.start
+    and first + remapped.end <= sent.main.end
+    and Int(@main.page) - @main.start == Int(sent.main.page) - sent.main.start + first
   if not is_same { @edit_to_match(remapped, sent, first, edit work) }
 }
 
@@ -188,13 +196,11 @@ pub inline fn Entries.free_all_but(self, foreign: Span, edit memory: Memory) {
   }
 }
 
-inline fn Entries.run_at(self, entry: Size) -> Size {
-  if entry < @runs[0].end { 0 } else if entry < @runs[1].end { 1 } else { @search_runs(entry) }
-}
+fn Entries.run_at(self, entry: Size) -> Size { @runs.partition_point(run => run.end <= entry) }
 
-fn Entries.search_runs(self, entry: Size) -> Size {
+fn Entries.search_for_page(self, entry: Size) -> Page {
   hint.no_inline()
-  @runs.partition_point(run => run.end <= entry)
+  @runs[@run_at(entry)].page_at(entry)
 }
 
 fn Entries.differences(self, remapped: Span, sent: Entries, first: Size) -> Size {
@@ -238,11 +244,13 @@ fn Entries.replace(edit self, span: Span, add: fn(edit List<Run>)) {
 }
 
 fn Entries.update_landmarks(edit self) {
+  middle = @runs[@run_at(@size / 2)]
+  @main = if middle.page == no_page { no_run } else { middle }
   @landmarks = Landmarks {
     page_count: u32(@size),
-    first_pages: [u32(@page(0)), u32(@page(min(1, @size - 1)))],
-    middle_page: u32(@page(@size / 2)),
-    last_page: u32(@page(@size - 1)),
+    first_pages: [u32(@search_for_page(0)), u32(@search_for_page(min(1, @size - 1)))],
+    middle_page: u32(middle.page_at(@size / 2)),
+    last_page: u32(@search_for_page(@size - 1)),
   }
 }
 

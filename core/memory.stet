@@ -11,6 +11,8 @@ pub const no_page: Page = 0
 
 pub const max_pages = 0xffff_ffff
 
+pub type PageCount = Int where 0 <= it <= max_pages
+
 pub type Memory {
   store: Store,
   pages: Size,  // This includes page 0.

@@ -41,7 +41,7 @@ pub fn Span.touched(self, unit: Size) -> Span {
   claim every number in @start..@end { result.has(number / unit) }
 
   if @start == @end { return nothing }
-  Span { start: @start / unit, end: (@end - 1) / unit + 1 }
+  Span { start: @start / unit, end: (@end + (unit - 1)) / unit }
 }
 
 // Returns the pages that lie wholly inside these bytes. Only those may be shared with a receiver.
