@@ -15,8 +15,8 @@ import ./core/costs
 import ./core/entries { Entries }
 import ./core/mapping { Loan, Mapping, MappingId }
 import ./core/memory { Memory }
-import ./core/ready { Seat }
 import ./core/page_table { Access, directory_entry_bytes }
+import ./core/ready { Seat }
 import ./core/space { SpaceId }
 import ./core/spaces { Spaces }
 import ./core/span { Span }
@@ -27,7 +27,7 @@ pub type Costs = costs.Costs
 pub type Method = choice.Method
 pub type Routes = space.Routes
 pub type Work = costs.Work
-pub type PageCount = Int where 0 <= it <= memory.max_pages
+pub type PageCount = memory.PageCount
 
 // Names a process of the machine that spawned it. It's never used again for another.
 pub type Process { id: SpaceId }
@@ -66,7 +66,8 @@ pub type Machine {
   routes: Routes,
   memory: Memory,
   spaces: Spaces = Spaces(),
-  mappings: List<Mapping?> = [],
+  // One that was removed stays here, closed, until its id is used again.
+  mappings: List<Mapping> = [],
   vacant_ids: List<MappingId> = [],
   // The mapping that an address was in lately, by a hash. It's only a guess, and is always checked.
   guesses: List<MappingId> = List.filled(guess_count, 0),
@@ -98,7 +99,7 @@ pub fn Machine.spawn(edit self) -> Process { Process { id: @spaces.add() } }
 pub fn Machine.exit(edit self, process: Process) fails Refusal {
   if not @spaces.has(process.id) { fail :exited }
   var exited = @spaces.remove(process.id)
-  open = exited.mappings().filter(id => @mapping(id).is_open())
+  open = exited.mappings().filter(id => @mappings[id].is_open())
   for id in open { @close(id) }
   while exited.ready.size > 0 { @remove_mapping(exited.ready.remove(exited.ready.oldest())) }
 }
@@ -111,9 +112,9 @@ pub fn Machine.allocate(edit self, process: Process, size: Int) -> Buffer fails 
   if page_count > @memory.free_pages { fail :out_of_memory }
 
   id = @reuse_or_add(process, @ready_with_free_pages(process, page_count), page_count)
-  edit held = mapping_in(edit @mappings, id)
+  edit held = @mappings[id]
   held.bytes = Span { start: 0, end: size }
-  held.table.entries.take_pages(span.nothing, edit @memory, edit @work)
+  held.table.entries.take_all(edit @memory, edit @work)
   @work.zeroed_bytes += page_count * page_size
   @open(id, :read_write)
 }
@@ -122,7 +123,7 @@ pub fn Machine.allocate(edit self, process: Process, size: Int) -> Buffer fails 
 // borrowers can go on reading it, and its memory is freed when the last of them has finished.
 pub fn Machine.release(edit self, process: Process, buffer: Buffer) fails Refusal {
   id = @open_mapping_at(process, buffer.address)
-  if buffer != buffer_of(@mapping(id)) { fail :not_a_buffer }
+  if buffer != buffer_of(@mappings[id]) { fail :not_a_buffer }
   @close(id)
 }
 
@@ -130,7 +131,7 @@ pub fn Machine.release(edit self, process: Process, buffer: Buffer) fails Refusa
 pub fn Machine.read(self, process: Process, buffer: Buffer) -> List<u8> fails Refusal {
   if buffer.size == 0 and @spaces.has(process.id) { return [] }
   (id, bytes) = @locate(process, buffer)
-  access.read(@mapping(id).table.entries, bytes, @memory)
+  access.read(@mappings[id].table.entries, bytes, @memory)
 }
 
 // Reads without copying, by calling visit with the bytes in each page, in order.
@@ -138,14 +139,14 @@ pub fn Machine.scan<E>(self, process: Process, buffer: Buffer, visit: fn([u8]) f
     fails Refusal | E {
   if buffer.size == 0 and @spaces.has(process.id) { return }
   (id, bytes) = @locate(process, buffer)
-  access.scan(@mapping(id).table.entries, bytes, @memory, visit)
+  access.scan(@mappings[id].table.entries, bytes, @memory, visit)
 }
 
 pub fn Machine.write(edit self, process: Process, address: Int, contents: [u8]) fails Refusal {
   if contents.is_empty() and @spaces.has(process.id) { return }
   (id, bytes) = @locate(process, Buffer { address, size: contents.size })
   @guesses[guess_for(process.id, slot_of(address))] = id
-  held = mapping_in(@mappings, id)
+  held = @mappings[id]
   if not held.table.is_writable(bytes) {
     // This is the fault handler. A loan protects whole directory entries, so the handler lets a
     // write through if it's only near a loan.
@@ -162,7 +163,7 @@ inline fn Machine.locate(self, process: Process, buffer: Buffer) -> (MappingId, 
     fails Refusal {
   id = @open_mapping_at(process, buffer.address)
   if buffer.size <= 0 { fail :bad_size }
-  table = @mapping(id).table
+  table = @mappings[id].table
   start = buffer.address - table.base
   if buffer.size > table.entries.size * page_size - start { fail :unmapped }
   bytes = Span { start, end: start + buffer.size }
@@ -173,12 +174,7 @@ inline fn Machine.locate(self, process: Process, buffer: Buffer) -> (MappingId, 
 inline fn Machine.open_mapping_at(self, process: Process, address: Int) -> MappingId fails Refusal {
   slot = slot_of(address)
   guess = @guesses[guess_for(process.id, slot)]
-  if guess < @mappings.size
-      and @mappings[guess] is some(held)
-      and held.is_open_at(process.id, address) {
-    return guess
-  }
-
+  if guess < @mappings.size and @mappings[guess].is_open_at(process.id, address) { return guess }
   @look_up(process, slot)
 }
 
@@ -186,13 +182,13 @@ fn Machine.look_up(self, process: Process, slot: Int) -> MappingId fails Refusal
   hint.no_inline()
   if not @spaces.has(process.id) { fail :exited }
   id = @spaces.at(process.id).mapping_at(slot) else fail :unmapped
-  if not @mapping(id).is_open() { fail :unmapped }
+  if not @mappings[id].is_open() { fail :unmapped }
   id
 }
 
 // Lets a process use a mapping, and returns the buffer that it has there.
-fn Machine.open(edit self, id: MappingId, allowed: Access) -> Buffer {
-  edit held = mapping_in(edit @mappings, id)
+inline fn Machine.open(edit self, id: MappingId, allowed: Access) -> Buffer {
+  edit held = @mappings[id]
   held.table.set_access(allowed, edit @work)
   @guesses[guess_for(held.owner, held.table.slots.start)] = id
   buffer_of(held)
@@ -201,33 +197,33 @@ fn Machine.open(edit self, id: MappingId, allowed: Access) -> Buffer {
 // Adds a mapping that's closed, and has no pages yet.
 fn Machine.add_mapping(edit self, process: Process, page_count: Size) -> MappingId {
   id = @vacant_ids.pop() else @mappings.size
-  if id == @mappings.size { @mappings.push(none) }
   table = @spaces.at(process.id).add_table(id, page_count)
-  @mappings[id] = Mapping { owner: process.id, table, bytes: span.nothing }
+  added = Mapping { owner: process.id, table, bytes: span.nothing }
+  if id == @mappings.size { @mappings.push(added) } else { @mappings[id] = added }
   id
 }
 
 // Ends a process's access to a buffer. The mapping stays until its own loans have ended, and so
 // does the loan that it came from, so the last borrower in a chain may finish off several.
 fn Machine.close(edit self, id: MappingId) {
-  mapping_in(edit @mappings, id).table.set_access(:closed, edit @work)
+  @mappings[id].table.set_access(:closed, edit @work)
   var current = id
-  while not @mapping(current).is_open() and @mapping(current).loans.is_empty() {
+  while not @mappings[current].is_open() and @mappings[current].loans.is_empty() {
     current = @retire(current) else return
   }
 }
 
 // Frees the pages of a mapping that nobody is using any more. If it was borrowed, this ends the
 // loan and returns the lender.
-fn Machine.retire(edit self, id: MappingId) -> MappingId? {
-  edit held = mapping_in(edit @mappings, id)
+inline fn Machine.retire(edit self, id: MappingId) -> MappingId? {
+  edit held = @mappings[id]
   held.table.entries.free_all_but(held.foreign, edit @memory)
   held.foreign = span.nothing
   lender = held.lender.take()
   position = held.loan_position
   if lender is some(source) {
-    moved = mapping_in(edit @mappings, source).end_loan(id, position, edit @work)
-    mapping_in(edit @mappings, moved).loan_position = position
+    moved = @mappings[source].end_loan(id, position, edit @work)
+    @mappings[moved].loan_position = position
   }
 
   @keep_or_remove(id)
@@ -235,23 +231,13 @@ fn Machine.retire(edit self, id: MappingId) -> MappingId? {
 }
 
 fn Machine.remove_mapping(edit self, id: MappingId) {
-  held = @mapping(id)
+  held = @mappings[id]
   slots = held.table.slots
   owner = held.owner
   if @spaces.has(owner) { @spaces.at(owner).remove_slots(slots) }
-  @mappings[id] = none
   @vacant_ids.push(id)
 }
 
 fn buffer_of(held: Mapping) -> Buffer {
   Buffer { address: held.address(), size: held.bytes.size() }
-}
-
-fn Machine.mapping(self, id: MappingId) -> edit Mapping { mapping_in(edit @mappings, id) }
-
-// This borrows only the list, so the caller can use the machine's other fields meanwhile.
-fn mapping_in(mappings: [Mapping?], id: MappingId) -> edit Mapping { present(edit mappings[id]) }
-
-fn present(slot: Mapping?) -> edit Mapping {
-  slot else panic("nothing keeps the id of a mapping that was removed")
 }

@@ -15,5 +15,5 @@ test "a long run with a turnover of processes leaves no tables behind" {
   }
 
   machine.exit(capture)
-  expect machine.mappings.all(slot => slot is none) and machine.free_pages() == 64
+  expect Set.of(machine.vacant_ids).size == machine.mappings.size and machine.free_pages() == 64
 }

@@ -12,7 +12,8 @@ inline fn Machine.ready_with_pages(
   pages: Span,
   whole: Span,
 ) -> Seat? {
-  if whole.size() == 0 { return none }
+  require whole.size() > 0
+
   page = sent.page(pages.start + whole.start)
   @spaces.at(process.id).ready.find(pages.size(), marks => marks.first_pages[whole.start] == page)
 }
@@ -32,8 +33,9 @@ fn Machine.edits_needed(
   remapped: Span,
 ) -> Size {
   seat = ready else return pages.size()
-  @mapping(@spaces.at(process.id).ready.id(seat)).table.entries
-    .edits_needed(remapped, sent, pages.start, @memory)
+  @mappings[@spaces.at(process.id).ready.id(seat)].table.entries.edits_needed(
+    remapped, sent, pages.start, @memory,
+  )
 }
 
 inline fn Machine.reuse_or_add(
@@ -46,18 +48,10 @@ inline fn Machine.reuse_or_add(
   @spaces.at(process.id).ready.remove(seat)
 }
 
-// The sender's mapping is kept too, for when it gets the buffer back or allocates the next one.
-fn Machine.note_route(edit self, source: MappingId, target: MappingId) {
-  sender = @mapping(source).owner
-  receiver = @mapping(target).owner
-  if not @spaces.at(receiver).note_sender(sender.serial, @routes) { return }
-  for id in [source, target] { mapping_in(edit @mappings, id).is_on_busy_route = true }
-}
-
 fn Machine.keep_or_remove(edit self, id: MappingId) {
-  process = @mapping(id).owner
-  if not @mapping(id).is_on_busy_route or not @spaces.has(process) { return @remove_mapping(id) }
+  process = @mappings[id].owner
+  if not @mappings[id].is_on_busy_route or not @spaces.has(process) { return @remove_mapping(id) }
   edit ready = @spaces.at(process).ready
-  ready.add(id, mapping_in(@mappings, id).table.entries.landmarks)
+  ready.add(id, @mappings[id].table.entries.landmarks)
   if ready.size > @routes.max_ready { @remove_mapping(ready.remove(ready.oldest())) }
 }

@@ -5,7 +5,7 @@
 import hint
 import ./costs { Work }
 import ./memory { Memory, Page, PageCount, no_page }
-import ./span { Span, page_size }
+import ./span { Span, nothing, page_size }
 
 // The entries from start up to end. The first of them names `page`, unless that's no_page, and then
 // they're a hole.
@@ -36,7 +36,7 @@ pub type Entries {
   has_holes: Bool = false,  // This saves searching the runs of most tables.
 }
 
-// Makes entries that map nothing. They can't be used until they've had remap and take_pages.
+// Makes entries that map nothing. They can't be used until they've taken their pages.
 pub fn Entries.new(size: PageCount) -> Entries {
   require size > 0
 
@@ -82,7 +82,7 @@ fn Entries.search_for_hole(self, bytes: Span) -> Bool {
   has_hole
 }
 
-// Returns how many entries would change in a call of remap and then of take_pages.
+// Returns how many entries would change, if these were remapped and the rest took pages.
 pub fn Entries.edits_needed(
   self,
   remapped: Span,
@@ -122,26 +122,26 @@ fn Entries.edit_to_match(edit self, remapped: Span, sent: Entries, first: Size, 
   work.page_edits += edits
 }
 
-// Gives a free page of its own to each entry that isn't one of the remapped ones. An entry keeps
-// the page that it names if that's free, and all of those are taken first so that none is lost to
-// another entry.
-pub inline fn Entries.take_pages(edit self, remapped: Span, edit memory: Memory, edit work: Work) {
+// Gives a free page of its own to each end that isn't remapped.
+pub inline fn Entries.take_ends(edit self, remapped: Span, edit memory: Memory, edit work: Work) {
   @has_holes = false
-  if remapped.size() > 0 {
-    var are_free = true
-    @each_end(remapped, (_, page) => { are_free = are_free & memory.is_available(page) })
-    if are_free {
-      return @each_end(remapped, (_, page) => memory.take_page(page))
-    }
-  } else if @runs.all(run => run.page != no_page and memory.are_available(run.pages())) {
-    for run in @runs { memory.take_pages(run.pages()) }
-    return
-  }
-
-  @mend(remapped, edit memory, edit work)
+  var are_free = true
+  @each_end(remapped, (_, page) => { are_free = are_free & memory.is_available(page) })
+  if not are_free { return @mend(remapped, edit memory, edit work) }
+  @each_end(remapped, (_, page) => memory.take_page(page))
 }
 
-// Does the job of take_pages when some entries need other pages.
+// Gives a free page of its own to every entry.
+pub fn Entries.take_all(edit self, edit memory: Memory, edit work: Work) {
+  @has_holes = false
+  are_free = @runs.all(run => run.page != no_page and memory.are_available(run.pages()))
+  if not are_free { return @mend(nothing, edit memory, edit work) }
+  for run in @runs { memory.take_pages(run.pages()) }
+}
+
+// Gives a page to each entry that isn't remapped, when some of them need other pages. An entry
+// keeps the page that it names if that's free, and all of those are taken first so that none is
+// lost to another entry.
 fn Entries.mend(edit self, remapped: Span, edit memory: Memory, edit work: Work) {
   hint.no_inline()
   work.page_edits += @missing_pages(remapped, memory)

@@ -4,7 +4,7 @@ fn Entries.list(self) -> List<Page> { List.filled_by(@size, entry => @page(entry
 
 fn allocated(size: Size, edit memory: Memory) -> Entries {
   var entries = Entries.new(size), work = Work {}
-  entries.take_pages(span(0, 0), edit memory, edit work)
+  entries.take_all(edit memory, edit work)
   entries
 }
 
@@ -26,7 +26,7 @@ test "entries keep the pages that are still free, and only the others are edited
   entries.free_pages(span(0, 6), edit memory)
   memory.take_pages(span(2, 4))
   memory.take_pages(span(6, 7))
-  entries.take_pages(span(0, 0), edit memory, edit work)
+  entries.take_all(edit memory, edit work)
   expect entries.list() == [1, 7, 8, 4, 5, 9] and work.page_edits == 3 and memory.free_pages == 0
 }
 
@@ -38,6 +38,6 @@ test "a remap edits only the entries that differ" {
   expect received.edits_needed(span(0, 4), sent, 2, memory) == 3
 
   received.remap(span(0, 4), sent, 2, edit work)
-  received.take_pages(span(0, 4), edit memory, edit work)
+  received.take_ends(span(0, 4), edit memory, edit work)
   expect received.list() == [3, 4, 5, 6, 9] and received.runs.size == 2 and work.page_edits == 5
 }

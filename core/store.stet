@@ -139,7 +139,7 @@ pub fn Store.clear_page(edit self, page: Page) {
 
 // Returns where a page starts in `bytes`. The caller has to overwrite all of the given part, which
 // may still hold another page's old bytes.
-fn Store.prepare(edit self, page: Page, part: Span) -> Size {
+inline fn Store.prepare(edit self, page: Page, part: Span) -> Size {
   var cell = @cell_of[page]
   var now = Written { start: u16(part.start), end: u16(part.end) }
   if cell == blank {
