@@ -28,12 +28,14 @@ fn time(round: fn(Int) fails Refusal) -> Text {
   "{microseconds.to_fixed(2).pad_start(9)} us"
 }
 
-// The frames are packed behind a header, so each has a partial page at both ends.
+// The frames are packed behind a header, so each has a partial page at both ends. They're filled
+// first, since a page that was never written takes no time to copy.
 fn time_loans(format: Format, routes: Routes, only: Method?) -> Text {
   var machine = machine_for(format, routes)
   capture = machine.spawn()
   preview = machine.spawn()
   pool = machine.allocate(capture, 64 + ring_size * format.size)
+  machine.write(capture, pool.address, List.filled(pool.size, u8(1)))
   time(number => {
     frame = pool.part(64 + number % ring_size * format.size, format.size)
     machine.release(preview, machine.lend(capture, preview, frame, only).buffer)
@@ -44,6 +46,7 @@ fn time_gifts(format: Format) -> Text {
   var machine = machine_for(format, Routes {})
   pair = [machine.spawn(), machine.spawn()]
   var frame = machine.allocate(pair[0], format.size)
+  machine.write(pair[0], frame.address, List.filled(frame.size, u8(1)))
   time(number => {
     frame = machine.give(pair[number % 2], pair[1 - number % 2], frame).buffer
   })

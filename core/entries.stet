@@ -203,13 +203,39 @@ fn Entries.search_for_page(self, entry: Size) -> Page {
   @runs[@run_at(entry)].page_at(entry)
 }
 
+// Counts the remapped entries that don't name the sender's pages already.
 fn Entries.differences(self, remapped: Span, sent: Entries, first: Size) -> Size {
-  var count = 0
-  sent.each_run(remapped.plus(first), (theirs, their_page) => {
-    @each_run(theirs.minus(first), (part, page) => {
-      if page != their_page + (first + part.start - theirs.start) { count += part.size() }
-    })
-  })
+  if remapped.size() == 0 { return 0 }
+  ours = @runs_over(remapped)
+  theirs = sent.runs_over(remapped.plus(first))
+  var count = 0, entry = remapped.start, mine = 0, other = 0
+  while entry < remapped.end {
+    end = min(remapped.end, min(Int(ours[mine].end), theirs[other].end - first))
+    if ours[mine].page_at(entry) != theirs[other].page_at(first + entry) { count += end - entry }
+    mine += Int(ours[mine].end == end)
+    other += Int(theirs[other].end == first + end)
+    entry = end
+    if entry < remapped.end and ours[mine].start == entry and theirs[other].start == first + entry {
+      // A scattered frame that comes round again has a great many runs, and they all match.
+      same = matching_runs(ours[mine..], theirs[other..], first)
+      (mine, other) = (mine + same, other + same)
+      if same > 0 { entry = ours[mine - 1].end }
+    }
+  }
+
+  count
+}
+
+fn Entries.runs_over(self, span: Span) -> [Run] {
+  @runs[@run_at(span.start)..@run_at(span.end - 1) + 1]
+}
+
+// Counts how many runs at the start of two lists are the same, but for a shift in their entries.
+fn matching_runs(ours: [Run], theirs: [Run], shift: Size) -> Size {
+  count = min(ours.size, theirs.size)
+  for at in 0..count {
+    if ours[at].page != theirs[at].page or Int(ours[at].end) + shift != theirs[at].end { return at }
+  }
 
   count
 }

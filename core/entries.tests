@@ -41,3 +41,34 @@ test "a remap edits only the entries that differ" {
   received.take_ends(span(0, 4), edit memory, edit work)
   expect received.list() == [3, 4, 5, 6, 9] and received.runs.size == 2 and work.page_edits == 5
 }
+
+// Makes entries from pairs of a run's size and its first page.
+fn entries_of(runs: [(u8, u8)]) -> Entries {
+  var all = List<Run>(), size = 0
+  for (length, page) in runs {
+    append(edit all, span(size, size + 1 + length % 3), 1 + page % 8)
+    size += 1 + length % 3
+  }
+
+  Entries { size, runs: all }
+}
+
+test "differences are counted as they would be entry by entry" (
+  ours: List<(u8, u8)>,
+  theirs: List<(u8, u8)>,
+  shared: List<(u8, u8)>,
+  before: List<(u8, u8)>,
+  start: u8,
+) {
+  received = entries_of(shared + ours + shared + [(2, 0)])
+  sent = entries_of(before + shared + theirs + shared + [(2, 0)])
+  first = entries_of(before + [(0, 0)]).size - 1
+  end = min(received.size, sent.size - first) - start % 2
+  remapped = span(Int(start) % end, end)
+  expect received.differences(remapped, sent, first) == List
+    .filled_by(end, entry => entry)
+    .count(
+      entry => remapped.has(entry)
+        and received.search_for_page(entry) != sent.search_for_page(first + entry)
+    )
+}

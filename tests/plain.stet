@@ -325,12 +325,14 @@ fn Plain.change_loans(edit self, id: Int, change: fn(edit Map<Int, Range>)) {
 
 fn Plain.close(edit self, id: Int) {
   @set_access(id, :closed)
-  @retire_if_idle(id)
+  var current = id
+  loop { current = @retire_if_idle(current) else return }
 }
 
-fn Plain.retire_if_idle(edit self, id: Int) {
+// Returns the lender, if that ends a loan.
+fn Plain.retire_if_idle(edit self, id: Int) -> Int? {
   edit held = @tables[id]
-  if held.access != :closed or not held.loans.is_empty() { return }
+  if held.access != :closed or not held.loans.is_empty() { return none }
   for index, entry in held.entries {
     if entry != 0 and not held.foreign.has(index) { @is_free[entry] = true }
   }
@@ -350,8 +352,6 @@ fn Plain.retire_if_idle(edit self, id: Int) {
     }
   }
 
-  if lender is some(next) {
-    @change_loans(next, (edit loans) => { loans.swap_remove(id) })
-    @retire_if_idle(next)
-  }
+  @change_loans(try lender, (edit loans) => { loans.swap_remove(id) })
+  lender
 }
