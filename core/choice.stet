@@ -81,6 +81,8 @@ pub inline fn foregone(bytes: Span, free_pages: Size, only: Method?, costs: Cost
     if result is not none and edits_to_copy <= pages and edits_to_remap <= pages {
       result == Choice { bytes, free_pages, only, edits_to_copy, edits_to_remap }.cheapest(costs)
     }
+  } by {
+    edits_matter_little(bytes, free_pages, costs, edits_to_copy, edits_to_remap)
   }
 
   touched = bytes.touched(page_size).size()
@@ -90,4 +92,26 @@ pub inline fn foregone(bytes: Span, free_pages: Size, only: Method?, costs: Cost
   saving = i128(whole * page_size) * costs.copied_byte - costs.remap
   most_edits = i128(touched) * costs.page_edit
   if saving >= most_edits { :remapping } else if saving < -most_edits { :copying } else { none }
+}
+
+// The two methods' prices differ by a fixed amount, give or take an edit to every entry.
+proof fn edits_matter_little(
+  bytes: Span,
+  free_pages: Size,
+  costs: Costs,
+  edits_to_copy: Size,
+  edits_to_remap: Size,
+) {
+  spec pages = bytes.touched(page_size).size()
+  spec saving = bytes.whole_pages().size() * page_size * costs.copied_byte - costs.remap
+  spec facts = Choice { bytes, free_pages, only: none, edits_to_copy, edits_to_remap }
+  claim costs.price(facts.estimate(:copying)) - costs.price(facts.estimate(:remapping))
+    == saving + edits_to_copy * costs.page_edit - edits_to_remap * costs.page_edit
+  claim if edits_to_copy <= pages {
+    0 <= edits_to_copy * costs.page_edit <= pages * costs.page_edit
+  }
+
+  claim if edits_to_remap <= pages {
+    0 <= edits_to_remap * costs.page_edit <= pages * costs.page_edit
+  }
 }
