@@ -4,41 +4,124 @@ import ./span { Span }
 
 pub type Bits { words: List<u64> }
 
-pub fn Bits.new(limit: Size) -> Bits { Bits { words: List.filled(limit.ceil_div(64), u64(0)) } }
+pub spec fn Bits.holds(self, number: Int) -> Bool {
+  0 <= number < 64 * @words.size and has_bit(@words[number / 64], number % 64)
+}
 
-pub fn Bits.has(self, number: Size) -> Bool { @words[number / 64] & bit(number) != 0 }
+pub fn Bits.new(limit: Size) -> Bits {
+  claim every number: Int { not result.holds(number) }
+
+  Bits { words: List.filled(limit.ceil_div(64), u64(0)) }
+}
+
+pub fn Bits.has(self, number: Size) -> Bool {
+  claim result == @holds(number)
+
+  @words[number / 64] & bit(number) != 0
+}
 
 pub fn Bits.add(edit self, number: Size) {
   require not @has(number)
+  claim every other: Int {
+    @holds(other) == ((old self).holds(other) or other == number)
+  }
 
   @words[number / 64] |= bit(number)
 }
 
 pub fn Bits.remove(edit self, number: Size) {
   require @has(number)
+  claim every other: Int {
+    @holds(other) == ((old self).holds(other) and other != number)
+  }
 
   @words[number / 64] &= ~bit(number)
 }
 
 pub fn Bits.add_run(edit self, span: Span) {
-  each_word(span, (word, mask) => {
-    if @words[word] & mask != 0 { panic("none of a run that's added is in the set") }
-    @words[word] |= mask
-  })
+  claim every number: Int {
+    @holds(number) == ((old self).holds(number) or span.has(number))
+  }
+
+  claim every number in span.start..span.end { not (old self).holds(number) }
+
+  var at = span.start
+  while at < span.end {
+    invariant span.start <= at <= span.end
+    invariant every number: Int {
+      @holds(number) == ((old self).holds(number) or span.start <= number < at)
+    }
+
+    invariant every number in span.start..at { not (old self).holds(number) }
+
+    at = @flip_in_word(at, span.end, false)
+  }
 }
 
 pub fn Bits.remove_run(edit self, span: Span) {
-  each_word(span, (word, mask) => {
-    if @words[word] & mask != mask { panic("all of a run that's removed is in the set") }
-    @words[word] &= ~mask
-  })
+  claim every number: Int {
+    @holds(number) == ((old self).holds(number) and not span.has(number))
+  }
+
+  claim every number in span.start..span.end { (old self).holds(number) }
+
+  var at = span.start
+  while at < span.end {
+    invariant span.start <= at <= span.end
+    invariant every number: Int {
+      @holds(number) == ((old self).holds(number) and not (span.start <= number < at))
+    }
+
+    invariant every number in span.start..at { (old self).holds(number) }
+
+    at = @flip_in_word(at, span.end, true)
+  }
+}
+
+// Adds or removes the numbers from start up to end that are in start's word, and returns where
+// those end.
+fn Bits.flip_in_word(edit self, start: Size, end: Size, are_present: Bool) -> Size {
+  require start < end
+  claim start < result <= end
+  claim every number in start..result { (old self).holds(number) == are_present }
+  claim every number: Int {
+    @holds(number)
+      == if start <= number < result { not are_present } else { (old self).holds(number) }
+  }
+
+  (mask, stop) = first_word(start, end)
+  word = @words[start / 64]
+  if word & mask != if are_present { mask } else { 0 } {
+    panic("no number is added or removed twice")
+  }
+
+  prove every k in 0..64 {
+    if has_bit(mask, k) { has_bit(word, k) == are_present }
+  } by bits
+
+  prove every k in 0..64 {
+    has_bit(word ^ mask, k) == (has_bit(word, k) != has_bit(mask, k))
+  } by bits
+
+  @words[start / 64] = word ^ mask
+  stop
 }
 
 // Returns the first number in a span that's in the set, or the span's end if none is.
-pub fn Bits.first_present(self, span: Span) -> Size { @first_set(span, word => word) }
+pub fn Bits.first_present(self, span: Span) -> Size {
+  claim span.start <= result <= span.end and (result == span.end or @holds(result))
+  claim every number in span.start..result { not @holds(number) }
+
+  @first_set(span, word => word)
+}
 
 // Returns the first number in a span that isn't in the set, or the span's end if they all are.
-pub fn Bits.first_absent(self, span: Span) -> Size { @first_set(span, word => ~word) }
+pub fn Bits.first_absent(self, span: Span) -> Size {
+  claim span.start <= result <= span.end and (result == span.end or not @holds(result))
+  claim every number in span.start..result { @holds(number) }
+
+  @first_set(span, word => ~word)
+}
 
 inline fn Bits.first_set(self, span: Span, wanted: fn(u64) -> u64) -> Size {
   var at = span.start
@@ -77,12 +160,55 @@ pub inline fn Bits.drain(edit self, span: Span, visit: fn(Size)) {
 inline fn each_word(span: Span, visit: fn(Size, u64)) {
   var at = span.start
   while at < span.end {
-    end = min(next_word(at), span.end)
-    visit(at / 64, (u64.max_value() >> (64 - (end - at))) <<% (at % 64))
+    (mask, end) = first_word(at, span.end)
+    visit(at / 64, mask)
     at = end
   }
+}
+
+// Returns a mask of the numbers from start up to end that are in start's word, and where those end.
+inline fn first_word(start: Size, end: Size) -> (u64, Size) {
+  require start < end
+  claim result.1 == min(next_word(start), end)
+  claim every k in 0..64 {
+    has_bit(result.0, k) == (start % 64 <= k < start % 64 + result.1 - start)
+  }
+
+  stop = min(next_word(start), end)
+  ((u64.max_value() >> (64 - (stop - start))) <<% (start % 64), stop)
 }
 
 fn bit(number: Size) -> u64 { u64(1) << (number % 64) }
 
 fn next_word(number: Size) -> Int { number - number % 64 + 64 }
+
+// Counts the numbers below a limit that aren't in the set.
+pub spec fn Bits.absent_below(self, limit: Int) -> Int {
+  claim 0 <= result <= max(limit, 0)
+
+  if limit <= 0 {
+    0
+  } else {
+    @absent_below(limit - 1) + if @holds(limit - 1) { 0 } else { 1 }
+  }
+}
+
+pub proof fn empty_has_none(bits: Bits, limit: Int) {
+  require limit >= 0, every number: Int { not bits.holds(number) }
+  claim bits.absent_below(limit) == limit
+
+  if limit > 0 { empty_has_none(bits, limit - 1) }
+}
+
+// Adding a run of new numbers leaves that many fewer absent.
+pub proof fn run_counts(less: Bits, more: Bits, start: Int, end: Int, limit: Int) {
+  require 0 <= start <= end
+  require every number: Int {
+    more.holds(number) == (less.holds(number) or start <= number < end)
+  }
+
+  require every number in start..end { not less.holds(number) }
+  claim more.absent_below(limit) == less.absent_below(limit) - max(min(end, limit) - start, 0)
+
+  if limit > 0 { run_counts(less, more, start, end, limit - 1) }
+}
