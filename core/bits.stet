@@ -4,6 +4,7 @@ import ./span { Span }
 
 pub type Bits { words: List<u64> }
 
+// The same as `has`, for any number.
 pub spec fn Bits.holds(self, number: Int) -> Bool {
   0 <= number < 64 * @words.size and has_bit(@words[number / 64], number % 64)
 }
@@ -135,35 +136,14 @@ inline fn Bits.first_set(self, span: Span, wanted: fn(u64) -> u64) -> Size {
 }
 
 pub fn Bits.count(self, span: Span) -> Size {
-  var count = 0
-  each_word(span, (word, mask) => {
-    found = @words[word] & mask
-    if found != 0 { count += found.count_ones() }
-  })
-
-  count
-}
-
-// Removes the numbers in a span that are in the set, and calls visit with each.
-pub inline fn Bits.drain(edit self, span: Span, visit: fn(Size)) {
-  each_word(span, (word, mask) => {
-    var found = @words[word] & mask
-    @words[word] ^= found
-    while found != 0 {
-      visit(word * 64 + found.trailing_zeros())
-      found &= found - 1
-    }
-  })
-}
-
-// Calls visit with each word that a span touches, and a mask of the span's bits in that word.
-inline fn each_word(span: Span, visit: fn(Size, u64)) {
-  var at = span.start
+  var count = 0, at = span.start
   while at < span.end {
     (mask, end) = first_word(at, span.end)
-    visit(at / 64, mask)
+    count += (@words[at / 64] & mask).count_ones()
     at = end
   }
+
+  count
 }
 
 // Returns a mask of the numbers from start up to end that are in start's word, and where those end.

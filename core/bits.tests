@@ -10,19 +10,6 @@ fn members(bits: Bits) -> List<Int> { List.filled_by(limit, n => n).filter(n => 
 
 fn between(a: u8, b: u8) -> Span { Span { start: min(a, b), end: Int(max(a, b)) + 1 } }
 
-test "draining a span removes its members, in order, and no others" (
-  numbers: List<u8>,
-  a: u8,
-  b: u8,
-) {
-  var bits = set_of(numbers), drained = List<Int>()
-  before = members(bits)
-  span = between(a, b)
-  bits.drain(span, number => drained.push(number))
-  expect drained == before.filter(number => span.has(number))
-  expect members(bits) == before.filter(number => not span.has(number))
-}
-
 test "a search for a gap crosses words, and stops at the span's end" {
   gap = each(0, 1, 63, 64, 65, 200, 255)
   var bits = set_of(List.filled_by(limit, n => u8(n)))
@@ -43,7 +30,7 @@ test "a run is counted, searched, added and removed as its numbers would be" (
   expect bits.count(span) == inside.size
   expect bits.first_present(span) == (inside.first() else span.end)
 
-  bits.drain(span, _ => {})
+  for number in inside { bits.remove(number) }
   bits.add_run(span)
   expect members(bits) == (outside + List.filled_by(span.size(), n => span.start + n)).sorted()
   bits.remove_run(span)

@@ -29,6 +29,11 @@ data Spares { cells: Size, in_use: Bits, lowest: Size = 1 }
 
 // The lowest cell is taken, which keeps the store small and its cells in the processor's cache.
 fn Spares.take_one(edit self) -> Cell {
+  claim result >= old @lowest and @lowest > 0 and not (old @in_use).holds(result)
+  claim every cell: Int {
+    @in_use.holds(cell) == ((old @in_use).holds(cell) or cell == result)
+  }
+
   cell = @in_use.first_absent(Span { start: @lowest, end: @cells })
   @in_use.add(cell)
   @lowest = cell + 1
@@ -47,6 +52,29 @@ pub type Store {
   written: List<Written>,
   spares: Spares,
 }
+  // No two pages share a cell, apart from the blank one.
+  claim every cell in @cell_of { cell == blank or @spares.in_use.holds(cell) }
+  claim every a in 0..@cell_of.size, b in 0..a {
+    @cell_of[a] == blank or @cell_of[a] != @cell_of[b]
+  }
+  claim @spares.lowest > 0 and not @spares.in_use.holds(blank)
+  // A cell is all zeros outside its written part, and the blank cell has no such part.
+  claim every at in 0..@bytes.size { @bytes[at] == 0 or @is_written(at) }
+  claim every at in 0..page_size { not @is_written(at) }
+  claim every part in @written { part.end <= page_size }
+
+spec fn Store.is_written(self, at: Int) -> Bool {
+  @written.get(at / page_size) is some(part) and part.start <= at % page_size < part.end
+}
+
+// Whether a byte is written, and will stay so while other pages are prepared.
+spec fn Store.is_prepared(self, at: Int) -> Bool {
+  @is_written(at) and @spares.in_use.holds(at / page_size)
+}
+
+spec fn Store.byte(self, page: Int, offset: Int) -> Int {
+  @bytes.get(Int(@cell_of.get(page) else 0) * page_size + offset) else 0
+}
 
 // Makes a store whose pages are all zeros. Page 0 is never written, so there's a cell for the rest.
 pub fn Store.new(pages: Size) -> Store {
@@ -60,7 +88,11 @@ pub fn Store.new(pages: Size) -> Store {
   }
 }
 
-pub fn Store.contents(self, page: Page) -> [u8] { @bytes.chunk(@cell_of[page], page_size) }
+pub fn Store.contents(self, page: Page) -> [u8] {
+  claim result.size == page_size and every at in 0..page_size { result[at] == @byte(page, at) }
+
+  @bytes.chunk(@cell_of[page], page_size)
+}
 
 // Writes to part of a page.
 pub fn Store.write(edit self, page: Page, offset: Size, contents: [u8]) {
@@ -78,17 +110,25 @@ pub fn Store.write_run(edit self, first: Page, offset: Size, contents: [u8]) {
   all = Span { start: offset, end: offset + contents.size }
   var done = 0, prepared = 0, target = 0
   for number in 0..all.touched(page_size).end {
+    invariant prepared >= 0 and every at in target..target + prepared { @is_prepared(at) }
+
     part = all.in_page(number)
     start = @prepare(first + number, part) + part.start
     if start != target + prepared {
-      copy_bytes(edit @bytes[target..target + prepared], contents[done..done + prepared])
+      @fill_prepared(target, contents[done..done + prepared])
       (done, prepared, target) = (done + prepared, 0, start)
     }
 
     prepared += part.size()
   }
 
-  copy_bytes(edit @bytes[target..target + prepared], contents[done..])
+  @fill_prepared(target, contents[done..done + prepared])
+}
+
+fn Store.fill_prepared(edit self, start: Size, contents: [u8]) {
+  proved require every at in start..start + contents.size { @is_written(at) }
+
+  copy_bytes(edit @bytes[start..start + contents.size], contents)
 }
 
 fn copy_bytes(edit to: [u8], from: [u8]) {
@@ -117,6 +157,13 @@ pub inline fn Store.read_run(self, first: Page, offset: Size, size: Size, visit:
 // Copies part of one page to the same place in another, which has been cleared.
 pub fn Store.copy_part(edit self, from: Page, to: Page, part: Span) {
   require from != to, @cell_of[to] == blank
+  claim every at in 0..page_size {
+    @byte(to, at) == if part.has(at) { (old self).byte(from, at) } else { 0 }
+  }
+
+  claim every page in 0..@cell_of.size, at in 0..page_size {
+    page == to or @byte(page, at) == (old self).byte(page, at)
+  }
 
   source = @cell_of[from]
   start = max(part.start, @written[source].start)
@@ -128,7 +175,11 @@ pub fn Store.copy_part(edit self, from: Page, to: Page, part: Span) {
 
 // Makes some pages all zeros.
 pub fn Store.clear(edit self, pages: Span) {
-  @has_cell.drain(pages, page => @spares.give_back(replace(edit @cell_of[page], blank)))
+  var page = @has_cell.first_present(pages)
+  while page < pages.end {
+    @clear_page(page)
+    page = @has_cell.first_present(Span { start: page + 1, end: pages.end })
+  }
 }
 
 pub fn Store.clear_page(edit self, page: Page) {
@@ -140,6 +191,19 @@ pub fn Store.clear_page(edit self, page: Page) {
 // Returns where a page starts in `bytes`. The caller has to overwrite all of the given part, which
 // may still hold another page's old bytes.
 inline fn Store.prepare(edit self, page: Page, part: Span) -> Size {
+  require part.end <= page_size
+  claim @cell_of.size == old @cell_of.size and page < @cell_of.size
+  claim @cell_of[page] != blank and result == @cell_of[page] * page_size
+  claim every other in 0..@cell_of.size { other == page or @cell_of[other] == old @cell_of[other] }
+  claim every at in result + part.start..result + part.end { @is_prepared(at) }
+  claim every at: Size {
+    if (old self).is_prepared(at) { @is_prepared(at) }
+  }
+
+  claim every other in 0..@cell_of.size, at in 0..page_size {
+    (other == page and part.has(at)) or @byte(other, at) == (old self).byte(other, at)
+  }
+
   var cell = @cell_of[page]
   var now = Written { start: u16(part.start), end: u16(part.end) }
   if cell == blank {
