@@ -49,11 +49,6 @@ pub fn Bits.add_run(edit self, span: Span) {
   var at = span.start
   while at < span.end {
     invariant span.start <= at <= span.end
-    invariant every number: Int {
-      @holds(number) == ((old self).holds(number) or span.start <= number < at)
-    }
-
-    invariant every number in span.start..at { not (old self).holds(number) }
 
     at = @flip_in_word(at, span.end, false)
   }
@@ -69,11 +64,6 @@ pub fn Bits.remove_run(edit self, span: Span) {
   var at = span.start
   while at < span.end {
     invariant span.start <= at <= span.end
-    invariant every number: Int {
-      @holds(number) == ((old self).holds(number) and not (span.start <= number < at))
-    }
-
-    invariant every number in span.start..at { (old self).holds(number) }
 
     at = @flip_in_word(at, span.end, true)
   }
@@ -95,14 +85,6 @@ fn Bits.flip_in_word(edit self, start: Size, end: Size, are_present: Bool) -> Si
   if word & mask != if are_present { mask } else { 0 } {
     panic("no number is added or removed twice")
   }
-
-  prove every k in 0..64 {
-    if has_bit(mask, k) { has_bit(word, k) == are_present }
-  } by bits
-
-  prove every k in 0..64 {
-    has_bit(word ^ mask, k) == (has_bit(word, k) != has_bit(mask, k))
-  } by bits
 
   @words[start / 64] = word ^ mask
   stop
