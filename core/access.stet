@@ -49,6 +49,7 @@ fn read_into(edit contents: [u8], entries: Entries, start: Size, memory: Memory)
 
 // Calls visit with the bytes in each page, in order.
 pub fn scan<E>(entries: Entries, bytes: Span, memory: Memory, visit: fn([u8]) fails E) fails E {
+  if is_in_one_page(bytes) { return visit(in_one_page(entries, bytes, memory)) }
   entries.each_run(bytes.touched(page_size), (run, first) => {
     for entry in run.start..run.end {
       page = first + (entry - run.start)

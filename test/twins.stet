@@ -1,9 +1,11 @@
 // Compares the package with the plain machine, for longer than an ordinary test can, and on buffers
 // that span several directory entries.
 import pagelend { Routes }
-import ../tests/twins { Trial, compare }
+import ../tests/twins { Trial, compare, compare_session }
 
 fn main() {
+  compare_session(ticks: 12, touched: 12_441_600)
+  compare_session(ticks: 1900, touched: 64)
   for seed in 0..12 {
     routes = [
       Routes {},

@@ -78,13 +78,16 @@ fn Twins.hold(edit self, held: Held) {
   @once_held.push(held)
 }
 
-fn Twins.allocate(edit self, process: Int, size: Int) {
-  buffer = agree(
+fn Twins.allocate(edit self, process: Int, size: Int) -> Buffer? {
+  agree(
     "allocate",
     () => @fast.allocate(@processes[process], size),
     () => @plain.allocate(process, size),
-  ) else return
+  )
+}
 
+fn Twins.allocate_anything(edit self, process: Int, sizes: [Int]) {
+  buffer = @allocate(process, @pick(sizes)) else return
   @hold(Held { process, buffer })
   if @rng.below(2) == 0 { @write(process, buffer) }
 }
@@ -125,7 +128,7 @@ fn Twins.read_with_margins(self, held: Held) {
   @read(held.process, Buffer { address: held.buffer.address - before, size })
 }
 
-fn Twins.send(edit self, held: Held, is_gift: Bool) {
+fn Twins.send_anything(edit self, held: Held, is_gift: Bool) {
   request = Request {
     is_gift,
     from: held.process,
@@ -134,24 +137,27 @@ fn Twins.send(edit self, held: Held, is_gift: Bool) {
     only: @pick<Method?>([none, none, none, none, :copying, :remapping]),
   }
 
-  (from, to) = (@processes[request.from], @processes[request.to])
-  sent = agree(
-    "a transfer",
-    () => {
-      if is_gift { return @fast.give(from, to, request.buffer, request.only) }
-      @fast.lend(from, to, request.buffer, request.only)
-    },
-    () => @plain.send(request),
-  ) else return
-
+  received = @send(request) else return
   if is_gift and request.buffer == held.buffer { @held.retain(other => other != held) }
-  received = Held { process: request.to, buffer: sent.buffer }
   @hold(received)
   @read_with_margins(received)
 }
 
+fn Twins.send(edit self, request: Request) -> Held? {
+  (from, to) = (@processes[request.from], @processes[request.to])
+  sent = try agree(
+    "a transfer",
+    () => {
+      if request.is_gift { return @fast.give(from, to, request.buffer, request.only) }
+      @fast.lend(from, to, request.buffer, request.only)
+    },
+    () => @plain.send(request),
+  )
+
+  Held { process: request.to, buffer: sent.buffer }
+}
+
 fn Twins.release(edit self, held: Held) {
-  @read_with_margins(held)
   _ = agree(
     "release",
     () => {
@@ -179,23 +185,26 @@ fn Twins.change_costs(edit self) {
 }
 
 fn Twins.step(edit self, sizes: [Int]) {
-  if @held.is_empty() { return @allocate(@pick(copy @alive), @pick(sizes)) }
+  if @held.is_empty() { return @allocate_anything(@pick(copy @alive), sizes) }
 
   // Now and then a call names a buffer that's gone, or a process that has exited.
   held = if @rng.below(20) == 0 { @pick(copy @once_held) } else { @pick(copy @held) }
   match @rng.below(100) {
-    0..=13 => @allocate(held.process, @pick(sizes))
+    0..=13 => @allocate_anything(held.process, sizes)
     14..=27 => @write(held.process, @pick_part(held.buffer))
     28..=32 => @read(held.process, @pick_part(held.buffer))
-    33..=50 => @send(held, false)
-    51..=61 => @send(held, true)
-    62..=95 => @release(held)
+    33..=50 => @send_anything(held, false)
+    51..=61 => @send_anything(held, true)
+    62..=95 => {
+      @read_with_margins(held)
+      @release(held)
+    }
     96..=98 => @change_costs()
     else => @exit(held.process)
   }
 }
 
-pub fn compare(trial: Trial) {
+fn Twins.new(trial: Trial) -> Twins {
   largest = trial.sizes.max() else panic("a trial has some sizes")
   var twins = Twins {
     fast: Machine.new(trial.pages, routes: trial.routes),
@@ -205,11 +214,76 @@ pub fn compare(trial: Trial) {
   }
 
   for _ in 0..3 { twins.spawn() }
+  twins
+}
+
+fn Twins.compare_totals(self) {
+  if @fast.work != @plain.work { panic("the machines disagree on their work") }
+  if @fast.free_pages() != @plain.free_pages() {
+    panic("the machines disagree on their free pages")
+  }
+}
+
+pub fn compare(trial: Trial) {
+  var twins = Twins.new(trial)
   for _ in 0..trial.steps {
     twins.step(trial.sizes)
-    if twins.fast.work != twins.plain.work { panic("the machines disagree on their work") }
-    if twins.fast.free_pages() != twins.plain.free_pages() {
-      panic("the machines disagree on their free pages")
+    twins.compare_totals()
+  }
+}
+
+fn Twins.must_allocate(edit self, process: Int, size: Int) -> Buffer {
+  @allocate(process, size) else panic("the session fits in memory")
+}
+
+fn Twins.must_send(edit self, is_gift: Bool, from: Int, to: Int, buffer: Buffer) -> Held {
+  @send(Request { is_gift, from, to, buffer, only: none })
+    else panic("the session's transfers succeed")
+}
+
+fn Twins.consume(edit self, held: Held, touched: Size) {
+  @read(held.process, start_of(held.buffer, touched))
+  @release(held)
+}
+
+fn start_of(buffer: Buffer, size: Size) -> Buffer { buffer.part(0, min(buffer.size, size)) }
+
+// Plays the session of bench/session.stet, and writes and reads only the start of each buffer.
+pub fn compare_session(ticks: Size, touched: Size) {
+  var twins = Twins.new(Trial { seed: 1, steps: ticks, pages: 65_536, sizes: [touched] })
+  twins.spawn()
+  (capture, recorder, writer) = (0, 1, 2)
+  screens = List.filled_by(8, _ => twins.must_allocate(capture, 12_441_600))
+  cameras = twins.must_allocate(capture, 64 + 8 * 3_110_400)
+  sounds = twins.must_allocate(capture, 8 * 6400)
+  var due = List.filled(8, List<Held>())
+  for tick in 0..ticks {
+    if tick > 0 and tick % 600 == 0 {
+      twins.spawn()
+      twins.exit(twins.processes.size - 2)
     }
+
+    preview = twins.processes.size - 1
+    slot = tick % 8
+    buffers = [
+      screens[slot],
+      cameras.part(64 + slot * 3_110_400, 3_110_400),
+      sounds.part(slot * 6400, 6400),
+    ]
+    for buffer in buffers { twins.write(capture, start_of(buffer, touched)) }
+    for frame in buffers[..2] {
+      twins.consume(twins.must_send(false, capture, preview, frame), touched)
+    }
+
+    for buffer in buffers {
+      due[(tick + twins.rng.below(7)) % 8].push(twins.must_send(false, capture, recorder, buffer))
+    }
+
+    for loan in due[slot].take() { twins.consume(loan, touched) }
+    size = if tick % 120 == 0 { 1_000_000 } else { 20_000 + twins.rng.below(180_001) }
+    packet = twins.must_allocate(recorder, size)
+    twins.write(recorder, start_of(packet, touched))
+    twins.consume(twins.must_send(true, recorder, writer, packet), touched)
+    twins.compare_totals()
   }
 }
