@@ -107,7 +107,10 @@ pub fn Memory.free_page(edit self, page: Page) {
 
 pub fn Memory.contents(self, page: Page) -> [u8] { @store.contents(page) }
 
+// Writes to part of one page.
 pub fn Memory.write(edit self, page: Page, offset: Size, contents: [u8]) {
+  require 0 < contents.size <= page_size - offset
+
   @store.write(page, offset, contents)
 }
 
