@@ -58,21 +58,35 @@ A route is busy if its sender made one of its receiver's last 64 transfers. When
 
 So to settle down, a stream should lend from a ring of frames, allocate frames of one size, or give whole buffers round a circle. A frame that starts and ends on page boundaries needs no copying at all.
 
-bench/main.stet gave these times for a loan and its return, on one x86-64 core:
+## Speed and memory
+The counts of work are the simulated machine's, and the package does less than they say. It keeps entries for consecutive pages as one run. A page takes real memory only from its first write until it's freed, and its zeros needn't be filled in or copied. A `write` or a `read` of 256 KiB or more may be shared among the cores. `scan` is quicker than `read`, and needs no memory for a copy.
+
+bench/session.stet plays a streamer's session on a machine of 256 MiB. Each tick has a 4K frame, a 1080p frame, a block of sound and an encoded packet. On four x86-64 cores, with the readers' own time included:
+
+| Session | Time | Peak memory |
+|-|-:|-:|
+| 600 ticks, every byte, by `read` | 2.2 s (4.7 s on one core) | 151 MB |
+| 600 ticks, every byte, by `scan` | 1.7 s (2.5 s on one core) | 134 MB |
+| 216,000 ticks, the first 64 bytes of each buffer | 0.18 s | 2 MB |
+
+bench/main.stet gave these times for a loan and its return:
 
 | Frame | Steady | With no ready mapping | By copying |
 |-|-:|-:|-:|
-| 1080p RGB, 6 MB | 0.6 µs | 2 µs | 450 µs |
-| 4K RGBA, 33 MB | 2.7 µs | 9 µs | 2,800 µs |
-| 8K RGBA, 133 MB | 10 µs | 34 µs | 18,000 µs |
+| 1080p RGB, 6 MB | 0.13 µs | 0.3 µs | 490 µs |
+| 4K RGBA, 33 MB | 0.12 µs | 0.5 µs | 4,400 µs |
+| 8K RGBA, 133 MB | 0.16 µs | 1 µs | 18,000 µs |
+
+A frame whose pages are scattered takes longer: 4 µs for 12 MB with no two pages together. bench/odd.stet times that, and other uses that aren't streams.
 
 ## What's proved, and what's only tested
 Proved:
-- Of the methods that are permitted, the one that's chosen has the lowest estimated price, and copying never wins a tie. Which methods are permitted, and that the estimates rank them as their real work does, are only tested.
+- Of the methods that are permitted, the one that's chosen has the lowest estimated price, and copying never wins a tie. The shortcut that skips an estimate makes the same choice. Which methods are permitted, and that the estimates rank them as their real work does, are only tested.
 - The pages that are picked for remapping lie wholly inside the buffer.
-- Copying a page brings just the bytes that it's asked for, zeroes the rest of the new page, and changes no other. That transfers use these two steps correctly is only tested.
-- The count of free pages is exact, and a search for a page finds one that's free.
+- Copying a page brings just the bytes that it's asked for, leaves the rest of the new page as zeros, and changes no other. That transfers use these two steps correctly is only tested.
+- No two pages that have been written share real memory.
+- The count of free pages is exact, and a search for free pages takes only ones that were free.
 
-Only tested: that a lent frame can't change, that a receiver sees the buffer and only zeros around it, that a released buffer can't be reached, and that no memory is lost. Besides examples, random calls are compared with a plain model, and both methods of each transfer are tried on a copy of the machine to see which really costs less. Examples show that streams settle down, and test/real_size.stet does that with 4K frames.
+Only tested: that a lent frame can't change, that a receiver sees the buffer and only zeros around it, that a read returns what was written, that a freed page is wiped, that a released buffer can't be reached, and that no memory is lost. Besides examples, random calls are compared with a plain model, and both methods of each transfer are tried on a copy of the machine to see which really costs less. Every answer, down to addresses and counts of work, is also compared with that of the plain machine in tests/plain.stet, on random calls and on the streamer's session. Examples show that streams settle down, and test/real_size.stet does that with 4K frames.
 
-Checked at run time: that a page isn't taken or freed twice, and the indexes and sums. A failure there is a panic, and means a bug in the package, or a call of `part` or `since` with arguments out of range.
+Checked at run time: that a page isn't taken or freed twice, that a page is blank before it's copied into, and the indexes and sums. A failure there is a panic, and means a bug in the package, or a call of `part` or `since` with arguments out of range.
