@@ -8,7 +8,6 @@ pub module
 
 part routes, transfers
 
-import hint
 import ./core/access
 import ./core/choice { Choice, remapped_pages }
 import ./core/costs
@@ -179,7 +178,6 @@ inline fn Machine.open_mapping_at(self, process: Process, address: Int) -> Mappi
 }
 
 fn Machine.look_up(self, process: Process, slot: Int) -> MappingId fails Refusal {
-  hint.no_inline()
   if not @spaces.has(process.id) { fail :exited }
   id = @spaces.at(process.id).mapping_at(slot) else fail :unmapped
   if not @mappings[id].is_open() { fail :unmapped }

@@ -105,7 +105,6 @@ fn Machine.weigh(
   to: Process,
   only: Method?,
 ) -> Method fails Refusal {
-  hint.no_inline()
   whole = bytes.whole_pages()
   if only == :remapping and whole.size() == 0 { fail :no_whole_page }
 

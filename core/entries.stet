@@ -2,7 +2,6 @@
 //
 // Entries that name consecutive pages are kept together as a run, so a frame of thousands of pages
 // is usually checked or changed in a step or two. Work is still counted for each entry.
-import hint
 import ./costs { Work }
 import ./memory { Memory, Page, PageCount, no_page }
 import ./span { Span, nothing, page_size }
@@ -76,7 +75,6 @@ pub inline fn Entries.has_hole_in(self, bytes: Span) -> Bool {
 }
 
 fn Entries.search_for_hole(self, bytes: Span) -> Bool {
-  hint.no_inline()
   var has_hole = false
   @each_run(bytes.touched(page_size), (_, page) => { has_hole = has_hole or page == no_page })
   has_hole
@@ -112,7 +110,6 @@ pub inline fn Entries.remap(
 }
 
 fn Entries.edit_to_match(edit self, remapped: Span, sent: Entries, first: Size, edit work: Work) {
-  hint.no_inline()
   edits = @differences(remapped, sent, first)
   if edits == 0 { return }
   @replace(remapped, (edit runs) => {
@@ -143,7 +140,6 @@ pub fn Entries.take_all(edit self, edit memory: Memory, edit work: Work) {
 // keeps the page that it names if that's free, and all of those are taken first so that none is
 // lost to another entry.
 fn Entries.mend(edit self, remapped: Span, edit memory: Memory, edit work: Work) {
-  hint.no_inline()
   work.page_edits += @missing_pages(remapped, memory)
   [before, after] = remapped.gaps(@size)
   var kept = List<Run>()
@@ -198,10 +194,7 @@ pub inline fn Entries.free_all_but(self, foreign: Span, edit memory: Memory) {
 
 fn Entries.run_at(self, entry: Size) -> Size { @runs.partition_point(run => run.end <= entry) }
 
-fn Entries.search_for_page(self, entry: Size) -> Page {
-  hint.no_inline()
-  @runs[@run_at(entry)].page_at(entry)
-}
+fn Entries.search_for_page(self, entry: Size) -> Page { @runs[@run_at(entry)].page_at(entry) }
 
 // Counts the remapped entries that don't name the sender's pages already.
 fn Entries.differences(self, remapped: Span, sent: Entries, first: Size) -> Size {

@@ -2,7 +2,6 @@
 //
 // Each has a seat, which is in two linked lists. One has every mapping, to find the one that's been
 // idle longest. The other has just those of a like size, to keep a search short.
-import hint
 import ./entries { Landmarks }
 import ./mapping { MappingId }
 
@@ -87,7 +86,6 @@ pub fn Ready.remove(edit self, seat: Seat) -> MappingId {
 }
 
 fn Ready.add_seat(edit self) {
-  hint.no_inline()
   if @seats.is_empty() {
     @seats.push(Occupant {})
     @newest_alike = List.filled(size_classes, end)

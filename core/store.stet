@@ -3,7 +3,6 @@
 // A page gets a cell of 4,096 real bytes when it's first written, and gives it back when it's
 // cleared. Until then it reads from cell 0, which is always blank. Each cell also notes which part
 // of it has been written, so that copying it or wiping it can skip the rest.
-import hint
 import ./bits { Bits }
 import ./span { Span, page_size }
 
@@ -226,7 +225,6 @@ inline fn Store.prepare(edit self, page: Page, part: Span) -> Size {
 
 // Makes room for every page at once. The system only supplies the memory as it's touched.
 fn Store.grow(edit self) {
-  hint.no_inline()
   var all = List.filled(@cell_of.size * page_size, u8(0))
   all[..@bytes.size].copy_from(@bytes)
   @bytes = all
