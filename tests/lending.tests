@@ -1,4 +1,5 @@
-import pagelend { Buffer, Machine }
+import pagelend { Buffer, Machine, Process }
+import random
 import ./helpers { filled, pattern, with_margins, zeros }
 
 // With the default costs, the first is copied and the second is remapped.
@@ -40,6 +41,69 @@ test "a frame is frozen until its last borrower returns it or exits" {
 
   if each(true, false) { machine.exit(recorder) } else { machine.release(recorder, recorded) }
   expect machine.write(capture, frame.address, [0]) succeeds
+}
+
+test "each frame of a packed ring is frozen while any of its loans is out" {
+  var machine = Machine.new(400)
+  capture = machine.spawn()
+  borrowers = [machine.spawn(), machine.spawn()]
+  size = each(sizes)
+  pool = machine.allocate(capture, 64 + 8 * size)
+  frames = List.filled_by(8, slot => pool.part(64 + slot * size, size))
+  var loans = List<(Process, Buffer, Buffer)>()
+  for frame in frames {
+    for borrower in borrowers {
+      loans.push((borrower, machine.lend(capture, borrower, frame).buffer, frame))
+    }
+  }
+
+  // The loans come back oldest first, newest first, or out of order.
+  stride = each(0, -1, 5)
+  while not loans.is_empty() {
+    (borrower, seen, _) = loans.remove(stride.floor_mod(loans.size))
+    machine.release(borrower, seen)
+    for frame in frames {
+      if loans.any(((_, _, lent)) => lent == frame) {
+        expect machine.write(capture, frame.address, [1]) fails :lent
+        expect machine.write(capture, frame.address + size - 1, [1]) fails :lent
+        expect machine.give(capture, borrower, frame) fails :lent
+      } else {
+        expect machine.write(capture, frame.address, pattern(size, 0)) succeeds
+      }
+    }
+
+    for (holder, shown, _) in loans { expect machine.read(holder, shown) == zeros(size) }
+  }
+}
+
+// The pool has three directory entries, and the loans' ends fall on and beside their boundaries.
+test "a byte can be written just when none of a pool's many loans has it" (seed: u64) {
+  var machine = Machine.new(2000), rng = random.new(seed)
+  capture = machine.spawn()
+  preview = machine.spawn()
+  pool = machine.allocate(capture, 3 * 512 * 4096)
+  edges = List.filled_by(25, n => n * 64 * 4096).flat_map(at => List.filled_by(3, n => at + n - 1))
+  offsets = edges[1..edges.size - 1]
+  var loans = List<(Buffer, Buffer)>()
+  for step in 0..100 {
+    if not loans.is_empty() and rng.below(100) < step {
+      machine.release(preview, loans.remove(rng.below(loans.size)).0)
+    } else {
+      first = rng.below(offsets.size - 1)
+      end = offsets[min(first + 1 + rng.below(4), offsets.size - 1)]
+      part = pool.part(offsets[first], end - offsets[first])
+      loans.push((machine.lend(capture, preview, part).buffer, part))
+    }
+
+    for offset in offsets[..offsets.size - 1] {
+      address = pool.address + offset
+      if loans.any(((_, lent)) => lent.address <= address < lent.address + lent.size) {
+        expect machine.write(capture, address, [1]) fails :lent
+      } else {
+        expect machine.write(capture, address, [1]) succeeds
+      }
+    }
+  }
 }
 
 test "the bytes next to a lent frame can still be written" {
