@@ -59,7 +59,9 @@ A route is busy if its sender made one of its receiver's last 64 transfers. When
 So to settle down, a stream should lend from a ring of frames, allocate frames of one size, or give whole buffers round a circle. A frame that starts and ends on page boundaries needs no copying at all.
 
 ## Speed and memory
-The counts of work are the simulated machine's, and the package does less than they say. It keeps entries for consecutive pages as one run. A page takes real memory only from its first write until it's freed, and its zeros needn't be filled in or copied. A `write` or a `read` of 256 KiB or more may be shared among the cores. `scan` is quicker than `read`, and needs no memory for a copy.
+The counts of work are the simulated machine's, and the package does less than they say. It keeps entries for consecutive pages as one run. A page takes real memory only from its first write, and its zeros needn't be filled in or copied. A `write` or a `read` of 256 KiB or more may be shared among the cores. `scan` is quicker than `read`, and needs no memory for a copy.
+
+A freed page's memory goes to the next page that's written, and not back to the host. So a machine holds enough for the most pages that have been written at once, and if the host hasn't that much, the program ends as out of memory. Apart from that it takes under 5 bytes for each of its pages, so it can be far larger than its host. test/real_size.stet has one of a terabyte.
 
 bench/session.stet plays a streamer's session on a machine of 256 MiB. Each tick has a 4K frame, a 1080p frame, a block of sound and an encoded packet. On four x86-64 cores, with the readers' own time included:
 

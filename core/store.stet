@@ -13,7 +13,7 @@ type Cell = u32
 
 const blank: Cell = 0
 
-// The runtime puts a large list in huge pages, so a store that needs few cells keeps a small one.
+// A store starts with this many cells, and adds more as they're needed.
 const first_cells = 256
 
 // A copy of this many bytes is worth sharing among the cores, in chunks of the second size.
@@ -48,7 +48,7 @@ pub type Store {
   cell_of: List<Cell>,  // For each page.
   has_cell: Bits,       // The same, in a form that's quick to search.
   bytes: List<u8>,
-  written: List<Written>,
+  written: List<Written>,  // For each cell.
   spares: Spares,
 }
   // No two pages share a cell, apart from the blank one.
@@ -82,7 +82,7 @@ pub fn Store.new(pages: Size) -> Store {
     cell_of: List.filled(pages, blank),
     has_cell: Bits.new(pages),
     bytes: List.filled(cells * page_size, u8(0)),
-    written: List.filled(pages, Written {}),
+    written: List.filled(cells, Written {}),
     spares: Spares { cells: pages, in_use: Bits.new(pages) },
   }
 }
@@ -207,7 +207,7 @@ inline fn Store.prepare(edit self, page: Page, part: Span) -> Size {
   var now = Written { start: u16(part.start), end: u16(part.end) }
   if cell == blank {
     cell = @spares.take_one()
-    if Int(cell) * page_size == @bytes.size { @grow() }
+    if cell == @written.size { @grow() }
     @cell_of[page] = cell
     @has_cell.add(page)
     stale = @written[cell]
@@ -223,9 +223,9 @@ inline fn Store.prepare(edit self, page: Page, part: Span) -> Size {
   Int(cell) * page_size
 }
 
-// Makes room for every page at once. The system only supplies the memory as it's touched.
+// Adds a cell. A machine may be far larger than its host, so there's only room for the most pages
+// that have been written at once.
 fn Store.grow(edit self) {
-  var all = List.filled(@cell_of.size * page_size, u8(0))
-  all[..@bytes.size].copy_from(@bytes)
-  @bytes = all
+  @bytes.grow_by(page_size, 0)
+  @written.push(Written {})
 }

@@ -63,7 +63,22 @@ fn crowd(is_chain: Bool) {
   insist(machine.free_pages() == 1, "the crowd's page is freed")
 }
 
+// The machine has a terabyte, which is more than its host has, but only a few frames are written.
+fn vast_machine() {
+  var machine = Machine.new((1 << 40) / page_size)
+  capture = machine.spawn()
+  preview = machine.spawn()
+  picture = List.filled_by(frame_size, i => u8(i % 251))
+  for size in [500_000, 6_000_000, frame_size, frame_size] {
+    frame = machine.allocate(capture, size)
+    machine.write(capture, frame.address, picture[..size])
+    seen = machine.lend(capture, preview, frame).buffer
+    insist(shows(machine, preview, seen, picture[..size]), "a vast machine holds its frames")
+  }
+}
+
 fn main() {
+  vast_machine()
   stream()
   crowd(false)
   crowd(true)
