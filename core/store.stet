@@ -57,6 +57,7 @@ pub type Store {
     @cell_of[a] == blank or @cell_of[a] != @cell_of[b]
   }
   claim @spares.lowest > 0 and not @spares.in_use.holds(blank)
+  claim every page, cell in @cell_of { cell == blank or @has_cell.holds(page) }
   // A cell is all zeros outside its written part, and the blank cell has no such part.
   claim every at in 0..@bytes.size { @bytes[at] == 0 or @is_written(at) }
   claim every at in 0..page_size { not @is_written(at) }
@@ -71,12 +72,40 @@ spec fn Store.is_prepared(self, at: Int) -> Bool {
   @is_written(at) and @spares.in_use.holds(at / page_size)
 }
 
-spec fn Store.byte(self, page: Int, offset: Int) -> Int {
-  @bytes.get(Int(@cell_of.get(page) else 0) * page_size + offset) else 0
+// Where in `bytes` a page has an offset.
+spec fn Store.place(self, page: Int, offset: Int) -> Int {
+  Int(@cell_of.get(page) else blank) * page_size + offset
+}
+
+// What a page has at an offset.
+pub spec fn Store.byte(self, page: Int, offset: Int) -> Int {
+  @bytes.get(@place(page, offset)) else 0
+}
+
+// Whether a page has no cell, and so is all zeros.
+pub spec fn Store.is_blank(self, page: Int) -> Bool {
+  claim if result {
+    every at in 0..page_size { @byte(page, at) == 0 }
+  }
+
+  (@cell_of.get(page) else blank) == blank
+}
+
+// Whether a page is just as it was in an earlier store.
+pub spec fn Store.keeps(self, earlier: Store, page: Int) -> Bool {
+  @is_blank(page) == earlier.is_blank(page)
+    and every at in 0..page_size { @byte(page, at) == earlier.byte(page, at) }
+}
+
+// What's at a position once some contents have been put at `start`, given what was there before.
+pub spec fn overwritten(before: Int, position: Int, start: Int, contents: [u8]) -> Int {
+  if start <= position < start + contents.size { contents[position - start] } else { before }
 }
 
 // Makes a store whose pages are all zeros. Page 0 is never written, so there's a cell for the rest.
 pub fn Store.new(pages: Size) -> Store {
+  claim every page: Int { result.is_blank(page) }
+
   cells = min(pages, first_cells)
   Store {
     cell_of: List.filled(pages, blank),
@@ -96,6 +125,11 @@ pub fn Store.contents(self, page: Page) -> [u8] {
 // Writes to part of a page.
 pub fn Store.write(edit self, page: Page, offset: Size, contents: [u8]) {
   require 0 < contents.size <= page_size - offset
+  claim every at in 0..page_size {
+    @byte(page, at) == overwritten((old self).byte(page, at), at, offset, contents)
+  }
+
+  claim every other: Int { other == page or @keeps(old self, other) }
 
   start = @prepare(page, Span { start: offset, end: offset + contents.size }) + offset
   @bytes[start..start + contents.size].copy_from(contents)
@@ -104,33 +138,113 @@ pub fn Store.write(edit self, page: Page, offset: Size, contents: [u8]) {
 // Writes to consecutive pages, starting at an offset in the first.
 pub fn Store.write_run(edit self, first: Page, offset: Size, contents: [u8]) {
   require offset < page_size
+  spec address = first * page_size + offset
+  claim every page: Int {
+    every at in 0..page_size {
+      @byte(page, at)
+        == overwritten((old self).byte(page, at), page * page_size + at, address, contents)
+    }
+  }
+
+  claim every page: Int {
+    (first <= page and page * page_size < address + contents.size)
+      or @is_blank(page) == (old self).is_blank(page)
+  }
 
   // Pages that were first written together usually have consecutive cells, and get a single copy.
   all = Span { start: offset, end: offset + contents.size }
   var done = 0, prepared = 0, target = 0
   for number in 0..all.touched(page_size).end {
     invariant prepared >= 0 and every at in target..target + prepared { @is_prepared(at) }
+    invariant done >= 0 and done + prepared == (number * page_size - offset).clamp(0, contents.size)
+    invariant prepared == 0 or address + done + prepared <= @cell_of.size * page_size
+    invariant @are_together(address + done, prepared, target)
+    invariant @is_written_but(old self, address, contents[..done], prepared)
+    invariant every page: Int {
+      first <= page < first + number or @is_blank(page) == (old self).is_blank(page)
+    }
 
     part = all.in_page(number)
     start = @prepare(first + number, part) + part.start
+    prove address + done + prepared == (first + number) * page_size + part.start
+    prove @are_together(address + done, prepared, target)
+    prove @are_together(address + done + prepared, part.size(), start)
+    prove @is_written_but(old self, address, contents[..done], prepared + part.size())
     if start != target + prepared {
+      proof nothing_else_is_there(self, address + done, prepared, target)
       @fill_prepared(target, contents[done..done + prepared])
       (done, prepared, target) = (done + prepared, 0, start)
+      prove @is_written_but(old self, address, contents[..done], part.size())
     }
 
     prepared += part.size()
   }
 
+  proof nothing_else_is_there(self, address + done, prepared, target)
   @fill_prepared(target, contents[done..done + prepared])
+}
+
+// Whether the bytes at some physical addresses are next to each other in `bytes`, from `start`.
+spec fn Store.are_together(self, address: Int, size: Int, start: Int) -> Bool {
+  every page: Int {
+    every at in 0..page_size {
+      if address <= page * page_size + at < address + size {
+        not @is_blank(page) and @place(page, at) - start == page * page_size + at - address
+      }
+    }
+  }
+}
+
+// Whether some contents have been written at a physical address, and nothing else has changed but
+// the next few bytes, which are pending.
+spec fn Store.is_written_but(
+  self,
+  earlier: Store,
+  address: Int,
+  contents: [u8],
+  pending: Int,
+) -> Bool {
+  every page: Int {
+    every at in 0..page_size {
+      0 <= page * page_size + at - address - contents.size < pending
+        or @byte(page, at)
+          == overwritten(earlier.byte(page, at), page * page_size + at, address, contents)
+    }
+  }
+}
+
+// No other page has a byte among some that are together, since no two pages share a cell.
+proof fn nothing_else_is_there(store: Store, address: Int, size: Int, start: Int) {
+  require address >= 0, store.are_together(address, size, start)
+  require size <= 0 or address + size <= store.cell_of.size * page_size
+  claim every page: Int {
+    every at in 0..page_size {
+      if start <= store.place(page, at) < start + size {
+        page * page_size + at - address == store.place(page, at) - start
+      }
+    }
+  } by {
+    spec twin = address + store.place(page, at) - start
+    prove store.place(twin / page_size, twin % page_size) == store.place(page, at)
+  }
 }
 
 fn Store.fill_prepared(edit self, start: Size, contents: [u8]) {
   proved require every at in start..start + contents.size { @is_written(at) }
+  claim identical(self, Store { ..old self, bytes: @bytes }) and @bytes.size == old @bytes.size
+  claim every page: Int {
+    every at in 0..page_size {
+      @byte(page, at) == overwritten((old self).byte(page, at), @place(page, at), start, contents)
+    }
+  }
 
   copy_bytes(edit @bytes[start..start + contents.size], contents)
 }
 
 fn copy_bytes(edit to: [u8], from: [u8]) {
+  require to.size == from.size
+  claim to == from
+
   if from.size < parallel_bytes { return to.copy_from(from) }
   to.parallel_chunks(chunk_bytes, (at, edit chunk) => chunk.copy_from(from[at..at + chunk.size]))
 }
@@ -160,9 +274,7 @@ pub fn Store.copy_part(edit self, from: Page, to: Page, part: Span) {
     @byte(to, at) == if part.has(at) { (old self).byte(from, at) } else { 0 }
   }
 
-  claim every page in 0..@cell_of.size, at in 0..page_size {
-    page == to or @byte(page, at) == (old self).byte(page, at)
-  }
+  claim every page: Int { page == to or @keeps(old self, page) }
 
   source = @cell_of[from]
   start = max(part.start, @written[source].start)
@@ -174,14 +286,25 @@ pub fn Store.copy_part(edit self, from: Page, to: Page, part: Span) {
 
 // Makes some pages all zeros.
 pub fn Store.clear(edit self, pages: Span) {
+  claim every page: Int {
+    if pages.has(page) { @is_blank(page) } else { @keeps(old self, page) }
+  }
+
   var page = @has_cell.first_present(pages)
   while page < pages.end {
+    invariant pages.start <= page <= pages.end
+    invariant every other: Int {
+      if pages.start <= other < page { @is_blank(other) } else { @keeps(old self, other) }
+    }
+
     @clear_page(page)
     page = @has_cell.first_present(Span { start: page + 1, end: pages.end })
   }
 }
 
 pub fn Store.clear_page(edit self, page: Page) {
+  claim @is_blank(page) and every other: Int { other == page or @keeps(old self, other) }
+
   if @cell_of[page] == blank { return }
   @has_cell.remove(page)
   @spares.give_back(replace(edit @cell_of[page], blank))
