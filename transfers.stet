@@ -74,6 +74,13 @@ inline fn Machine.locate_source(
   to: Process,
   buffer: Buffer,
 ) -> (MappingId, Span) fails Refusal {
+  claim if succeeds {
+    pages = result.1.touched(page_size)
+    result.0 < @mappings.size
+      and result.1.size() > 0
+      and @mappings[result.0].table.entries.are_mapped(pages.start, pages.end)
+  }
+
   if not @spaces.has(to.id) { fail :exited }
   (source, bytes) = @locate(from, buffer)
   if not @mappings[source].bytes.covers(bytes) { fail :past_the_end }
@@ -82,6 +89,13 @@ inline fn Machine.locate_source(
 
 inline fn Machine.plan(self, source: MappingId, sent: Span, to: Process, only: Method?) -> Plan
     fails Refusal {
+  claim if succeeds {
+    result.pages == sent.touched(page_size)
+      and result.bytes == sent.minus(result.pages.start * page_size)
+      and result.remapped == remapped_pages(result.method, result.bytes)
+      and result.remapped.end <= result.pages.size()
+  }
+
   touched = sent.touched(page_size)
   entries = @mappings[source].table.entries
   bytes = sent.minus(touched.start * page_size)
@@ -129,6 +143,9 @@ inline fn Machine.deliver(
   to: Process,
   plan: Plan,
 ) -> MappingId {
+  proved require source < @mappings.size and plan.remapped.end <= plan.pages.size()
+  proved require @mappings[source].table.entries.are_mapped(plan.pages.start, plan.pages.end)
+
   target = @reuse_or_add(to, plan.ready, plan.pages.size())
   is_busy = @spaces.at(to.id).note_sender(from.id.serial, @routes)
   @mappings.edit_two(source, target, (edit sent, edit received) => {

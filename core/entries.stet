@@ -2,21 +2,15 @@
 //
 // Entries that name consecutive pages are kept together as a run, so a frame of thousands of pages
 // is usually checked or changed in a step or two. Work is still counted for each entry.
+part proofs/entries
+
 import ./costs { Work }
 import ./memory { Memory, Page, PageCount, no_page }
-import ./span { Span, nothing, page_size }
-
-// The entries from start up to end. The first of them names `page`, unless that's no_page, and then
-// they're a hole.
-data Run { start: u32, end: u32, page: u32 }
-
-const no_run = Run { start: 0, end: 0, page: 0 }
-
-fn Run.page_at(self, entry: Size) -> Page {
-  if @page == no_page { no_page } else { entry - @start + @page }
+import ./runs {
+  Run, append, are_tiled, each_run_is_named, entry_has_run, is_run, named, no_run, page_after,
+  page_in, replace_span, lead_in, end_of, run_at, runs_over, are_part_of, start_of,
 }
-
-fn Run.pages(self) -> Span { Span { start: @page, end: Int(@page) + (@end - @start) } }
+import ./span { Span, nothing, page_size }
 
 // The pages that are asked for most often. A buffer's first whole page is its first or its second,
 // and only the first and the last can be partial.
@@ -30,19 +24,47 @@ pub data Landmarks {
 pub type Entries {
   pub readonly size: PageCount,
   pub readonly landmarks: Landmarks = Landmarks {},
-  main: Run = no_run,       // A copy of the middle run, unless that's a hole.
-  runs: List<Run>,          // They're in order, and cover every entry.
-  has_holes: Bool = false,  // This saves searching the runs of most tables.
+  main: Run = no_run,      // A copy of the middle run, unless that's a hole.
+  runs: List<Run>,         // They're in order, and cover every entry.
+  has_holes: Bool = true,  // This saves searching the runs of most tables.
+}
+  claim @size > 0 and are_tiled(@runs, 0, @size)
+  // The copies that are kept beside the runs are never out of date.
+  claim agree(@runs, @size, @main, @landmarks)
+  claim @has_holes or every entry in 0..@size { named(@runs, entry) != no_page }
+
+spec fn agree(runs: [Run], size: Int, main: Run, landmarks: Landmarks) -> Bool {
+  main.end <= size
+    and (main.page != no_page or main.end == 0)
+    and is_run(runs, main.start, main.end, main.page)
+    and landmarks.page_count == size
+    and landmarks.first_pages[0] == named(runs, 0)
+    and landmarks.first_pages[1] == named(runs, min(1, size - 1))
+    and landmarks.middle_page == named(runs, size / 2)
+    and landmarks.last_page == named(runs, size - 1)
+}
+
+// The page that an entry names, by the runs alone.
+pub spec fn Entries.at(self, entry: Int) -> Int { named(@runs, entry) }
+
+// Whether there's an entry for each of some numbers, and none is a hole.
+pub spec fn Entries.are_mapped(self, start: Int, end: Int) -> Bool {
+  every entry in start..end { 0 <= entry < @size and @at(entry) != no_page }
 }
 
 // Makes entries that map nothing. They can't be used until they've taken their pages.
 pub fn Entries.new(size: PageCount) -> Entries {
   require size > 0
+  claim result.size == size and every entry in 0..size { result.at(entry) == no_page }
 
-  Entries { size, runs: [Run { start: 0, end: u32(size), page: u32(no_page) }] }
+  runs: List<Run> = [Run { start: 0, end: u32(size), page: u32(no_page) }]
+  proof each_run_is_named(runs, 0, size)
+  Entries { size, landmarks: Landmarks { page_count: u32(size) }, runs }
 }
 
 pub inline fn Entries.page(self, entry: Size) -> Page {
+  claim entry < @size and result == @at(entry)
+
   if @main.start <= entry < @main.end { return entry - @main.start + @main.page }
   if entry == 0 { @landmarks.first_pages[0] } else { @search_for_page(entry) }
 }
@@ -50,8 +72,12 @@ pub inline fn Entries.page(self, entry: Size) -> Page {
 // Cuts a span of entries where its runs end, and calls visit with each part and its first page.
 pub inline fn Entries.each_run<E>(self, span: Span, visit: fn(Span, Page) fails E) fails E {
   if span.size() == 0 { return }
-  var position = @run_at(span.start), start = span.start
+  var position = run_at(@runs, span.start), start = span.start
+  proof each_run_is_named(@runs, 0, @size)
   loop {
+    invariant span.start <= start < span.end
+    invariant if position < @runs.size { @runs[position].start <= start < @runs[position].end }
+
     run = @runs[position]
     end = min(span.end, run.end)
     visit(Span { start, end }, run.page_at(start))
@@ -71,12 +97,27 @@ pub inline fn Entries.each_end(self, whole: Span, visit: fn(Size, Page)) {
 
 // Whether any page of these bytes has been given away. They're counted from the first page.
 pub inline fn Entries.has_hole_in(self, bytes: Span) -> Bool {
+  proved require bytes.end <= @size * page_size
+  claim result == not @are_mapped(bytes.touched(page_size).start, bytes.touched(page_size).end)
+
   @has_holes and @search_for_hole(bytes)
 }
 
 fn Entries.search_for_hole(self, bytes: Span) -> Bool {
+  proved require bytes.end <= @size * page_size
+  spec pages = bytes.touched(page_size)
+  claim result == not @are_mapped(pages.start, pages.end)
+
   var has_hole = false
-  @each_run(bytes.touched(page_size), (_, page) => { has_hole = has_hole or page == no_page })
+  spec var done = pages.start
+  @each_run(bytes.touched(page_size), (part, page) => {
+    invariant has_hole == not @are_mapped(pages.start, done)
+
+    prove part.start == done and @at(done) == page
+    has_hole = has_hole or page == no_page
+    spec done = part.end
+  })
+
   has_hole
 }
 
@@ -91,6 +132,17 @@ pub fn Entries.edits_needed(
   @differences(remapped, sent, first) + @missing_pages(remapped, memory)
 }
 
+// Whether some entries name the sender's pages, which are counted from its entry `first`.
+pub spec fn Entries.shows(self, span: Span, sent: Entries, first: Int) -> Bool {
+  every entry in span.start..span.end { @at(entry) == sent.at(first + entry) }
+}
+
+// Whether every entry outside a span is as it was.
+pub spec fn Entries.keeps_all_but(self, earlier: Entries, span: Span) -> Bool {
+  @size == earlier.size
+    and every entry in 0..@size { span.has(entry) or @at(entry) == earlier.at(entry) }
+}
+
 // Points some entries at the sender's pages, which are counted from its entry `first`. Those that
 // already name the right page aren't edits.
 pub inline fn Entries.remap(
@@ -100,6 +152,10 @@ pub inline fn Entries.remap(
   first: Size,
   edit work: Work,
 ) {
+  require remapped.end <= @size
+  proved require sent.are_mapped(first + remapped.start, first + remapped.end)
+  claim @shows(remapped, sent, first) and @keeps_all_but(old self, remapped)
+
   // In a steady stream, the pages are in the main run on both sides.
   is_same = @main.start <= remapped.start
     and remapped.end <= @main.end
@@ -110,47 +166,227 @@ pub inline fn Entries.remap(
 }
 
 fn Entries.edit_to_match(edit self, remapped: Span, sent: Entries, first: Size, edit work: Work) {
+  proved require remapped.end <= @size
+    and sent.are_mapped(first + remapped.start, first + remapped.end)
+  claim @shows(remapped, sent, first) and @keeps_all_but(old self, remapped)
+
   edits = @differences(remapped, sent, first)
   if edits == 0 { return }
-  @replace(remapped, (edit runs) => {
-    sent.each_run(remapped.plus(first), (part, page) => append(edit runs, part.minus(first), page))
-  })
-
+  var runs = lead_in(@runs, remapped)
+  sent.append_to(edit runs, remapped, first)
+  replace_span(edit @runs, remapped, runs)
+  (@main, @landmarks) = landmarks_of(@runs, @size)
   work.page_edits += edits
+}
+
+// Appends a span of entries that name these pages, which are counted from the entry `first`.
+fn Entries.append_to(self, edit runs: List<Run>, span: Span, first: Size) {
+  spec start = start_of(old runs, span.start)
+  proved require are_tiled(runs, start_of(runs, span.start), span.start)
+  claim are_tiled(runs, start, span.end)
+  claim every entry in start..span.start { named(runs, entry) == named(old runs, entry) }
+  claim every entry in span.start..span.end { named(runs, entry) == @at(first + entry) }
+
+  spec var done = span.start
+  @each_run(span.plus(first), (part, page) => {
+    invariant are_tiled(runs, start, done) and done >= span.start
+    invariant every entry in start..span.start { named(runs, entry) == named(old runs, entry) }
+    invariant every entry in span.start..done { named(runs, entry) == @at(first + entry) }
+
+    prove part.start == first + done and is_run(@runs, part.start, part.end, page)
+    append(edit runs, part.minus(first), page)
+    spec done = part.end - first
+  })
+}
+
+// Whether each entry outside a span has been given a free page, which no other has, and no other
+// page has been taken.
+pub spec fn Entries.took_pages(self, remapped: Span, earlier: Memory, now: Memory) -> Bool {
+  @are_mapped(0, @size) and took(@runs, @size, entry => not remapped.has(entry), earlier, now)
+}
+
+// The same, of the chosen entries below `end` that aren't holes.
+pub spec fn took(
+  runs: [Run],
+  end: Int,
+  is_chosen: fn(Int) -> Bool,
+  earlier: Memory,
+  now: Memory,
+) -> Bool {
+  now.has_same_bytes(earlier)
+    and every entry in 0..end {
+      page = named(runs, entry)
+      if is_chosen(entry) and page != no_page { now.is_taken(page) and not earlier.is_taken(page) }
+    }
+    and every b in 0..end, a in 0..b {
+      if is_chosen(a) and is_chosen(b) and named(runs, a) != no_page {
+        named(runs, a) != named(runs, b)
+      }
+    }
+    and every page: Int {
+      if earlier.is_taken(page) { now.is_taken(page) }
+    }
+    and every page: Int {
+      if now.is_taken(page) and not earlier.is_taken(page) {
+        any entry in 0..end { is_chosen(entry) and named(runs, entry) == page }
+      }
+    }
 }
 
 // Gives a free page of its own to each end that isn't remapped.
 pub inline fn Entries.take_ends(edit self, remapped: Span, edit memory: Memory, edit work: Work) {
-  @has_holes = false
+  proved require @are_mapped(remapped.start, remapped.end)
+  claim @took_pages(remapped, old memory, memory)
+  claim @size == old @size and @shows(remapped, old self, 0)
+
   var are_free = true
   @each_end(remapped, (_, page) => { are_free = are_free & memory.is_available(page) })
   if not are_free { return @mend(remapped, edit memory, edit work) }
   @each_end(remapped, (_, page) => memory.take_page(page))
+  @has_holes = false
 }
 
 // Gives a free page of its own to every entry.
 pub fn Entries.take_all(edit self, edit memory: Memory, edit work: Work) {
-  @has_holes = false
+  claim @size == old @size and @took_pages(nothing, old memory, memory)
+
   are_free = @runs.all(run => run.page != no_page and memory.are_available(run.pages()))
   if not are_free { return @mend(nothing, edit memory, edit work) }
-  for run in @runs { memory.take_pages(run.pages()) }
+  proof each_run_is_named(@runs, 0, @size)
+  spec var done = 0
+  for at, run in @runs {
+    invariant done == if at == 0 { 0 } else { Int(@runs[at - 1].end) }
+    invariant @are_mapped(0, done)
+    invariant took(@runs, done, entry => not nothing.has(entry), old memory, memory)
+
+    spec before = memory
+    memory.take_pages(run.pages())
+    proof took_more(
+      @runs,
+      @runs,
+      done,
+      run.end,
+      run.page,
+      entry => not nothing.has(entry),
+      old memory,
+      before,
+      memory,
+    )
+    spec done = run.end
+  }
+
+  @has_holes = false
 }
 
 // Gives a page to each entry that isn't remapped, when some of them need other pages. An entry
 // keeps the page that it names if that's free, and all of those are taken first so that none is
 // lost to another entry.
 fn Entries.mend(edit self, remapped: Span, edit memory: Memory, edit work: Work) {
+  proved require @are_mapped(remapped.start, remapped.end)
+  claim @took_pages(remapped, old memory, memory)
+  claim @size == old @size and @shows(remapped, old self, 0)
+
   work.page_edits += @missing_pages(remapped, memory)
+  kept = @take_back(remapped, edit memory)
+  spec between = memory
+  fill_holes(kept, edit @runs, edit memory)
+  @has_holes = false
+  (@main, @landmarks) = landmarks_of(@runs, @size)
+}
+
+// Takes each free page that's named outside a span. Returns the runs, with a hole for each page
+// there that isn't free.
+fn Entries.take_back(self, remapped: Span, edit memory: Memory) -> List<Run> {
+  claim are_tiled(result, 0, @size) and remapped.end <= @size
+  claim every entry in remapped.start..remapped.end { named(result, entry) == @at(entry) }
+  claim took(result, @size, entry => not remapped.has(entry), old memory, memory)
+
   [before, after] = remapped.gaps(@size)
   var kept = List<Run>()
-  @each_run(before, (part, page) => keep_if_free(edit kept, part, page, edit memory))
-  @each_run(remapped, (part, page) => append(edit kept, part, page))
-  @each_run(after, (part, page) => keep_if_free(edit kept, part, page, edit memory))
+  @keep_free_pages(edit kept, before, edit memory)
+  @append_to(edit kept, remapped, 0)
+  prove took(kept, after.start, entry => not remapped.has(entry), old memory, memory)
+  spec (shorter, between) = (kept, memory)
+  @keep_free_pages(edit kept, after, edit memory)
+  proof took_both(
+    shorter,
+    kept,
+    after.start,
+    after.end,
+    entry => not remapped.has(entry),
+    old memory,
+    between,
+    memory,
+  )
+  kept
+}
 
-  @runs.clear()
-  for run in kept {
+fn Entries.keep_free_pages(self, edit runs: List<Run>, span: Span, edit memory: Memory) {
+  proved require are_tiled(runs, 0, span.start)
+  claim are_tiled(runs, 0, span.end)
+  claim every entry in 0..span.start { named(runs, entry) == named(old runs, entry) }
+  claim took(runs, span.end, entry => entry >= span.start, old memory, memory)
+
+  spec var done = span.start
+  @each_run(span, (part, page) => {
+    invariant are_tiled(runs, 0, done) and done >= span.start
+    invariant every entry in 0..span.start { named(runs, entry) == named(old runs, entry) }
+    invariant took(runs, done, entry => entry >= span.start, old memory, memory)
+
+    prove part.start == done
+    spec (shorter, before) = (runs, memory)
+    keep_if_free(edit runs, part, page, edit memory)
+    proof took_both(
+      shorter,
+      runs,
+      done,
+      part.end,
+      entry => entry >= span.start,
+      old memory,
+      before,
+      memory,
+    )
+    spec done = part.end
+  })
+}
+
+// Sets `runs` to the kept ones, with a free page in each hole.
+fn fill_holes(kept: [Run], edit runs: List<Run>, edit memory: Memory) {
+  spec size = kept[kept.size - 1].end
+  proved require not kept.is_empty() and are_tiled(kept, 0, size)
+  claim are_tiled(runs, 0, size)
+  claim every entry in 0..size {
+    named(runs, entry) != no_page
+      and (named(kept, entry) == no_page or named(runs, entry) == named(kept, entry))
+  }
+
+  claim took(runs, size, entry => named(kept, entry) == no_page, old memory, memory)
+
+  runs.clear()
+  proof each_run_is_named(kept, 0, size)
+  spec var done = 0
+  for at, run in kept {
+    invariant done == if at == 0 { 0 } else { Int(kept[at - 1].end) }
+    invariant are_tiled(runs, 0, done)
+    invariant every entry in 0..done {
+      named(runs, entry) != no_page
+        and (named(kept, entry) == no_page or named(runs, entry) == named(kept, entry))
+    }
+
+    invariant took(runs, done, entry => named(kept, entry) == no_page, old memory, memory)
+
     var start: Size = run.start
     while start < run.end {
+      invariant run.page == no_page or start == run.start or start == run.end
+      invariant run.start <= start <= run.end and are_tiled(runs, 0, start)
+      invariant every entry in 0..start {
+        named(runs, entry) != no_page
+          and (named(kept, entry) == no_page or named(runs, entry) == named(kept, entry))
+      }
+
+      invariant took(runs, start, entry => named(kept, entry) == no_page, old memory, memory)
+
+      spec (shorter, before) = (runs, memory)
       left = Span { start, end: run.end }
       pages = if run.page == no_page {
         memory.take_any(left.size())
@@ -158,59 +394,163 @@ fn Entries.mend(edit self, remapped: Span, edit memory: Memory, edit work: Work)
         pages_from(run.page, left)
       }
 
-      append(edit @runs, Span { start, end: start + pages.size() }, pages.start)
+      append(edit runs, Span { start, end: start + pages.size() }, pages.start)
+      prove is_run(kept, start, run.end, page_after(run.page, start - run.start))
+      prove pages.start != no_page
+      proof if run.page == no_page {
+        took_more(
+          shorter,
+          runs,
+          start,
+          start + pages.size(),
+          pages.start,
+          entry => named(kept, entry) == no_page,
+          old memory,
+          before,
+          memory,
+        )
+      }
+
       start += pages.size()
     }
-  }
 
-  @update_landmarks()
+    spec done = run.end
+  }
 }
 
 // Leaves a hole where some pages were, and doesn't free them.
 pub fn Entries.unmap(edit self, span: Span, edit work: Work) {
+  require span.end <= @size
+  claim @keeps_all_but(old self, span)
+    and every entry in span.start..span.end { @at(entry) == no_page }
+
   if span.size() == 0 { return }
-  @replace(span, (edit runs) => append(edit runs, span, no_page))
+  var runs = lead_in(@runs, span)
+  append(edit runs, span, no_page)
+  replace_span(edit @runs, span, runs)
+  (@main, @landmarks) = landmarks_of(@runs, @size)
   @has_holes = true
   work.page_edits += span.size()
 }
 
+// Whether the pages that some entries name have been freed, apart from the spared entries', and no
+// other page has changed.
+pub spec fn Entries.freed(
+  self,
+  start: Int,
+  end: Int,
+  spared: Span,
+  earlier: Memory,
+  now: Memory,
+) -> Bool {
+  every entry in start..end {
+    spared.has(entry) or @at(entry) == no_page or not now.is_taken(@at(entry))
+  }
+    and every page: Int {
+      (now.is_taken(page) == earlier.is_taken(page) and now.keeps(earlier, page))
+        or (page != no_page
+          and any entry in start..end { not spared.has(entry) and @at(entry) == page })
+    }
+}
+
 // Frees the pages that some entries name, and leaves the entries as they are.
 pub fn Entries.free_pages(self, span: Span, edit memory: Memory) {
+  claim @freed(span.start, span.end, nothing, old memory, memory)
+
+  spec var done = span.start
   @each_run(span, (part, page) => {
+    invariant @freed(span.start, done, nothing, old memory, memory)
+
+    prove part.start == done and is_run(@runs, part.start, part.end, page)
+    spec before = memory
+
     if page != no_page { memory.free(pages_from(page, part)) }
+    proof freed_more(self, span.start, done, part.end, page, old memory, before, memory)
+    spec done = part.end
   })
 }
 
 // Frees every page except a buffer's whole ones, if those are some other table's to free.
 pub inline fn Entries.free_all_but(self, foreign: Span, edit memory: Memory) {
+  claim @freed(0, @size, foreign, old memory, memory)
+
   if foreign.size() > 0 {
     return @each_end(foreign, (_, page) => memory.free_page(page))
   }
 
-  for run in @runs {
+  proof each_run_is_named(@runs, 0, @size)
+  spec var done = 0
+  for at, run in @runs {
+    invariant done == if at == 0 { 0 } else { Int(@runs[at - 1].end) }
+    invariant @freed(0, done, nothing, old memory, memory)
+
+    spec before = memory
     if run.page != no_page { memory.free(run.pages()) }
+    proof freed_more(self, 0, done, run.end, run.page, old memory, before, memory)
+    spec done = run.end
   }
 }
 
-fn Entries.run_at(self, entry: Size) -> Size { @runs.partition_point(run => run.end <= entry) }
+fn Entries.search_for_page(self, entry: Size) -> Page { page_in(@runs, entry) }
 
-fn Entries.search_for_page(self, entry: Size) -> Page { @runs[@run_at(entry)].page_at(entry) }
+// How many of some entries don't name the sender's pages, which are counted from its entry `first`.
+pub spec fn Entries.differing(self, start: Int, end: Int, sent: Entries, first: Int) -> Int {
+  decreases end - start
+  claim 0 <= result <= max(end - start, 0)
+  claim (result == 0) == every entry in start..end { @at(entry) == sent.at(first + entry) }
+
+  if end <= start { return 0 }
+  @differing(start, end - 1, sent, first) + Int(@at(end - 1) != sent.at(first + end - 1))
+}
 
 // Counts the remapped entries that don't name the sender's pages already.
 fn Entries.differences(self, remapped: Span, sent: Entries, first: Size) -> Size {
+  claim result == @differing(remapped.start, remapped.end, sent, first)
+
   if remapped.size() == 0 { return 0 }
-  ours = @runs_over(remapped)
-  theirs = sent.runs_over(remapped.plus(first))
+  ours = runs_over(@runs, remapped)
+  theirs = runs_over(sent.runs, remapped.plus(first))
   var count = 0, entry = remapped.start, mine = 0, other = 0
   while entry < remapped.end {
+    invariant entry >= remapped.start and mine >= 0 and other >= 0
+    invariant count == @differing(remapped.start, min(entry, remapped.end), sent, first)
+    invariant if entry < remapped.end {
+      mine < ours.size and ours[mine].start <= entry < ours[mine].end
+    }
+
+    invariant if entry < remapped.end {
+      other < theirs.size and theirs[other].start <= first + entry < theirs[other].end
+    }
+
     end = min(remapped.end, min(Int(ours[mine].end), theirs[other].end - first))
-    if ours[mine].page_at(entry) != theirs[other].page_at(first + entry) { count += end - entry }
+    prove is_run(@runs, entry, end, ours[mine].page_at(entry))
+    prove is_run(sent.runs, first + entry, first + end, theirs[other].page_at(first + entry))
+    proof differing_joins(self, remapped.start, entry, end, sent, first)
+    if ours[mine].page_at(entry) != theirs[other].page_at(first + entry) {
+      proof all_differ(self, entry, end, sent, first)
+      count += end - entry
+    }
+
+    prove count == @differing(remapped.start, end, sent, first)
     mine += Int(ours[mine].end == end)
     other += Int(theirs[other].end == first + end)
     entry = end
     if entry < remapped.end and ours[mine].start == entry and theirs[other].start == first + entry {
       // A scattered frame that comes round again has a great many runs, and they all match.
       same = matching_runs(ours[mine..], theirs[other..], first)
+      proof if same > 0 {
+        runs_match(self, sent, first, ours, theirs, mine, other, same)
+        differing_joins(
+          self,
+          remapped.start,
+          entry,
+          min(ours[mine + same - 1].end, remapped.end),
+          sent,
+          first,
+        )
+        prove ours[mine + same - 1].end + first == theirs[other + same - 1].end
+      }
+
       (mine, other) = (mine + same, other + same)
       if same > 0 { entry = ours[mine - 1].end }
     }
@@ -219,12 +559,13 @@ fn Entries.differences(self, remapped: Span, sent: Entries, first: Size) -> Size
   count
 }
 
-fn Entries.runs_over(self, span: Span) -> [Run] {
-  @runs[@run_at(span.start)..@run_at(span.end - 1) + 1]
-}
-
 // Counts how many runs at the start of two lists are the same, but for a shift in their entries.
 fn matching_runs(ours: [Run], theirs: [Run], shift: Size) -> Size {
+  claim result <= min(ours.size, theirs.size)
+  claim every at in 0..result {
+    ours[at].page == theirs[at].page and ours[at].end + shift == theirs[at].end
+  }
+
   count = min(ours.size, theirs.size)
   for at in 0..count {
     if ours[at].page != theirs[at].page or Int(ours[at].end) + shift != theirs[at].end { return at }
@@ -249,51 +590,65 @@ fn Entries.missing_pages(self, remapped: Span, memory: Memory) -> Size {
   count
 }
 
-// Replaces a span of entries with those that `add` appends. The runs on each side are rebuilt too,
-// so that they join the new ones if they can.
-fn Entries.replace(edit self, span: Span, add: fn(edit List<Run>)) {
-  first = @run_at(max(span.start - 1, 0))
-  last = @run_at(min(span.end, @size - 1))
-  var runs = List<Run>()
-  append(edit runs, Span { start: @runs[first].start, end: span.start }, @runs[first].page)
-  add(edit runs)
-  append(edit runs, Span { start: span.end, end: @runs[last].end }, @runs[last].page_at(span.end))
-  @runs.replace_range(first, last + 1, runs)
-  @update_landmarks()
-}
+// Returns the copies that are kept beside some runs.
+fn landmarks_of(runs: [Run], size: Size) -> (Run, Landmarks) {
+  proved require size > 0 and are_tiled(runs, 0, size)
+  claim agree(runs, size, result.0, result.1)
 
-fn Entries.update_landmarks(edit self) {
-  middle = @runs[@run_at(@size / 2)]
-  @main = if middle.page == no_page { no_run } else { middle }
-  @landmarks = Landmarks {
-    page_count: u32(@size),
-    first_pages: [u32(@search_for_page(0)), u32(@search_for_page(min(1, @size - 1)))],
-    middle_page: u32(middle.page_at(@size / 2)),
-    last_page: u32(@search_for_page(@size - 1)),
+  proof each_run_is_named(runs, 0, size)
+  middle = runs[run_at(runs, size / 2)]
+  landmarks = Landmarks {
+    page_count: u32(size),
+    first_pages: [u32(page_in(runs, 0)), u32(page_in(runs, min(1, size - 1)))],
+    middle_page: u32(middle.page_at(size / 2)),
+    last_page: u32(page_in(runs, size - 1)),
   }
+
+  (if middle.page == no_page { no_run } else { middle }, landmarks)
 }
 
 // Appends some entries, with a hole for each page that's in use. It takes the other pages.
 fn keep_if_free(edit runs: List<Run>, span: Span, page: Page, edit memory: Memory) {
+  claim if are_tiled(old runs, 0, span.start) {
+    are_tiled(runs, 0, span.end)
+      and every entry in 0..span.start { named(runs, entry) == named(old runs, entry) }
+      and took(runs, span.end, entry => entry >= span.start, old memory, memory)
+  }
+
   if page == no_page { return append(edit runs, span, no_page) }
   var left = pages_from(page, span)
   while left.size() > 0 {
+    spec done = span.start + left.start - page
+
+    invariant left.start >= page and left.end == page + span.size()
+    invariant if are_tiled(old runs, 0, span.start) {
+      are_tiled(runs, 0, done)
+        and every entry in 0..span.start { named(runs, entry) == named(old runs, entry) }
+        and took(runs, done, entry => entry >= span.start, old memory, memory)
+    }
+
+    spec before = memory
     free = memory.first_free(left)
     memory.take_pages(free)
     in_use = Span { start: left.start, end: free.start }
     append(edit runs, in_use.plus(span.start).minus(page), no_page)
+    spec shorter = runs
     append(edit runs, free.plus(span.start).minus(page), free.start)
-    left = Span { start: free.end, end: left.end }
-  }
-}
+    proof if are_tiled(old runs, 0, span.start) {
+      took_more(
+        shorter,
+        runs,
+        free.start + span.start - page,
+        free.end + span.start - page,
+        free.start,
+        entry => entry >= span.start,
+        old memory,
+        before,
+        memory,
+      )
+    }
 
-// Adds the next entries to a list of runs, and joins them to the last run if they carry it on.
-fn append(edit runs: List<Run>, span: Span, page: Page) {
-  if span.size() == 0 { return }
-  if edit runs.last() is some(last) and last.page_at(span.start) == page {
-    last.end = u32(span.end)
-  } else {
-    runs.push(Run { start: u32(span.start), end: u32(span.end), page: u32(page) })
+    left = Span { start: free.end, end: left.end }
   }
 }
 
