@@ -1,5 +1,6 @@
 // A set of the numbers below some limit, with a bit for each. It works on a run of them a word at a
 // time.
+import lemmas
 import ./span { Span }
 
 pub type Bits { words: List<u64> }
@@ -118,14 +119,50 @@ inline fn Bits.first_set(self, span: Span, wanted: fn(u64) -> u64) -> Size {
 }
 
 pub fn Bits.count(self, span: Span) -> Size {
+  claim result == @present_in(span.start, span.end)
+
   var count = 0, at = span.start
   while at < span.end {
+    invariant span.start <= at <= span.end and count == @present_in(span.start, at)
+
     (mask, end) = first_word(at, span.end)
     count += (@words[at / 64] & mask).count_ones()
+    proof word_counts(self, at, end, mask)
     at = end
   }
 
   count
+}
+
+pub spec fn Bits.present_in(self, start: Int, end: Int) -> Int {
+  end - start - (@absent_below(end) - @absent_below(start))
+}
+
+// The ones that a mask picks out of a word are the numbers that are present from start up to end.
+proof fn word_counts(bits: Bits, start: Int, end: Int, mask: u64) {
+  require 0 <= start <= end <= start - start % 64 + 64, start / 64 < bits.words.size
+  require every k in 0..64 {
+    has_bit(mask, k) == (start % 64 <= k < start % 64 + end - start)
+  }
+
+  decreases end - start
+  claim (bits.words[start / 64] & mask).count_ones() == bits.present_in(start, end)
+
+  spec word = bits.words[start / 64]
+  if start == end {
+    lemmas.same_bits_are_equal(mask, 0)
+  } else {
+    spec k = (end - 1) % 64
+    spec less = mask & ~(u64(1) << k)
+    one_less(word, mask, k)
+    word_counts(bits, start, end - 1, less)
+  }
+}
+
+proof fn one_less(word: u64, mask: u64, k: Int) {
+  require has_bit(mask, k)
+  claim (word & mask).count_ones()
+    == (word & (mask & ~(u64(1) << k))).count_ones() + Int(has_bit(word, k)) by bits
 }
 
 // Returns a mask of the numbers from start up to end that are in start's word, and where those end.

@@ -20,6 +20,19 @@ pub fn Work.since(self, earlier: Work) -> Work {
   }
 }
 
+// Whether this is an earlier reading with just so much more done to pages, and nothing else.
+pub spec fn Work.adds(self, earlier: Work, copied: Int, zeroed: Int, page_edits: Int) -> Bool {
+  @copied_bytes == earlier.copied_bytes + copied
+    and @zeroed_bytes == earlier.zeroed_bytes + zeroed
+    and @page_edits == earlier.page_edits + page_edits
+    and @directory_edits == earlier.directory_edits
+    and @remaps == earlier.remaps
+}
+
+pub spec fn Work.adds_edits(self, earlier: Work, page_edits: Int) -> Bool {
+  @adds(earlier, 0, 0, page_edits)
+}
+
 // The price of one unit of each kind of work. The defaults are in picoseconds, for a machine that
 // copies 10 GB a second, but any unit will do.
 pub data Costs {

@@ -121,6 +121,12 @@ fn Entries.search_for_hole(self, bytes: Span) -> Bool {
   has_hole
 }
 
+// How many entries don't name the page that they need, if these are to be remapped and the rest are
+// to take free pages.
+pub spec fn Entries.edits(self, remapped: Span, sent: Entries, first: Int, memory: Memory) -> Int {
+  @differing(remapped.start, remapped.end, sent, first) + @missing_outside(remapped, memory)
+}
+
 // Returns how many entries would change, if these were remapped and the rest took pages.
 pub fn Entries.edits_needed(
   self,
@@ -129,6 +135,8 @@ pub fn Entries.edits_needed(
   first: Size,
   memory: Memory,
 ) -> Size {
+  claim result == @edits(remapped, sent, first, memory) and result <= @size
+
   @differences(remapped, sent, first) + @missing_pages(remapped, memory)
 }
 
@@ -154,6 +162,7 @@ pub inline fn Entries.remap(
 ) {
   require remapped.end <= @size
   proved require sent.are_mapped(first + remapped.start, first + remapped.end)
+  claim work.adds_edits(old work, (old self).differing(remapped.start, remapped.end, sent, first))
   claim @shows(remapped, sent, first) and @keeps_all_but(old self, remapped)
 
   // In a steady stream, the pages are in the main run on both sides.
@@ -168,6 +177,7 @@ pub inline fn Entries.remap(
 fn Entries.edit_to_match(edit self, remapped: Span, sent: Entries, first: Size, edit work: Work) {
   proved require remapped.end <= @size
     and sent.are_mapped(first + remapped.start, first + remapped.end)
+  claim work.adds_edits(old work, (old self).differing(remapped.start, remapped.end, sent, first))
   claim @shows(remapped, sent, first) and @keeps_all_but(old self, remapped)
 
   edits = @differences(remapped, sent, first)
@@ -236,6 +246,7 @@ pub spec fn took(
 // Gives a free page of its own to each end that isn't remapped.
 pub inline fn Entries.take_ends(edit self, remapped: Span, edit memory: Memory, edit work: Work) {
   proved require @are_mapped(remapped.start, remapped.end)
+  claim work.adds_edits(old work, (old self).missing_outside(remapped, old memory))
   claim @took_pages(remapped, old memory, memory)
   claim @size == old @size and @shows(remapped, old self, 0)
 
@@ -248,11 +259,17 @@ pub inline fn Entries.take_ends(edit self, remapped: Span, edit memory: Memory, 
 
 // Gives a free page of its own to every entry.
 pub fn Entries.take_all(edit self, edit memory: Memory, edit work: Work) {
+  claim work.adds_edits(old work, (old self).missing_outside(nothing, old memory))
   claim @size == old @size and @took_pages(nothing, old memory, memory)
 
   are_free = @runs.all(run => run.page != no_page and memory.are_available(run.pages()))
   if not are_free { return @mend(nothing, edit memory, edit work) }
   proof each_run_is_named(@runs, 0, @size)
+  prove every entry in 0..@size { not memory.is_taken(@at(entry)) } by {
+    entry_has_run(@runs, 0, @size, entry)
+  }
+
+  prove @missing_outside(nothing, memory) == 0
   spec var done = 0
   for at, run in @runs {
     invariant done == if at == 0 { 0 } else { Int(@runs[at - 1].end) }
@@ -283,6 +300,7 @@ pub fn Entries.take_all(edit self, edit memory: Memory, edit work: Work) {
 // lost to another entry.
 fn Entries.mend(edit self, remapped: Span, edit memory: Memory, edit work: Work) {
   proved require @are_mapped(remapped.start, remapped.end)
+  claim work.adds_edits(old work, (old self).missing_outside(remapped, old memory))
   claim @took_pages(remapped, old memory, memory)
   claim @size == old @size and @shows(remapped, old self, 0)
 
@@ -421,6 +439,7 @@ fn fill_holes(kept: [Run], edit runs: List<Run>, edit memory: Memory) {
 // Leaves a hole where some pages were, and doesn't free them.
 pub fn Entries.unmap(edit self, span: Span, edit work: Work) {
   require span.end <= @size
+  claim work.adds_edits(old work, span.size())
   claim @keeps_all_but(old self, span)
     and every entry in span.start..span.end { @at(entry) == no_page }
 
@@ -574,18 +593,44 @@ fn matching_runs(ours: [Run], theirs: [Run], shift: Size) -> Size {
   count
 }
 
+// How many of some entries don't name a free page. A hole doesn't, since no_page is never free.
+pub spec fn Entries.missing(self, start: Int, end: Int, memory: Memory) -> Int {
+  decreases end - start
+  claim 0 <= result <= max(end - start, 0)
+  claim (result == 0) == every entry in start..end { not memory.is_taken(@at(entry)) }
+
+  if end <= start {
+    0
+  } else {
+    @missing(start, end - 1, memory) + Int(memory.is_taken(@at(end - 1)))
+  }
+}
+
+pub spec fn Entries.missing_outside(self, remapped: Span, memory: Memory) -> Int {
+  @missing(0, remapped.start, memory) + @missing(remapped.end, @size, memory)
+}
+
 // Counts the entries, apart from the remapped ones, that don't name a free page.
 fn Entries.missing_pages(self, remapped: Span, memory: Memory) -> Size {
+  claim result == @missing_outside(remapped, memory) and remapped.end <= @size
+
+  [before, after] = remapped.gaps(@size)
+  @count_missing(before, memory) + @count_missing(after, memory)
+}
+
+fn Entries.count_missing(self, span: Span, memory: Memory) -> Size {
+  claim result == @missing(span.start, span.end, memory)
+
   var count = 0
-  for gap in remapped.gaps(@size) {
-    @each_run(gap, (part, page) => {
-      count += if page == no_page {
-        part.size()
-      } else {
-        memory.count_taken(pages_from(page, part))
-      }
-    })
-  }
+  spec var done = span.start
+  @each_run(span, (part, page) => {
+    invariant done >= span.start and count == @missing(span.start, done, memory)
+
+    prove part.start == done and is_run(@runs, part.start, part.end, page)
+    proof missing_in_run(self, span.start, done, part.end, page, memory)
+    count += if page == no_page { part.size() } else { memory.count_taken(pages_from(page, part)) }
+    spec done = part.end
+  })
 
   count
 }

@@ -127,3 +127,21 @@ proof fn runs_match(
   prove a.start + first == b.start and a.end + first == b.end and a.page == b.page
   prove is_run(entries.runs, a.start, a.end, a.page) and is_run(sent.runs, b.start, b.end, b.page)
 }
+
+proof fn missing_in_run(
+  entries: Entries,
+  start: Int,
+  middle: Int,
+  end: Int,
+  page: Int,
+  memory: Memory,
+) {
+  require start <= middle <= end, is_run(entries.runs, middle, end, page)
+  decreases end - middle
+  claim entries.missing(start, end, memory) - entries.missing(start, middle, memory)
+    == if page == no_page { end - middle } else { memory.taken_in(page, page + end - middle) }
+
+  if middle < end {
+    missing_in_run(entries, start, middle, end - 1, page, memory)
+  }
+}
