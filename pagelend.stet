@@ -160,6 +160,15 @@ pub fn Machine.write(edit self, process: Process, address: Int, contents: [u8]) 
 // hardware, a process can reach all of any page that it has, even beyond the ends of its buffer.
 inline fn Machine.locate(self, process: Process, buffer: Buffer) -> (MappingId, Span)
     fails Refusal {
+  claim if succeeds {
+    (id, bytes) = result
+    pages = bytes.touched(page_size)
+    id < @mappings.size
+      and bytes.size() == buffer.size
+      and buffer.size > 0
+      and @mappings[id].table.entries.are_mapped(pages.start, pages.end)
+  }
+
   id = @open_mapping_at(process, buffer.address)
   if buffer.size <= 0 { fail :bad_size }
   table = @mappings[id].table

@@ -52,6 +52,16 @@ pub spec fn Entries.are_mapped(self, start: Int, end: Int) -> Bool {
   every entry in start..end { 0 <= entry < @size and @at(entry) != no_page }
 }
 
+// Whether no two entries in a span name the same page.
+pub spec fn Entries.are_distinct(self, span: Span) -> Bool {
+  every b in span.start..span.end, a in span.start..b { @at(a) != @at(b) }
+}
+
+// The byte that's reached through these entries, counted from the first one's page.
+pub spec fn Entries.byte(self, memory: Memory, offset: Int) -> Int {
+  memory.byte(@at(offset / page_size), offset % page_size)
+}
+
 // Makes entries that map nothing. They can't be used until they've taken their pages.
 pub fn Entries.new(size: PageCount) -> Entries {
   require size > 0

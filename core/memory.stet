@@ -213,8 +213,12 @@ pub fn Memory.write_run(edit self, first: Page, offset: Size, contents: [u8]) {
   @store.write_run(first, offset, contents)
 }
 
-pub inline fn Memory.read_run(self, first: Page, offset: Size, size: Size, visit: fn([u8])) {
-  @store.read_run(first, offset, size, visit)
+pub fn Memory.append_run(self, first: Page, offset: Size, size: Size, edit contents: List<u8>) {
+  @store.append_run(first, offset, size, edit contents)
+}
+
+pub fn Memory.copy_run(self, first: Page, offset: Size, edit contents: [u8]) {
+  @store.copy_run(first, offset, edit contents)
 }
 
 // Copies part of one page to the same place in another that was just taken.

@@ -82,6 +82,11 @@ pub spec fn Store.byte(self, page: Int, offset: Int) -> Int {
   @bytes.get(@place(page, offset)) else 0
 }
 
+// What's at a physical address.
+pub spec fn Store.byte_at(self, address: Int) -> Int {
+  @byte(address / page_size, address % page_size)
+}
+
 // Whether a page has no cell, and so is all zeros.
 pub spec fn Store.is_blank(self, page: Int) -> Bool {
   claim if result {
@@ -249,22 +254,64 @@ fn copy_bytes(edit to: [u8], from: [u8]) {
   to.parallel_chunks(chunk_bytes, (at, edit chunk) => chunk.copy_from(from[at..at + chunk.size]))
 }
 
-// Reads from consecutive pages, by calling visit with as many bytes at a time as are together.
-pub inline fn Store.read_run(self, first: Page, offset: Size, size: Size, visit: fn([u8])) {
+// Appends some bytes of consecutive pages, starting at an offset in the first.
+pub fn Store.append_run(self, first: Page, offset: Size, size: Size, edit contents: List<u8>) {
+  spec address = first * page_size + offset - old contents.size
+  claim contents.size == old contents.size + size
+  claim every at, byte in contents {
+    byte == if at < old contents.size { (old contents)[at] } else { @byte_at(address + at) }
+  }
+
+  @read_run(first, offset, size, (done, piece) => {
+    invariant contents.size == old contents.size + done
+    invariant every at, byte in contents {
+      byte == if at < old contents.size { (old contents)[at] } else { @byte_at(address + at) }
+    }
+
+    contents.extend(piece)
+  })
+}
+
+// Fills `contents` from consecutive pages, starting at an offset in the first.
+pub fn Store.copy_run(self, first: Page, offset: Size, edit contents: [u8]) {
+  spec address = first * page_size + offset
+  claim every at, byte in contents { byte == @byte_at(address + at) }
+
+  @read_run(first, offset, contents.size, (done, piece) => {
+    invariant done <= contents.size
+      and every at in 0..done { contents[at] == @byte_at(address + at) }
+
+    contents[done..done + piece.size].copy_from(piece)
+  })
+}
+
+// Reads from consecutive pages, by calling visit with as many bytes at a time as are together, and
+// with how many came before them.
+inline fn Store.read_run(self, first: Page, offset: Size, size: Size, visit: fn(Int, [u8])) {
+  require offset < page_size
+
   all = Span { start: offset, end: offset + size }
-  var start = Int(@cell_of[first]) * page_size + offset, end = start
+  spec address = first * page_size + offset
+  var start = Int(@cell_of[first]) * page_size + offset, end = start, done = 0
   for number in 0..all.touched(page_size).end {
+    invariant 0 <= start <= end
+      and done >= 0
+      and done + end - start == (number * page_size - offset).clamp(0, size)
+    invariant every at in start..end {
+      (@bytes.get(at) else 0) == @byte_at(address + done + at - start)
+    }
+
     part = all.in_page(number)
     next = Int(@cell_of[first + number]) * page_size + part.start
     if next != end {
-      visit(@bytes[start..end])
-      start = next
+      visit(done, @bytes[start..end])
+      (done, start) = (done + end - start, next)
     }
 
     end = next + part.size()
   }
 
-  visit(@bytes[start..end])
+  visit(done, @bytes[start..end])
 }
 
 // Copies part of one page to the same place in another, which has been cleared.
