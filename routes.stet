@@ -44,8 +44,15 @@ inline fn Machine.reuse_or_add(
   ready: Seat?,
   page_count: Size,
 ) -> MappingId {
+  claim result < @mappings.size and @mappings[result].table.entries.size == page_count
+
   seat = ready else return @add_mapping(process, page_count)
-  @spaces.at(process.id).ready.remove(seat)
+  id = @spaces.at(process.id).ready.remove(seat)
+  if @mappings[id].table.entries.size != page_count {
+    panic("a ready mapping has the size that it's listed under")
+  }
+
+  id
 }
 
 fn Machine.keep_or_remove(edit self, id: MappingId) {
