@@ -12,7 +12,7 @@ import ./core/access
 import ./core/choice { Choice, remapped_pages }
 import ./core/costs
 import ./core/entries { Entries }
-import ./core/mapping { Loan, Mapping, MappingId }
+import ./core/mapping { Loan, Mapping, MappingId, loans_fault, only_recycles }
 import ./core/memory { Memory }
 import ./core/page_table { Access, directory_entry_bytes }
 import ./core/ready { Seat }
@@ -71,6 +71,7 @@ pub type Machine {
   // The mapping that an address was in lately, by a hash. It's only a guess, and is always checked.
   guesses: List<MappingId> = List.filled(guess_count, 0),
 }
+  claim every held in @mappings { held.is_sound() }
 
 const guess_count = 512
 
@@ -112,6 +113,7 @@ pub fn Machine.allocate(edit self, process: Process, size: Int) -> Buffer fails 
 
   id = @reuse_or_add(process, @ready_with_free_pages(process, page_count), page_count)
   edit held = @mappings[id]
+  held.is_in_use = true
   held.bytes = Span { start: 0, end: size }
   held.table.entries.take_all(edit @memory, edit @work)
   @work.zeroed_bytes += page_count * page_size
@@ -142,18 +144,33 @@ pub fn Machine.scan<E>(self, process: Process, buffer: Buffer, visit: fn([u8]) f
 }
 
 pub fn Machine.write(edit self, process: Process, address: Int, contents: [u8]) fails Refusal {
+  // A write is refused if its bytes are borrowed or on loan, and for no other reason once they've
+  // been found.
+  claim if (old self).locate(process, Buffer { address, size: contents.size }) returns (id, bytes) {
+    held = (old @mappings)[id]
+    if held.lender is not none {
+      fails :borrowed
+    } else if any offset in bytes.start..bytes.end { held.is_lent(offset) } {
+      fails :lent
+    } else {
+      succeeds
+    }
+  }
+
   if contents.is_empty() and @spaces.has(process.id) { return }
   (id, bytes) = @locate(process, Buffer { address, size: contents.size })
-  @guesses[guess_for(process.id, slot_of(address))] = id
   held = @mappings[id]
   if not held.table.is_writable(bytes) {
     // This is the fault handler. A loan protects whole directory entries, so the handler lets a
     // write through if it's only near a loan.
     if held.lender is not none { fail :borrowed }
     if held.has_lent(bytes) { fail :lent }
+  } else {
+    proof loans_fault(held, bytes)
   }
 
   access.write(held.table.entries, bytes, contents, edit @memory)
+  @guesses[guess_for(process.id, slot_of(address))] = id
 }
 
 // Finds the mapping that has some addresses, and their offsets from its base. As with real
@@ -164,6 +181,8 @@ inline fn Machine.locate(self, process: Process, buffer: Buffer) -> (MappingId, 
     (id, bytes) = result
     pages = bytes.touched(page_size)
     id < @mappings.size
+      and @mappings[id].is_open_at(process.id, buffer.address)
+      and bytes.start == buffer.address - @mappings[id].table.base
       and bytes.size() == buffer.size
       and buffer.size > 0
       and @mappings[id].table.entries.are_mapped(pages.start, pages.end)
@@ -190,11 +209,15 @@ fn Machine.look_up(self, process: Process, slot: Int) -> MappingId fails Refusal
   if not @spaces.has(process.id) { fail :exited }
   id = @spaces.at(process.id).mapping_at(slot) else fail :unmapped
   if not @mappings[id].is_open() { fail :unmapped }
+  if @mappings[id].owner.serial != process.id.serial { panic("a process's slots are its own") }
   id
 }
 
 // Lets a process use a mapping, and returns the buffer that it has there.
 inline fn Machine.open(edit self, id: MappingId, allowed: Access) -> Buffer {
+  proved require id < @mappings.size and @mappings[id].is_in_use
+  proved require @mappings[id].lender is none or allowed != :read_write
+
   edit held = @mappings[id]
   held.table.set_access(allowed, edit @work)
   @guesses[guess_for(held.owner, held.table.slots.start)] = id
@@ -203,8 +226,12 @@ inline fn Machine.open(edit self, id: MappingId, allowed: Access) -> Buffer {
 
 // Adds a mapping that's closed, and has no pages yet.
 fn Machine.add_mapping(edit self, process: Process, page_count: Size) -> MappingId {
+  claim only_recycles(@mappings, old @mappings, result)
+    and @mappings[result].is_ready_for(process.id, page_count)
+
   id = @vacant_ids.pop() else @mappings.size
   table = @spaces.at(process.id).add_table(id, page_count)
+  if id < @mappings.size and @mappings[id].is_in_use { panic("a vacant id isn't in use") }
   added = Mapping { owner: process.id, table, bytes: span.nothing }
   if id == @mappings.size { @mappings.push(added) } else { @mappings[id] = added }
   id
@@ -223,8 +250,17 @@ fn Machine.close(edit self, id: MappingId) {
 // Frees the pages of a mapping that nobody is using any more. If it was borrowed, this ends the
 // loan and returns the lender.
 inline fn Machine.retire(edit self, id: MappingId) -> MappingId? {
+  proved require id < @mappings.size
+    and not @mappings[id].is_open()
+    and @mappings[id].loans.is_empty()
+  claim result == (old @mappings)[id].lender and @mappings.size == old @mappings.size
+  claim if result is none {
+    every other, before in old @mappings { other == id or identical(@mappings[other], before) }
+  }
+
   edit held = @mappings[id]
   held.table.entries.free_all_but(held.foreign, edit @memory)
+  held.is_in_use = false
   held.foreign = span.nothing
   lender = held.lender.take()
   position = held.loan_position

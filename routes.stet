@@ -44,12 +44,13 @@ inline fn Machine.reuse_or_add(
   ready: Seat?,
   page_count: Size,
 ) -> MappingId {
-  claim result < @mappings.size and @mappings[result].table.entries.size == page_count
+  claim only_recycles(@mappings, old @mappings, result)
+    and @mappings[result].is_ready_for(process.id, page_count)
 
   seat = ready else return @add_mapping(process, page_count)
   id = @spaces.at(process.id).ready.remove(seat)
-  if @mappings[id].table.entries.size != page_count {
-    panic("a ready mapping has the size that it's listed under")
+  if not @mappings[id].is_ready_for(process.id, page_count) {
+    panic("a ready mapping is as it's listed")
   }
 
   id

@@ -48,6 +48,7 @@ pub fn Machine.lend(
   loan = Loan { borrower: target, bytes }
   position = @mappings[source].start_loan(loan, edit @work)
   edit received = @mappings[target]
+  received.is_in_use = true
   received.lender = source
   received.loan_position = position
   received.foreign = plan.remapped
@@ -65,6 +66,16 @@ pub fn Machine.give(
   buffer: Buffer,
   only: Method? = none,
 ) -> Transfer fails Refusal {
+  // Bytes that are borrowed or on loan can't be given.
+  claim if (old self).locate_source(from, to, buffer) returns (source, bytes) {
+    held = (old @mappings)[source]
+    if held.lender is not none {
+      fails :borrowed
+    } else if any offset in bytes.start..bytes.end { held.is_lent(offset) } {
+      fails :lent
+    }
+  }
+
   (source, bytes) = @locate_source(from, to, buffer)
   if @mappings[source].lender is not none { fail :borrowed }
   if @mappings[source].has_lent(bytes) { fail :lent }
@@ -74,12 +85,19 @@ pub fn Machine.give(
   target = @deliver(source, from, to, plan)
   edit sent = @mappings[source]
   if bytes == sent.bytes {
+    // It has no loans and no lender, so closing it is the end of it.
+    prove sent.loans.is_empty() by {
+      if not sent.loans.is_empty() { prove sent.is_lent(sent.loans[0].bytes.start) }
+    }
+
+    sent.table.set_access(:closed, edit @work)
     sent.foreign = plan.remapped
-    @close(source)
+    _ = @retire(source)
   } else {
     sent.cut_out(bytes, plan.method == :copying, edit @memory, edit @work)
   }
 
+  @mappings[target].is_in_use = true
   given = @open(target, :read_write)
   Transfer { buffer: given, method: plan.method, work: @work.since(before) }
 }
@@ -93,6 +111,8 @@ inline fn Machine.locate_source(
   claim if succeeds {
     pages = result.1.touched(page_size)
     result.0 < @mappings.size
+      and @mappings[result.0].is_open_at(from.id, buffer.address)
+      and @mappings[result.0].bytes.covers(result.1)
       and result.1.size() > 0
       and @mappings[result.0].table.entries.are_mapped(pages.start, pages.end)
   }
@@ -157,6 +177,9 @@ inline fn Machine.deliver(
 ) -> MappingId {
   proved require source < @mappings.size and plan.is_coherent()
   proved require @mappings[source].table.entries.are_mapped(plan.pages.start, plan.pages.end)
+  claim result != source and only_recycles(@mappings, old @mappings, result)
+  claim @mappings[result].is_ready_for(to.id, plan.pages.size())
+    and @mappings[result].bytes == plan.bytes
 
   target = @reuse_or_add(to, plan.ready, plan.pages.size())
   is_busy = @spaces.at(to.id).note_sender(from.id.serial, @routes)
