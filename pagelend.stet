@@ -12,10 +12,13 @@ import ./core/access
 import ./core/choice { Choice, remapped_pages }
 import ./core/costs
 import ./core/entries { Entries }
-import ./core/mapping { Loan, Mapping, MappingId, loans_fault, only_recycles }
+import ./core/mapping { Loan, Mapping, MappingId, Depth, loans_fault, only_recycles }
 import ./core/memory { Memory }
 import ./core/page_table { Access, directory_entry_bytes }
 import ./core/ready { Seat }
+import ./core/sharing {
+  comes_into_use, is_unowned, loans_are_linked, loses_unlent_pages, pages_are_owned_once,
+}
 import ./core/space { SpaceId }
 import ./core/spaces { Spaces }
 import ./core/span { Span }
@@ -72,6 +75,8 @@ pub type Machine {
   guesses: List<MappingId> = List.filled(guess_count, 0),
 }
   claim every held in @mappings { held.is_sound() }
+  claim pages_are_owned_once(@mappings, @memory)
+  claim loans_are_linked(@mappings)
 
 const guess_count = 512
 
@@ -240,26 +245,39 @@ fn Machine.add_mapping(edit self, process: Process, page_count: Size) -> Mapping
 // Ends a process's access to a buffer. The mapping stays until its own loans have ended, and so
 // does the loan that it came from, so the last borrower in a chain may finish off several.
 fn Machine.close(edit self, id: MappingId) {
+  require @mappings[id].is_open()
+
   @mappings[id].table.set_access(:closed, edit @work)
   var current = id
   while not @mappings[current].is_open() and @mappings[current].loans.is_empty() {
-    current = @retire(current) else return
+    invariant 0 <= current < @mappings.size and @mappings[current].is_in_use
+
+    current = @retire(current, @mappings[current].foreign) else return
   }
 }
 
-// Frees the pages of a mapping that nobody is using any more. If it was borrowed, this ends the
-// loan and returns the lender.
-inline fn Machine.retire(edit self, id: MappingId) -> MappingId? {
-  proved require id < @mappings.size
-    and not @mappings[id].is_open()
-    and @mappings[id].loans.is_empty()
+// Frees the pages of a mapping that nobody is using any more, but for those that are another's now.
+// If it was borrowed, this ends the loan and returns the lender.
+inline fn Machine.retire(edit self, id: MappingId, spared: Span) -> MappingId? {
+  proved require id < @mappings.size and @mappings[id].is_in_use
+  proved require spared == @mappings[id].foreign or @mappings[id].lender is none
+  proved require not @mappings[id].is_open() and @mappings[id].loans.is_empty()
+  claim not @mappings[id].is_in_use
+    and (old @mappings)[id].table.entries.freed(
+      0,
+      (old @mappings)[id].size(),
+      spared,
+      old @memory,
+      @memory,
+    )
+  claim if result is some(source) { source < @mappings.size and @mappings[source].is_in_use }
   claim result == (old @mappings)[id].lender and @mappings.size == old @mappings.size
   claim if result is none {
     every other, before in old @mappings { other == id or identical(@mappings[other], before) }
   }
 
   edit held = @mappings[id]
-  held.table.entries.free_all_but(held.foreign, edit @memory)
+  held.table.entries.free_all_but(spared, edit @memory)
   held.is_in_use = false
   held.foreign = span.nothing
   lender = held.lender.take()
