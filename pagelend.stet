@@ -17,7 +17,8 @@ import ./core/memory { Memory }
 import ./core/page_table { Access, directory_entry_bytes }
 import ./core/ready { Seat }
 import ./core/sharing {
-  comes_into_use, is_unowned, loans_are_linked, loses_unlent_pages, pages_are_owned_once,
+  changes_nothing, frames_are_frozen, is_unowned, loans_are_linked, loans_last, only_changes,
+  only_closes, only_retires, pages_are_owned_once,
 }
 import ./core/space { SpaceId }
 import ./core/spaces { Spaces }
@@ -77,6 +78,11 @@ pub type Machine {
   claim every held in @mappings { held.is_sound() }
   claim pages_are_owned_once(@mappings, @memory)
   claim loans_are_linked(@mappings)
+  // No call changes a frame that's on loan, as either its lender or its borrower sees it.
+  claim every pub method {
+    frames_are_frozen(@mappings, @memory, old @mappings, old @memory)
+  }
+  claim every pub method { loans_last(@mappings, old @mappings) }
 
 const guess_count = 512
 
@@ -102,20 +108,44 @@ pub fn Machine.spawn(edit self) -> Process { Process { id: @spaces.add() } }
 
 // Ends a process, and releases every buffer that it holds.
 pub fn Machine.exit(edit self, process: Process) fails Refusal {
+  claim if fails { identical(self, old self) }
+  claim changes_nothing(@mappings, @memory, old @mappings, old @memory)
+  claim every id, before in old @mappings {
+    if before.is_open() and before.owner.serial != process.id.serial { @mappings[id].is_open() }
+  }
+
   if not @spaces.has(process.id) { fail :exited }
   var exited = @spaces.remove(process.id)
   open = exited.mappings().filter(id => @mappings[id].is_open())
-  for id in open { @close(id) }
+  for id in open {
+    invariant changes_nothing(@mappings, @memory, old @mappings, old @memory)
+      and only_retires(@mappings, old @mappings)
+      and loans_last(@mappings, old @mappings)
+    invariant every other, before in old @mappings {
+      if before.is_open() and before.owner.serial != process.id.serial {
+        @mappings[other].is_open()
+      }
+    }
+
+    @close(process, id)
+  }
+
   while exited.ready.size > 0 { @remove_mapping(exited.ready.remove(exited.ready.oldest())) }
+  proof sharing.nothing_leaves_frames_frozen(@mappings, @memory, old @mappings, old @memory)
 }
 
 // Gives a process a buffer of zeros, which starts at the start of a page.
 pub fn Machine.allocate(edit self, process: Process, size: Int) -> Buffer fails Refusal {
+  claim if fails { identical(self, old self) }
+  claim changes_nothing(@mappings, @memory, old @mappings, old @memory)
+    and only_closes(@mappings, old @mappings, none)
+
   if not @spaces.has(process.id) { fail :exited }
   if size <= 0 { fail :bad_size }
   page_count = (size - 1) / page_size + 1
   if page_count > @memory.free_pages { fail :out_of_memory }
 
+  proof sharing.shown_pages_are_taken(@mappings, @memory)
   id = @reuse_or_add(process, @ready_with_free_pages(process, page_count), page_count)
   edit held = @mappings[id]
   held.is_in_use = true
@@ -128,13 +158,30 @@ pub fn Machine.allocate(edit self, process: Process, size: Int) -> Buffer fails 
 // Returns a borrowed buffer, or frees one that the process owns. If any of it is on loan, the
 // borrowers can go on reading it, and its memory is freed when the last of them has finished.
 pub fn Machine.release(edit self, process: Process, buffer: Buffer) fails Refusal {
+  claim if fails { identical(self, old self) }
+  claim changes_nothing(@mappings, @memory, old @mappings, old @memory)
+  claim if succeeds {
+    (old self).open_mapping_at(process, buffer.address) returns id
+      and not @mappings[id].is_open()
+      and only_closes(@mappings, old @mappings, id)
+  }
+
   id = @open_mapping_at(process, buffer.address)
   if buffer != buffer_of(@mappings[id]) { fail :not_a_buffer }
-  @close(id)
+  @close(process, id)
+  proof sharing.nothing_leaves_frames_frozen(@mappings, @memory, old @mappings, old @memory)
 }
 
 // Returns a copy of the bytes at some addresses.
 pub fn Machine.read(self, process: Process, buffer: Buffer) -> List<u8> fails Refusal {
+  claim if @locate(process, buffer) returns (id, bytes) {
+    succeeds and result.size == buffer.size and every at, byte in result {
+      byte == @mappings[id].table.entries.byte(@memory, bytes.start + at)
+    }
+  }
+
+  claim if succeeds and buffer.size != 0 { @locate(process, buffer) succeeds }
+
   if buffer.size == 0 and @spaces.has(process.id) { return [] }
   (id, bytes) = @locate(process, buffer)
   access.read(@mappings[id].table.entries, bytes, @memory)
@@ -149,6 +196,9 @@ pub fn Machine.scan<E>(self, process: Process, buffer: Buffer, visit: fn([u8]) f
 }
 
 pub fn Machine.write(edit self, process: Process, address: Int, contents: [u8]) fails Refusal {
+  claim if fails { identical(self, old self) }
+  claim only_closes(@mappings, old @mappings, none)
+
   // A write is refused if its bytes are borrowed or on loan, and for no other reason once they've
   // been found.
   claim if (old self).locate(process, Buffer { address, size: contents.size }) returns (id, bytes) {
@@ -159,6 +209,10 @@ pub fn Machine.write(edit self, process: Process, address: Int, contents: [u8]) 
       fails :lent
     } else {
       succeeds
+        and only_changes(@mappings, @memory, old @mappings, old @memory, id, bytes)
+        and every at, byte in contents {
+          @mappings[id].table.entries.byte(@memory, bytes.start + at) == byte
+        }
     }
   }
 
@@ -175,6 +229,15 @@ pub fn Machine.write(edit self, process: Process, address: Int, contents: [u8]) 
   }
 
   access.write(held.table.entries, bytes, contents, edit @memory)
+  proof sharing.write_is_contained(@mappings, @memory, old @memory, id, bytes, contents)
+  proof sharing.others_leave_frames_frozen(
+    @mappings,
+    @memory,
+    old @mappings,
+    old @memory,
+    id,
+    bytes,
+  )
   @guesses[guess_for(process.id, slot_of(address))] = id
 }
 
@@ -218,10 +281,18 @@ fn Machine.look_up(self, process: Process, slot: Int) -> MappingId fails Refusal
   id
 }
 
+// Whether a mapping is open, and is the guess for its first address, so that a lookup will find it.
+spec fn Machine.is_found(self, id: Int) -> Bool {
+  @mappings.get(id) is some(held)
+    and held.is_open()
+    and @guesses.get(guess_for(held.owner, held.table.slots.start)) == id
+}
+
 // Lets a process use a mapping, and returns the buffer that it has there.
 inline fn Machine.open(edit self, id: MappingId, allowed: Access) -> Buffer {
   proved require id < @mappings.size and @mappings[id].is_in_use
   proved require @mappings[id].lender is none or allowed != :read_write
+  claim if allowed != :closed { @is_found(id) }
 
   edit held = @mappings[id]
   held.table.set_access(allowed, edit @work)
@@ -244,13 +315,21 @@ fn Machine.add_mapping(edit self, process: Process, page_count: Size) -> Mapping
 
 // Ends a process's access to a buffer. The mapping stays until its own loans have ended, and so
 // does the loan that it came from, so the last borrower in a chain may finish off several.
-fn Machine.close(edit self, id: MappingId) {
-  require @mappings[id].is_open()
+fn Machine.close(edit self, process: Process, id: MappingId) {
+  require @mappings[id].is_open(), @mappings[id].owner.serial == process.id.serial
+  claim changes_nothing(@mappings, @memory, old @mappings, old @memory)
+    and only_retires(@mappings, old @mappings)
+    and loans_last(@mappings, old @mappings)
+  claim not @mappings[id].is_open() and only_closes(@mappings, old @mappings, id)
 
   @mappings[id].table.set_access(:closed, edit @work)
   var current = id
   while not @mappings[current].is_open() and @mappings[current].loans.is_empty() {
     invariant 0 <= current < @mappings.size and @mappings[current].is_in_use
+    invariant changes_nothing(@mappings, @memory, old @mappings, old @memory)
+      and only_retires(@mappings, old @mappings)
+      and loans_last(@mappings, old @mappings)
+    invariant not @mappings[id].is_open() and only_closes(@mappings, old @mappings, id)
 
     current = @retire(current, @mappings[current].foreign) else return
   }
@@ -262,6 +341,10 @@ inline fn Machine.retire(edit self, id: MappingId, spared: Span) -> MappingId? {
   proved require id < @mappings.size and @mappings[id].is_in_use
   proved require spared == @mappings[id].foreign or @mappings[id].lender is none
   proved require not @mappings[id].is_open() and @mappings[id].loans.is_empty()
+  claim changes_nothing(@mappings, @memory, old @mappings, old @memory)
+    and only_retires(@mappings, old @mappings)
+    and loans_last(@mappings, old @mappings)
+  claim only_closes(@mappings, old @mappings, none)
   claim not @mappings[id].is_in_use
     and (old @mappings)[id].table.entries.freed(
       0,
@@ -276,6 +359,7 @@ inline fn Machine.retire(edit self, id: MappingId, spared: Span) -> MappingId? {
     every other, before in old @mappings { other == id or identical(@mappings[other], before) }
   }
 
+  proof sharing.unlent_pages_are_private(@mappings, @memory, id)
   edit held = @mappings[id]
   held.table.entries.free_all_but(spared, edit @memory)
   held.is_in_use = false
