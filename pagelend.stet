@@ -6,7 +6,7 @@
 
 pub module
 
-part routes, transfers
+part laws, routes, transfers
 
 import ./core/access
 import ./core/choice { Choice, remapped_pages }
@@ -17,8 +17,8 @@ import ./core/memory { Memory }
 import ./core/page_table { Access, directory_entry_bytes }
 import ./core/ready { Seat }
 import ./core/sharing {
-  changes_nothing, frames_are_frozen, is_unowned, loans_are_linked, loans_last, only_changes,
-  only_closes, only_retires, pages_are_owned_once,
+  changes_nothing, frames_are_frozen, is_private, is_unowned, loans_are_linked, loans_last,
+  only_changes, only_closes, only_retires, pages_are_owned_once,
 }
 import ./core/space { SpaceId }
 import ./core/spaces { Spaces }
@@ -140,19 +140,27 @@ pub fn Machine.allocate(edit self, process: Process, size: Int) -> Buffer fails 
   claim changes_nothing(@mappings, @memory, old @mappings, old @memory)
     and only_closes(@mappings, old @mappings, none)
 
+  // The buffer's pages are all zeros, whoever had them before.
+  claim if succeeds {
+    @holds(process, result)
+      and result.size == size
+      and @mappings[@guess_at(process, result)].is_zeros(@memory)
+  }
+
   if not @spaces.has(process.id) { fail :exited }
   if size <= 0 { fail :bad_size }
   page_count = (size - 1) / page_size + 1
   if page_count > @memory.free_pages { fail :out_of_memory }
 
   proof sharing.shown_pages_are_taken(@mappings, @memory)
+  proof memory.free_pages_are_zeros(@memory)
   id = @reuse_or_add(process, @ready_with_free_pages(process, page_count), page_count)
   edit held = @mappings[id]
   held.is_in_use = true
   held.bytes = Span { start: 0, end: size }
   held.table.entries.take_all(edit @memory, edit @work)
   @work.zeroed_bytes += page_count * page_size
-  @open(id, :read_write)
+  @open(process, id, :read_write)
 }
 
 // Returns a borrowed buffer, or frees one that the process owns. If any of it is on loan, the
@@ -181,6 +189,14 @@ pub fn Machine.read(self, process: Process, buffer: Buffer) -> List<u8> fails Re
   }
 
   claim if succeeds and buffer.size != 0 { @locate(process, buffer) succeeds }
+  claim if @mappings.get(@guess_at(process, buffer)) is some(held)
+      and held.is_open_at(process.id, buffer.address)
+      and 0 < buffer.size <= held.table.end() - buffer.address
+      and held.table.entries.are_mapped(0, held.size()) {
+    succeeds and result.size == buffer.size and every at, byte in result {
+      byte == held.table.entries.byte(@memory, buffer.address - held.table.base + at)
+    }
+  }
 
   if buffer.size == 0 and @spaces.has(process.id) { return [] }
   (id, bytes) = @locate(process, buffer)
@@ -281,22 +297,37 @@ fn Machine.look_up(self, process: Process, slot: Int) -> MappingId fails Refusal
   id
 }
 
-// Whether a mapping is open, and is the guess for its first address, so that a lookup will find it.
-spec fn Machine.is_found(self, id: Int) -> Bool {
-  @mappings.get(id) is some(held)
+// The mapping that a lookup tries first.
+spec fn Machine.guess_at(self, process: Process, buffer: Buffer) -> Int {
+  @guesses.get(guess_for(process.id, slot_of(buffer.address))) else @mappings.size
+}
+
+// Whether a process has a buffer in the mapping that a lookup tries first, and so is sure to find.
+spec fn Machine.holds(self, process: Process, buffer: Buffer) -> Bool {
+  @mappings.get(@guess_at(process, buffer)) is some(held)
     and held.is_open()
-    and @guesses.get(guess_for(held.owner, held.table.slots.start)) == id
+    and held.owner.serial == process.id.serial
+    and buffer.address == held.table.base + held.bytes.start
+    and buffer.size == held.bytes.size()
 }
 
 // Lets a process use a mapping, and returns the buffer that it has there.
-inline fn Machine.open(edit self, id: MappingId, allowed: Access) -> Buffer {
-  proved require id < @mappings.size and @mappings[id].is_in_use
-  proved require @mappings[id].lender is none or allowed != :read_write
-  claim if allowed != :closed { @is_found(id) }
+inline fn Machine.open(edit self, process: Process, id: MappingId, allowed: Access) -> Buffer {
+  spec before = (old @mappings)[id]
+  proved require id < @mappings.size
+    and before.is_in_use
+    and before.owner.serial == process.id.serial
+  proved require allowed != :closed and (before.lender is none or allowed == :read_only)
+  claim @holds(process, result) and @guess_at(process, result) == id
+  claim @mappings.size == old @mappings.size
+    and every other, held in old @mappings { other == id or identical(@mappings[other], held) }
+  claim identical(@mappings[id], Mapping { ..before, table: @mappings[id].table })
+  claim identical(@mappings[id].table.entries, before.table.entries)
+    and @mappings[id].table.base == before.table.base
 
   edit held = @mappings[id]
   held.table.set_access(allowed, edit @work)
-  @guesses[guess_for(held.owner, held.table.slots.start)] = id
+  @guesses[guess_for(process.id, held.table.slots.start)] = id
   buffer_of(held)
 }
 
