@@ -58,3 +58,64 @@ fn reads_only(machine: Machine, process: Process, buffer: Buffer, contents: [u8]
     seen[at] == if before <= at < before + contents.size { contents[at - before] } else { 0 }
   }
 }
+
+// If a loan can be made by some method, then it's also made when the machine chooses, and its real
+// work costs no more.
+fn loan_costs_least(
+  take machine: Machine,
+  from: Process,
+  to: Process,
+  buffer: Buffer,
+  other: Method,
+) -> Bool {
+  claim result
+
+  prices = machine.costs
+  var trial = copy machine
+  forced = trial.lend(from, to, buffer, only: other) catch _ { return true }
+  chosen = machine.lend(from, to, buffer) catch _ { return false }
+  proof if (old machine).locate_source(from, to, buffer) returns (source, bytes) {
+    spec facts = (old machine).facts(source, bytes, to, none)
+    prove facts.permits(other) and forced.method == other
+    prove prices.price(facts.estimate(chosen.method)) <= prices.price(facts.estimate(other))
+    costs.prices_differ_alike(
+      prices,
+      chosen.work,
+      facts.estimate(chosen.method),
+      forced.work,
+      facts.estimate(other),
+    )
+  }
+
+  forced.method == other and prices.price(chosen.work) <= prices.price(forced.work)
+}
+
+// The same goes for a gift.
+fn gift_costs_least(
+  take machine: Machine,
+  from: Process,
+  to: Process,
+  buffer: Buffer,
+  other: Method,
+) -> Bool {
+  claim result
+
+  prices = machine.costs
+  var trial = copy machine
+  forced = trial.give(from, to, buffer, only: other) catch _ { return true }
+  chosen = machine.give(from, to, buffer) catch _ { return false }
+  proof if (old machine).locate_source(from, to, buffer) returns (source, bytes) {
+    spec facts = (old machine).facts(source, bytes, to, none)
+    prove facts.permits(other) and forced.method == other
+    prove prices.price(facts.estimate(chosen.method)) <= prices.price(facts.estimate(other))
+    costs.prices_differ_alike(
+      prices,
+      chosen.work,
+      facts.estimate(chosen.method),
+      forced.work,
+      facts.estimate(other),
+    )
+  }
+
+  forced.method == other and prices.price(chosen.work) <= prices.price(forced.work)
+}

@@ -11,10 +11,10 @@ part laws, routes, transfers
 import ./core/access
 import ./core/choice { Choice, remapped_pages }
 import ./core/costs
-import ./core/entries { Entries }
+import ./core/entries { Entries, new_edits_all }
 import ./core/mapping { Loan, Mapping, MappingId, Depth, loans_fault, only_recycles }
-import ./core/memory { Memory }
-import ./core/page_table { Access, directory_entry_bytes }
+import ./core/memory { Memory, no_page }
+import ./core/page_table { Access, directory_entry_bytes, pages_per_directory_entry }
 import ./core/ready { Seat }
 import ./core/sharing {
   changes_nothing, frames_are_frozen, is_private, is_unowned, loans_are_linked, loans_last,
@@ -319,6 +319,7 @@ inline fn Machine.open(edit self, process: Process, id: MappingId, allowed: Acce
     and before.owner.serial == process.id.serial
   proved require allowed != :closed and (before.lender is none or allowed == :read_only)
   claim @holds(process, result) and @guess_at(process, result) == id
+  claim @work.adds_directory_edits(old @work, before.table.slots.size())
   claim @mappings.size == old @mappings.size
     and every other, held in old @mappings { other == id or identical(@mappings[other], held) }
   claim identical(@mappings[id], Mapping { ..before, table: @mappings[id].table })
@@ -333,6 +334,7 @@ inline fn Machine.open(edit self, process: Process, id: MappingId, allowed: Acce
 
 // Adds a mapping that's closed, and has no pages yet.
 fn Machine.add_mapping(edit self, process: Process, page_count: Size) -> MappingId {
+  claim every entry in 0..page_count { @mappings[result].page(entry) == no_page }
   claim only_recycles(@mappings, old @mappings, result)
     and @mappings[result].is_ready_for(process.id, page_count)
 
@@ -386,6 +388,7 @@ inline fn Machine.retire(edit self, id: MappingId, spared: Span) -> MappingId? {
     )
   claim if result is some(source) { source < @mappings.size and @mappings[source].is_in_use }
   claim result == (old @mappings)[id].lender and @mappings.size == old @mappings.size
+  claim if result is none { @work == old @work }
   claim if result is none {
     every other, before in old @mappings { other == id or identical(@mappings[other], before) }
   }

@@ -24,18 +24,53 @@ fn Machine.ready_with_free_pages(self, process: Process, page_count: Size) -> Se
   @spaces.at(process.id).ready.find(page_count, marks => @memory.is_available(marks.middle_page))
 }
 
-fn Machine.edits_needed(
+// Finds the ready mapping that a transfer would use, if it remapped these pages.
+inline fn Machine.ready_for(
+  self,
+  process: Process,
+  sent: Entries,
+  pages: Span,
+  remapped: Span,
+) -> Seat? {
+  if remapped.size() == 0 { return @ready_with_free_pages(process, pages.size()) }
+  @ready_with_pages(process, sent, pages, remapped)
+}
+
+// How many entries a transfer would edit. With no ready mapping, that's all of them.
+spec fn Machine.edits(
   self,
   process: Process,
   ready: Seat?,
   sent: Entries,
   pages: Span,
   remapped: Span,
+) -> Int {
+  claim 0 <= result <= pages.size()
+
+  if ready is some(seat)
+      and @spaces.listed(process.id, seat) is some(id)
+      and @mappings.get(id) is some(held)
+      and held.size() == pages.size()
+      and remapped.end <= pages.size() {
+    held.table.entries.edits(remapped, sent, pages.start, @memory)
+  } else {
+    pages.size()
+  }
+}
+
+fn Machine.edits_needed(
+  self,
+  process: Process,
+  sent: Entries,
+  pages: Span,
+  remapped: Span,
 ) -> Size {
-  seat = ready else return pages.size()
-  @mappings[@spaces.at(process.id).ready.id(seat)].table.entries.edits_needed(
-    remapped, sent, pages.start, @memory,
-  )
+  claim result == @edits(process, @ready_for(process, sent, pages, remapped), sent, pages, remapped)
+
+  seat = @ready_for(process, sent, pages, remapped) else return pages.size()
+  held = @mappings[@spaces.at(process.id).ready.id(seat)]
+  if not held.is_ready_for(process.id, pages.size()) { panic("a ready mapping is as it's listed") }
+  held.table.entries.edits_needed(remapped, sent, pages.start, @memory)
 }
 
 inline fn Machine.reuse_or_add(
@@ -46,6 +81,12 @@ inline fn Machine.reuse_or_add(
 ) -> MappingId {
   claim only_recycles(@mappings, old @mappings, result)
     and @mappings[result].is_ready_for(process.id, page_count)
+
+  claim if ready is some(seat) {
+    (old @spaces).listed(process.id, seat) == result and identical(@mappings, old @mappings)
+  } else {
+    every entry in 0..page_count { @mappings[result].page(entry) == no_page }
+  }
 
   seat = ready else return @add_mapping(process, page_count)
   id = @spaces.at(process.id).ready.remove(seat)

@@ -48,6 +48,23 @@ pub fn Machine.lend(
       and any loan in @mappings[source].loans { loan.borrower == borrower and loan.bytes == bytes }
   }
 
+  // It takes the method with the cheapest estimate, and does that work and some that's the same for
+  // both.
+  claim if (old self).locate_source(from, to, buffer) returns (source, bytes) {
+    facts = (old self).facts(source, bytes, to, only)
+    if facts.cheapest(old @costs) is some(method) {
+      succeeds
+        and result.method == method
+        and result.work.exceeds(
+          facts.estimate(method),
+          0,
+          directory_entries(bytes) + (old @mappings)[source].table.edits_to_protect(bytes),
+        )
+    } else {
+      fails
+    }
+  }
+
   (source, bytes) = @locate_source(from, to, buffer)
   plan = @plan(source, bytes, to, only)
 
@@ -92,6 +109,7 @@ inline fn Machine.start_loan(edit self, source: MappingId, target: MappingId, pl
       or (@mappings[other].lender == held.lender and @mappings[other].is_in_use == held.is_in_use)
   }
 
+  claim @work.adds_directory_edits(old @work, lender.table.edits_to_protect(plan.sent))
   claim @mappings[target].is_in_use
     and @mappings[source].loans.has(Loan { borrower: target, bytes: plan.sent })
 
@@ -144,6 +162,27 @@ pub fn Machine.give(
       and every entry in 0..@mappings[receiver].size() { is_private(@mappings, receiver, entry) }
   }
 
+  // It takes the method with the cheapest estimate, and does that work and some that's the same for
+  // both.
+  claim if (old self).locate_source(from, to, buffer) returns (source, bytes) {
+    giver = (old @mappings)[source]
+    facts = (old self).facts(source, bytes, to, only)
+    is_whole = bytes == giver.bytes
+    if giver.lender is none
+        and not giver.has_lent(bytes)
+        and facts.cheapest(old @costs) is some(method) {
+      succeeds
+        and result.method == method
+        and result.work.exceeds(
+          facts.estimate(method),
+          if is_whole { 0 } else { bytes.whole_pages().size() },
+          directory_entries(bytes) + if is_whole { giver.table.slots.size() } else { 0 },
+        )
+    } else {
+      fails
+    }
+  }
+
   (source, bytes) = @locate_source(from, to, buffer)
   if @mappings[source].lender is not none { fail :borrowed }
   if @mappings[source].has_lent(bytes) { fail :lent }
@@ -174,6 +213,12 @@ inline fn Machine.hand_over(edit self, source: MappingId, target: MappingId, pla
   claim @mappings.size == old @mappings.size and loans_last(@mappings, old @mappings)
   claim only_changes(@mappings, @memory, old @mappings, old @memory, source, plan.sent)
   claim only_closes(@mappings, old @mappings, source) and @mappings[source].has_lost(plan.sent)
+  claim if plan.sent == giver.bytes {
+    @work.adds_directory_edits(old @work, giver.table.slots.size())
+  } else {
+    @work.adds_edits(old @work, plan.sent.whole_pages().size())
+  }
+
   claim identical(@mappings[target], Mapping { ..received, is_in_use: true })
   claim every entry in 0..received.size() { @memory.keeps(old @memory, received.page(entry)) }
 
@@ -196,6 +241,12 @@ inline fn Machine.take_away(edit self, source: MappingId, plan: Plan) {
   proved require giver.is_open() and giver.lender is none and giver.bytes.covers(plan.sent)
   proved require giver.table.entries.are_mapped(plan.pages.start, plan.pages.end)
   proved require every offset in plan.sent.start..plan.sent.end { not giver.is_lent(offset) }
+  claim if plan.sent == giver.bytes {
+    @work.adds_directory_edits(old @work, giver.table.slots.size())
+  } else {
+    @work.adds_edits(old @work, plan.sent.whole_pages().size())
+  }
+
   claim loans_last(@mappings, old @mappings)
   claim @mappings.size == old @mappings.size and @mappings[source].has_lost(plan.sent)
   claim only_changes(@mappings, @memory, old @mappings, old @memory, source, plan.sent)
@@ -256,22 +307,58 @@ inline fn Machine.locate_source(
   (source, bytes)
 }
 
+// The facts that decide how some bytes are sent, with the ready mapping that each method would use.
+spec fn Machine.facts(self, source: Int, sent: Span, to: Process, only: Method?) -> Choice {
+  require 0 <= source < @mappings.size
+
+  entries = @mappings[source].table.entries
+  pages = sent.touched(page_size)
+  bytes = sent.minus(pages.start * page_size)
+  whole = bytes.whole_pages()
+  Choice {
+    bytes,
+    free_pages: @memory.free_pages,
+    only,
+    edits_to_copy: @edits(
+      to,
+      @ready_for(to, entries, pages, span.nothing),
+      entries,
+      pages,
+      span.nothing,
+    ),
+    edits_to_remap: @edits(to, @ready_for(to, entries, pages, whole), entries, pages, whole),
+  }
+}
+
+// How many directory entries a receiver needs for some bytes.
+spec fn directory_entries(sent: Span) -> Int {
+  sent.touched(page_size).size().ceil_div(pages_per_directory_entry)
+}
+
 inline fn Machine.plan(self, source: MappingId, sent: Span, to: Process, only: Method?) -> Plan
     fails Refusal {
-  proved require sent.size() > 0
-  claim if succeeds { result.is_coherent() and result.sent == sent }
+  proved require sent.size() > 0 and source < @mappings.size
+  claim if @facts(source, sent, to, only).cheapest(@costs) is some(method) {
+    succeeds and result.method == method
+  } else {
+    fails
+  }
+
+  claim if succeeds {
+    result.is_coherent()
+      and result.sent == sent
+      and result.ready
+        == @ready_for(to, @mappings[source].table.entries, result.pages, result.remapped)
+  }
 
   touched = sent.touched(page_size)
   entries = @mappings[source].table.entries
   bytes = sent.minus(touched.start * page_size)
+  prove bytes.touched(page_size).size() == touched.size()
   method = choice.foregone(bytes, @memory.free_pages, only, @costs)
     else @weigh(entries, touched, bytes, to, only)
   remapped = remapped_pages(method, bytes)
-  ready = match method {
-    :copying => @ready_with_free_pages(to, touched.size())
-    :remapping => @ready_with_pages(to, entries, touched, remapped)
-  }
-
+  ready = @ready_for(to, entries, touched, remapped)
   Plan { method, sent, pages: touched, bytes, remapped, ready }
 }
 
@@ -287,14 +374,12 @@ fn Machine.weigh(
   whole = bytes.whole_pages()
   if only == :remapping and whole.size() == 0 { fail :no_whole_page }
 
-  for_copy = @ready_with_free_pages(to, touched.size())
-  for_remap = if whole.size() > 0 { @ready_with_pages(to, entries, touched, whole) } else { none }
   facts = Choice {
     bytes,
     free_pages: @memory.free_pages,
     only,
-    edits_to_copy: @edits_needed(to, for_copy, entries, touched, span.nothing),
-    edits_to_remap: @edits_needed(to, for_remap, entries, touched, whole),
+    edits_to_copy: @edits_needed(to, entries, touched, span.nothing),
+    edits_to_remap: @edits_needed(to, entries, touched, whole),
   }
 
   facts.cheapest(@costs) else fail :out_of_memory
@@ -315,10 +400,27 @@ inline fn Machine.deliver(
   claim only_recycles(@mappings, old @mappings, result) and @is_delivered(source, result, plan)
   claim changes_nothing(@mappings, @memory, old @mappings, old @memory)
   claim @mappings[result].owner.serial == to.id.serial
+  claim @work.adds(
+    Work { ..old @work, remaps: @work.remaps },
+    copied: plan.bytes.size() - plan.remapped.size() * page_size,
+    zeroed: plan.pages.size() * page_size - plan.bytes.size(),
+    page_edits: (old self).edits(to, plan.ready, sender.table.entries, plan.pages, plan.remapped),
+  )
+  claim @work.remaps == old @work.remaps + Int(plan.method == :remapping)
   claim @mappings[result].has_received(@memory, sender, old @memory, plan.sent)
 
   proof sharing.shown_pages_are_taken(@mappings, @memory)
   target = @reuse_or_add(to, plan.ready, plan.pages.size())
+  proof if plan.ready is none {
+    new_edits_all(
+      @mappings[target].table.entries,
+      plan.remapped,
+      sender.table.entries,
+      plan.pages.start,
+      @memory,
+    )
+  }
+
   is_busy = @spaces.at(to.id).note_sender(from.id.serial, @routes)
   @mappings.edit_two(source, target, (edit sent, edit received) => {
     // The sender's mapping is kept too, for when it gets the buffer back or allocates the next one.

@@ -33,6 +33,18 @@ pub spec fn Work.adds_edits(self, earlier: Work, page_edits: Int) -> Bool {
   @adds(earlier, 0, 0, page_edits)
 }
 
+pub spec fn Work.adds_directory_edits(self, earlier: Work, edits: Int) -> Bool {
+  self == Work { ..earlier, directory_edits: @directory_edits }
+    and @directory_edits == earlier.directory_edits + edits
+}
+
+// Whether this is an estimate, plus the edits that an estimate leaves out.
+pub spec fn Work.exceeds(self, estimate: Work, page_edits: Int, directory_edits: Int) -> Bool {
+  self == Work { ..estimate, page_edits: @page_edits, directory_edits: @directory_edits }
+    and @page_edits == estimate.page_edits + page_edits
+    and @directory_edits == estimate.directory_edits + directory_edits
+}
+
 // The price of one unit of each kind of work. The defaults are in picoseconds, for a machine that
 // copies 10 GB a second, but any unit will do.
 pub data Costs {
@@ -49,4 +61,22 @@ pub fn Costs.price(self, work: Work) -> i128 {
     + i128(work.page_edits) * @page_edit
     + i128(work.directory_edits) * @directory_edit
     + i128(work.remaps) * @remap
+}
+
+// Two amounts of work that exceed their estimates by the same edits differ in price as the
+// estimates do.
+pub proof fn prices_differ_alike(
+  costs: Costs,
+  a: Work,
+  estimate_a: Work,
+  b: Work,
+  estimate_b: Work,
+) {
+  spec page_edits = a.page_edits - estimate_a.page_edits
+  spec directory_edits = a.directory_edits - estimate_a.directory_edits
+
+  require a.exceeds(estimate_a, page_edits, directory_edits),
+    b.exceeds(estimate_b, page_edits, directory_edits)
+
+  claim costs.price(a) - costs.price(b) == costs.price(estimate_a) - costs.price(estimate_b)
 }

@@ -150,7 +150,9 @@ pub fn Entries.edits_needed(
   first: Size,
   memory: Memory,
 ) -> Size {
-  claim result == @edits(remapped, sent, first, memory) and result <= @size
+  claim result == @edits(remapped, sent, first, memory)
+    and result <= @size
+    and remapped.end <= @size
 
   @differences(remapped, sent, first) + @missing_pages(remapped, memory)
 }

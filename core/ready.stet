@@ -32,6 +32,10 @@ pub fn Ready.new() -> Ready { Ready {} }
 
 pub fn Ready.id(self, seat: Seat) -> MappingId { @seats[seat].id }
 
+pub spec fn Ready.listed(self, seat: Seat) -> Int? {
+  if seat < @seats.size { @seats[seat].id } else { none }
+}
+
 // Finds the latest mapping that has a given number of pages, and suits the caller.
 pub inline fn Ready.find(self, page_count: Size, suits: fn(Landmarks) -> Bool) -> Seat? {
   var seat = try @newest_alike.get(page_count % size_classes)
@@ -70,6 +74,7 @@ pub fn Ready.add(edit self, id: MappingId, landmarks: Landmarks) {
 
 pub fn Ready.remove(edit self, seat: Seat) -> MappingId {
   require seat != end
+  claim result == (old self).listed(seat)
 
   Occupant { id, landmarks, all, alike } = @seats[seat]
   @seats[all.older].all.newer = all.newer
