@@ -17,8 +17,9 @@ import ./core/memory { Memory, no_page }
 import ./core/page_table { Access, directory_entry_bytes, pages_per_directory_entry }
 import ./core/ready { Seat }
 import ./core/sharing {
-  changes_nothing, frames_are_frozen, is_private, is_unowned, loans_are_linked, loans_last,
-  only_changes, only_closes, only_retires, pages_are_owned_once,
+  adds_no_stray, all_are_needed, changes_nothing, frames_are_frozen, is_private, is_stray,
+  is_unowned, nothing_is_lost, loans_are_linked, loans_last, only_changes, only_closes,
+  only_retires, pages_are_owned_once,
 }
 import ./core/space { SpaceId }
 import ./core/spaces { Spaces }
@@ -83,6 +84,10 @@ pub type Machine {
     frames_are_frozen(@mappings, @memory, old @mappings, old @memory)
   }
   claim every pub method { loans_last(@mappings, old @mappings) }
+  // No call loses track of a page, and a new machine has lost none.
+  claim every pub method {
+    if nothing_is_lost(old @mappings, old @memory) { nothing_is_lost(@mappings, @memory) }
+  }
 
 const guess_count = 512
 
@@ -98,6 +103,8 @@ pub fn Machine.new(
   costs: Costs = Costs {},
   routes: Routes = Routes {},
 ) -> Machine {
+  claim nothing_is_lost(result.mappings, result.memory) and result.free_pages() == pages
+
   Machine { costs, routes, memory: Memory.new(pages) }
 }
 
@@ -121,6 +128,8 @@ pub fn Machine.exit(edit self, process: Process) fails Refusal {
     invariant changes_nothing(@mappings, @memory, old @mappings, old @memory)
       and only_retires(@mappings, old @mappings)
       and loans_last(@mappings, old @mappings)
+    invariant adds_no_stray(@mappings, @memory, old @mappings, old @memory)
+    invariant if all_are_needed(old @mappings, none) { all_are_needed(@mappings, none) }
     invariant every other, before in old @mappings {
       if before.is_open() and before.owner.serial != process.id.serial {
         @mappings[other].is_open()
@@ -319,6 +328,8 @@ inline fn Machine.open(edit self, process: Process, id: MappingId, allowed: Acce
     and before.owner.serial == process.id.serial
   proved require allowed != :closed and (before.lender is none or allowed == :read_only)
   claim @holds(process, result) and @guess_at(process, result) == id
+  claim adds_no_stray(@mappings, @memory, old @mappings, old @memory)
+  claim if all_are_needed(old @mappings, id) { all_are_needed(@mappings, none) }
   claim @work.adds_directory_edits(old @work, before.table.slots.size())
   claim @mappings.size == old @mappings.size
     and every other, held in old @mappings { other == id or identical(@mappings[other], held) }
@@ -354,6 +365,8 @@ fn Machine.close(edit self, process: Process, id: MappingId) {
     and only_retires(@mappings, old @mappings)
     and loans_last(@mappings, old @mappings)
   claim not @mappings[id].is_open() and only_closes(@mappings, old @mappings, id)
+  claim adds_no_stray(@mappings, @memory, old @mappings, old @memory)
+  claim if all_are_needed(old @mappings, none) { all_are_needed(@mappings, none) }
 
   @mappings[id].table.set_access(:closed, edit @work)
   var current = id
@@ -363,6 +376,8 @@ fn Machine.close(edit self, process: Process, id: MappingId) {
       and only_retires(@mappings, old @mappings)
       and loans_last(@mappings, old @mappings)
     invariant not @mappings[id].is_open() and only_closes(@mappings, old @mappings, id)
+    invariant adds_no_stray(@mappings, @memory, old @mappings, old @memory)
+    invariant if all_are_needed(old @mappings, none) { all_are_needed(@mappings, current) }
 
     current = @retire(current, @mappings[current].foreign) else return
   }
@@ -388,6 +403,15 @@ inline fn Machine.retire(edit self, id: MappingId, spared: Span) -> MappingId? {
     )
   claim if result is some(source) { source < @mappings.size and @mappings[source].is_in_use }
   claim result == (old @mappings)[id].lender and @mappings.size == old @mappings.size
+  claim if all_are_needed(old @mappings, id) { all_are_needed(@mappings, result) }
+  claim every page: Int {
+    if is_stray(@mappings, @memory, page) {
+      is_stray(old @mappings, old @memory, page) or any entry in spared.start..spared.end {
+        (old @mappings)[id].owns(entry) and (old @mappings)[id].page(entry) == page
+      }
+    }
+  }
+
   claim if result is none { @work == old @work }
   claim if result is none {
     every other, before in old @mappings { other == id or identical(@mappings[other], before) }
