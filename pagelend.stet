@@ -217,7 +217,7 @@ pub fn Machine.scan<E>(self, process: Process, buffer: Buffer, visit: fn([u8]) f
     fails Refusal | E {
   if buffer.size == 0 and @spaces.has(process.id) { return }
   (id, bytes) = @locate(process, buffer)
-  access.scan(@mappings[id].table.entries, bytes, @memory, visit)
+  access.scan(@mappings[id].table.entries, bytes, @memory, (_, piece) => visit(piece))
 }
 
 pub fn Machine.write(edit self, process: Process, address: Int, contents: [u8]) fails Refusal {

@@ -151,16 +151,46 @@ fn read_into(edit contents: [u8], entries: Entries, start: Size, memory: Memory)
   })
 }
 
-// Calls visit with the bytes in each page, in order.
-pub fn scan<E>(entries: Entries, bytes: Span, memory: Memory, visit: fn([u8]) fails E) fails E {
-  if is_in_one_page(bytes) { return visit(in_one_page(entries, bytes, memory)) }
+// Calls visit with the bytes in each page, in order, and with how many came before them.
+pub fn scan<E>(entries: Entries, bytes: Span, memory: Memory, visit: fn(Int, [u8]) fails E)
+    fails E {
+  if is_in_one_page(bytes) { return visit(0, in_one_page(entries, bytes, memory)) }
+  spec pages = bytes.touched(page_size)
+  spec var done = pages.start
+  var shown = 0
   entries.each_run(bytes.touched(page_size), (run, first) => {
+    invariant pages.start <= done
+      and shown == (done * page_size - bytes.start).clamp(0, bytes.size())
+
     for entry in run.start..run.end {
+      invariant shown == (entry * page_size - bytes.start).clamp(0, bytes.size())
+
       page = first + (entry - run.start)
       piece = bytes.in_page(entry)
-      visit(memory.contents(page)[piece.start..piece.end])
+      visit(shown, memory.contents(page)[piece.start..piece.end])
+      shown += piece.size()
     }
+
+    spec done = run.end
   })
+}
+
+// What a scan shows, put together, is just what a read returns. Nothing has to run this.
+fn scanned(entries: Entries, bytes: Span, memory: Memory) -> List<u8> {
+  proved require bytes.size() > 0
+    and entries.are_mapped(bytes.touched(page_size).start, bytes.touched(page_size).end)
+  claim result.size == bytes.size()
+    and every at, byte in result { byte == entries.byte(memory, bytes.start + at) }
+
+  var contents = List<u8>()
+  scan(entries, bytes, memory, (shown, piece) => {
+    invariant contents.size == shown
+    invariant every at, byte in contents { byte == entries.byte(memory, bytes.start + at) }
+
+    contents.extend(piece)
+  })
+
+  contents
 }
 
 fn is_in_one_page(bytes: Span) -> Bool { bytes.start % page_size + bytes.size() <= page_size }
