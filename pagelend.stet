@@ -12,14 +12,14 @@ import ./core/access
 import ./core/choice { Choice, remapped_pages }
 import ./core/costs
 import ./core/entries { Entries, new_edits_all }
-import ./core/mapping { Loan, Mapping, MappingId, Depth, loans_fault, only_recycles }
+import ./core/mapping { Depth, Loan, Mapping, MappingId, loans_fault }
 import ./core/memory { Memory, no_page }
 import ./core/page_table { Access, directory_entry_bytes, pages_per_directory_entry }
 import ./core/ready { Seat }
 import ./core/sharing {
-  adds_no_stray, all_are_needed, changes_nothing, frames_are_frozen, is_private, is_stray,
-  is_unowned, nothing_is_lost, loans_are_linked, loans_last, only_changes, only_closes,
-  only_retires, pages_are_owned_once,
+  adds_no_stray, all_are_needed, changes_just, changes_nothing, frames_are_frozen, is_private,
+  is_stray, is_unowned, loans_are_linked, loans_last, nothing_is_lost, only_changes, only_closes,
+  only_lets_go, only_recycles, only_retires, pages_are_owned_once,
 }
 import ./core/space { SpaceId }
 import ./core/spaces { Spaces }
@@ -76,6 +76,7 @@ pub type Machine {
   // The mapping that an address was in lately, by a hash. It's only a guess, and is always checked.
   guesses: List<MappingId> = List.filled(guess_count, 0),
 }
+  // These hold between any two calls. core/sharing.stet says what each means.
   claim every held in @mappings { held.is_sound() }
   claim pages_are_owned_once(@mappings, @memory)
   claim loans_are_linked(@mappings)
@@ -125,10 +126,7 @@ pub fn Machine.exit(edit self, process: Process) fails Refusal {
   var exited = @spaces.remove(process.id)
   open = exited.mappings().filter(id => @mappings[id].is_open())
   for id in open {
-    invariant changes_nothing(@mappings, @memory, old @mappings, old @memory)
-      and only_retires(@mappings, old @mappings)
-      and loans_last(@mappings, old @mappings)
-    invariant adds_no_stray(@mappings, @memory, old @mappings, old @memory)
+    invariant only_lets_go(@mappings, @memory, old @mappings, old @memory)
     invariant if all_are_needed(old @mappings, none) { all_are_needed(@mappings, none) }
     invariant every other, before in old @mappings {
       if before.is_open() and before.owner.serial != process.id.serial {
@@ -198,6 +196,8 @@ pub fn Machine.read(self, process: Process, buffer: Buffer) -> List<u8> fails Re
   }
 
   claim if succeeds and buffer.size != 0 { @locate(process, buffer) succeeds }
+
+  // A buffer that has just been received can be read, right to the ends of its pages.
   claim if @mappings.get(@guess_at(process, buffer)) is some(held)
       and held.is_open_at(process.id, buffer.address)
       and 0 < buffer.size <= held.table.end() - buffer.address
@@ -331,8 +331,7 @@ inline fn Machine.open(edit self, process: Process, id: MappingId, allowed: Acce
   claim adds_no_stray(@mappings, @memory, old @mappings, old @memory)
   claim if all_are_needed(old @mappings, id) { all_are_needed(@mappings, none) }
   claim @work.adds_directory_edits(old @work, before.table.slots.size())
-  claim @mappings.size == old @mappings.size
-    and every other, held in old @mappings { other == id or identical(@mappings[other], held) }
+  claim changes_just(@mappings, old @mappings, id)
   claim identical(@mappings[id], Mapping { ..before, table: @mappings[id].table })
   claim identical(@mappings[id].table.entries, before.table.entries)
     and @mappings[id].table.base == before.table.base
@@ -361,22 +360,16 @@ fn Machine.add_mapping(edit self, process: Process, page_count: Size) -> Mapping
 // does the loan that it came from, so the last borrower in a chain may finish off several.
 fn Machine.close(edit self, process: Process, id: MappingId) {
   require @mappings[id].is_open(), @mappings[id].owner.serial == process.id.serial
-  claim changes_nothing(@mappings, @memory, old @mappings, old @memory)
-    and only_retires(@mappings, old @mappings)
-    and loans_last(@mappings, old @mappings)
+  claim only_lets_go(@mappings, @memory, old @mappings, old @memory)
   claim not @mappings[id].is_open() and only_closes(@mappings, old @mappings, id)
-  claim adds_no_stray(@mappings, @memory, old @mappings, old @memory)
   claim if all_are_needed(old @mappings, none) { all_are_needed(@mappings, none) }
 
   @mappings[id].table.set_access(:closed, edit @work)
   var current = id
   while not @mappings[current].is_open() and @mappings[current].loans.is_empty() {
     invariant 0 <= current < @mappings.size and @mappings[current].is_in_use
-    invariant changes_nothing(@mappings, @memory, old @mappings, old @memory)
-      and only_retires(@mappings, old @mappings)
-      and loans_last(@mappings, old @mappings)
+    invariant only_lets_go(@mappings, @memory, old @mappings, old @memory)
     invariant not @mappings[id].is_open() and only_closes(@mappings, old @mappings, id)
-    invariant adds_no_stray(@mappings, @memory, old @mappings, old @memory)
     invariant if all_are_needed(old @mappings, none) { all_are_needed(@mappings, current) }
 
     current = @retire(current, @mappings[current].foreign) else return
@@ -386,35 +379,29 @@ fn Machine.close(edit self, process: Process, id: MappingId) {
 // Frees the pages of a mapping that nobody is using any more, but for those that are another's now.
 // If it was borrowed, this ends the loan and returns the lender.
 inline fn Machine.retire(edit self, id: MappingId, spared: Span) -> MappingId? {
-  proved require id < @mappings.size and @mappings[id].is_in_use
-  proved require spared == @mappings[id].foreign or @mappings[id].lender is none
-  proved require not @mappings[id].is_open() and @mappings[id].loans.is_empty()
+  spec retired = (old @mappings)[id]
+  proved require id < @mappings.size and retired.is_in_use
+  proved require not retired.is_open() and retired.loans.is_empty()
+  proved require spared == retired.foreign or retired.lender is none
+  claim not @mappings[id].is_in_use and result == retired.lender
+  claim only_retires(@mappings, old @mappings) and only_closes(@mappings, old @mappings, none)
+  claim loans_last(@mappings, old @mappings)
   claim changes_nothing(@mappings, @memory, old @mappings, old @memory)
-    and only_retires(@mappings, old @mappings)
-    and loans_last(@mappings, old @mappings)
-  claim only_closes(@mappings, old @mappings, none)
-  claim not @mappings[id].is_in_use
-    and (old @mappings)[id].table.entries.freed(
-      0,
-      (old @mappings)[id].size(),
-      spared,
-      old @memory,
-      @memory,
-    )
-  claim if result is some(source) { source < @mappings.size and @mappings[source].is_in_use }
-  claim result == (old @mappings)[id].lender and @mappings.size == old @mappings.size
   claim if all_are_needed(old @mappings, id) { all_are_needed(@mappings, result) }
+  claim if result is some(source) {
+    source < @mappings.size and @mappings[source].is_in_use
+  } else {
+    @work == old @work and changes_just(@mappings, old @mappings, id)
+  }
+
+  // It frees all of its own pages but the spared ones, and no others.
+  claim retired.table.entries.freed(0, retired.size(), spared, old @memory, @memory)
   claim every page: Int {
     if is_stray(@mappings, @memory, page) {
       is_stray(old @mappings, old @memory, page) or any entry in spared.start..spared.end {
-        (old @mappings)[id].owns(entry) and (old @mappings)[id].page(entry) == page
+        retired.owns(entry) and retired.page(entry) == page
       }
     }
-  }
-
-  claim if result is none { @work == old @work }
-  claim if result is none {
-    every other, before in old @mappings { other == id or identical(@mappings[other], before) }
   }
 
   proof sharing.unlent_pages_are_private(@mappings, @memory, id)

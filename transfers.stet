@@ -274,11 +274,8 @@ inline fn Machine.take_away(edit self, source: MappingId, plan: Plan) {
   }
 
   claim loans_last(@mappings, old @mappings)
-  claim @mappings.size == old @mappings.size and @mappings[source].has_lost(plan.sent)
+  claim changes_just(@mappings, old @mappings, source) and @mappings[source].has_lost(plan.sent)
   claim only_changes(@mappings, @memory, old @mappings, old @memory, source, plan.sent)
-  claim every other, before in old @mappings {
-    other == source or identical(@mappings[other], before)
-  }
 
   claim every page: Int {
     if (old @memory).is_taken(page) and is_unowned(old @mappings, page) {

@@ -7,8 +7,8 @@ part proofs/entries
 import ./costs { Work }
 import ./memory { Memory, Page, PageCount, no_page }
 import ./runs {
-  Run, append, are_tiled, each_run_is_named, entry_has_run, is_run, named, no_run, page_after,
-  page_in, replace_span, lead_in, end_of, run_at, runs_over, are_part_of, start_of,
+  Run, append, are_part_of, are_tiled, each_run_is_named, end_of, entry_has_run, is_run, lead_in,
+  named, no_run, page_after, page_in, replace_span, run_at, runs_over, start_of,
 }
 import ./span { Span, nothing, page_size }
 
