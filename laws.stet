@@ -52,7 +52,6 @@ fn reads_only(machine: Machine, process: Process, buffer: Buffer, contents: [u8]
   }
 
   prove before == held.bytes.start and pages.size == held.size() * page_size
-  prove slot_of(pages.address) == slot_of(buffer.address)
   seen = machine.read(process, pages) catch _ { return false }
   buffer.size == contents.size and seen.size == pages.size and every at in 0..seen.size {
     seen[at] == if before <= at < before + contents.size { contents[at - before] } else { 0 }

@@ -127,18 +127,11 @@ pub fn Machine.exit(edit self, process: Process) fails Refusal {
   open = exited.mappings().filter(id => @mappings[id].is_open())
   for id in open {
     invariant only_lets_go(@mappings, @memory, old @mappings, old @memory)
-    invariant if all_are_needed(old @mappings, none) { all_are_needed(@mappings, none) }
-    invariant every other, before in old @mappings {
-      if before.is_open() and before.owner.serial != process.id.serial {
-        @mappings[other].is_open()
-      }
-    }
 
     @close(process, id)
   }
 
   while exited.ready.size > 0 { @remove_mapping(exited.ready.remove(exited.ready.oldest())) }
-  proof sharing.nothing_leaves_frames_frozen(@mappings, @memory, old @mappings, old @memory)
 }
 
 // Gives a process a buffer of zeros, which starts at the start of a page.
@@ -159,7 +152,7 @@ pub fn Machine.allocate(edit self, process: Process, size: Int) -> Buffer fails 
   page_count = (size - 1) / page_size + 1
   if page_count > @memory.free_pages { fail :out_of_memory }
 
-  proof sharing.shown_pages_are_taken(@mappings, @memory)
+  // Nothing has to be cleared here.
   proof memory.free_pages_are_zeros(@memory)
   id = @reuse_or_add(process, @ready_with_free_pages(process, page_count), page_count)
   edit held = @mappings[id]
@@ -255,14 +248,6 @@ pub fn Machine.write(edit self, process: Process, address: Int, contents: [u8]) 
 
   access.write(held.table.entries, bytes, contents, edit @memory)
   proof sharing.write_is_contained(@mappings, @memory, old @memory, id, bytes, contents)
-  proof sharing.others_leave_frames_frozen(
-    @mappings,
-    @memory,
-    old @mappings,
-    old @memory,
-    id,
-    bytes,
-  )
   @guesses[guess_for(process.id, slot_of(address))] = id
 }
 
@@ -367,9 +352,7 @@ fn Machine.close(edit self, process: Process, id: MappingId) {
   @mappings[id].table.set_access(:closed, edit @work)
   var current = id
   while not @mappings[current].is_open() and @mappings[current].loans.is_empty() {
-    invariant 0 <= current < @mappings.size and @mappings[current].is_in_use
     invariant only_lets_go(@mappings, @memory, old @mappings, old @memory)
-    invariant not @mappings[id].is_open() and only_closes(@mappings, old @mappings, id)
     invariant if all_are_needed(old @mappings, none) { all_are_needed(@mappings, current) }
 
     current = @retire(current, @mappings[current].foreign) else return

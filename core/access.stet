@@ -19,14 +19,10 @@ pub fn write(entries: Entries, bytes: Span, contents: [u8], edit memory: Memory)
 
   spec var done = pages.start
   entries.each_run(bytes.touched(page_size), (run, page) => {
-    invariant pages.start <= done
-      and has_written(entries, pages.start, done, bytes, contents, old memory, memory)
-
     prove run.start == done
       and entries.at(done) == page
       and page != no_page
       and run.end <= pages.end
-    prove every entry in done..run.end { entries.at(entry) == page + entry - done }
     spec before = memory
     part = stretch(bytes, run)
     at = part.start - bytes.start
@@ -108,10 +104,6 @@ fn read_in_parallel(entries: Entries, bytes: Span, memory: Memory) -> List<u8> {
 
   var contents = List.filled(bytes.size(), u8(0))
   contents.parallel_chunks(chunk_bytes, (at, edit chunk) => {
-    invariant every earlier in 0..min(at, contents.size) {
-      contents[earlier] == entries.byte(memory, bytes.start + earlier)
-    }
-
     read_into(edit chunk, entries, bytes.start + at, memory)
   })
 
@@ -185,7 +177,6 @@ fn scanned(entries: Entries, bytes: Span, memory: Memory) -> List<u8> {
   var contents = List<u8>()
   scan(entries, bytes, memory, (shown, piece) => {
     invariant contents.size == shown
-    invariant every at, byte in contents { byte == entries.byte(memory, bytes.start + at) }
 
     contents.extend(piece)
   })

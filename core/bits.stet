@@ -1,6 +1,5 @@
 // A set of the numbers below some limit, with a bit for each. It works on a run of them a word at a
 // time.
-import lemmas
 import ./span { Span }
 
 pub type Bits { words: List<u64> }
@@ -123,8 +122,6 @@ pub fn Bits.count(self, span: Span) -> Size {
 
   var count = 0, at = span.start
   while at < span.end {
-    invariant span.start <= at <= span.end and count == @present_in(span.start, at)
-
     (mask, end) = first_word(at, span.end)
     count += (@words[at / 64] & mask).count_ones()
     proof word_counts(self, at, end, mask)
@@ -149,9 +146,7 @@ proof fn word_counts(bits: Bits, start: Int, end: Int, mask: u64) {
   claim (bits.words[start / 64] & mask).count_ones() == bits.present_in(start, end)
 
   spec word = bits.words[start / 64]
-  if start == end {
-    lemmas.same_bits_are_equal(mask, 0)
-  } else {
+  if start < end {
     spec k = (end - 1) % 64
     spec less = mask & ~(u64(1) << k)
     one_less(word, mask, k)

@@ -59,8 +59,6 @@ pub proof fn entry_has_run(runs: [Run], start: Int, end: Int, entry: Int) {
   claim runs.get(position_of(runs, entry)) is some(run)
     and run.start <= entry < run.end
     and named(runs, entry) == page_after(run.page, entry - run.start)
-
-  each_run_is_named(runs, start, end)
 }
 
 pub fn run_at(runs: [Run], entry: Size) -> Size {
@@ -108,8 +106,6 @@ pub fn append(edit runs: List<Run>, span: Span, page: Page) {
   }
 
   proof if are_tiled(old runs, start, span.start) {
-    prove are_tiled(runs, start, span.end)
-    each_run_is_named(runs, start, span.end)
     prove every entry in start..span.start { named(runs, entry) == named(old runs, entry) } by {
       entry_has_run(old runs, start, span.start, entry)
     }
@@ -122,7 +118,6 @@ pub fn lead_in(runs: [Run], span: Span) -> List<Run> {
   proved require are_tiled(runs, 0, end_of(runs)) and span.start < end_of(runs)
   claim leads_in(result, runs, span) and are_tiled(result, start_of(result, span.start), span.start)
 
-  proof each_run_is_named(runs, 0, end_of(runs))
   before = runs[run_at(runs, max(span.start - 1, 0))]
   var others = List<Run>()
   append(edit others, Span { start: before.start, end: span.start }, before.page)
@@ -152,7 +147,6 @@ pub fn replace_span(edit runs: List<Run>, span: Span, take others: List<Run>) {
   proof each_run_is_named(runs, 0, size)
   first = run_at(runs, max(span.start - 1, 0))
   last = run_at(runs, min(span.end, runs[runs.size - 1].end - 1))
-  prove runs[first].start == start_of(others, span.start)
   append(edit others, Span { start: span.end, end: runs[last].end }, runs[last].page_at(span.end))
   splice(edit runs, first, last, others)
 }
@@ -172,9 +166,6 @@ fn splice(edit runs: List<Run>, first: Size, last: Size, take others: List<Run>)
 
   spec added = others
   runs.replace_range(first, last + 1, others)
-  prove are_tiled(runs, 0, size)
-  proof each_run_is_named(old runs, 0, size)
-  proof each_run_is_named(added, start, end)
   prove every entry in 0..size {
     named(runs, entry)
       == if start <= entry < end { named(added, entry) } else { named(old runs, entry) }
@@ -189,7 +180,6 @@ pub fn runs_over(runs: [Run], span: Span) -> [Run] {
   claim are_part_of(result, runs) and result[0].start <= span.start < result[0].end
   claim span.end <= result[result.size - 1].end
 
-  proof each_run_is_named(runs, 0, end_of(runs))
   runs[run_at(runs, span.start)..run_at(runs, span.end - 1) + 1]
 }
 

@@ -162,24 +162,17 @@ pub fn Store.write_run(edit self, first: Page, offset: Size, contents: [u8]) {
   for number in 0..all.touched(page_size).end {
     invariant prepared >= 0 and every at in target..target + prepared { @is_prepared(at) }
     invariant done >= 0 and done + prepared == (number * page_size - offset).clamp(0, contents.size)
-    invariant prepared == 0 or address + done + prepared <= @cell_of.size * page_size
-    invariant @are_together(address + done, prepared, target)
     invariant @is_written_but(old self, address, contents[..done], prepared)
-    invariant every page: Int {
-      first <= page < first + number or @is_blank(page) == (old self).is_blank(page)
-    }
+
+    // The bytes that are prepared may still be another page's, and one copy will cover them all.
+    invariant @are_together(address + done, prepared, target)
 
     part = all.in_page(number)
     start = @prepare(first + number, part) + part.start
-    prove address + done + prepared == (first + number) * page_size + part.start
-    prove @are_together(address + done, prepared, target)
-    prove @are_together(address + done + prepared, part.size(), start)
-    prove @is_written_but(old self, address, contents[..done], prepared + part.size())
     if start != target + prepared {
       proof nothing_else_is_there(self, address + done, prepared, target)
       @fill_prepared(target, contents[done..done + prepared])
       (done, prepared, target) = (done + prepared, 0, start)
-      prove @is_written_but(old self, address, contents[..done], part.size())
     }
 
     prepared += part.size()

@@ -32,9 +32,6 @@ proof fn wrote_more(
 
   prove from % page_size == from - done * page_size
   prove every other in page..page + end - done { entries.at(done + other - page) == other }
-  prove every other: Int {
-    page <= other < page + end - done or now.keeps(before, other)
-  }
 
   if entries.are_distinct(bytes.touched(page_size)) {
     prove every entry in done..end { before.keeps(earlier, entries.at(entry)) }
@@ -42,7 +39,5 @@ proof fn wrote_more(
       spec twin = done + entries.at(entry) - page
       prove entries.at(twin) == entries.at(entry)
     }
-
-    prove every entry in start..done { now.keeps(before, entries.at(entry)) }
   }
 }

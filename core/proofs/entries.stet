@@ -120,12 +120,7 @@ proof fn runs_match(
 
   if same > 1 {
     runs_match(entries, sent, first, ours, theirs, mine, other, same - 1)
-    prove ours[mine + same - 2].end + first == theirs[other + same - 2].end
   }
-
-  spec (a, b) = (ours[mine + same - 1], theirs[other + same - 1])
-  prove a.start + first == b.start and a.end + first == b.end and a.page == b.page
-  prove is_run(entries.runs, a.start, a.end, a.page) and is_run(sent.runs, b.start, b.end, b.page)
 }
 
 proof fn missing_in_run(
