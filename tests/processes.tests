@@ -1,4 +1,4 @@
-import pagelend { Buffer, Machine, Process }
+import pagelend { Buffer, Machine, Method, Process, Routes }
 import ./helpers { pattern, zeros }
 
 test "a process reads back what it wrote, across pages" {
@@ -129,4 +129,35 @@ test "many processes with many buffers each reach only their own" {
   for number, (process, buffer) in held {
     expect machine.read(process, buffer) == u16(number).le_bytes()
   }
+}
+
+test "an exit lets go of everything, however much the process holds" {
+  var machine = Machine.new(2000)
+  capture = machine.spawn()
+  recorder = machine.spawn()
+  frames = List.filled_by(300, _ => machine.allocate(capture, 5000))
+  method = each(Method.all)
+  var held = List<Buffer>()
+  for frame in frames {
+    held.push(machine.lend(capture, recorder, frame, method).buffer)
+    held.push(machine.allocate(recorder, 1))
+  }
+
+  machine.exit(recorder)
+  expect machine.free_pages() == 2000 - 600
+  for frame in frames { expect machine.write(capture, frame.address, [1]) succeeds }
+  for buffer in held { expect machine.read(recorder, buffer) fails :exited }
+}
+
+// The buffer has 20 directory entries. Its mapping's id goes to the next buffer.
+test "no address of a large buffer leads anywhere once it's released" {
+  var machine = Machine.new(20 * 512, routes: Routes { max_ready: 0 })
+  capture = machine.spawn()
+  large = machine.allocate(capture, 20 * 512 * 4096)
+  bytes = List.filled_by(20, slot => large.part(slot * 512 * 4096, 1))
+  for byte in bytes { expect machine.read(capture, byte) == [0] }
+
+  machine.release(capture, large)
+  _ = machine.allocate(if each(true, false) { capture } else { machine.spawn() }, large.size)
+  for byte in bytes { expect machine.read(capture, byte) fails :unmapped }
 }
