@@ -112,7 +112,11 @@ pub fn Machine.new(
 pub fn Machine.free_pages(self) -> Size { @memory.free_pages }
 
 // Starts a process, whose address space is empty.
-pub fn Machine.spawn(edit self) -> Process { Process { id: @spaces.add() } }
+pub fn Machine.spawn(edit self) -> Process {
+  claim identical(self, Machine { ..old self, spaces: @spaces })
+
+  Process { id: @spaces.add() }
+}
 
 // Ends a process, and releases every buffer that it holds.
 pub fn Machine.exit(edit self, process: Process) fails Refusal {
@@ -215,6 +219,10 @@ pub fn Machine.scan<E>(self, process: Process, buffer: Buffer, visit: fn([u8]) f
 
 pub fn Machine.write(edit self, process: Process, address: Int, contents: [u8]) fails Refusal {
   claim if fails { identical(self, old self) }
+  claim if (old self).locate(process, Buffer { address, size: contents.size }) fails {
+    identical(self, old self)
+  }
+
   claim only_closes(@mappings, old @mappings, none)
 
   // A write is refused if its bytes are borrowed or on loan, and for no other reason once they've
