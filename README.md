@@ -82,13 +82,27 @@ bench/main.stet gave these times for a loan and its return:
 A frame whose pages are scattered takes longer: 4 µs for 12 MB with no two pages together. bench/odd.stet times that, and other uses that aren't streams.
 
 ## What's proved, and what's only tested
+The proofs cover any machine and any series of calls. They're about calls that return, and don't show that a call can't panic or run forever.
+
 Proved:
-- Of the methods that are permitted, the one that's chosen has the lowest estimated price, and copying never wins a tie. The shortcut that skips an estimate makes the same choice. Which methods are permitted, and that the estimates rank them as their real work does, are only tested.
-- The pages that are picked for remapping lie wholly inside the buffer.
-- Copying a page brings just the bytes that it's asked for, leaves the rest of the new page as zeros, and changes no other. That transfers use these two steps correctly is only tested.
-- No two pages that have been written share real memory.
-- The count of free pages is exact, and a search for free pages takes only ones that were free.
+- **A lent frame doesn't change.** No call changes it, as either its lender or its borrower sees it, even once the lender has released it or exited. A write or a gift of lent or borrowed bytes is refused, however many loans there are, and a write to any other bytes that the process has is let through. A loan lasts until its borrower, and everyone who borrowed from that one, is done, and no longer.
+- **A receiver sees only the buffer.** Straight after a `lend` or a `give`, by either method, it can read all of the pages that its buffer touches. It finds what the sender would have read, and zeros on each side. A new buffer is all zeros, as is every free page.
+- **Nobody changes another's bytes.** A write changes just the bytes that it names, in that one buffer, and a read returns what's there. A gift takes just the giver's own pages. No other call changes what any buffer holds, and no call closes another process's buffer.
+- **What's returned or given can't be reached.** A read or a write only reaches a buffer that the caller has open, and a release closes it. A giver loses the gift's whole pages, and no other buffer has any of the receiver's.
+- **The cheaper method is used.** If a transfer could be made by insisting on some method, then it's also made without insisting, and the work that it reports costs no more.
+- **No page is lost.** Each page that's taken has one owner, which is a buffer that's open or has a loan out. So once no buffer is open, every page is free. The count of free pages is exact.
+- **A call that's refused changes nothing.**
 
-Only tested: that a lent frame can't change, that a receiver sees the buffer and only zeros around it, that a read returns what was written, that a freed page is wiped, that a released buffer can't be reached, and that no memory is lost. Besides examples, random calls are compared with a plain model, and both methods of each transfer are tried on a copy of the machine to see which really costs less. Every answer, down to addresses and counts of work, is also compared with that of the plain machine in tests/plain.stet, on random calls and on the streamer's session. Examples show that streams settle down, and test/real_size.stet does that with 4K frames.
+The claims are on `Machine` and its calls, in terms that core/sharing.stet defines. laws.stet states the second and the fifth with the public calls alone.
 
-Checked at run time: that a page isn't taken or freed twice, that a page is blank before it's copied into, and the indexes and sums. A failure there is a panic, and means a bug in the package, or a call of `part` or `since` with arguments out of range.
+The proofs stop at the lists that find a process and its buffers, so these are only tested:
+- That an address goes on leading to the same buffer after the call that returned it, so that a later call on it isn't wrongly refused or sent to another of that process's buffers.
+- That `release` accepts a whole buffer, that `exit` closes every buffer that the process has, and that `allocate` succeeds when there's room.
+- That a steady stream finds its ready mappings, and so edits no page's entry.
+- Which methods a caller may insist on, how `Costs.price` adds up, and the work of calls that aren't transfers.
+- That `scan` finds the same buffer as `read`. The pieces that it then cuts the buffer into are proved to be the same bytes.
+- Speed, and how much real memory is used.
+
+Besides examples, random calls are compared with a plain model, and both methods of each transfer are tried on a copy of the machine to see which really costs less. Every answer, down to addresses and counts of work, is also compared with that of the plain machine in tests/plain.stet, on random calls and on the streamer's session. Examples show that streams settle down, and test/real_size.stet does that with 4K frames.
+
+Checked at run time, and relied on by the proofs: that what those lists find belongs to the right process, that a mapping that's used again is idle and of the right size, that a page isn't taken or freed twice or written while it's free, that a page is blank before it's copied into, and the indexes and sums. A failure there is a panic, and means a bug in the package, or a call of `part` or `since` with arguments out of range.
