@@ -79,7 +79,7 @@ bench/main.stet gave these times for a loan and its return:
 | 4K RGBA, 33 MB | 0.12 µs | 0.5 µs | 4,400 µs |
 | 8K RGBA, 133 MB | 0.16 µs | 1 µs | 18,000 µs |
 
-A frame whose pages are scattered takes longer: 4 µs for 12 MB with no two pages together. bench/odd.stet times that, and other uses that aren't streams.
+A frame whose pages are scattered takes longer: 4 µs for 12 MB with no two pages together. bench/odd.stet times that, and other uses that aren't streams. A buffer can have any number of loans out, and a write or a gift only searches those in the same 2 MiB of it.
 
 ## What's proved, and what's only tested
 The proofs cover any machine and any series of calls. They're about calls that return, and don't show that a call can't panic or run forever.

@@ -12,7 +12,8 @@ import ./core/access
 import ./core/choice { Choice, remapped_pages }
 import ./core/costs
 import ./core/entries { Entries, new_edits_all }
-import ./core/mapping { Depth, Loan, Mapping, MappingId, loans_fault }
+import ./core/loans { Loan }
+import ./core/mapping { Depth, Mapping, MappingId, loans_fault }
 import ./core/memory { Memory, no_page }
 import ./core/page_table { Access, directory_entry_bytes, pages_per_directory_entry }
 import ./core/ready { Seat }
@@ -359,7 +360,7 @@ fn Machine.close(edit self, process: Process, id: MappingId) {
 
   @mappings[id].table.set_access(:closed, edit @work)
   var current = id
-  while not @mappings[current].is_open() and @mappings[current].loans.is_empty() {
+  while not @mappings[current].is_open() and @mappings[current].loans.all.is_empty() {
     invariant only_lets_go(@mappings, @memory, old @mappings, old @memory)
     invariant if all_are_needed(old @mappings, none) { all_are_needed(@mappings, current) }
 
@@ -372,7 +373,7 @@ fn Machine.close(edit self, process: Process, id: MappingId) {
 inline fn Machine.retire(edit self, id: MappingId, spared: Span) -> MappingId? {
   spec retired = (old @mappings)[id]
   proved require id < @mappings.size and retired.is_in_use
-  proved require not retired.is_open() and retired.loans.is_empty()
+  proved require not retired.is_open() and retired.loans.all.is_empty()
   proved require spared == retired.foreign or retired.lender is none
   claim not @mappings[id].is_in_use and result == retired.lender
   claim only_retires(@mappings, old @mappings) and only_closes(@mappings, old @mappings, none)

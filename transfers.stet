@@ -45,7 +45,9 @@ pub fn Machine.lend(
     (old self).locate_source(from, to, buffer) returns (source, bytes)
       and @holds(to, result.buffer)
       and @mappings[borrower].has_received(@memory, (old @mappings)[source], old @memory, bytes)
-      and any loan in @mappings[source].loans { loan.borrower == borrower and loan.bytes == bytes }
+      and any loan in @mappings[source].loans.all {
+        loan.borrower == borrower and loan.bytes == bytes
+      }
   }
 
   // It takes the method with the cheapest estimate, and does that work and some that's the same for
@@ -119,7 +121,7 @@ inline fn Machine.start_loan(edit self, source: MappingId, target: MappingId, pl
   }
 
   claim @mappings[target].is_in_use
-    and @mappings[source].loans.has(Loan { borrower: target, bytes: plan.sent })
+    and @mappings[source].loans.all.has(Loan { borrower: target, bytes: plan.sent })
 
   position = @mappings[source].start_loan(Loan { borrower: target, bytes: plan.sent }, edit @work)
   edit received = @mappings[target]
@@ -177,7 +179,7 @@ pub fn Machine.give(
     facts = (old self).facts(source, bytes, to, only)
     is_whole = bytes == giver.bytes
     if giver.lender is none
-        and not giver.has_lent(bytes)
+        and every offset in bytes.start..bytes.end { not giver.is_lent(offset) }
         and facts.cheapest(old @costs) is some(method) {
       succeeds
         and result.method == method
@@ -291,8 +293,8 @@ inline fn Machine.take_away(edit self, source: MappingId, plan: Plan) {
   edit sent = @mappings[source]
   if plan.sent == sent.bytes {
     // It has no loans and no lender, so closing it is the end of it.
-    prove sent.loans.is_empty() by {
-      if not sent.loans.is_empty() { prove sent.is_lent(sent.loans[0].bytes.start) }
+    prove sent.loans.all.is_empty() by {
+      if not sent.loans.all.is_empty() { prove sent.is_lent(sent.loans.all[0].bytes.start) }
     }
 
     prove plan.pages.start == 0

@@ -32,7 +32,7 @@ pub spec fn loans_are_linked(mappings: [Mapping]) -> Bool {
     }
   }
     and every id, held in mappings {
-      every position, loan in held.loans {
+      every position, loan in held.loans.all {
         mappings.get(loan.borrower) is some(borrower)
           and borrower.lender == id
           and borrower.loan_position == position
@@ -41,7 +41,7 @@ pub spec fn loans_are_linked(mappings: [Mapping]) -> Bool {
 }
 
 pub spec fn borrows_from(held: Mapping, id: Int, lender: Mapping) -> Bool {
-  loan = lender.loans.get(held.loan_position) else return false
+  loan = lender.loans.all.get(held.loan_position) else return false
   loan.borrower == id
     and held.depth.loans > lender.depth.loans
     and every entry in held.foreign.start..held.foreign.end {
@@ -112,8 +112,10 @@ pub spec fn frames_are_frozen(
 // Whether each loan is still there, unless its borrower is no longer in use.
 pub spec fn loans_last(now: [Mapping], earlier: [Mapping]) -> Bool {
   now.size >= earlier.size and every id, before in earlier {
-    every loan in before.loans {
-      if now.get(loan.borrower) is some(borrower) and borrower.is_in_use { now[id].loans.has(loan) }
+    every loan in before.loans.all {
+      if now.get(loan.borrower) is some(borrower) and borrower.is_in_use {
+        now[id].loans.all.has(loan)
+      }
     }
   }
 }
@@ -183,7 +185,7 @@ pub spec fn only_lets_go(
 // retired.
 pub spec fn all_are_needed(mappings: [Mapping], retiring: Int?) -> Bool {
   every id, held in mappings {
-    id == retiring or not held.is_in_use or held.is_open() or not held.loans.is_empty()
+    id == retiring or not held.is_in_use or held.is_open() or not held.loans.all.is_empty()
   }
 }
 
