@@ -23,5 +23,5 @@
 - A borrower that lends a frame onward keeps its whole loan going until the later borrower is done.
 - An empty buffer can't be allocated or transferred. Reading or writing no bytes succeeds at any address.
 - A process may lend or give to itself.
-- A ready mapping holds no physical memory, and its addresses are used again. So an address that was released may come to name a later buffer, as a freed pointer can.
+- A ready mapping holds no physical memory, and its addresses are used again. So are other free addresses, once a process has been through all 2^56. An address that was released may thus come to name a later buffer, as a freed pointer can.
 - A Process is only meaningful to the machine that spawned it.
