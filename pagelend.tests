@@ -17,3 +17,13 @@ test "a long run with a turnover of processes leaves no tables behind" {
   machine.exit(capture)
   expect Set.of(machine.vacant_ids).size == machine.mappings.size and machine.free_pages() == 64
 }
+
+const frame_8k = 7680 * 4320 * 4
+
+// At 60 newly allocated frames a second, the count gets this far in 105 days.
+test "work is still counted past 2^56 bytes" {
+  var machine = Machine.new(frame_8k / page_size)
+  machine.work = Work { zeroed_bytes: 1 << 56 }
+  _ = machine.allocate(machine.spawn(), frame_8k)
+  expect machine.work.zeroed_bytes == (1 << 56) + frame_8k
+}
