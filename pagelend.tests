@@ -27,3 +27,32 @@ test "work is still counted past 2^56 bytes" {
   _ = machine.allocate(machine.spawn(), frame_8k)
   expect machine.work.zeroed_bytes == (1 << 56) + frame_8k
 }
+
+// Makes each call that does any work, and returns what it all came to.
+fn work_of_each_call(edit machine: Machine, method: Method) -> Work {
+  before = machine.work
+  capture = machine.spawn()
+  recorder = machine.spawn()
+  pool = machine.allocate(capture, 50_000)
+  machine.release(recorder, machine.lend(capture, recorder, pool.part(1, 20_000), method).buffer)
+  gift = machine.give(capture, recorder, pool.part(1, 20_000), method).buffer
+  _ = machine.give(recorder, capture, gift, method)
+  machine.exit(capture)
+  machine.work.since(before)
+}
+
+test "every kind of work is counted alike, through 36 years of 8K video" (days: u16) {
+  done = (1 + Int(days) % (36 * 365)) * 86_400 * 60 * frame_8k
+  var new = Machine.new(32), aged = Machine.new(32)
+  aged.work = Work {
+    copied_bytes: done,
+    zeroed_bytes: done,
+    page_edits: done,
+    directory_edits: done,
+    remaps: done,
+  }
+
+  method = each(Method.all)
+  expect work_of_each_call(edit aged, method) == work_of_each_call(edit new, method)
+  expect Costs {}.price(aged.work) > Costs {}.price(new.work)
+}
