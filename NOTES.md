@@ -24,4 +24,5 @@
 - An empty buffer can't be allocated or transferred. Reading or writing no bytes succeeds at any address.
 - A process may lend or give to itself.
 - A ready mapping holds no physical memory, and its addresses are used again. So are other free addresses, once a process has been through all 2^56. An address that was released may thus come to name a later buffer, as a freed pointer can.
+- Each count in `work` goes up to 2^63, which is 36 years of newly allocated 8K frames at 60 a second. A call that would take it further panics.
 - A Process is only meaningful to the machine that spawned it.

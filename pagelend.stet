@@ -26,6 +26,8 @@ import ./core/space { SpaceId }
 import ./core/spaces { Spaces }
 import ./core/span { Span }
 
+pub type Count = costs.Count
+
 pub const page_size = span.page_size
 
 pub type Costs = costs.Costs

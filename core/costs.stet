@@ -1,12 +1,15 @@
 // The kinds of work that the machine does, and the table that puts a price on each.
 
+// A Size would be too small. It's only 105 days of the bytes of 8K video, and this is 36 years.
+pub type Count = Int where it >= 0
+
 // A count of each kind of work.
 pub data Work {
-  copied_bytes: Size = 0,
-  zeroed_bytes: Size = 0,
-  page_edits: Size = 0,       // Changes to the entry for one page.
-  directory_edits: Size = 0,  // Changes to the entry that controls access to 512 pages.
-  remaps: Size = 0,           // Transfers that were made by remapping.
+  copied_bytes: Count = 0,
+  zeroed_bytes: Count = 0,
+  page_edits: Count = 0,       // Changes to the entry for one page.
+  directory_edits: Count = 0,  // Changes to the entry that controls access to 512 pages.
+  remaps: Count = 0,           // Transfers that were made by remapping.
 }
 
 // Returns what has been done since an earlier reading of the same counters.
