@@ -277,6 +277,17 @@ inline fn Machine.locate(self, process: Process, buffer: Buffer) -> (MappingId, 
       and @mappings[id].table.entries.are_mapped(pages.start, pages.end)
   }
 
+  // Once the mapping is found, any of the pages that it still has can be reached.
+  claim if @open_mapping_at(process, buffer.address) returns found {
+    held = @mappings[found]
+    first = buffer.address - held.table.base
+    last = first + buffer.size - 1
+    if 0 <= first <= last
+        and held.table.entries.are_mapped(first / page_size, last / page_size + 1) {
+      succeeds and result.0 == found
+    }
+  }
+
   id = @open_mapping_at(process, buffer.address)
   if buffer.size <= 0 { fail :bad_size }
   table = @mappings[id].table

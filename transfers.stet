@@ -161,6 +161,7 @@ pub fn Machine.give(
       and only_changes(@mappings, @memory, old @mappings, old @memory, source, bytes)
       and only_closes(@mappings, old @mappings, source)
       and @mappings[source].has_lost(bytes)
+      and (bytes == (old @mappings)[source].bytes or @mappings[source].is_open())
   }
 
   // The receiver has them with zeros around them, and nobody else has any of its pages.
@@ -223,6 +224,7 @@ inline fn Machine.hand_over(edit self, source: MappingId, target: MappingId, pla
   claim @mappings.size == old @mappings.size and loans_last(@mappings, old @mappings)
   claim only_changes(@mappings, @memory, old @mappings, old @memory, source, plan.sent)
   claim only_closes(@mappings, old @mappings, source) and @mappings[source].has_lost(plan.sent)
+  claim plan.sent == giver.bytes or @mappings[source].is_open()
   claim if plan.sent == giver.bytes {
     @work.adds_directory_edits(old @work, giver.table.slots.size())
   } else {
@@ -276,6 +278,7 @@ inline fn Machine.take_away(edit self, source: MappingId, plan: Plan) {
 
   claim loans_last(@mappings, old @mappings)
   claim changes_just(@mappings, old @mappings, source) and @mappings[source].has_lost(plan.sent)
+  claim plan.sent == giver.bytes or @mappings[source].is_open()
   claim only_changes(@mappings, @memory, old @mappings, old @memory, source, plan.sent)
 
   claim every page: Int {
@@ -323,6 +326,13 @@ inline fn Machine.locate_source(
       and @mappings[result.0].bytes.covers(result.1)
       and result.1.size() > 0
       and @mappings[result.0].table.entries.are_mapped(pages.start, pages.end)
+  }
+
+  // Whatever the sender can read inside its buffer can be sent to any process that's running.
+  claim if @spaces.has(to.id)
+      and @locate(from, buffer) returns (id, found)
+      and @mappings[id].bytes.covers(found) {
+    succeeds and result == (id, found)
   }
 
   if not @spaces.has(to.id) { fail :exited }
