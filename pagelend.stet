@@ -88,6 +88,8 @@ pub type Machine {
     frames_are_frozen(@mappings, @memory, old @mappings, old @memory)
   }
   claim every pub method { loans_last(@mappings, old @mappings) }
+  // Serial numbers only go up, so a new process is never taken for an earlier one.
+  claim every pub method { @spaces.next_serial >= old @spaces.next_serial }
   // No call loses track of a page, and a new machine has lost none.
   claim every pub method {
     if nothing_is_lost(old @mappings, old @memory) { nothing_is_lost(@mappings, @memory) }
@@ -117,6 +119,7 @@ pub fn Machine.free_pages(self) -> Size { @memory.free_pages }
 // Starts a process, whose address space is empty.
 pub fn Machine.spawn(edit self) -> Process {
   claim identical(self, Machine { ..old self, spaces: @spaces })
+  claim old @spaces.next_serial <= result.id.serial < @spaces.next_serial
 
   Process { id: @spaces.add() }
 }

@@ -5,7 +5,7 @@ import ./space { Space, SpaceId }
 pub type Spaces {
   all: List<Space> = [],
   vacant: List<Size> = [],  // Positions whose process has exited.
-  next_serial: Int = 1,
+  pub readonly next_serial: Int = 1,
 }
 
 pub fn Spaces.new() -> Spaces { Spaces {} }
