@@ -38,7 +38,7 @@ A `Buffer` is just an address and a size, and `buffer.part(offset, size)` is a p
 | `scan(process, buffer, visit)` | Reads a page at a time, without copying. |
 | `lend(from, to, buffer)` | Lets `to` read the bytes. Nobody can write or give them until every borrower has released them or exited. A borrower may lend them onward. |
 | `give(from, to, buffer)` | Makes `to` their owner. The giver loses a whole buffer entirely. If it gives part of one, it loses that part's whole pages, and still has to release the buffer. |
-| `release(process, buffer)` | Returns a loan, or frees a buffer. Memory that's on loan is freed when its borrowers are done. |
+| `release(process, buffer)` | Returns a loan, or frees a buffer. If any of it is on loan, all of it stays until those borrowers are done. |
 | `work`, `free_pages()` | Say what the machine has done so far, and what memory is left. |
 
 `lend` and `give` return a `Transfer`, with the receiver's `buffer`, the `method` and the `work` that it took. To insist on a method, pass `only: :copying` or `only: :remapping`.
@@ -57,6 +57,11 @@ A `Buffer` is just an address and a size, and `buffer.part(offset, size)` is a p
 A route is busy if its sender made one of its receiver's last 64 transfers. When a mapping on a busy route is released, its directory entries are closed but its page entries stay, and each process keeps up to 64 of those. `Routes { history, max_ready }` changes both numbers. The next time the same pages come by, the directory is just reopened: lending a 1080p frame and getting it back takes 12 directory edits, in place of 1,519 page edits and those 12.
 
 So to settle down, a stream should lend from a ring of frames, allocate frames of one size, or give whole buffers round a circle. A frame that starts and ends on page boundaries needs no copying at all.
+
+These streams don't settle down, and edit every page's entry for every frame:
+- One that needs more than `max_ready` mappings in a process, as a ring of 65 frames does. All of a process's streams share that number.
+- One whose receiver gets `history` or more transfers from others between two frames.
+- One that gives part of each buffer, such as the frame behind a header. Lend the part, or give the whole buffer.
 
 ## Speed and memory
 The counts of work are the simulated machine's, and the package does less than they say. It keeps entries for consecutive pages as one run. A page takes real memory only from its first write, and its zeros needn't be filled in or copied. A `write` or a `read` of 256 KiB or more may be shared among the cores. `scan` is quicker than `read`, and needs no memory for a copy.
@@ -79,7 +84,7 @@ bench/main.stet gave these times for a loan and its return:
 | 4K RGBA, 33 MB | 0.12 µs | 0.5 µs | 4,400 µs |
 | 8K RGBA, 133 MB | 0.16 µs | 1 µs | 18,000 µs |
 
-A frame whose pages are scattered takes longer: 4 µs for 12 MB with no two pages together. bench/odd.stet times that, and other uses that aren't streams. A buffer can have any number of loans out, and a write or a gift only searches those in the same 2 MiB of it.
+A frame whose pages are scattered takes longer: 4 µs for 12 MB with no two pages together. bench/odd.stet times that, and other uses that aren't streams. A buffer can have any number of loans out, and a write or a gift only searches those in the same 2 MiB of it. Gifts from one buffer slow down as it fills with holes, unless they go from front to back: giving away 4 GiB a page at a time, in random order, takes about a minute.
 
 ## What's proved, and what's only tested
 The proofs cover any machine and any series of calls. They're about calls that return, and don't show that a call can't panic or run forever.
@@ -87,8 +92,8 @@ The proofs cover any machine and any series of calls. They're about calls that r
 Proved:
 - **A lent frame doesn't change.** No call changes it, as either its lender or its borrower sees it, even once the lender has released it or exited. A write or a gift of lent or borrowed bytes is refused, however many loans there are, and a write to any other bytes that the process has is let through. A loan lasts until its borrower, and everyone who borrowed from that one, is done, and no longer.
 - **A receiver sees only the buffer.** Straight after a `lend` or a `give`, by either method, it can read all of the pages that its buffer touches. It finds what the sender would have read, and zeros on each side. A new buffer is all zeros, as is every free page.
-- **Nobody changes another's bytes.** A write changes just the bytes that it names, in that one buffer, and a read returns what's there. A gift takes just the giver's own pages. No other call changes what any buffer holds, and no call closes another process's buffer.
-- **What's returned or given can't be reached.** A read or a write only reaches a buffer that the caller has open, and a release closes it. A giver loses the gift's whole pages, and no other buffer has any of the receiver's.
+- **Nobody changes another's bytes.** A write changes just the bytes that it names, in that one buffer, and a read returns what's there. A gift takes just the giver's own pages, and the giver of a part keeps the rest. No other call changes what any buffer holds, and no call closes another process's buffer.
+- **What's returned or given can't be reached.** A read or a write only reaches a buffer that the caller has open, and a release closes it. A new process is never taken for an earlier one. A giver loses the gift's whole pages, and no other buffer has any of the receiver's.
 - **The cheaper method is used.** If a transfer could be made by insisting on some method, then it's also made without insisting, and the work that it reports costs no more.
 - **No page is lost.** Each page that's taken has one owner, which is a buffer that's open or has a loan out. So once no buffer is open, every page is free. The count of free pages is exact.
 - **A call that's refused changes nothing.**
@@ -96,13 +101,14 @@ Proved:
 The claims are on `Machine` and its calls, in terms that core/sharing.stet defines. laws.stet states the second and the fifth with the public calls alone.
 
 The proofs stop at the lists that find a process and its buffers, so these are only tested:
-- That an address goes on leading to the same buffer after the call that returned it, so that a later call on it isn't wrongly refused or sent to another of that process's buffers.
+- That an address goes on leading to the same buffer after the call that returned it, so that a later call on it isn't wrongly refused or sent to another of that process's buffers. The same goes for finding a process that's running.
 - That `release` accepts a whole buffer, that `exit` closes every buffer that the process has, and that `allocate` succeeds when there's room.
 - That a steady stream finds its ready mappings, and so edits no page's entry.
 - Which methods a caller may insist on, how `Costs.price` adds up, and the work of calls that aren't transfers.
 - That `scan` finds the same buffer as `read`. The pieces that it then cuts the buffer into are proved to be the same bytes.
+- That a process can go on getting buffers once it has been through all of its addresses.
 - Speed, and how much real memory is used.
 
-Besides examples, random calls are compared with a plain model, and both methods of each transfer are tried on a copy of the machine to see which really costs less. Every answer, down to addresses and counts of work, is also compared with that of the plain machine in tests/plain.stet, on random calls and on the streamer's session. Examples show that streams settle down, and test/real_size.stet does that with 4K frames.
+Besides examples, random calls are compared with a plain model, and both methods of each transfer are tried on a copy of the machine to see which really costs less. Every answer, down to addresses and counts of work, is also compared with that of the plain machine in tests/plain.stet, on random calls and on the streamer's session. Examples show that streams settle down, and test/real_size.stet does that with 4K frames. test/backlog.stet checks that calls don't slow down as loans, buffers and processes pile up.
 
-Checked at run time, and relied on by the proofs: that what those lists find belongs to the right process, that a mapping that's used again is idle and of the right size, that a page isn't taken or freed twice or written while it's free, that a page is blank before it's copied into, and the indexes and sums. A failure there is a panic, and means a bug in the package, or a call of `part` or `since` with arguments out of range.
+Checked at run time, and relied on by the proofs: that what those lists find belongs to the right process, that a mapping that's used again is idle and of the right size, that a page isn't taken or freed twice or written while it's free, that a page is blank before it's copied into, that a process's buffers leave addresses for another, and the indexes and sums. A failure there is a panic, and means a bug in the package, or a call of `part` or `since` with arguments out of range.
