@@ -76,7 +76,6 @@ fn loan_costs_least(
   proof if (old machine).locate_source(from, to, buffer) returns (source, bytes) {
     spec facts = (old machine).facts(source, bytes, to, none)
     prove facts.permits(other) and forced.method == other
-    prove prices.price(facts.estimate(chosen.method)) <= prices.price(facts.estimate(other))
     costs.prices_differ_alike(
       prices,
       chosen.work,

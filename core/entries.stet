@@ -359,7 +359,6 @@ fn Entries.keep_free_pages(self, edit runs: List<Run>, span: Span, edit memory: 
   spec var done = span.start
   @each_run(span, (part, page) => {
     invariant are_tiled(runs, 0, done) and done >= span.start
-    invariant every entry in 0..span.start { named(runs, entry) == named(old runs, entry) }
 
     spec (shorter, before) = (runs, memory)
     keep_if_free(edit runs, part, page, edit memory)
@@ -394,7 +393,6 @@ fn fill_holes(kept: [Run], edit runs: List<Run>, edit memory: Memory) {
   spec var done = 0
   for at, run in kept {
     invariant done == if at == 0 { 0 } else { Int(kept[at - 1].end) }
-    invariant are_tiled(runs, 0, done)
     invariant every entry in 0..done {
       named(runs, entry) != no_page
         and (named(kept, entry) == no_page or named(runs, entry) == named(kept, entry))

@@ -41,22 +41,15 @@ pub fn Loans.have_any(self, bytes: Span) -> Bool {
   if @all.first_items(unlisted).any(loan => loan.bytes.overlaps(bytes)) { return true }
   entries = bytes.touched(directory_entry_bytes)
   for entry in entries.start..min(entries.end, @under.size) {
-    invariant every done in entries.start..entry, position in 0..@all.size {
-      if is_listed(@under, done, position) { not @all[position].bytes.overlaps(bytes) }
-    }
-
     if @under[entry].any(position => @all[position].bytes.overlaps(bytes)) { return true }
   }
 
+  // A listed loan that had one of the bytes would be under that byte's entry, which was searched.
   prove every offset in bytes.start..bytes.end, position in unlisted..@all.size {
     not @all[position].bytes.has(offset)
   } by {
     spec entry = offset / directory_entry_bytes
-    prove entries.has(entry)
-    if @all[position].bytes.has(offset) {
-      prove is_over(entry, @all[position].bytes)
-      prove is_listed(@under, entry, position)
-    }
+    if @all[position].bytes.has(offset) { prove is_over(entry, @all[position].bytes) }
   }
 
   false

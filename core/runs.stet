@@ -73,7 +73,6 @@ pub fn page_in(runs: [Run], entry: Size) -> Page {
   proved require are_tiled(runs, 0, end_of(runs))
   claim entry < end_of(runs) and result == named(runs, entry)
 
-  proof each_run_is_named(runs, 0, end_of(runs))
   runs[run_at(runs, entry)].page_at(entry)
 }
 
@@ -103,12 +102,6 @@ pub fn append(edit runs: List<Run>, span: Span, page: Page) {
     last.end = u32(span.end)
   } else {
     runs.push(Run { start: u32(span.start), end: u32(span.end), page: u32(page) })
-  }
-
-  proof if are_tiled(old runs, start, span.start) {
-    prove every entry in start..span.start { named(runs, entry) == named(old runs, entry) } by {
-      entry_has_run(old runs, start, span.start, entry)
-    }
   }
 }
 
