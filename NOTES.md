@@ -6,7 +6,7 @@
 - **Does "costs less" look ahead?** Here it doesn't. Each transfer is priced alone, with the mappings that are ready at that moment. So if a table prices a page's edit above its copy, a stream that has once been copied into a ready mapping is copied for ever, though one remap would soon pay for itself. With the default table, that only happens to a frame of five whole pages.
 - **Should every steady stream settle down?** Here the three kinds that README.md lists don't. A ring of 64 1080p frames edits no entries, and a ring of 65 edits 1,519 for every frame. The limits could grow with the stream, at the cost of keeping more tables.
 - **Should a second release of a buffer always be refused?** Here it isn't, if a later buffer has the same address and size, which is usual in a steady stream. It then ends that later loan, and the lender may write. Refusing it would take a handle in place of an ordinary address.
-- **Should another machine's Process be refused?** Here it isn't. It acts as the process that this machine spawned in the same turn, and can reach that one's buffers.
+- **Should another machine's Process be refused?** Here it isn't. It may act as the process that this machine spawned in the same turn, and reach that one's buffers.
 - **Should a released buffer keep the pages that aren't on loan?** Here it keeps them all until its last loan ends, even if that's a copy of one byte.
 - **Should a full machine be able to give a whole buffer?** Here a partial page needs a free page to be copied to, even though the giver's is about to be freed. So it's refused with `:out_of_memory`.
 
