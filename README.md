@@ -53,6 +53,12 @@ A `Buffer` is just an address and a size, and `buffer.part(offset, size)` is a p
 | `directory_edit` | 100,000 | A change to the entry that controls access to 512 pages |
 | `remap` | 2,000,000 | The fixed part of a remap |
 
+## What can catch you out
+- **Release a buffer only once.** Receivers get ordinary addresses, so a second release ends a later loan that has the same address and size, as it usually does in a steady stream. The lender may then write to that frame.
+- **Use a Process only with the machine that spawned it.** That isn't checked. Another machine may take it for one of its own, and let it reach that one's buffers.
+- **A released buffer keeps all of its pages until its last loan ends,** even if that loan is a copy of one byte. So a receiver that only wants a frame's header should be given it, and not lent it.
+- **A gift needs a free page for each of its partial pages.** A full machine refuses it with `:out_of_memory`, even if the giver's own page was about to be freed.
+
 ## Steady streams
 A route is busy if its sender made one of its receiver's last 64 transfers. When a mapping on a busy route is released, its directory entries are closed but its page entries stay, and each process keeps up to 64 of those. `Routes { history, max_ready }` changes both numbers. The next time the same pages come by, the directory is just reopened: lending a 1080p frame and getting it back takes 12 directory edits, in place of 1,519 page edits and those 12.
 
