@@ -1,0 +1,45 @@
+// Streams of 1080p frames, with the default costs.
+import pagelend { Buffer, Machine, Process, Work }
+
+const frame_size = 6_220_800
+
+// Returns the work of each round, after some to warm up.
+fn warm_work(
+  edit machine: Machine,
+  warm_up: Size,
+  rounds: Size,
+  round: fn(edit Machine, Int),
+) -> List<Work> {
+  for number in 0..warm_up { round(edit machine, number) }
+  List.filled_by(rounds, number => {
+    before = machine.work
+    round(edit machine, warm_up + number)
+    machine.work.since(before)
+  })
+}
+
+fn lend_and_return(edit machine: Machine, from: Process, to: Process, buffer: Buffer) {
+  machine.release(to, machine.lend(from, to, buffer).buffer)
+}
+
+test "sound doesn't unsettle the video" {
+  (blocks, are_held, copied) = each((100, false, 54_272), (25, true, 15_872))
+  var machine = Machine.new(200_000)
+  (capture, mixer, recorder) = (machine.spawn(), machine.spawn(), machine.spawn())
+  ring = List.filled_by(4, _ => machine.allocate(capture, frame_size))
+  block = machine.allocate(mixer, 512)
+  var held = List<Buffer>()
+  rounds = warm_work(edit machine, 24, 24, (edit running, number) => {
+    lend_and_return(edit running, capture, recorder, ring[number % 4])
+    for _ in 0..blocks {
+      loan = running.lend(mixer, recorder, block).buffer
+      if are_held { held.push(loan) } else { running.release(recorder, loan) }
+    }
+
+    if number % 3 == 2 {
+      for loan in held.take() { running.release(recorder, loan) }
+    }
+  })
+
+  for work in rounds { expect (work.page_edits, work.copied_bytes) == (0, copied) }
+}
