@@ -1,5 +1,5 @@
 // Streams of 1080p frames, with the default costs.
-import pagelend { Buffer, Machine, Process, Work }
+import pagelend { Buffer, Machine, Process, Routes, Work }
 
 const frame_size = 6_220_800
 
@@ -42,4 +42,26 @@ test "sound doesn't unsettle the video" {
   })
 
   for work in rounds { expect (work.page_edits, work.copied_bytes) == (0, copied) }
+}
+
+// Returns the work of each loan in a ring's fourth lap.
+fn warm_lap(take machine: Machine, frames: Size) -> List<Work> {
+  (capture, recorder) = (machine.spawn(), machine.spawn())
+  ring = List.filled_by(frames, _ => machine.allocate(capture, frame_size))
+  warm_work(edit machine, 3 * frames, frames, (edit running, number) => {
+    lend_and_return(edit running, capture, recorder, ring[number % frames])
+  })
+}
+
+test "a long ring settles down" {
+  (frames, pages) = each((120, 200_000), (3600, 6_000_000))
+  for work in warm_lap(Machine.new(pages), frames) {
+    expect (work.page_edits, work.copied_bytes) == (0, 3072)
+  }
+}
+
+test "a caller that gives limits gets just those" {
+  (frames, edits) = each((64, 0), (65, 1519))
+  machine = Machine.new(200_000, routes: Routes { history: 64, max_ready: 64 })
+  for work in warm_lap(machine, frames) { expect work.page_edits == edits }
 }
