@@ -65,3 +65,67 @@ test "a caller that gives limits gets just those" {
   machine = Machine.new(200_000, routes: Routes { history: 64, max_ready: 64 })
   for work in warm_lap(machine, frames) { expect work.page_edits == edits }
 }
+
+type Source = ring | packed_ring | ring_of_gifts | new_loans | new_gifts
+type Rotation = Int where 1 <= it <= 4000
+type Interruption = Int where 0 <= it <= 4000
+
+// The recorder holds all of the buffers at once, so each needs a mapping of its own. Once a lap,
+// some other processes lend it sound between two frames.
+test "any stream settles down, with up to 4,000 buffers and 4,000 other transfers" (
+  source: Source,
+  buffers: Rotation,
+  blocks: Interruption,
+  mixer_count: Rotation,
+  are_held: Bool,
+  extra_bytes: u16,
+) {
+  set_time_limit(120s)
+  size = 40_000 + Int(extra_bytes)
+  var machine = Machine.new(200_000)
+  (capture, recorder) = (machine.spawn(), machine.spawn())
+  mixers = List.filled_by(mixer_count, _ => machine.spawn())
+  sounds = mixers.map(mixer => machine.allocate(mixer, 512))
+  var ring: List<Buffer> = match source {
+    :ring | :ring_of_gifts => List.filled_by(buffers, _ => machine.allocate(capture, size))
+    :packed_ring => {
+      pool = machine.allocate(capture, 64 + buffers * size)
+      List.filled_by(buffers, at => pool.part(64 + at * size, size))
+    }
+    :new_loans | :new_gifts => []
+  }
+
+  laps = warm_work(edit machine, 3, 1, (edit running, _) => {
+    var frames = List<Buffer>(), held = List<Buffer>()
+    for at in 0..buffers {
+      frame = ring.get(at) else running.allocate(capture, size)
+      sent = match source {
+        :ring | :packed_ring | :new_loans => running.lend(capture, recorder, frame)
+        :ring_of_gifts | :new_gifts => running.give(capture, recorder, frame)
+      }
+
+      partial = (-frame.address).floor_mod(4096) + (frame.address + size) % 4096
+      expect sent.work.copied_bytes == partial
+      if source == :new_loans { running.release(capture, frame) }
+      frames.push(sent.buffer)
+    }
+
+    for number in 0..blocks {
+      mixer = number % mixer_count
+      loan = running.lend(mixers[mixer], recorder, sounds[mixer]).buffer
+      if are_held { held.push(loan) } else { running.release(recorder, loan) }
+    }
+
+    for at, frame in frames {
+      if source == :ring_of_gifts {
+        ring[at] = running.give(recorder, capture, frame).buffer
+      } else {
+        running.release(recorder, frame)
+      }
+    }
+
+    for loan in held { running.release(recorder, loan) }
+  })
+
+  expect laps[0].page_edits == 0
+}
