@@ -60,12 +60,12 @@ A `Buffer` is just an address and a size, and `buffer.part(offset, size)` is a p
 - **A gift needs a free page for each of its partial pages.** A full machine refuses it with `:out_of_memory`, even if the giver's own page was about to be freed.
 
 ## Steady streams
-A route is busy if its sender made one of its receiver's last 64 transfers. When a mapping on a busy route is released, its directory entries are closed but its page entries stay, and each process keeps up to 64 of those. `Routes { history, max_ready }` changes both numbers. The next time the same pages come by, the directory is just reopened: lending a 1080p frame and getting it back takes 12 directory edits, in place of 1,519 page edits and those 12.
+A route is busy if its sender made one of its receiver's last 4,096 transfers. When a mapping on a busy route is released, its directory entries are closed but its page entries stay, and each process keeps up to 16,384 of those. `Routes { history, max_ready }` changes both numbers. The next time the same pages come by, the directory is just reopened: lending a 1080p frame and getting it back takes 12 directory edits, in place of 1,519 page edits and those 12.
 
 So to settle down, a stream should lend from a ring of frames, allocate frames of one size, or give whole buffers round a circle. A frame that starts and ends on page boundaries needs no copying at all.
 
 These streams don't settle down, and edit every page's entry for every frame:
-- One that needs more than `max_ready` mappings in a process, as a ring of 65 frames does. All of a process's streams share that number.
+- One that needs more than `max_ready` mappings in a process. All of a process's streams share that number.
 - One whose receiver gets `history` or more transfers from others between two frames.
 - One that gives part of each buffer, such as the frame behind a header. Lend the part, or give the whole buffer.
 

@@ -7,10 +7,10 @@ import ./span { Span }
 // Which mappings are kept ready. Either limit can be 0, to keep none.
 pub data Routes {
   // A route is busy if its sender made one of this many latest transfers to its receiver.
-  history: Size = 64,
+  history: Size = 4096,
   // A process keeps this many mappings ready. Beyond that, it drops the one that's been idle
   // longest.
-  max_ready: Size = 64,
+  max_ready: Size = 16_384,
 }
 
 // A position may be used again for a later process, but a serial number never is.
