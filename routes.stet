@@ -15,13 +15,12 @@ inline fn Machine.ready_with_pages(
   require whole.size() > 0
 
   page = sent.page(pages.start + whole.start)
-  @spaces.at(process.id).ready.find(pages.size(), marks => marks.first_pages[whole.start] == page)
+  @spaces.at(process.id).ready.with_page(pages.size(), whole.start, page)
 }
 
-// Finds a ready mapping that can have its old pages back. It looks at the middle one, since the
-// pages at the ends of a borrower's mapping are free even while the lender has the rest.
+// Finds a ready mapping that can have its old pages back.
 fn Machine.ready_with_free_pages(self, process: Process, page_count: Size) -> Seat? {
-  @spaces.at(process.id).ready.find(page_count, marks => @memory.is_available(marks.middle_page))
+  @spaces.at(process.id).ready.with_free_pages(page_count, @memory)
 }
 
 // Finds the ready mapping that a transfer would use, if it remapped these pages.

@@ -1,16 +1,21 @@
 // The mappings that one process keeps ready.
 //
-// Each has a seat, which is in two linked lists. One has every mapping, to find the one that's been
-// idle longest. The other has just those of a like size, to keep a search short.
+// Each has a seat, which is in several linked lists. One has every mapping, to find the one that's
+// been idle longest. The others are the chains of hash tables, which keep a search short.
 import ./entries { Landmarks }
 import ./mapping { MappingId }
+import ./memory { Memory, Page, no_page }
 
 pub type Seat = u32
 
 // Seat 0 holds no mapping. It ends each list, and links the two ends of the one that has them all.
 const end: Seat = 0
 
-const size_classes = 64
+// The first two hash tables are by a mapping's size and the page of its first or second entry, and
+// the last is by its size alone.
+type Table = Int where 0 <= it <= 2
+
+const by_size: Table = 2
 
 data Links { older: Seat = end, newer: Seat = end }
 
@@ -18,14 +23,16 @@ data Occupant {
   id: MappingId = 0,
   landmarks: Landmarks = Landmarks {},
   all: Links = Links {},
-  alike: Links = Links {},
+  chains: [Links; 3] = [Links {}; 3],
 }
 
 pub type Ready {
   pub readonly size: Size = 0,
   seats: List<Occupant> = [],
-  newest_alike: List<Seat> = [],  // For each size class. A process that keeps nothing has none.
-  vacant: Seat = end,             // Vacant seats are chained by `all.older`.
+  // The newest seat in each table's chain. There's a power of two of them, and at least one for
+  // each seat.
+  buckets: List<[Seat; 3]> = [],
+  vacant: Seat = end,  // Vacant seats are chained by `all.older`.
 }
 
 pub fn Ready.new() -> Ready { Ready {} }
@@ -36,16 +43,18 @@ pub spec fn Ready.listed(self, seat: Seat) -> Int? {
   if seat < @seats.size { @seats[seat].id } else { none }
 }
 
-// Finds the latest mapping that has a given number of pages, and suits the caller.
-pub inline fn Ready.find(self, page_count: Size, suits: fn(Landmarks) -> Bool) -> Seat? {
-  var seat = try @newest_alike.get(page_count % size_classes)
-  while seat != end {
-    occupant = @seats[seat]
-    if suits(occupant.landmarks) and occupant.landmarks.page_count == page_count { return seat }
-    seat = occupant.alike.older
-  }
+// Finds the latest mapping of a given size whose first or second entry names a page.
+pub inline fn Ready.with_page(self, page_count: Size, entry: Size, page: Page) -> Seat? {
+  require entry <= 1
 
-  none
+  @search(entry, page_count, page, marks => marks.first_pages[entry] == page)
+}
+
+// Finds the latest mapping of a given size that can have its old pages back. It looks at the middle
+// one, since the pages at the ends of a borrower's mapping are free even while the lender has the
+// rest.
+pub fn Ready.with_free_pages(self, page_count: Size, memory: Memory) -> Seat? {
+  @search(by_size, page_count, no_page, marks => memory.is_available(marks.middle_page))
 }
 
 pub fn Ready.oldest(self) -> Seat {
@@ -59,16 +68,9 @@ pub fn Ready.add(edit self, id: MappingId, landmarks: Landmarks) {
   seat = @vacant
   @vacant = @seats[seat].all.older
   older = replace(edit @seats[end].all.older, seat)
-  older_alike = replace(edit @newest_alike[landmarks.page_count % size_classes], seat)
-  @seats[seat] = Occupant {
-    id,
-    landmarks,
-    all: Links { older },
-    alike: Links { older: older_alike },
-  }
-
+  @seats[seat] = Occupant { id, landmarks, all: Links { older } }
   @seats[older].all.newer = seat
-  @seats[older_alike].alike.newer = seat
+  for table in 0..=by_size { @chain(table, seat) }
   @size += 1
 }
 
@@ -76,26 +78,69 @@ pub fn Ready.remove(edit self, seat: Seat) -> MappingId {
   require seat != end
   claim result == (old self).listed(seat)
 
-  Occupant { id, landmarks, all, alike } = @seats[seat]
+  Occupant { id, all, .. } = @seats[seat]
   @seats[all.older].all.newer = all.newer
   @seats[all.newer].all.older = all.older
-  @seats[alike.older].alike.newer = alike.newer
-  @seats[alike.newer].alike.older = alike.older
-  if alike.newer == end {
-    @newest_alike[landmarks.page_count % size_classes] = alike.older
-  }
-
+  for table in 0..=by_size { @unchain(table, seat) }
   @seats[seat].all.older = replace(edit @vacant, seat)
   @size -= 1
   id
 }
 
-fn Ready.add_seat(edit self) {
-  if @seats.is_empty() {
-    @seats.push(Occupant {})
-    @newest_alike = List.filled(size_classes, end)
+inline fn Ready.search(
+  self,
+  table: Table,
+  page_count: Size,
+  page: Page,
+  suits: fn(Landmarks) -> Bool,
+) -> Seat? {
+  if @size == 0 { return none }
+  var seat = @buckets[@bucket(page_count, page)][table]
+  while seat != end {
+    occupant = @seats[seat]
+    if suits(occupant.landmarks) and occupant.landmarks.page_count == page_count { return seat }
+    seat = occupant.chains[table].older
   }
 
+  none
+}
+
+inline fn Ready.bucket(self, page_count: Size, page: Page) -> Int {
+  (page_count + Int((u64(page) *% 0x9e37_79b9_7f4a_7c15) >> 32)) & (@buckets.size - 1)
+}
+
+inline fn Ready.bucket_of(self, table: Table, seat: Seat) -> Int {
+  marks = @seats[seat].landmarks
+  @bucket(marks.page_count, if table == by_size { no_page } else { marks.first_pages[table] })
+}
+
+inline fn Ready.chain(edit self, table: Table, seat: Seat) {
+  bucket = @bucket_of(table, seat)
+  older = replace(edit @buckets[bucket][table], seat)
+  @seats[seat].chains[table] = Links { older }
+  @seats[older].chains[table].newer = seat
+}
+
+inline fn Ready.unchain(edit self, table: Table, seat: Seat) {
+  Links { older, newer } = @seats[seat].chains[table]
+  @seats[older].chains[table].newer = newer
+  if newer == end {
+    @buckets[@bucket_of(table, seat)][table] = older
+  } else {
+    @seats[newer].chains[table].older = older
+  }
+}
+
+fn Ready.add_seat(edit self) {
+  if @seats.is_empty() { @seats.push(Occupant {}) }
   @vacant = Seat(@seats.size)
   @seats.push(Occupant {})
+  if @seats.size <= @buckets.size { return }
+
+  @buckets = List.filled(max(16, 2 * @buckets.size), [end; 3])
+  var seat = @seats[end].all.newer
+  while seat != end {
+    for table in 0..=by_size { @chain(table, seat) }
+    seat = @seats[seat].all.newer
+  }
 }

@@ -1,30 +1,59 @@
-type Step = add(u8, Bool) | find_and_remove(u8, Bool) | remove_oldest
+type Step =
+  | add(u8, u8)
+  | reuse_with_page(u8, Bool)
+  | reuse_with_free_pages(u8)
+  | remove_oldest
+  | flip(u8)
 
-// These sizes share two classes.
-fn landmarks(size: u8, is_marked: Bool) -> Landmarks {
-  Landmarks { page_count: [u32(1), 65, 129, 2][size % 4], middle_page: u32(is_marked) }
+const pages = 5
+
+// Three of these sizes share a bucket.
+fn landmarks(number: Size) -> Landmarks {
+  Landmarks {
+    page_count: [u32(1), 65_537, 131_073, 2][number % 4],
+    first_pages: [u32(1 + number % 3), u32(1 + number % 7)],
+    middle_page: u32(1 + number % pages),
+  }
 }
 
 test "ready mappings are found and dropped as they would be in one list" (steps: List<Step>) {
   var ready = Ready.new(), plain = List<(MappingId, Landmarks)>()
-  for id, step in steps {
+  var memory = Memory.new(pages), next_id = 0
+  for step in steps {
+    var seat: Seat? = none, position: Int? = none
     match step {
-      :add(size, is_marked) => {
-        ready.add(id, landmarks(size, is_marked))
-        plain.push((id, landmarks(size, is_marked)))
+      :add(first, count) => {
+        for number in 0..=Int(count) % 40 {
+          ready.add(next_id, landmarks(first + number))
+          plain.push((next_id, landmarks(first + number)))
+          next_id += 1
+        }
       }
-      :find_and_remove(size, is_marked) => {
-        wanted = landmarks(size, is_marked)
-        seat = ready.find(wanted.page_count, other => other.middle_page == wanted.middle_page)
-        position = plain.find_last_where(((_, other)) => other == wanted)
-        expect seat.map(found => ready.remove(found))
-          == position.map(found => plain.remove(found).0)
+      :reuse_with_page(number, is_second) => {
+        (size, entry) = (landmarks(number).page_count, Int(is_second))
+        page = landmarks(number).first_pages[entry]
+        seat = ready.with_page(size, entry, page)
+        position = plain.find_last_where(
+          ((_, marks)) => marks.page_count == size and marks.first_pages[entry] == page
+        )
+      }
+      :reuse_with_free_pages(number) => {
+        size = landmarks(number).page_count
+        seat = ready.with_free_pages(size, memory)
+        position = plain.find_last_where(
+          ((_, marks)) => marks.page_count == size and memory.is_available(marks.middle_page)
+        )
       }
       :remove_oldest => {
-        if not plain.is_empty() { expect ready.remove(ready.oldest()) == plain.remove(0).0 }
+        if not plain.is_empty() { (seat, position) = (ready.oldest(), 0) }
+      }
+      :flip(number) => {
+        page = 1 + number % pages
+        if memory.is_available(page) { memory.take_page(page) } else { memory.free_page(page) }
       }
     }
 
+    expect seat.map(found => ready.remove(found)) == position.map(found => plain.remove(found).0)
     expect ready.size == plain.size
   }
 }
