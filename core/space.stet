@@ -31,7 +31,7 @@ pub type Space {
   next_slot: Size = 1,
   has_gone_round: Bool = false,  // Until then, every slot from next_slot on is free.
   streak: Streak = Streak {},
-  earlier_streaks: Deque<Streak> = Deque(),  // The latest is first.
+  earlier_streaks: Map<Int, Int> = Map(),  // Where each sender's last one ended.
   pub ready: Ready = Ready(),
 }
 
@@ -87,12 +87,14 @@ pub fn Space.note_sender(edit self, sender: Int, routes: Routes) -> Bool {
 
 // Returns whether the new sender has an earlier streak that's recent enough to count.
 fn Space.start_streak(edit self, sender: Int, routes: Routes) -> Bool {
-  if @streak.sender != no_serial { @earlier_streaks.push_front(@streak) }
+  if @streak.sender != no_serial { @earlier_streaks[@streak.sender] = @streak.transfers }
   @streak.sender = sender
   forgotten = @streak.transfers - routes.history
-  while @earlier_streaks.last() is some(oldest) and oldest.transfers <= forgotten {
-    @earlier_streaks.pop_back()
+
+  // Waiting until half of them can go spreads the cost of the sweep.
+  if @earlier_streaks.size > 2 * routes.history {
+    @earlier_streaks.retain((_, transfers) => transfers > forgotten)
   }
 
-  @earlier_streaks.any(streak => streak.sender == sender)
+  @earlier_streaks.get(sender) is some(transfers) and transfers > forgotten
 }

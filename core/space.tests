@@ -37,3 +37,16 @@ test "however long a process runs, each buffer has addresses of its own" (steps:
     }
   }
 }
+
+test "a route is busy if its sender is in the history, and older senders are forgotten" (
+  senders: List<u8>,
+  length: u8,
+) {
+  routes = Routes { history: length % 5 }
+  serials = senders.map(sender => 1 + Int(sender) % 12)
+  var space = Space.new(1)
+  for at, serial in serials {
+    expect space.note_sender(serial, routes) == serials[..at].last_items(routes.history).has(serial)
+    expect space.earlier_streaks.size <= 2 * routes.history
+  }
+}
