@@ -22,6 +22,7 @@ import ./core/sharing {
   is_stray, is_unowned, loans_are_linked, loans_last, nothing_is_lost, only_changes, only_closes,
   only_lets_go, only_recycles, only_retires, pages_are_owned_once,
 }
+import ./core/sleepers { Sleepers }
 import ./core/space { SpaceId }
 import ./core/spaces { Spaces }
 import ./core/span { Span }
@@ -73,6 +74,7 @@ pub type Machine {
   routes: Routes,
   memory: Memory,
   spaces: Spaces = Spaces(),
+  sleepers: Sleepers = Sleepers(),
   // One that was removed stays here, closed, until its id is used again.
   mappings: List<Mapping> = [],
   vacant_ids: List<MappingId> = [],
@@ -135,13 +137,15 @@ pub fn Machine.exit(edit self, process: Process) fails Refusal {
   if not @spaces.has(process.id) { fail :exited }
   var exited = @spaces.remove(process.id)
   open = exited.mappings().filter(id => @mappings[id].is_open())
+  while exited.ready.size > 0 {
+    @remove_mapping(exited.ready.remove(exited.ready.oldest(), edit @sleepers))
+  }
+
   for id in open {
     invariant only_lets_go(@mappings, @memory, old @mappings, old @memory)
 
     @close(process, id)
   }
-
-  while exited.ready.size > 0 { @remove_mapping(exited.ready.remove(exited.ready.oldest())) }
 }
 
 // Gives a process a buffer of zeros, which starts at the start of a page.
@@ -164,7 +168,9 @@ pub fn Machine.allocate(edit self, process: Process, size: Int) -> Buffer fails 
 
   // Nothing has to be cleared here.
   proof memory.free_pages_are_zeros(@memory)
-  id = @reuse_or_add(process, @ready_with_free_pages(process, page_count), page_count)
+  found = @ready_with_free_pages(process, page_count)
+  @set_aside(process, page_count, found)
+  id = @reuse_or_add(process, found, page_count)
   edit held = @mappings[id]
   held.is_in_use = true
   held.bytes = Span { start: 0, end: size }
@@ -422,6 +428,10 @@ inline fn Machine.retire(edit self, id: MappingId, spared: Span) -> MappingId? {
   if lender is some(source) {
     moved = @mappings[source].end_loan(id, position, edit @work)
     @mappings[moved].loan_position = position
+  }
+
+  if not @sleepers.is_empty() {
+    for freed in spared.gaps(@mappings[id].table.entries.size) { @wake_sleepers(id, freed) }
   }
 
   @keep_or_remove(id)

@@ -23,6 +23,19 @@ fn Machine.ready_with_free_pages(self, process: Process, page_count: Size) -> Se
   @spaces.at(process.id).ready.with_free_pages(page_count, @memory)
 }
 
+// Saves the next search for free pages from passing the same mappings as the last. A search can't
+// do that itself, since its call may yet be refused.
+inline fn Machine.set_aside(edit self, process: Process, page_count: Size, found: Seat?) {
+  @spaces.at(process.id).ready.set_aside(page_count, found, @memory, edit @sleepers)
+}
+
+// Whatever frees the pages of some entries has to call this, while those entries still name them.
+fn Machine.wake_sleepers(edit self, id: MappingId, freed: Span) {
+  @sleepers.wake_all(@mappings[id].table.entries, freed, (sleeper, seat) => {
+    @spaces.at(@mappings[sleeper].owner).ready.wake(seat)
+  })
+}
+
 // Finds the ready mapping that a transfer would use, if it remapped these pages.
 inline fn Machine.ready_for(
   self,
@@ -88,7 +101,7 @@ inline fn Machine.reuse_or_add(
   }
 
   seat = ready else return @add_mapping(process, page_count)
-  id = @spaces.at(process.id).ready.remove(seat)
+  id = @spaces.at(process.id).ready.remove(seat, edit @sleepers)
   if not @mappings[id].is_ready_for(process.id, page_count) {
     panic("a ready mapping is as it's listed")
   }
@@ -101,5 +114,7 @@ fn Machine.keep_or_remove(edit self, id: MappingId) {
   if not @mappings[id].is_on_busy_route or not @spaces.has(process) { return @remove_mapping(id) }
   edit ready = @spaces.at(process).ready
   ready.add(id, @mappings[id].table.entries.landmarks)
-  if ready.size > @routes.max_ready { @remove_mapping(ready.remove(ready.oldest())) }
+  if ready.size > @routes.max_ready {
+    @remove_mapping(ready.remove(ready.oldest(), edit @sleepers))
+  }
 }

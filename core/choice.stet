@@ -87,7 +87,11 @@ pub inline fn foregone(bytes: Span, free_pages: Size, only: Method?, costs: Cost
 
   touched = bytes.touched(page_size).size()
   whole = bytes.whole_pages().size()
-  if only is not none or touched > free_pages { return none }
+  if only == :copying { return none }
+  if only == :remapping or touched > free_pages {
+    return if whole > 0 and touched - whole <= free_pages { :remapping } else { none }
+  }
+
   if whole == 0 { return :copying }
   saving = i128(whole * page_size) * costs.copied_byte - costs.remap
   most_edits = i128(touched) * costs.page_edit

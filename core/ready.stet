@@ -2,9 +2,15 @@
 //
 // Each has a seat, which is in several linked lists. One has every mapping, to find the one that's
 // been idle longest. The others are the chains of hash tables, which keep a search short.
+//
+// A search for free pages could still pass thousands of mappings whose pages someone else has. So
+// those that it passes are set aside, and sleep until their pages are freed. That never changes
+// what a search finds.
+import sorted { Iter, SortedMap }
 import ./entries { Landmarks }
 import ./mapping { MappingId }
 import ./memory { Memory, Page, no_page }
+import ./sleepers { Sleepers }
 
 pub type Seat = u32
 
@@ -19,8 +25,16 @@ const by_size: Table = 2
 
 data Links { older: Seat = end, newer: Seat = end }
 
+// Passing this many mappings again is quicker than setting them aside.
+const left_in_chain = 16
+
+// Where a search for free pages finds a mapping: in its chain, among the unchained, or nowhere.
+type Place = chained | unchained | asleep
+
 data Occupant {
   id: MappingId = 0,
+  turn: Int = 0,  // A later mapping has a higher one.
+  place: Place = :chained,
   landmarks: Landmarks = Landmarks {},
   all: Links = Links {},
   chains: [Links; 3] = [Links {}; 3],
@@ -33,6 +47,8 @@ pub type Ready {
   // each seat.
   buckets: List<[Seat; 3]> = [],
   vacant: Seat = end,  // Vacant seats are chained by `all.older`.
+  last_turn: Int = 0,
+  unchained: SortedMap<(Size, Int), Seat> = SortedMap.new(),  // By size and turn.
 }
 
 pub fn Ready.new() -> Ready { Ready {} }
@@ -54,7 +70,45 @@ pub inline fn Ready.with_page(self, page_count: Size, entry: Size, page: Page) -
 // one, since the pages at the ends of a borrower's mapping are free even while the lender has the
 // rest.
 pub fn Ready.with_free_pages(self, page_count: Size, memory: Memory) -> Seat? {
-  @search(by_size, page_count, no_page, marks => memory.is_available(marks.middle_page))
+  chained = @search(by_size, page_count, no_page, marks => memory.is_available(marks.middle_page))
+  if @unchained.is_empty() { return chained }
+  for later in @unchained_after(page_count, chained else end).descending() {
+    if memory.is_available(@seats[later.value].landmarks.middle_page) { return later.value }
+  }
+
+  chained
+}
+
+// Sets aside the mappings that `with_free_pages` passed, given what it found.
+pub fn Ready.set_aside(
+  edit self,
+  page_count: Size,
+  found: Seat?,
+  memory: Memory,
+  edit sleepers: Sleepers,
+) {
+  if @size <= left_in_chain { return }
+  var next = @buckets[@bucket(page_count, no_page)][by_size], passed = 0
+  while next != end {
+    seat = next
+    marks = @seats[seat].landmarks
+    if marks.page_count == page_count and memory.is_available(marks.middle_page) { break }
+    next = @seats[seat].chains[by_size].older
+    passed += 1
+    if passed > left_in_chain { @move_aside(seat, memory, edit sleepers) }
+  }
+
+  if @unchained.is_empty() { return }
+  for seat in @unchained_after(page_count, found else end).map((_, later) => later) {
+    @move_aside(seat, memory, edit sleepers)
+  }
+}
+
+// Lets searches find a mapping that's out of its chain, since its middle page is free.
+pub fn Ready.wake(edit self, seat: Seat) {
+  edit occupant = @seats[seat]
+  occupant.place = :unchained
+  _ = @unchained.put((occupant.landmarks.page_count, occupant.turn), seat)
 }
 
 pub fn Ready.oldest(self) -> Seat {
@@ -68,23 +122,46 @@ pub fn Ready.add(edit self, id: MappingId, landmarks: Landmarks) {
   seat = @vacant
   @vacant = @seats[seat].all.older
   older = replace(edit @seats[end].all.older, seat)
-  @seats[seat] = Occupant { id, landmarks, all: Links { older } }
+  @last_turn += 1
+  @seats[seat] = Occupant { id, turn: @last_turn, landmarks, all: Links { older } }
   @seats[older].all.newer = seat
   for table in 0..=by_size { @chain(table, seat) }
   @size += 1
 }
 
-pub fn Ready.remove(edit self, seat: Seat) -> MappingId {
+pub fn Ready.remove(edit self, seat: Seat, edit sleepers: Sleepers) -> MappingId {
   require seat != end
   claim result == (old self).listed(seat)
 
   Occupant { id, all, .. } = @seats[seat]
   @seats[all.older].all.newer = all.newer
   @seats[all.newer].all.older = all.older
-  for table in 0..=by_size { @unchain(table, seat) }
+  for table in 0..by_size { @unchain(table, seat) }
+  @leave_place(seat, edit sleepers)
   @seats[seat].all.older = replace(edit @vacant, seat)
   @size -= 1
   id
+}
+
+fn Ready.unchained_after(self, page_count: Size, seat: Seat) -> Iter<(Size, Int), Seat> {
+  @unchained.iter().greater_than((page_count, @seats[seat].turn)).at_most((page_count, @last_turn))
+}
+
+fn Ready.move_aside(edit self, seat: Seat, memory: Memory, edit sleepers: Sleepers) {
+  @leave_place(seat, edit sleepers)
+  page = @seats[seat].landmarks.middle_page
+  if memory.is_available(page) { return @wake(seat) }
+  @seats[seat].place = :asleep
+  sleepers.add(page, @seats[seat].id, seat)
+}
+
+inline fn Ready.leave_place(edit self, seat: Seat, edit sleepers: Sleepers) {
+  Occupant { id, turn, place, landmarks, .. } = @seats[seat]
+  match place {
+    :chained => @unchain(by_size, seat)
+    :unchained => { _ = @unchained.remove((landmarks.page_count, turn)) }
+    :asleep => sleepers.remove(landmarks.middle_page, id)
+  }
 }
 
 inline fn Ready.search(
@@ -140,7 +217,8 @@ fn Ready.add_seat(edit self) {
   @buckets = List.filled(max(16, 2 * @buckets.size), [end; 3])
   var seat = @seats[end].all.newer
   while seat != end {
-    for table in 0..=by_size { @chain(table, seat) }
+    for table in 0..by_size { @chain(table, seat) }
+    if @seats[seat].place == :chained { @chain(by_size, seat) }
     seat = @seats[seat].all.newer
   }
 }

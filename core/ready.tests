@@ -1,3 +1,7 @@
+import ./costs { Work }
+import ./entries { Entries }
+import ./span { Span }
+
 type Step =
   | add(u8, u8)
   | reuse_with_page(u8, Bool)
@@ -18,7 +22,9 @@ fn landmarks(number: Size) -> Landmarks {
 
 test "ready mappings are found and dropped as they would be in one list" (steps: List<Step>) {
   var ready = Ready.new(), plain = List<(MappingId, Landmarks)>()
-  var memory = Memory.new(pages), next_id = 0
+  var memory = Memory.new(pages), sleepers = Sleepers.new(), next_id = 0
+  var owners = List.filled(pages, Entries.new(1)), work = Work {}
+  for edit owner in owners { owner.take_all(edit memory, edit work) }
   for step in steps {
     var seat: Seat? = none, position: Int? = none
     match step {
@@ -40,6 +46,7 @@ test "ready mappings are found and dropped as they would be in one list" (steps:
       :reuse_with_free_pages(number) => {
         size = landmarks(number).page_count
         seat = ready.with_free_pages(size, memory)
+        ready.set_aside(size, seat, memory, edit sleepers)
         position = plain.find_last_where(
           ((_, marks)) => marks.page_count == size and memory.is_available(marks.middle_page)
         )
@@ -48,12 +55,21 @@ test "ready mappings are found and dropped as they would be in one list" (steps:
         if not plain.is_empty() { (seat, position) = (ready.oldest(), 0) }
       }
       :flip(number) => {
-        page = 1 + number % pages
-        if memory.is_available(page) { memory.take_page(page) } else { memory.free_page(page) }
+        owner = owners[number % pages]
+        if memory.is_available(owner.page(0)) {
+          memory.take_page(owner.page(0))
+        } else {
+          memory.free_page(owner.page(0))
+          sleepers.wake_all(owner, Span { start: 0, end: 1 }, (_, woken) => ready.wake(woken))
+        }
       }
     }
 
-    expect seat.map(found => ready.remove(found)) == position.map(found => plain.remove(found).0)
+    expect seat.map(found => ready.remove(found, edit sleepers))
+      == position.map(found => plain.remove(found).0)
     expect ready.size == plain.size
   }
+
+  for _ in plain { _ = ready.remove(ready.oldest(), edit sleepers) }
+  expect sleepers.is_empty() and ready.unchained.is_empty()
 }

@@ -173,3 +173,47 @@ test "a borrower's own buffer of the same size doesn't spoil its ready mapping" 
   _ = machine.allocate(preview, frame_size)
   expect lend_and_return(edit machine, capture, preview, frame).page_edits == 0
 }
+
+type Freeing = release | exit | last_loan | copied_gift | copied_part
+
+test "among many ready mappings, one is found as soon as its pages are freed" {
+  var machine = Machine.new(4000)
+  (capture, recorder, writer) = (machine.spawn(), machine.spawn(), machine.spawn())
+  frames = List.filled_by(100, _ => machine.allocate(capture, frame_size))
+  gifts = frames.map(frame => machine.give(capture, recorder, frame).buffer)
+  expect not frames.has(machine.allocate(capture, frame_size))
+
+  at = each(1, 50, 99)
+  gift = gifts[at]
+  match each(Freeing.all) {
+    :release => machine.release(recorder, gift)
+    :exit => {
+      _ = machine.give(recorder, writer, gift)
+      machine.exit(writer)
+    }
+    :last_loan => {
+      loan = machine.lend(recorder, writer, gift).buffer
+      machine.release(recorder, gift)
+      machine.release(writer, loan)
+    }
+    :copied_gift => { _ = machine.give(recorder, writer, gift, only: :copying) }
+    :copied_part => {
+      _ = machine.give(recorder, writer, gift.part(1, 30_000), only: :copying)
+    }
+  }
+
+  expect machine.allocate(capture, frame_size) == frames[at]
+}
+
+test "an exit can free the pages that many ready mappings name" {
+  var machine = Machine.new(4000)
+  (capture, recorder) = (machine.spawn(), machine.spawn())
+  frames = List.filled_by(100, _ => machine.allocate(capture, frame_size))
+  for borrower in [capture, recorder] {
+    for frame in frames { _ = lend_and_return(edit machine, capture, borrower, frame) }
+    _ = machine.allocate(borrower, frame_size)
+  }
+
+  for process in each([capture, recorder], [recorder, capture]) { machine.exit(process) }
+  expect machine.free_pages() == 4000
+}
