@@ -133,3 +133,24 @@ test "any stream settles down, with up to 4,000 buffers and 4,000 other transfer
   // The frames count as transfers between a mixer's blocks, so the sound may be past the limit.
   expect laps[0].page_edits == if buffers + blocks <= 4001 { 0 } else { sound_edits }
 }
+
+// Each packet is remapped, and has pages that no other had.
+test "buffers that never repeat don't crowd out another sender's frames" {
+  set_time_limit(120s)
+  (frames, packets, encoder_count) = each((120, 200, 1), (4000, 6, 3), (4, 4000, 100))
+  var machine = Machine.new(7_000_000)
+  (capture, recorder) = (machine.spawn(), machine.spawn())
+  ring = List.filled_by(frames, _ => machine.allocate(capture, frame_size))
+  encoders = List.filled_by(encoder_count, _ => machine.spawn())
+  pool_size = (4 * frames * packets / encoder_count + 10) * 4096
+  pools = encoders.map(encoder => machine.allocate(encoder, pool_size))
+  for number in 0..4 * frames {
+    loan = machine.lend(capture, recorder, ring[number % frames])
+    machine.release(recorder, loan.buffer)
+    expect number < 3 * frames or loan.work.page_edits == 0
+    for sent in number * packets..(number + 1) * packets {
+      packet = pools[sent % encoder_count].part(sent / encoder_count * 4096, 10 * 4096)
+      lend_and_return(edit machine, encoders[sent % encoder_count], recorder, packet)
+    }
+  }
+}
