@@ -173,6 +173,7 @@ pub fn Machine.allocate(edit self, process: Process, size: Int) -> Buffer fails 
   id = @reuse_or_add(process, found, page_count)
   edit held = @mappings[id]
   held.is_in_use = true
+  held.sender = space.no_serial
   held.bytes = Span { start: 0, end: size }
   held.table.entries.take_all(edit @memory, edit @work)
   @work.zeroed_bytes += page_count * page_size

@@ -56,3 +56,18 @@ test "every kind of work is counted alike, through 36 years of 8K video" (days: 
   expect work_of_each_call(edit aged, method) == work_of_each_call(edit new, method)
   expect Costs {}.price(aged.work) > Costs {}.price(new.work)
 }
+
+test "what's kept ready is bounded, though the buffers never repeat" {
+  (routes, limit) = each((Routes {}, 16_384), (Routes { max_ready: 5000 }, 5000))
+  var machine = Machine.new(200_000, routes: routes)
+  recorder = machine.spawn()
+  senders = List.filled_by(each(1, 7), _ => machine.spawn())
+  pools = senders.map(sender => machine.allocate(sender, 20_010 * page_size))
+  for number in 0..20_000 {
+    packet = pools[number % pools.size].part(number * page_size, 10 * page_size)
+    machine.release(recorder, machine.lend(senders[number % pools.size], recorder, packet).buffer)
+  }
+
+  expect machine.spaces.at(recorder.id).mappings().size == limit
+  expect machine.mappings.size == pools.size + limit + 1
+}

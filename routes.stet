@@ -113,8 +113,11 @@ fn Machine.keep_or_remove(edit self, id: MappingId) {
   process = @mappings[id].owner
   if not @mappings[id].is_on_busy_route or not @spaces.has(process) { return @remove_mapping(id) }
   edit ready = @spaces.at(process).ready
-  ready.add(id, @mappings[id].table.entries.landmarks)
-  if ready.size > @routes.max_ready {
-    @remove_mapping(ready.remove(ready.oldest(), edit @sleepers))
-  }
+  ready.add(id, @mappings[id].table.entries.landmarks, @mappings[id].sender)
+  if ready.size <= @routes.max_ready { return }
+
+  // Buffers that never repeat would push out every other sender's. But a caller that chose the
+  // limit may have meant all of it for one sender.
+  extra = if @routes.max_ready == space.default_max_ready { ready.oldest_extra() } else { none }
+  @remove_mapping(ready.remove(extra else ready.oldest(), edit @sleepers))
 }

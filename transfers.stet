@@ -483,6 +483,7 @@ inline fn Machine.deliver(
       (sent.is_on_busy_route, received.is_on_busy_route) = (true, true)
     }
 
+    received.sender = from.id.serial
     received.receive(
       sent.table.entries,
       plan.pages.start,

@@ -10,12 +10,13 @@ import sorted { Iter, SortedMap }
 import ./entries { Landmarks }
 import ./mapping { MappingId }
 import ./memory { Memory, Page, no_page }
+import ./shares { Shares }
 import ./sleepers { Sleepers }
 
 pub type Seat = u32
 
 // Seat 0 holds no mapping. It ends each list, and links the two ends of the one that has them all.
-const end: Seat = 0
+pub const end: Seat = 0
 
 // The first two hash tables are by a mapping's size and the page of its first or second entry, and
 // the last is by its size alone.
@@ -23,7 +24,7 @@ type Table = Int where 0 <= it <= 2
 
 const by_size: Table = 2
 
-data Links { older: Seat = end, newer: Seat = end }
+pub data Links { older: Seat = end, newer: Seat = end }
 
 // Passing this many mappings again is quicker than setting them aside.
 const left_in_chain = 16
@@ -33,6 +34,7 @@ type Place = chained | unchained | asleep
 
 data Occupant {
   id: MappingId = 0,
+  sender: Int = 0,
   turn: Int = 0,  // A later mapping has a higher one.
   place: Place = :chained,
   landmarks: Landmarks = Landmarks {},
@@ -49,6 +51,7 @@ pub type Ready {
   vacant: Seat = end,  // Vacant seats are chained by `all.older`.
   last_turn: Int = 0,
   unchained: SortedMap<(Size, Int), Seat> = SortedMap.new(),  // By size and turn.
+  shares: Shares? = none,  // Most processes never fill up, and so never need these.
 }
 
 pub fn Ready.new() -> Ready { Ready {} }
@@ -117,15 +120,27 @@ pub fn Ready.oldest(self) -> Seat {
   @seats[end].all.newer
 }
 
-pub fn Ready.add(edit self, id: MappingId, landmarks: Landmarks) {
+// Finds the oldest mapping of the sender that has the most, if that's more than a fair share.
+pub fn Ready.oldest_extra(edit self) -> Seat? {
+  if @shares is none {
+    var counted = Shares.new()
+    for seat in @oldest_first() { counted.add(seat, @seats[seat].sender) }
+    @shares = counted
+  }
+
+  (try @shares).oldest_extra()
+}
+
+pub fn Ready.add(edit self, id: MappingId, landmarks: Landmarks, sender: Int) {
   if @vacant == end { @add_seat() }
   seat = @vacant
   @vacant = @seats[seat].all.older
   older = replace(edit @seats[end].all.older, seat)
   @last_turn += 1
-  @seats[seat] = Occupant { id, turn: @last_turn, landmarks, all: Links { older } }
+  @seats[seat] = Occupant { id, sender, turn: @last_turn, landmarks, all: Links { older } }
   @seats[older].all.newer = seat
   for table in 0..=by_size { @chain(table, seat) }
+  if edit @shares is some(counted) { counted.add(seat, sender) }
   @size += 1
 }
 
@@ -139,6 +154,7 @@ pub fn Ready.remove(edit self, seat: Seat, edit sleepers: Sleepers) -> MappingId
   for table in 0..by_size { @unchain(table, seat) }
   @leave_place(seat, edit sleepers)
   @seats[seat].all.older = replace(edit @vacant, seat)
+  if edit @shares is some(counted) { counted.remove(seat) }
   @size -= 1
   id
 }
@@ -215,10 +231,16 @@ fn Ready.add_seat(edit self) {
   if @seats.size <= @buckets.size { return }
 
   @buckets = List.filled(max(16, 2 * @buckets.size), [end; 3])
-  var seat = @seats[end].all.newer
-  while seat != end {
+  for seat in @oldest_first() {
     for table in 0..by_size { @chain(table, seat) }
     if @seats[seat].place == :chained { @chain(by_size, seat) }
-    seat = @seats[seat].all.newer
   }
+}
+
+fn Ready.oldest_first(self) -> List<Seat> {
+  var seat = end
+  List.filled_by(@size, _ => {
+    seat = @seats[seat].all.newer
+    seat
+  })
 }

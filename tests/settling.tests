@@ -154,3 +154,18 @@ test "buffers that never repeat don't crowd out another sender's frames" {
     }
   }
 }
+
+test "a new ring takes the room that it needs from a stream that has ended" {
+  (routes, ended, frames) = each((Routes {}, 16_384, 4000), (Routes { max_ready: 5000 }, 10, 5000))
+  var machine = Machine.new(300_000, routes: routes)
+  recorder = machine.spawn()
+  for size in [ended, frames] {
+    capture = machine.spawn()
+    ring = List.filled_by(size, _ => machine.allocate(capture, 40_960))
+    laps = warm_work(edit machine, 2, 1, (edit running, _) => {
+      for frame in ring { lend_and_return(edit running, capture, recorder, frame) }
+    })
+
+    expect laps[0].page_edits == 0
+  }
+}
