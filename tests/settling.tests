@@ -1,5 +1,6 @@
 // Streams of 1080p frames, with the default costs.
 import pagelend { Buffer, Machine, Process, Routes, Work }
+import ./helpers { pattern, with_margins, zeros }
 
 const frame_size = 6_220_800
 
@@ -167,5 +168,49 @@ test "a new ring takes the room that it needs from a stream that has ended" {
     })
 
     expect laps[0].page_edits == 0
+  }
+}
+
+fn give_behind_header(edit machine: Machine, capture: Process, recorder: Process) {
+  buffer = machine.allocate(capture, 64 + frame_size)
+  machine.release(recorder, machine.give(capture, recorder, buffer.part(64, frame_size)).buffer)
+  machine.release(capture, buffer)
+}
+
+test "giving the frame behind a header settles down" {
+  var machine = Machine.new(each(200_000, 1521))
+  (capture, recorder) = (machine.spawn(), machine.spawn())
+  rounds = warm_work(edit machine, 24, 24, (edit running, _) => {
+    give_behind_header(edit running, capture, recorder)
+  })
+
+  for work in rounds { expect work.copied_bytes == 7168 and work.page_edits <= 4 }
+}
+
+test "in a warm stream, the giver keeps its header and loses the frame at once" {
+  var machine = Machine.new(200_000)
+  (capture, recorder) = (machine.spawn(), machine.spawn())
+  for _ in 0..24 { give_behind_header(edit machine, capture, recorder) }
+  for _ in 0..2 {
+    buffer = machine.allocate(capture, 64 + frame_size)
+    expect machine.read(capture, buffer) == zeros(buffer.size)
+    ones = List.filled(buffer.size, u8(1))
+    machine.write(capture, buffer.address, ones)
+    gift = machine.give(capture, recorder, buffer.part(64, frame_size)).buffer
+
+    expect machine.read(capture, buffer.part(0, 64)) == ones[..64]
+    machine.write(capture, buffer.address, pattern(64, 0))
+    expect machine.read(capture, buffer.part(0, 64)) == pattern(64, 0)
+    for offset in [4096, 3_000_000] {
+      expect machine.read(capture, buffer.part(offset, 1)) fails :unmapped
+      expect machine.write(capture, buffer.address + offset, [2]) fails :unmapped
+    }
+
+    expect machine.read(recorder, with_margins(gift)) == zeros(64) + ones[64..] + zeros(960)
+    expect machine.free_pages() == 198_479
+    machine.release(recorder, gift)
+    machine.release(capture, buffer)
+    expect machine.free_pages() == 200_000
+    expect machine.read(capture, buffer.part(4096, 1)) fails :unmapped
   }
 }
