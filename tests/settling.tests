@@ -214,3 +214,32 @@ test "in a warm stream, the giver keeps its header and loses the frame at once" 
     expect machine.read(capture, buffer.part(4096, 1)) fails :unmapped
   }
 }
+
+type Extent = Int where 0 <= it <= 8_000_000
+
+test "a stream that gives any part of a buffer edits at most two entries for each page kept" (
+  before: Extent,
+  extra: Extent,
+  after: Extent,
+  lag: u8,
+  is_relayed: Bool,
+) {
+  size = 30_000 + extra
+  given_pages = (before + size) / 4096 - before.ceil_div(4096)
+  kept_pages = (before + size + after).ceil_div(4096) - given_pages
+  var machine = Machine.new(200_000), held = Deque<Buffer>()
+  (camera, capture, recorder) = (machine.spawn(), machine.spawn(), machine.spawn())
+  rounds = warm_work(edit machine, 12, 4, (edit running, _) => {
+    var buffer = running.allocate(if is_relayed { camera } else { capture }, before + size + after)
+    if is_relayed { buffer = running.give(camera, capture, buffer).buffer }
+    gift = running.give(capture, recorder, buffer.part(before, size))
+    expect gift.work.copied_bytes == size - given_pages * 4096
+    if buffer.size > size { running.release(capture, buffer) }
+    held.push_back(gift.buffer)
+    if held.size > lag % 4 and held.pop_front() is some(oldest) {
+      running.release(recorder, oldest)
+    }
+  })
+
+  for work in rounds { expect work.page_edits <= 2 * kept_pages }
+}
