@@ -110,10 +110,13 @@ inline fn Machine.reuse_or_add(
 }
 
 fn Machine.keep_or_remove(edit self, id: MappingId) {
-  process = @mappings[id].owner
-  if not @mappings[id].is_on_busy_route or not @spaces.has(process) { return @remove_mapping(id) }
-  edit ready = @spaces.at(process).ready
-  ready.add(id, @mappings[id].table.entries.landmarks, @mappings[id].sender)
+  edit held = @mappings[id]
+  if not held.is_on_busy_route or @routes.max_ready == 0 or not @spaces.has(held.owner) {
+    return @remove_mapping(id)
+  }
+
+  edit ready = @spaces.at(held.owner).ready
+  ready.add(id, held.table.restore(edit @work), held.sender)
   if ready.size <= @routes.max_ready { return }
 
   // Buffers that never repeat would push out every other sender's. But a caller that chose the

@@ -187,8 +187,17 @@ pub fn Machine.give(
         and result.method == method
         and result.work.exceeds(
           facts.estimate(method),
-          if is_whole { 0 } else { bytes.whole_pages().size() },
-          directory_entries(bytes) + if is_whole { giver.table.slots.size() } else { 0 },
+          if is_whole {
+            0
+          } else {
+            giver.table.work_to_cut(bytes.whole_pages().size()).page_edits
+          },
+          directory_entries(bytes)
+            + if is_whole {
+              giver.table.slots.size()
+            } else {
+              giver.table.work_to_cut(bytes.whole_pages().size()).directory_edits
+            },
         )
     } else {
       fails
@@ -229,7 +238,8 @@ inline fn Machine.hand_over(edit self, source: MappingId, target: MappingId, pla
   claim if plan.sent == giver.bytes {
     @work.adds_directory_edits(old @work, giver.table.slots.size())
   } else {
-    @work.adds_edits(old @work, plan.sent.whole_pages().size())
+    needed = giver.table.work_to_cut(plan.sent.whole_pages().size())
+    @work.exceeds(old @work, needed.page_edits, needed.directory_edits)
   }
 
   claim if all_are_needed(old @mappings, none) { all_are_needed(@mappings, target) }
@@ -264,7 +274,8 @@ inline fn Machine.take_away(edit self, source: MappingId, plan: Plan) {
   claim if plan.sent == giver.bytes {
     @work.adds_directory_edits(old @work, giver.table.slots.size())
   } else {
-    @work.adds_edits(old @work, plan.sent.whole_pages().size())
+    needed = giver.table.work_to_cut(plan.sent.whole_pages().size())
+    @work.exceeds(old @work, needed.page_edits, needed.directory_edits)
   }
 
   claim if all_are_needed(old @mappings, none) { all_are_needed(@mappings, none) }

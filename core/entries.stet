@@ -440,9 +440,8 @@ fn fill_holes(kept: [Run], edit runs: List<Run>, edit memory: Memory) {
 }
 
 // Leaves a hole where some pages were, and doesn't free them.
-pub fn Entries.unmap(edit self, span: Span, edit work: Work) {
+pub fn Entries.unmap(edit self, span: Span) {
   require span.end <= @size
-  claim work.adds_edits(old work, span.size())
   claim @keeps_all_but(old self, span)
     and every entry in span.start..span.end { @at(entry) == no_page }
 
@@ -452,7 +451,6 @@ pub fn Entries.unmap(edit self, span: Span, edit work: Work) {
   replace_span(edit @runs, span, runs)
   (@main, @landmarks) = landmarks_of(@runs, @size)
   @has_holes = true
-  work.page_edits += span.size()
 }
 
 // Whether the pages that some entries name have been freed, apart from the spared entries', and no

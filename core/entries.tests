@@ -9,15 +9,15 @@ fn allocated(size: Size, edit memory: Memory) -> Entries {
 }
 
 test "holes split a run, and join each other" {
-  var memory = Memory.new(40), work = Work {}
+  var memory = Memory.new(40)
   var entries = allocated(40, edit memory)
-  for entry in 0..40 by 2 { entries.unmap(span(entry, entry + 1), edit work) }
+  for entry in 0..40 by 2 { entries.unmap(span(entry, entry + 1)) }
   expect entries.list() == List.filled_by(40, entry => entry % 2 * (entry + 1))
   expect entries.has_hole_in(span(21 * 4096, 22 * 4096 + 1))
     and not entries.has_hole_in(span(21 * 4096, 22 * 4096))
 
-  for entry in 1..40 by 2 { entries.unmap(span(entry, entry + 1), edit work) }
-  expect entries.runs.size == 1 and work.page_edits == 40
+  for entry in 1..40 by 2 { entries.unmap(span(entry, entry + 1)) }
+  expect entries.runs.size == 1
 }
 
 test "entries keep the pages that are still free, and only the others are edited" {

@@ -1,4 +1,4 @@
-import pagelend { Machine, Method }
+import pagelend { Machine, Method, Work }
 import ./helpers { filled, pattern, with_margins, zeros }
 
 test "the receiver owns a gift, and the giver has lost it" {
@@ -65,4 +65,30 @@ test "a frame on loan can't be given by either side, but its neighbor can" {
   gift = machine.give(capture, recorder, pool.part(10_000, 10_000), method).buffer
   machine.write(recorder, with_margins(gift).address, zeros(3 * 4096))
   expect machine.read(preview, shown) == pattern(10_000, 0)
+}
+
+test "a partial gift edits the giver's entries for the pages lost or kept, whichever are fewer" {
+  var machine = Machine.new(4000)
+  capture = machine.spawn()
+  recorder = machine.spawn()
+  pool = machine.allocate(capture, 2000 * 4096)
+  var first = 0
+  for (pages, page_edits, directory_edits) in [
+    (40, 40, 0),
+    (980, 980, 0),
+    (970, 10, 4),
+    (1, 1, 0),
+  ] {
+    work = machine.give(capture, recorder, pool.part(first * 4096, pages * 4096)).work
+    first += pages
+
+    // The receiver's edits are counted too.
+    expect work.page_edits == page_edits + pages
+    expect work.directory_edits == directory_edits + pages.ceil_div(512)
+  }
+
+  // The route is busy, so the entries that were cleared in the first table are put back.
+  before = machine.work
+  machine.release(capture, pool)
+  expect machine.work.since(before) == Work { page_edits: 40 + 980, directory_edits: 4 }
 }

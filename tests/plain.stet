@@ -27,12 +27,15 @@ data Table {
   process: Int,
   base: Int,
   entries: List<Int>,
+  first_entries: List<Int>? = none,  // Those that the directory led to, until a gift replaced them.
+  given: Map<Int, Int> = Map(),      // The page that each entry had, if it was given away.
   access: Access = :closed,
   bytes: Range = Range {},
   foreign: Range = Range {},
   lender: Int? = none,
   loans: Map<Int, Range> = Map(),
   is_busy: Bool = false,
+  awaited: Int? = none,  // The entry that has to name a free page, if it isn't the middle one.
 }
 
 fn Table.buffer(self) -> Buffer {
@@ -222,10 +225,19 @@ fn Plain.take_away(edit self, id: Int, sent: Range, method: Method) {
     return @close(id)
   }
 
-  for index in sent.whole().start..sent.whole().end {
-    if method == :copying { @is_free[@tables[id].entries[index]] = true }
-    @tables[id].entries[index] = 0
-    @work.page_edits += 1
+  edit giver = @tables[id]
+  lost = sent.whole()
+  kept = giver.entries.count(entry => entry != 0) - lost.size()
+  if kept < lost.size() {
+    if giver.first_entries is none { giver.first_entries = copy giver.entries }
+    @work.directory_edits += giver.slots().size()
+  }
+
+  if lost.size() * 3 >= giver.entries.size { giver.awaited = (lost.start + lost.end) / 2 }
+  @work.page_edits += min(kept, lost.size())
+  for index in lost.start..lost.end {
+    if method == :copying { @is_free[giver.entries[index]] = true }
+    giver.given[index] = replace(edit giver.entries[index], 0)
   }
 }
 
@@ -272,7 +284,7 @@ fn Plain.find_ready(self, process: Int, pages: [Int], shared: Range) -> Int? {
       and if shared.size() > 0 {
         entries[shared.start] == pages[shared.start]
       } else {
-        @is_free[entries[pages.size / 2]]
+        @is_free[entries[@tables[id].awaited else (pages.size / 2)]]
       }
   })
 }
@@ -281,6 +293,7 @@ fn Plain.table_for(edit self, process: Int, count: Int, ready: Int?) -> Int {
   edit space = @spaces[process]
   if ready is some(id) {
     space.ready.retain(other => other != id)
+    @tables[id].awaited = none
     return id
   }
 
@@ -341,7 +354,12 @@ fn Plain.retire_if_idle(edit self, id: Int) -> Int? {
   lender = held.lender.take()
   edit space = @spaces[held.process]
   var dropped: Int? = id
-  if held.is_busy {
+  if held.is_busy and @routes.max_ready > 0 and not @exited.has(held.process) {
+    if held.first_entries.take() is some(first) { held.entries = first }
+    for (index, entry) in replace(edit held.given, Map()).into_list() {
+      if replace(edit held.entries[index], entry) != entry { @work.page_edits += 1 }
+    }
+
     space.ready.push(id)
     dropped = if space.ready.size > @routes.max_ready { space.ready.remove(0) } else { none }
   }
