@@ -161,3 +161,15 @@ test "no address of a large buffer leads anywhere once it's released" {
   _ = machine.allocate(if each(true, false) { capture } else { machine.spawn() }, large.size)
   for byte in bytes { expect machine.read(capture, byte) fails :unmapped }
 }
+
+test "a recorder that exits with an 8K frame ends its loan" {
+  var machine = Machine.new(40_000)
+  capture = machine.spawn()
+  recorder = machine.spawn()
+  frame = machine.allocate(capture, 132_710_400)
+  _ = machine.lend(capture, recorder, frame)
+  machine.exit(recorder)
+  expect machine.write(capture, frame.address, [1]) succeeds
+  machine.release(capture, frame)
+  expect machine.free_pages() == 40_000
+}
