@@ -11,7 +11,7 @@ part laws, routes, transfers
 import ./core/access
 import ./core/choice { Choice, remapped_pages }
 import ./core/costs
-import ./core/entries { Entries, new_edits_all }
+import ./core/entries { Entries, Landmarks, new_edits_all }
 import ./core/loans { Loan }
 import ./core/mapping { Depth, Mapping, MappingId, loans_fault }
 import ./core/memory { Memory, no_page }
@@ -387,7 +387,10 @@ fn Machine.close(edit self, process: Process, id: MappingId) {
     invariant only_lets_go(@mappings, @memory, old @mappings, old @memory)
     invariant if all_are_needed(old @mappings, none) { all_are_needed(@mappings, current) }
 
-    current = @retire(current, @mappings[current].foreign) else return
+    lender = @retire(current, @mappings[current].foreign)
+    landmarks = @restore(current)
+    @keep_or_remove(current, landmarks)
+    current = lender else return
   }
 }
 
@@ -435,7 +438,6 @@ inline fn Machine.retire(edit self, id: MappingId, spared: Span) -> MappingId? {
     for freed in spared.gaps(@mappings[id].table.entries.size) { @wake_sleepers(id, freed) }
   }
 
-  @keep_or_remove(id)
   lender
 }
 

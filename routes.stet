@@ -109,14 +109,26 @@ inline fn Machine.reuse_or_add(
   id
 }
 
-fn Machine.keep_or_remove(edit self, id: MappingId) {
-  edit held = @mappings[id]
-  if not held.is_on_busy_route or @routes.max_ready == 0 or not @spaces.has(held.owner) {
-    return @remove_mapping(id)
-  }
+fn Machine.is_worth_keeping(self, id: MappingId) -> Bool {
+  @mappings[id].is_on_busy_route and @routes.max_ready > 0 and @spaces.has(@mappings[id].owner)
+}
 
-  edit ready = @spaces.at(held.owner).ready
-  ready.add(id, held.table.restore(edit @work), held.sender)
+// Undoes what gifts did to a retired mapping that's to be kept. Returns the landmarks to list it
+// by.
+inline fn Machine.restore(edit self, id: MappingId) -> Landmarks {
+  proved require id < @mappings.size and not @mappings[id].is_in_use
+  claim changes_just(@mappings, old @mappings, id)
+  claim identical(@mappings[id], Mapping { ..(old @mappings)[id], table: @mappings[id].table })
+  claim only_lets_go(@mappings, @memory, old @mappings, old @memory)
+
+  if not @is_worth_keeping(id) { return @mappings[id].table.entries.landmarks }
+  @mappings[id].table.restore(edit @work)
+}
+
+fn Machine.keep_or_remove(edit self, id: MappingId, landmarks: Landmarks) {
+  if not @is_worth_keeping(id) { return @remove_mapping(id) }
+  edit ready = @spaces.at(@mappings[id].owner).ready
+  ready.add(id, landmarks, @mappings[id].sender)
   if ready.size <= @routes.max_ready { return }
 
   // Buffers that never repeat would push out every other sender's. But a caller that chose the
