@@ -85,6 +85,10 @@ pub type Machine {
   claim every held in @mappings { held.is_sound() }
   claim pages_are_owned_once(@mappings, @memory)
   claim loans_are_linked(@mappings)
+  // Only a running process has a buffer open, and its address space lists them all.
+  claim every id, held in @mappings {
+    if held.is_open() { @spaces.leads_to(held.owner, held.table.slots.start, id) }
+  }
   // No call changes a frame that's on loan, as either its lender or its borrower sees it.
   claim every pub method {
     frames_are_frozen(@mappings, @memory, old @mappings, old @memory)
@@ -134,17 +138,27 @@ pub fn Machine.exit(edit self, process: Process) fails Refusal {
     if before.is_open() and before.owner.serial != process.id.serial { @mappings[id].is_open() }
   }
 
-  if not @spaces.has(process.id) { fail :exited }
-  var exited = @spaces.remove(process.id)
-  open = exited.mappings().filter(id => @mappings[id].is_open())
-  while exited.ready.size > 0 {
-    @remove_mapping(exited.ready.remove(exited.ready.oldest(), edit @sleepers))
+  // The process holds nothing afterward. So its loans have ended, unless it lent them onward.
+  claim succeeds == (old @spaces).has(process.id) and not @spaces.has(process.id)
+  claim if succeeds {
+    every held in @mappings { held.owner != process.id or not held.is_open() }
   }
 
-  for id in open {
+  if not @spaces.has(process.id) { fail :exited }
+  @spaces.at(process.id).is_exiting = true
+  listed = @spaces.at(process.id).mappings()
+  for id in listed {
     invariant only_lets_go(@mappings, @memory, old @mappings, old @memory)
+    invariant every other, held in @mappings {
+      if held.is_open() and held.owner == process.id { _rest.has(other) }
+    }
 
-    @close(process, id)
+    if @mappings[id].is_open() { @close(process, id) }
+  }
+
+  var exited = @spaces.remove(process.id)
+  while exited.ready.size > 0 {
+    @remove_mapping(exited.ready.remove(exited.ready.oldest(), edit @sleepers))
   }
 }
 
@@ -354,6 +368,10 @@ inline fn Machine.open(edit self, process: Process, id: MappingId, allowed: Acce
     and @mappings[id].table.base == before.table.base
 
   edit held = @mappings[id]
+  if @spaces.at(held.owner).mapping_at(held.table.slots.start) != id {
+    panic("a mapping that's opened has addresses")
+  }
+
   held.table.set_access(allowed, edit @work)
   @guesses[guess_for(process.id, held.table.slots.start)] = id
   buffer_of(held)
@@ -442,10 +460,12 @@ inline fn Machine.retire(edit self, id: MappingId, spared: Span) -> MappingId? {
 }
 
 fn Machine.remove_mapping(edit self, id: MappingId) {
+  require not @mappings[id].is_open()
+
   held = @mappings[id]
   slots = held.table.slots
   owner = held.owner
-  if @spaces.has(owner) { @spaces.at(owner).remove_slots(slots) }
+  if @spaces.has(owner) { @spaces.at(owner).remove_slots(id, slots) }
   @vacant_ids.push(id)
 }
 

@@ -110,7 +110,11 @@ inline fn Machine.reuse_or_add(
 }
 
 fn Machine.is_worth_keeping(self, id: MappingId) -> Bool {
-  @mappings[id].is_on_busy_route and @routes.max_ready > 0 and @spaces.has(@mappings[id].owner)
+  held = @mappings[id]
+  held.is_on_busy_route
+    and @routes.max_ready > 0
+    and @spaces.has(held.owner)
+    and not @spaces.at(held.owner).is_exiting
 }
 
 // Undoes what gifts did to a retired mapping that's to be kept. Returns the landmarks to list it

@@ -24,7 +24,9 @@ test "however long a process runs, each buffer has addresses of its own" (steps:
         held.push((id, slots))
       }
       :remove(number) => {
-        if not held.is_empty() { space.remove_slots(held.remove(number % held.size).1) }
+        if held.is_empty() { continue }
+        (holder, slots) = held.remove(number % held.size)
+        space.remove_slots(holder, slots)
       }
       :run_until_left(left) => {
         space.next_slot = max(space.next_slot, all_slots - left % 16)
