@@ -42,6 +42,24 @@ fn stream() {
   insist(machine.free_pages() == pages, "the stream's memory is freed")
 }
 
+// The longest ring of 1080p frames that has to settle down, with the most sound after every one.
+fn longest_ring() {
+  var machine = Machine.new(6_100_000)
+  (capture, mixer, recorder) = (machine.spawn(), machine.spawn(), machine.spawn())
+  ring = List.filled_by(4000, _ => machine.allocate(capture, 1920 * 1080 * 3))
+  block = machine.allocate(mixer, 512)
+  for lap in 0..3 {
+    for frame in ring {
+      loan = machine.lend(capture, recorder, frame)
+      insist(lap < 2 or loan.work.page_edits == 0, "the longest ring settles down")
+      machine.release(recorder, loan.buffer)
+      for _ in 0..4000 {
+        machine.release(recorder, machine.lend(mixer, recorder, block).buffer)
+      }
+    }
+  }
+}
+
 // One page is lent to a great many processes, either directly or each from the one before.
 fn crowd(is_chain: Bool) {
   var machine = Machine.new(1)
@@ -80,6 +98,7 @@ fn vast_machine() {
 fn main() {
   vast_machine()
   stream()
+  longest_ring()
   crowd(false)
   crowd(true)
 }
