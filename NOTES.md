@@ -1,7 +1,9 @@
 # Notes
 
 ## Open questions about the spec
-There are none.
+- **Should the streams that README.md's limits leave out settle down too?** They're those that lose their pages to another buffer, and those beside four or more senders whose buffers never repeat. None settled before. Keeping streams of one size apart mends some, but unsettles a few that settle now.
+- **If a caller gives just one of `history` and `max_ready`, what's the other?** Here it's the default that a machine with no `Routes` has, and not 64.
+- **Which pages does a giver "keep", if it makes several gifts from one buffer?** Here it's those that it has just after each gift. So a buffer that's given as two halves still edits about as many entries as it has pages.
 
 ## Rules that must always hold
 1. A frame that I lent can't change until every borrower has returned it or exited, even if I free it or exit first.
@@ -12,6 +14,7 @@ There are none.
 6. No memory is lost: when everyone has let go of a buffer, its pages are free again.
 7. A call that's refused changes nothing.
 8. Once a process has exited, it holds nothing.
+9. What's kept ready stays bounded, even for buffers that never repeat.
 
 ## Other rules that a user would notice
 - A write to a lent frame is refused with `:lent`. It isn't turned into a copy.
@@ -25,7 +28,7 @@ There are none.
 - A receiver's address has the same offset in its page as the sender's had.
 - A process can read all of any page that it has, and write all of one that it owns, even past its buffer's ends. It can only transfer what's inside the buffer.
 - The bytes next to a lent frame can be written, even in the same page. The fault that lets such a write through isn't counted as work.
-- The holes that a partial gift leaves can't be filled again.
+- The holes that a partial gift leaves stay until the buffer is released. A release then counts an edit for each entry that it puts back to keep the mapping ready.
 - A borrower that lends a frame onward keeps its whole loan going until the later borrower is done.
 - An empty buffer can't be allocated or transferred. Reading or writing no bytes succeeds at any address.
 - A process may lend or give to itself.

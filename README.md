@@ -60,14 +60,23 @@ A `Buffer` is just an address and a size, and `buffer.part(offset, size)` is a p
 - **A gift needs a free page for each of its partial pages.** A full machine refuses it with `:out_of_memory`, even if the giver's own page was about to be freed.
 
 ## Steady streams
-A route is busy if its sender made one of its receiver's last 4,096 transfers. When a mapping on a busy route is released, its directory entries are closed but its page entries stay, and each process keeps up to 16,384 of those. `Routes { history, max_ready }` changes both numbers. The next time the same pages come by, the directory is just reopened: lending a 1080p frame and getting it back takes 12 directory edits, in place of 1,519 page edits and those 12.
+A route is busy if its sender made one of its receiver's last 4,096 transfers. When a mapping on a busy route is released, its directory entries are closed but its page entries stay, and each process keeps up to 16,384 of those. The next time the same pages come by, the directory is just reopened: lending a 1080p frame and getting it back takes 12 directory edits, in place of 1,519 page edits and those 12.
 
-So to settle down, a stream should lend from a ring of frames, allocate frames of one size, or give whole buffers round a circle. A frame that starts and ends on page boundaries needs no copying at all.
+So to settle down, a stream should lend from a ring of frames, allocate frames of one size, or give whole buffers round a circle. That takes two or three laps. A frame that starts and ends on page boundaries needs no copying at all.
 
-These streams don't settle down, and edit every page's entry for every frame:
-- One that needs more than `max_ready` mappings in a process. All of a process's streams share that number.
-- One whose receiver gets `history` or more transfers from others between two frames.
-- One that gives part of each buffer, such as the frame behind a header. Lend the part, or give the whole buffer.
+A stream may also give part of each buffer that it allocates, such as the frame behind a header. A whole round then edits at most two entries for each page that the giver keeps. If the giver keeps fewer pages than it loses, those are entered in a new table and its directory is pointed at that, so the first table stays whole for the next buffer. Otherwise the gift's entries are cleared, and put back when the buffer is released. `work` counts all of that. A 1080p frame behind a header takes 2 page edits a round. With several gifts from one buffer, the bound is for each gift, and the pages that are kept just after it.
+
+### Limits
+With no `Routes` given, a stream settles down with up to 4,000 buffers in rotation in a process, and up to 4,000 transfers from others between two frames.
+
+A process never keeps more than 16,384 mappings ready, even for buffers that never repeat. That's about 12 MB for buffers of up to 2 MiB, and more for larger or scattered ones. To keep another, it drops the longest idle of the sender that has the most, if that's over 4,096, and otherwise the longest idle of all. What the process allocates itself counts as one more sender's. So up to three senders can't crowd out a fourth's frames, whatever they send. More can, but only if the process needs over 16,384 mappings in one lap.
+
+`Routes { history, max_ready }` gives just those limits, and one that's left out has its default of 4,096 or 16,384. With any other `max_ready`, a process always drops the mapping that's been idle longest.
+
+A ready mapping holds no memory, so a stream also needs to find its old pages free, all together, when it comes round. It may go on editing entries in these cases:
+- Another buffer has some of them just then. That happens on a machine with next to no pages to spare, and now and then beside buffers that never repeat, since those work their way round memory.
+- Two streams of newly allocated buffers meet in one process, and their buffers have the same number of pages, but not the same partial ones. They can then spoil each other's mappings. A page of padding in one stream's buffers keeps them apart.
+- A buffer that was itself a gift has half or less of it given on, and that part is still held when the first owner allocates the next.
 
 ## Speed and memory
 The counts of work are the simulated machine's, and the package does less than they say. It keeps entries for consecutive pages as one run. A page takes real memory only from its first write, and its zeros needn't be filled in or copied. A `write` or a `read` of 256 KiB or more may be shared among the cores. `scan` is quicker than `read`, and needs no memory for a copy.
@@ -80,17 +89,19 @@ bench/session.stet plays a streamer's session on a machine of 256 MiB. Each tick
 |-|-:|-:|
 | 600 ticks, every byte, by `read` | 2.2 s (4.7 s on one core) | 151 MB |
 | 600 ticks, every byte, by `scan` | 1.7 s (2.5 s on one core) | 134 MB |
-| 216,000 ticks, the first 64 bytes of each buffer | 0.18 s | 2 MB |
+| 216,000 ticks, the first 64 bytes of each buffer | 0.21 s | 2 MB |
 
 bench/main.stet gave these times for a loan and its return:
 
 | Frame | Steady | With no ready mapping | By copying |
 |-|-:|-:|-:|
-| 1080p RGB, 6 MB | 0.13 µs | 0.3 µs | 490 µs |
-| 4K RGBA, 33 MB | 0.12 µs | 0.5 µs | 4,400 µs |
-| 8K RGBA, 133 MB | 0.16 µs | 1 µs | 18,000 µs |
+| 1080p RGB, 6 MB | 0.16 µs | 0.3 µs | 490 µs |
+| 4K RGBA, 33 MB | 0.14 µs | 0.5 µs | 4,400 µs |
+| 8K RGBA, 133 MB | 0.18 µs | 1 µs | 18,000 µs |
 
 A frame whose pages are scattered takes longer: 4 µs for 12 MB with no two pages together. bench/odd.stet times that, and other uses that aren't streams. A buffer can have any number of loans out, and a write or a gift only searches those in the same 2 MiB of it. Gifts from one buffer slow down as it fills with holes, unless they go from front to back: giving away 4 GiB a page at a time, in random order, takes about a minute.
+
+Ready mappings are looked up by their pages, so a loan takes about as long with 16,000 of them as with four. An allocation or a copy that passes many whose pages are in use takes a step for each, and they're then left out of searches until those pages are freed. An exit takes a step for each that it drops, which is 2 ms for all 16,384.
 
 ## What's proved, and what's only tested
 The proofs cover any machine and any series of calls. They're about calls that return, and don't show that a call can't panic or run forever.
@@ -102,19 +113,20 @@ Proved:
 - **What's returned or given can't be reached.** A read or a write only reaches a buffer that the caller has open, and a release closes it. A new process is never taken for an earlier one. A giver loses the gift's whole pages, and no other buffer has any of the receiver's.
 - **The cheaper method is used.** If a transfer could be made by insisting on some method, then it's also made without insisting, and the work that it reports costs no more.
 - **No page is lost.** Each page that's taken has one owner, which is a buffer that's open or has a loan out. So once no buffer is open, every page is free. The count of free pages is exact.
+- **A process that has exited holds nothing.** An exit closes every buffer that the process has, and only a running process ever has one open. So its loans have ended, apart from any that it lent onward to a borrower who isn't done.
 - **A call that's refused changes nothing.**
 
 The claims are on `Machine` and its calls, in terms that core/sharing.stet defines. laws.stet states the second and the fifth with the public calls alone.
 
 The proofs stop at the lists that find a process and its buffers, so these are only tested:
 - That an address goes on leading to the same buffer after the call that returned it, so that a later call on it isn't wrongly refused or sent to another of that process's buffers. The same goes for finding a process that's running.
-- That `release` accepts a whole buffer, that `exit` closes every buffer that the process has, and that `allocate` succeeds when there's room.
-- That a steady stream finds its ready mappings, and so edits no page's entry.
-- Which methods a caller may insist on, how `Costs.price` adds up, and the work of calls that aren't transfers.
+- That `release` accepts a whole buffer, and that `allocate` succeeds when there's room.
+- That a steady stream finds its ready mappings, and so edits no page's entry, that what's kept ready stays within its limits, and that an exit drops it all.
+- Which methods a caller may insist on, how `Costs.price` adds up, the count of the giver's edits for a partial gift, and the work of calls that aren't transfers.
 - That `scan` finds the same buffer as `read`. The pieces that it then cuts the buffer into are proved to be the same bytes.
 - That a process can go on getting buffers once it has been through all of its addresses.
 - Speed, and how much real memory is used.
 
-Besides examples, random calls are compared with a plain model, and both methods of each transfer are tried on a copy of the machine to see which really costs less. Every answer, down to addresses and counts of work, is also compared with that of the plain machine in tests/plain.stet, on random calls and on the streamer's session. Examples show that streams settle down, and test/real_size.stet does that with 4K frames. test/backlog.stet checks that calls don't slow down as loans, buffers and processes pile up.
+Besides examples, random calls are compared with a plain model, and both methods of each transfer are tried on a copy of the machine to see which really costs less. Every answer, down to addresses and counts of work, is also compared with that of the plain machine in tests/plain.stet, on random calls and on the streamer's session. Examples and generated streams show that streams settle down, and test/real_size.stet does that with 4K frames and at both limits of 4,000. test/backlog.stet checks that calls don't slow down as loans, buffers and processes pile up, and test/many_ready.stet does that for ready mappings.
 
-Checked at run time, and relied on by the proofs: that what those lists find belongs to the right process, that a mapping that's used again is idle and of the right size, that a page isn't taken or freed twice or written while it's free, that a page is blank before it's copied into, that a process's buffers leave addresses for another, and the indexes and sums. A failure there is a panic, and means a bug in the package, or a call of `part` or `since` with arguments out of range.
+Checked at run time, and relied on by the proofs: that what those lists find belongs to the right process, that a buffer is listed there when it's opened and that no other's listing or process is overwritten or removed, that a mapping that's used again is idle and of the right size, that a page isn't taken or freed twice or written while it's free, that a page is blank before it's copied into, that a process's buffers leave addresses for another, and the indexes and sums. A failure there is a panic, and means a bug in the package, or a call of `part` or `since` with arguments out of range.
