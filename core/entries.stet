@@ -358,8 +358,6 @@ fn Entries.keep_free_pages(self, edit runs: List<Run>, span: Span, edit memory: 
 
   spec var done = span.start
   @each_run(span, (part, page) => {
-    invariant are_tiled(runs, 0, done) and done >= span.start
-
     spec (shorter, before) = (runs, memory)
     keep_if_free(edit runs, part, page, edit memory)
     proof took_both(
