@@ -69,12 +69,12 @@ A stream may also give part of each buffer that it allocates, such as the frame 
 ### Limits
 With no `Routes` given, a stream settles down with up to 4,000 buffers in rotation in a process, and up to 4,000 transfers from others between two frames.
 
-A process never keeps more than 16,384 mappings ready, even for buffers that never repeat. That's about 12 MB for buffers of up to 2 MiB, and more for larger or scattered ones. To keep another, it drops the longest idle of the sender that has the most, if that's over 4,096, and otherwise the longest idle of all. What the process allocates itself counts as one more sender's. So up to three senders can't crowd out a fourth's frames, whatever they send. More can, but only if the process needs over 16,384 mappings in one lap.
+A process never keeps more than 16,384 mappings ready, even for buffers that never repeat. That's under 15 MB for buffers of up to 2 MiB, and more for larger or scattered ones. To keep another, it drops the longest idle of the sender that has the most, if that's over 4,096, and otherwise the longest idle of all. What the process allocates itself counts as one more sender's. So up to three senders can't crowd out a fourth's frames, whatever they send. More can, but only if the process needs over 16,384 mappings in one lap.
 
 `Routes { history, max_ready }` gives just those limits, and one that's left out has its default of 4,096 or 16,384. With any other `max_ready`, a process always drops the mapping that's been idle longest.
 
 A ready mapping holds no memory, so a stream also needs to find its old pages free, all together, when it comes round. It may go on editing entries in these cases:
-- Another buffer has some of them just then. That happens on a machine with next to no pages to spare, and now and then beside buffers that never repeat, since those work their way round memory.
+- Another buffer has some of them just then. That happens on a machine with too little memory for each buffer in rotation to have pages of its own, and now and then beside buffers that never repeat, since those work their way round memory.
 - Two streams of newly allocated buffers meet in one process, and their buffers have the same number of pages, but not the same partial ones. They can then spoil each other's mappings. A page of padding in one stream's buffers keeps them apart.
 - A buffer that was itself a gift has half or less of it given on, and that part is still held when the first owner allocates the next.
 
