@@ -77,23 +77,24 @@ fn Scene.play_frame(edit self) fails Refusal {
   machine.release(@recorder, machine.lend(sender, @recorder, frame).buffer)
 }
 
-// Returns the time of the best of many rounds, so that a busy host doesn't count.
 fn Scene.time(edit self) -> Duration fails Refusal {
-  var best = 1h
-  for _ in 0..20 {
-    start = Clock.monotonic()
-    for _ in 0..2000 { @play_frame() }
-    best = min(best, Clock.monotonic() - start)
-  }
-
-  best
+  start = Clock.monotonic()
+  for _ in 0..2000 { @play_frame() }
+  Clock.monotonic() - start
 }
 
 fn main() -> u8 {
   var has_slowed = false
   for use in Use.all {
     var short = Scene.new(use, few), long = Scene.new(use, many)
-    (before, after) = (short.time(), long.time())
+
+    // They take turns, and each has its best of many, so that a busy host doesn't count.
+    var before = 1h, after = 1h
+    for _ in 0..100 {
+      before = min(before, short.time())
+      after = min(after, long.time())
+    }
+
     Console.print("{use}: {before} with a few, and {after} with many")
     has_slowed = has_slowed or after > before * 10
   }
