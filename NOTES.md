@@ -1,9 +1,8 @@
 # Notes
 
 ## Open questions about the spec
-- **Should the streams that README.md's limits leave out settle down too?** They're those that lose their pages to another buffer, and those beside four or more senders whose buffers never repeat. None settled before. Keeping streams of one size apart mends some, but unsettles a few that settle now.
-- **If a caller gives just one of `history` and `max_ready`, what's the other?** Here it's the default that a machine with no `Routes` has, and not 64.
-- **Which pages does a giver "keep", if it makes several gifts from one buffer?** Here it's those that it has just after each gift. So a buffer that's given as two halves still edits about as many entries as it has pages.
+- **May one subscriber use up the memory that another's take needs?** A loan needs a page for each one that it copies, and the ticket's free pages leave none in reserve. So on a machine that's nearly full, a stalled subscriber's loans can get another's take refused, as any other buffer can. The frame goes on waiting, but that subscriber misses later ones once it's at its limit.
+- **If two subscribers leave while holding the same frame, how much room does it keep?** Here it's one for each of their loans, until that loan ends.
 
 ## Rules that must always hold
 1. A frame that I lent can't change until every borrower has returned it or exited, even if I free it or exit first.
@@ -13,15 +12,21 @@
 5. Within README.md's limits, my steady stream of large frames copies only their partial pages, and edits no page's entry. The one exception is giving part of a buffer, where a whole round may edit two entries for each page that the giver keeps.
 6. No memory is lost: when everyone has let go of a buffer, its pages are free again.
 7. A call that's refused changes nothing.
-8. Once a process has exited, it holds nothing.
+8. Once a process has exited, it holds nothing, and has no feed or subscription.
 9. What's kept ready stays bounded, even for buffers that never repeat.
+10. However long a subscriber stalls, or whoever it lends to, my claim on an open feed succeeds, and no other subscriber misses a frame because of it, so long as there's memory for its takes.
+11. A frame that I take has exactly the bytes that were published under its number. Each publication since I subscribed is taken once, in order, or is waiting, or is counted as missed.
+12. A feed of frames of one length settles down like any ring, and frames that are never taken cost no copying or page edits.
+13. A closed feed's frame is freed as soon as it's neither waiting nor held.
 
 ## Other rules that a user would notice
-- A write to a lent frame is refused with `:lent`. It isn't turned into a copy.
+- A write to a lent frame is refused with `:lent`. It isn't turned into a copy. A write to a feed's frame that isn't claimed is refused with `:not_claimed`, whether or not it's on loan.
+- The streams that README.md's limits leave out needn't settle down.
+- The pages that a giver keeps are those that it has just after each gift. So a buffer that's given as two halves edits about as many entries as it has pages.
 - Remapping needs a whole page in the buffer, either method needs enough free memory, and a caller may insist on one of them.
 - Each transfer is priced alone, with the mappings that are ready at that moment, and no looking ahead. So if a table prices a page's edit above its copy, a stream that has once been copied into a ready mapping is copied for ever. With the default table, that only happens to a frame of five whole pages.
 - A second release ends a later loan that has the same address and size, since receivers get ordinary addresses.
-- Another machine's Process isn't checked for.
+- Another machine's Process or Feed isn't checked for.
 - A released buffer keeps all of its pages until its last loan ends.
 - A gift needs a free page for each of its partial pages, even on a full machine.
 - Both methods have the same effect on what each process may read and write. A frame that's lent by copying is frozen too.
@@ -34,3 +39,10 @@
 - A process may lend or give to itself.
 - A ready mapping holds no physical memory, and its addresses are used again. So are other free addresses, once a process has been through all 2^56. An address that was released may thus come to name a later buffer, as a freed pointer can.
 - Each count in `work` goes up to 2^63, which is 36 years of newly allocated 8K frames at 60 a second. A call that would take it further panics.
+- A feed's first claim gets its first frame, and each later one looks onward from the frame that was last published.
+- A claim and a publication each count an edit to the frame's directory entries, since they change what the producer may do with it.
+- Closing a feed drops a claim that wasn't published.
+- A call that needs an open feed is refused with `:closed` before it's asked who the producer is. A call by a process that has exited is refused with `:exited` before either.
+- A producer may subscribe to its own feed.
+- A process that subscribes again starts with counts of zero. Frames that it still holds from before use the feed's room, and not its new limit.
+- A subscriber that has been told "ended" stays subscribed, and can ask for its counts, until it leaves.
