@@ -112,6 +112,7 @@ Proved:
 - **Nobody changes another's bytes.** A write changes just the bytes that it names, in that one buffer, and a read returns what's there. A gift takes just the giver's own pages, and the giver of a part keeps the rest. No other call changes what any buffer holds, and no call closes another process's buffer.
 - **What's returned or given can't be reached.** A read or a write only reaches a buffer that the caller has open, and a release closes it. A new process is never taken for an earlier one. A giver loses the gift's whole pages, and no other buffer has any of the receiver's.
 - **The cheaper method is used.** If a transfer could be made by insisting on some method, then it's also made without insisting, and the work that it reports costs no more.
+- **A partial gift edits few of the giver's entries.** Its page edits, beyond the receiver's, are the fewer of the pages that the giver loses and those that it still has afterward.
 - **No page is lost.** Each page that's taken has one owner, which is a buffer that's open or has a loan out. So once no buffer is open, every page is free. The count of free pages is exact.
 - **A process that has exited holds nothing.** An exit closes every buffer that the process has, and only a running process ever has one open. So its loans have ended, apart from any that it lent onward to a borrower who isn't done.
 - **A call that's refused changes nothing.**
@@ -122,11 +123,11 @@ The proofs stop at the lists that find a process and its buffers, so these are o
 - That an address goes on leading to the same buffer after the call that returned it, so that a later call on it isn't wrongly refused or sent to another of that process's buffers. The same goes for finding a process that's running.
 - That `release` accepts a whole buffer, and that `allocate` succeeds when there's room.
 - That a steady stream finds its ready mappings, and so edits no page's entry, that what's kept ready stays within its limits, and that an exit drops it all.
-- Which methods a caller may insist on, how `Costs.price` adds up, the count of the giver's edits for a partial gift, and the work of calls that aren't transfers.
+- Which methods a caller may insist on, how `Costs.price` adds up, and the work of calls that aren't transfers.
 - That `scan` finds the same buffer as `read`. The pieces that it then cuts the buffer into are proved to be the same bytes.
 - That a process can go on getting buffers once it has been through all of its addresses.
 - Speed, and how much real memory is used.
 
 Besides examples, random calls are compared with a plain model, and both methods of each transfer are tried on a copy of the machine to see which really costs less. Every answer, down to addresses and counts of work, is also compared with that of the plain machine in tests/plain.stet, on random calls and on the streamer's session. Examples and generated streams show that streams settle down, and test/real_size.stet does that with 4K frames and at both limits of 4,000. test/backlog.stet checks that calls don't slow down as loans, buffers and processes pile up, and test/many_ready.stet does that for ready mappings.
 
-Checked at run time, and relied on by the proofs: that what those lists find belongs to the right process, that a buffer is listed there when it's opened and that no other's listing or process is overwritten or removed, that a mapping that's used again is idle and of the right size, that a page isn't taken or freed twice or written while it's free, that a page is blank before it's copied into, that a process's buffers leave addresses for another, and the indexes and sums. A failure there is a panic, and means a bug in the package, or a call of `part` or `since` with arguments out of range.
+Checked at run time, and relied on by the proofs: that what those lists find belongs to the right process, that a buffer is listed there when it's opened and that no other's listing or process is overwritten or removed, that a mapping that's used again is idle, of the right size and restored from any gifts, that a page isn't taken or freed twice or written while it's free, that a page is blank before it's copied into, that a process's buffers leave addresses for another, and the indexes and sums. A failure there is a panic, and means a bug in the package, or a call of `part` or `since` with arguments out of range.

@@ -11,7 +11,7 @@ part laws, routes, transfers
 import ./core/access
 import ./core/choice { Choice, remapped_pages }
 import ./core/costs
-import ./core/entries { Entries, Landmarks, new_edits_all }
+import ./core/entries { Entries, Landmarks, all_are_counted, new_edits_all }
 import ./core/loans { Loan }
 import ./core/mapping { Depth, Mapping, MappingId, loans_fault }
 import ./core/memory { Memory, no_page }
@@ -190,6 +190,7 @@ pub fn Machine.allocate(edit self, process: Process, size: Int) -> Buffer fails 
   held.sender = space.no_serial
   held.bytes = Span { start: 0, end: size }
   held.table.entries.take_all(edit @memory, edit @work)
+  proof all_are_counted(held.table.entries, page_count)
   @work.zeroed_bytes += page_count * page_size
   @open(process, id, :read_write)
 }

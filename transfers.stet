@@ -91,6 +91,7 @@ spec fn Machine.is_delivered(self, source: Int, target: Int, plan: Plan) -> Bool
     and not received.is_in_use
     and received.bytes == plan.bytes
     and received.size() == plan.pages.size()
+    and received.table.counts_its_holes()
     and received.table.entries.shows(plan.remapped, sent.table.entries, plan.pages.start)
     and every entry in 0..received.size() {
       plan.remapped.has(entry)
@@ -175,9 +176,12 @@ pub fn Machine.give(
   }
 
   // It takes the method with the cheapest estimate, and does that work and some that's the same for
-  // both.
+  // both. The giver of a part edits the entries of the pages that it loses, or of those that it
+  // keeps if they're fewer.
   claim if (old self).locate_source(from, to, buffer) returns (source, bytes) {
     giver = (old @mappings)[source]
+    lost = bytes.whole_pages().size()
+    kept = giver.table.page_count() - lost
     facts = (old self).facts(source, bytes, to, only)
     is_whole = bytes == giver.bytes
     if giver.lender is none
@@ -185,19 +189,12 @@ pub fn Machine.give(
         and facts.cheapest(old @costs) is some(method) {
       succeeds
         and result.method == method
+        and (is_whole or @mappings[source].table.page_count() == kept)
         and result.work.exceeds(
           facts.estimate(method),
-          if is_whole {
-            0
-          } else {
-            giver.table.work_to_cut(bytes.whole_pages().size()).page_edits
-          },
+          if is_whole { 0 } else { min(lost, kept) },
           directory_entries(bytes)
-            + if is_whole {
-              giver.table.slots.size()
-            } else {
-              giver.table.work_to_cut(bytes.whole_pages().size()).directory_edits
-            },
+            + if is_whole or kept < lost { giver.table.slots.size() } else { 0 },
         )
     } else {
       fails
@@ -238,8 +235,13 @@ inline fn Machine.hand_over(edit self, source: MappingId, target: MappingId, pla
   claim if plan.sent == giver.bytes {
     @work.adds_directory_edits(old @work, giver.table.slots.size())
   } else {
-    needed = giver.table.work_to_cut(plan.sent.whole_pages().size())
-    @work.exceeds(old @work, needed.page_edits, needed.directory_edits)
+    lost = plan.sent.whole_pages().size()
+    @mappings[source].table.page_count() == giver.table.page_count() - lost
+      and @work.exceeds(
+        old @work,
+        giver.table.page_edits_to_lose(lost),
+        giver.table.directory_edits_to_lose(lost),
+      )
   }
 
   claim if all_are_needed(old @mappings, none) { all_are_needed(@mappings, target) }
@@ -274,8 +276,13 @@ inline fn Machine.take_away(edit self, source: MappingId, plan: Plan) {
   claim if plan.sent == giver.bytes {
     @work.adds_directory_edits(old @work, giver.table.slots.size())
   } else {
-    needed = giver.table.work_to_cut(plan.sent.whole_pages().size())
-    @work.exceeds(old @work, needed.page_edits, needed.directory_edits)
+    lost = plan.sent.whole_pages().size()
+    @mappings[source].table.page_count() == giver.table.page_count() - lost
+      and @work.exceeds(
+        old @work,
+        giver.table.page_edits_to_lose(lost),
+        giver.table.directory_edits_to_lose(lost),
+      )
   }
 
   claim if all_are_needed(old @mappings, none) { all_are_needed(@mappings, none) }
@@ -324,6 +331,14 @@ inline fn Machine.take_away(edit self, source: MappingId, plan: Plan) {
     if plan.method == :copying { @wake_sleepers(source, plan.sent.whole_pages()) }
     @mappings[source].cut_out(plan.sent, plan.method == :copying, edit @memory, edit @work)
     proof sharing.loses_unlent_pages(old @mappings, @mappings, source, plan.sent.whole_pages())
+    proof sharing.loss_is_contained(
+      old @mappings,
+      old @memory,
+      @mappings,
+      @memory,
+      source,
+      plan.sent,
+    )
   }
 }
 
@@ -506,6 +521,7 @@ inline fn Machine.deliver(
     )
   })
 
+  proof all_are_counted(@mappings[target].table.entries, plan.pages.size())
   if plan.method == :remapping { @work.remaps += 1 }
   target
 }

@@ -52,6 +52,15 @@ pub spec fn Entries.are_mapped(self, start: Int, end: Int) -> Bool {
   every entry in start..end { 0 <= entry < @size and @at(entry) != no_page }
 }
 
+// How many of the entries below `end` aren't holes.
+pub spec fn Entries.mapped_below(self, end: Int) -> Int {
+  opaque
+
+  decreases end
+
+  if end <= 0 { 0 } else { @mapped_below(end - 1) + Int(@at(end - 1) != no_page) }
+}
+
 // Whether no two entries in a span name the same page.
 pub spec fn Entries.are_distinct(self, span: Span) -> Bool {
   every b in span.start..span.end, a in span.start..b { @at(a) != @at(b) }
