@@ -6,7 +6,7 @@
 
 pub module
 
-part laws, routes, transfers
+part feeds, laws, routes, transfers
 
 import ./core/access
 import ./core/choice { Choice, remapped_pages }
@@ -17,6 +17,7 @@ import ./core/mapping { Depth, Mapping, MappingId, loans_fault }
 import ./core/memory { Memory, no_page }
 import ./core/page_table { Access, directory_entry_bytes, pages_per_directory_entry }
 import ./core/ready { Seat }
+import ./core/rings { FeedId, Place, Rings }
 import ./core/sharing {
   adds_no_stray, all_are_needed, changes_just, changes_nothing, frames_are_frozen, is_private,
   is_stray, is_unowned, loans_are_linked, loans_last, nothing_is_lost, only_changes, only_closes,
@@ -52,16 +53,21 @@ pub fn Buffer.part(self, offset: Int, size: Int) -> Buffer {
   Buffer { address: @address + offset, size }
 }
 
-pub table Refusal | reason: Str {
-  exited          | "the process has exited"
-  bad_size        | "the size is zero or negative"
-  out_of_memory   | "the machine has too few free pages"
-  unmapped        | "the process has nothing at some of those addresses"
-  not_a_buffer    | "that isn't a whole buffer that the process holds"
-  past_the_end    | "some of those bytes are outside the process's buffer"
-  borrowed        | "the process has only borrowed those bytes"
-  lent            | "some of those bytes are on loan"
-  no_whole_page   | "there is no whole page to remap"
+pub table Refusal  | reason: Str {
+  exited           | "the process has exited"
+  bad_size         | "the size is zero or negative"
+  out_of_memory    | "the machine has too few free pages"
+  unmapped         | "the process has nothing at some of those addresses"
+  not_a_buffer     | "that isn't a whole buffer that the process holds"
+  past_the_end     | "some of those bytes are outside the process's buffer"
+  borrowed         | "the process has only borrowed those bytes"
+  lent             | "some of those bytes are on loan"
+  no_whole_page    | "there is no whole page to remap"
+  too_few_frames   | "a feed needs two or more frames"
+  closed           | "the feed is closed"
+  not_the_producer | "the process isn't the feed's producer"
+  not_claimed      | "the producer hasn't claimed that frame"
+  in_a_feed        | "those bytes are part of a feed's frame"
 }
 
 Refusal is Shown {
@@ -75,6 +81,7 @@ pub type Machine {
   memory: Memory,
   spaces: Spaces = Spaces(),
   sleepers: Sleepers = Sleepers(),
+  rings: Rings = Rings(),
   // One that was removed stays here, closed, until its id is used again.
   mappings: List<Mapping> = [],
   vacant_ids: List<MappingId> = [],
@@ -130,7 +137,7 @@ pub fn Machine.spawn(edit self) -> Process {
   Process { id: @spaces.add() }
 }
 
-// Ends a process, and releases every buffer that it holds.
+// Ends a process. That closes its feeds, and releases every buffer that it holds.
 pub fn Machine.exit(edit self, process: Process) fails Refusal {
   claim if fails { identical(self, old self) }
   claim changes_nothing(@mappings, @memory, old @mappings, old @memory)
@@ -146,6 +153,7 @@ pub fn Machine.exit(edit self, process: Process) fails Refusal {
 
   if not @spaces.has(process.id) { fail :exited }
   @spaces.at(process.id).is_exiting = true
+  @leave_feeds(process)
   listed = @spaces.at(process.id).mappings()
   for id in listed {
     invariant only_lets_go(@mappings, @memory, old @mappings, old @memory)
@@ -177,8 +185,15 @@ pub fn Machine.allocate(edit self, process: Process, size: Int) -> Buffer fails 
 
   if not @spaces.has(process.id) { fail :exited }
   if size <= 0 { fail :bad_size }
-  page_count = (size - 1) / page_size + 1
-  if page_count > @memory.free_pages { fail :out_of_memory }
+  if pages_for(size) > @memory.free_pages { fail :out_of_memory }
+  @open(process, @add_zeros(process, size), :read_write)
+}
+
+fn pages_for(size: Int) -> Int { (size - 1) / page_size + 1 }
+
+// Puts a mapping to use with new pages, and leaves it closed.
+inline fn Machine.add_zeros(edit self, process: Process, size: Size) -> MappingId {
+  page_count = pages_for(size)
 
   // Nothing has to be cleared here.
   proof memory.free_pages_are_zeros(@memory)
@@ -192,7 +207,7 @@ pub fn Machine.allocate(edit self, process: Process, size: Int) -> Buffer fails 
   held.table.entries.take_all(edit @memory, edit @work)
   proof all_are_counted(held.table.entries, page_count)
   @work.zeroed_bytes += page_count * page_size
-  @open(process, id, :read_write)
+  id
 }
 
 // Returns a borrowed buffer, or frees one that the process owns. If any of it is on loan, the
@@ -207,6 +222,7 @@ pub fn Machine.release(edit self, process: Process, buffer: Buffer) fails Refusa
   }
 
   id = @open_mapping_at(process, buffer.address)
+  if @mappings[id].is_frame() { fail :in_a_feed }
   if buffer != buffer_of(@mappings[id]) { fail :not_a_buffer }
   @close(process, id)
   proof sharing.nothing_leaves_frames_frozen(@mappings, @memory, old @mappings, old @memory)
@@ -253,12 +269,14 @@ pub fn Machine.write(edit self, process: Process, address: Int, contents: [u8]) 
 
   claim only_closes(@mappings, old @mappings, none)
 
-  // A write is refused if its bytes are borrowed or on loan, and for no other reason once they've
-  // been found.
+  // A write is refused if its bytes are borrowed, in a feed's frame that isn't claimed or on loan,
+  // and for no other reason once they've been found.
   claim if (old self).locate(process, Buffer { address, size: contents.size }) returns (id, bytes) {
     held = (old @mappings)[id]
     if held.lender is not none {
       fails :borrowed
+    } else if held.is_frame() and held.table.access == :read_only {
+      fails :not_claimed
     } else if any offset in bytes.start..bytes.end { held.is_lent(offset) } {
       fails :lent
     } else {
@@ -277,6 +295,7 @@ pub fn Machine.write(edit self, process: Process, address: Int, contents: [u8]) 
     // This is the fault handler. A loan protects whole directory entries, so the handler lets a
     // write through if it's only near a loan.
     if held.lender is not none { fail :borrowed }
+    if held.is_frame() and held.table.access == :read_only { fail :not_claimed }
     if held.has_lent(bytes) { fail :lent }
   } else {
     proof loans_fault(held, bytes)

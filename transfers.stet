@@ -352,20 +352,24 @@ inline fn Machine.locate_source(
     pages = result.1.touched(page_size)
     result.0 < @mappings.size
       and @mappings[result.0].is_open_at(from.id, buffer.address)
+      and not @mappings[result.0].is_frame()
       and @mappings[result.0].bytes.covers(result.1)
       and result.1.size() > 0
       and @mappings[result.0].table.entries.are_mapped(pages.start, pages.end)
   }
 
-  // Whatever the sender can read inside its buffer can be sent to any process that's running.
+  // Whatever the sender can read inside its buffer can be sent to any process that's running,
+  // unless it's a feed's frame.
   claim if @spaces.has(to.id)
       and @locate(from, buffer) returns (id, found)
+      and not @mappings[id].is_frame()
       and @mappings[id].bytes.covers(found) {
     succeeds and result == (id, found)
   }
 
   if not @spaces.has(to.id) { fail :exited }
   (source, bytes) = @locate(from, buffer)
+  if @mappings[source].is_frame() { fail :in_a_feed }
   if not @mappings[source].bytes.covers(bytes) { fail :past_the_end }
   (source, bytes)
 }
