@@ -8,6 +8,11 @@ pub type Feed { id: FeedId }
 
 Feed is Equal
 
+pub type Order = subscription.Order
+
+// A subscriber's counts of frames.
+pub data Counts { waiting: Size, missed: Count }
+
 // Opens a feed of two or more frames of zeros, each on its own pages.
 pub fn Machine.open_feed(edit self, producer: Process, frames: Int, frame_size: Int) -> Feed
     fails Refusal {
@@ -34,8 +39,8 @@ pub fn Machine.frames(self, producer: Process, feed: Feed) -> List<Buffer> fails
   @rings.at(feed.id).mappings.map(id => buffer_of(@mappings[id]))
 }
 
-// Lets the producer write to the next frame round the ring, which has the bytes that it had before.
-// Until that's published, this returns the same one.
+// Lets the producer write to the next frame round the ring that's neither waiting nor held, with
+// its bytes as they were. Until that's published, this returns the same one.
 pub fn Machine.claim_frame(edit self, producer: Process, feed: Feed) -> Buffer fails Refusal {
   @check_producer(producer, feed)
   frame = @rings.claim_frame(feed.id)
@@ -56,28 +61,81 @@ pub fn Machine.publish(edit self, producer: Process, feed: Feed, size: Int? = no
   if published > held.bytes.size() { fail :past_the_end }
 
   held.table.set_access(:read_only, edit @work)
-  @rings.publish(feed.id)
+  @rings.publish(feed.id, published)
 }
 
-// Ends a feed. The producer can no longer reach its frames.
+// Ends a feed. The producer can no longer reach its frames, and each is freed as soon as it's
+// neither waiting nor held.
 pub fn Machine.close_feed(edit self, producer: Process, feed: Feed) fails Refusal {
   @check_producer(producer, feed)
   @end_feed(producer, feed.id)
 }
 
+// Has later publications wait for a process, while it has fewer frames than its limit. That uses as
+// much of the feed's room.
+pub fn Machine.subscribe(edit self, subscriber: Process, feed: Feed, order: Order, limit: Int)
+    fails Refusal {
+  if not @spaces.has(subscriber.id) { fail :exited }
+  room = @room(feed)
+  if @rings.subscription(feed.id, subscriber.id) is not none { fail :already_subscribed }
+  if limit < 1 { fail :bad_limit }
+  if limit > room { fail :no_room }
+  @rings.subscribe(feed.id, subscriber.id, order, limit)
+}
+
+// Ends a subscription, and drops its waiting frames.
+pub fn Machine.unsubscribe(edit self, subscriber: Process, feed: Feed) fails Refusal {
+  @check_subscriber(subscriber, feed)
+  @end_subscription(subscriber, feed.id)
+}
+
+// Returns how much of an open feed is left for the limits of new subscriptions.
+pub fn Machine.room(self, feed: Feed) -> Size fails Refusal {
+  if not @rings.is_open(feed.id) { fail :closed }
+  @rings.at(feed.id).room
+}
+
+pub fn Machine.counts(self, subscriber: Process, feed: Feed) -> Counts fails Refusal {
+  @check_subscriber(subscriber, feed)
+  found = @rings.at(feed.id).subscriptions[subscriber.id.serial]
+  Counts { waiting: found.waiting.size, missed: found.missed }
+}
+
 fn Machine.check_producer(self, process: Process, feed: Feed) fails Refusal {
   if not @spaces.has(process.id) { fail :exited }
-  ring = @rings.get(feed.id) else fail :closed
-  if ring.producer != process.id { fail :not_the_producer }
+  if not @rings.is_open(feed.id) { fail :closed }
+  if @rings.at(feed.id).producer != process.id { fail :not_the_producer }
+}
+
+fn Machine.check_subscriber(self, process: Process, feed: Feed) fails Refusal {
+  if not @spaces.has(process.id) { fail :exited }
+  if @rings.subscription(feed.id, process.id) is none { fail :not_subscribed }
 }
 
 fn Machine.end_feed(edit self, producer: Process, feed: FeedId) {
   ids = copy @rings.at(feed).mappings
   @rings.close(feed)
-  for id in ids { @mappings[id].role = :ordinary }
+  for frame, id in ids {
+    if not @rings.keeps(Place { feed, frame }) { @mappings[id].role = :ordinary }
+  }
+
   for id in ids { @close(producer, id) }
 }
 
+fn Machine.end_subscription(edit self, subscriber: Process, feed: FeedId) {
+  while @rings.drop_oldest(feed, subscriber.id) is some(frame) {
+    if @rings.keeps(Place { feed, frame }) { continue }
+    id = @rings.at(feed).mappings[frame]
+    @mappings[id].role = :ordinary
+    @retire_unneeded(id)
+  }
+
+  @rings.unsubscribe(feed, subscriber.id)
+}
+
 fn Machine.leave_feeds(edit self, process: Process) {
-  for feed in @rings.feeds_of(process.id) { @end_feed(process, feed) }
+  for feed in @rings.feeds_of(process.id) {
+    if @rings.subscription(feed, process.id) is not none { @end_subscription(process, feed) }
+    if @rings.is_open(feed) and @rings.at(feed).producer == process.id { @end_feed(process, feed) }
+  }
 }

@@ -27,6 +27,7 @@ import ./core/sleepers { Sleepers }
 import ./core/space { SpaceId }
 import ./core/spaces { Spaces }
 import ./core/span { Span }
+import ./core/subscription
 
 pub type Count = costs.Count
 
@@ -53,21 +54,25 @@ pub fn Buffer.part(self, offset: Int, size: Int) -> Buffer {
   Buffer { address: @address + offset, size }
 }
 
-pub table Refusal  | reason: Str {
-  exited           | "the process has exited"
-  bad_size         | "the size is zero or negative"
-  out_of_memory    | "the machine has too few free pages"
-  unmapped         | "the process has nothing at some of those addresses"
-  not_a_buffer     | "that isn't a whole buffer that the process holds"
-  past_the_end     | "some of those bytes are outside the process's buffer"
-  borrowed         | "the process has only borrowed those bytes"
-  lent             | "some of those bytes are on loan"
-  no_whole_page    | "there is no whole page to remap"
-  too_few_frames   | "a feed needs two or more frames"
-  closed           | "the feed is closed"
-  not_the_producer | "the process isn't the feed's producer"
-  not_claimed      | "the producer hasn't claimed that frame"
-  in_a_feed        | "those bytes are part of a feed's frame"
+pub table Refusal    | reason: Str {
+  exited             | "the process has exited"
+  bad_size           | "the size is zero or negative"
+  out_of_memory      | "the machine has too few free pages"
+  unmapped           | "the process has nothing at some of those addresses"
+  not_a_buffer       | "that isn't a whole buffer that the process holds"
+  past_the_end       | "some of those bytes are outside the process's buffer"
+  borrowed           | "the process has only borrowed those bytes"
+  lent               | "some of those bytes are on loan"
+  no_whole_page      | "there is no whole page to remap"
+  too_few_frames     | "a feed needs two or more frames"
+  closed             | "the feed is closed"
+  not_the_producer   | "the process isn't the feed's producer"
+  not_claimed        | "the producer hasn't claimed that frame"
+  in_a_feed          | "those bytes are part of a feed's frame"
+  bad_limit          | "a subscriber's limit has to be at least one"
+  no_room            | "the feed has too little room for that limit"
+  already_subscribed | "the process is already subscribed to the feed"
+  not_subscribed     | "the process isn't subscribed to the feed"
 }
 
 Refusal is Shown {
@@ -137,7 +142,7 @@ pub fn Machine.spawn(edit self) -> Process {
   Process { id: @spaces.add() }
 }
 
-// Ends a process. That closes its feeds, and releases every buffer that it holds.
+// Ends a process. That ends its feeds and subscriptions, and releases every buffer that it holds.
 pub fn Machine.exit(edit self, process: Process) fails Refusal {
   claim if fails { identical(self, old self) }
   claim changes_nothing(@mappings, @memory, old @mappings, old @memory)
@@ -411,8 +416,7 @@ fn Machine.add_mapping(edit self, process: Process, page_count: Size) -> Mapping
   id
 }
 
-// Ends a process's access to a buffer. The mapping stays until its own loans have ended, and so
-// does the loan that it came from, so the last borrower in a chain may finish off several.
+// Ends a process's access to a buffer.
 fn Machine.close(edit self, process: Process, id: MappingId) {
   require @mappings[id].is_open(), @mappings[id].owner.serial == process.id.serial
   claim only_lets_go(@mappings, @memory, old @mappings, old @memory)
@@ -420,10 +424,21 @@ fn Machine.close(edit self, process: Process, id: MappingId) {
   claim if all_are_needed(old @mappings, none) { all_are_needed(@mappings, none) }
 
   @mappings[id].table.set_access(:closed, edit @work)
+  @retire_unneeded(id)
+}
+
+// A closed mapping stays until its own loans have ended and no feed keeps it. So does the loan that
+// it came from, so the last borrower in a chain may finish off several.
+inline fn Machine.retire_unneeded(edit self, id: MappingId) {
+  proved require id < @mappings.size and @mappings[id].is_in_use
+  claim only_lets_go(@mappings, @memory, old @mappings, old @memory)
+  claim only_closes(@mappings, old @mappings, none)
+  claim if all_are_needed(old @mappings, id) { all_are_needed(@mappings, none) }
+
   var current = id
-  while not @mappings[current].is_open() and @mappings[current].loans.all.is_empty() {
+  while not @mappings[current].is_needed() {
     invariant only_lets_go(@mappings, @memory, old @mappings, old @memory)
-    invariant if all_are_needed(old @mappings, none) { all_are_needed(@mappings, current) }
+    invariant if all_are_needed(old @mappings, id) { all_are_needed(@mappings, current) }
 
     lender = @retire(current, @mappings[current].foreign)
     landmarks = @restore(current)
@@ -437,7 +452,7 @@ fn Machine.close(edit self, process: Process, id: MappingId) {
 inline fn Machine.retire(edit self, id: MappingId, spared: Span) -> MappingId? {
   spec retired = (old @mappings)[id]
   proved require id < @mappings.size and retired.is_in_use
-  proved require not retired.is_open() and retired.loans.all.is_empty()
+  proved require not retired.is_needed()
   proved require spared == retired.foreign or retired.lender is none
   claim not @mappings[id].is_in_use and result == retired.lender
   claim only_retires(@mappings, old @mappings) and only_closes(@mappings, old @mappings, none)
