@@ -10,8 +10,12 @@ Feed is Equal
 
 pub type Order = subscription.Order
 
-// A subscriber's counts of frames.
-pub data Counts { waiting: Size, missed: Count }
+// A subscriber's counts of frames. One is held from when it's taken until that whole loan has
+// ended.
+pub data Counts { waiting: Size, held: Size, missed: Count }
+
+// What a subscriber gets when it takes. A frame comes with its publication's number.
+pub type Delivery = frame(Count, Transfer) | nothing_yet | ended
 
 // Opens a feed of two or more frames of zeros, each on its own pages.
 pub fn Machine.open_feed(edit self, producer: Process, frames: Int, frame_size: Int) -> Feed
@@ -83,7 +87,32 @@ pub fn Machine.subscribe(edit self, subscriber: Process, feed: Feed, order: Orde
   @rings.subscribe(feed.id, subscriber.id, order, limit)
 }
 
-// Ends a subscription, and drops its waiting frames.
+// Lends a subscriber its oldest waiting frame. If there's too little memory, that goes on waiting.
+pub fn Machine.take_frame(edit self, subscriber: Process, feed: Feed) -> Delivery fails Refusal {
+  @check_subscriber(subscriber, feed)
+  ring = @rings.at(feed.id)
+  oldest = ring.subscriptions[subscriber.id.serial].waiting.first() else {
+    return if ring.is_closed { :ended } else { :nothing_yet }
+  }
+
+  source = ring.mappings[oldest.frame]
+  plan = @plan(source, Span { start: 0, end: oldest.size }, subscriber, none)
+
+  before = @work
+  target = @deliver(source, Process { id: ring.producer }, subscriber, plan)
+  @start_loan(source, target, plan)
+  shown = @open(subscriber, target, :read_only)
+  taken = @rings.hold_oldest(feed.id, subscriber.id)
+  @mappings[target].role = :taken(Hold { feed: feed.id, subscriber: subscriber.id.serial, taken })
+  if not @rings.keeps(Place { feed: feed.id, frame: taken.frame }) {
+    @mappings[source].role = :ordinary
+  }
+
+  :frame(taken.number, Transfer { buffer: shown, method: plan.method, work: @work.since(before) })
+}
+
+// Ends a subscription, and drops its waiting frames. Each frame that it still holds goes on using
+// one of the feed's room, until that loan ends.
 pub fn Machine.unsubscribe(edit self, subscriber: Process, feed: Feed) fails Refusal {
   @check_subscriber(subscriber, feed)
   @end_subscription(subscriber, feed.id)
@@ -98,7 +127,7 @@ pub fn Machine.room(self, feed: Feed) -> Size fails Refusal {
 pub fn Machine.counts(self, subscriber: Process, feed: Feed) -> Counts fails Refusal {
   @check_subscriber(subscriber, feed)
   found = @rings.at(feed.id).subscriptions[subscriber.id.serial]
-  Counts { waiting: found.waiting.size, missed: found.missed }
+  Counts { waiting: found.waiting.size, held: found.held, missed: found.missed }
 }
 
 fn Machine.check_producer(self, process: Process, feed: Feed) fails Refusal {

@@ -17,7 +17,7 @@ import ./core/mapping { Depth, Mapping, MappingId, loans_fault }
 import ./core/memory { Memory, no_page }
 import ./core/page_table { Access, directory_entry_bytes, pages_per_directory_entry }
 import ./core/ready { Seat }
-import ./core/rings { FeedId, Place, Rings }
+import ./core/rings { FeedId, Hold, Place, Rings }
 import ./core/sharing {
   adds_no_stray, all_are_needed, changes_just, changes_nothing, frames_are_frozen, is_private,
   is_stray, is_unowned, loans_are_linked, loans_last, nothing_is_lost, only_changes, only_closes,
@@ -440,6 +440,7 @@ inline fn Machine.retire_unneeded(edit self, id: MappingId) {
     invariant only_lets_go(@mappings, @memory, old @mappings, old @memory)
     invariant if all_are_needed(old @mappings, id) { all_are_needed(@mappings, current) }
 
+    if @mappings[current].role is :taken(hold) { @rings.end_hold(hold) }
     lender = @retire(current, @mappings[current].foreign)
     landmarks = @restore(current)
     @keep_or_remove(current, landmarks)
@@ -480,6 +481,7 @@ inline fn Machine.retire(edit self, id: MappingId, spared: Span) -> MappingId? {
   held.table.entries.free_all_but(spared, edit @memory)
   held.is_in_use = false
   held.foreign = span.nothing
+  held.role = :ordinary
   lender = held.lender.take()
   position = held.loan_position
   if lender is some(source) {

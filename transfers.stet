@@ -85,7 +85,7 @@ spec fn Machine.is_delivered(self, source: Int, target: Int, plan: Plan) -> Bool
   sent = @mappings.get(source) else return false
   received = @mappings.get(target) else return false
   plan.is_coherent()
-    and sent.is_open()
+    and sent.is_in_use
     and sent.bytes.covers(plan.sent)
     and sent.table.entries.are_mapped(plan.pages.start, plan.pages.end)
     and not received.is_in_use
@@ -468,7 +468,7 @@ inline fn Machine.deliver(
   plan: Plan,
 ) -> MappingId {
   spec sender = (old @mappings)[source]
-  proved require source < @mappings.size and sender.is_open() and plan.is_coherent()
+  proved require source < @mappings.size and sender.is_in_use and plan.is_coherent()
   proved require sender.bytes.covers(plan.sent)
     and sender.table.entries.are_mapped(plan.pages.start, plan.pages.end)
   claim only_recycles(@mappings, old @mappings, result) and @is_delivered(source, result, plan)

@@ -2,9 +2,9 @@
 import ./bits { Bits }
 import ./span { Span }
 
-pub data Uses { waiting: Size = 0 }
+pub data Uses { waiting: Size = 0, held: Size = 0 }
 
-pub fn Uses.total(self) -> Int { @waiting }
+pub fn Uses.total(self) -> Int { @waiting + @held }
 
 pub type Frames {
   pub readonly uses: List<Uses>,
@@ -32,5 +32,16 @@ pub fn Frames.start_wait(edit self, frame: Size) {
 
 pub fn Frames.end_wait(edit self, frame: Size) {
   @uses[frame].waiting -= 1
+  if @uses[frame].total() == 0 { @busy.remove(frame) }
+}
+
+// Turns a wait into a hold.
+pub fn Frames.start_hold(edit self, frame: Size) {
+  @uses[frame].waiting -= 1
+  @uses[frame].held += 1
+}
+
+pub fn Frames.end_hold(edit self, frame: Size) {
+  @uses[frame].held -= 1
   if @uses[frame].total() == 0 { @busy.remove(frame) }
 }

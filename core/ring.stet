@@ -36,7 +36,7 @@ pub fn Ring.subscribe(edit self, subscriber: Int, order: Order, limit: Size) {
   require not @subscriptions.has(subscriber), limit <= @room
 
   @room -= limit
-  @subscriptions[subscriber] = Subscription.new(order, limit)
+  @subscriptions[subscriber] = Subscription.new(order, limit, @published)
 }
 
 pub fn Ring.claim_frame(edit self) -> Size {
@@ -62,6 +62,23 @@ pub fn Ring.publish(edit self, size: Size) -> Count {
   publication.number
 }
 
+pub fn Ring.hold_oldest(edit self, subscriber: Int) -> Publication {
+  oldest = @subscriptions[subscriber].hold_oldest()
+  @frames.start_hold(oldest.frame)
+  oldest
+}
+
+// If the subscriber has left since it took the frame, this gives back room. That's so even if it
+// has subscribed again.
+pub fn Ring.end_hold(edit self, subscriber: Int, taken: Publication) {
+  @frames.end_hold(taken.frame)
+  if edit @subscriptions.get(subscriber) is some(current) and taken.number >= current.first {
+    current.end_hold()
+  } else {
+    @room += 1
+  }
+}
+
 // Drops a subscriber's oldest waiting frame, and returns its position.
 pub fn Ring.drop_oldest(edit self, subscriber: Int) -> Size? {
   frame = try @subscriptions[subscriber].miss_oldest()
@@ -69,6 +86,7 @@ pub fn Ring.drop_oldest(edit self, subscriber: Int) -> Size? {
   frame
 }
 
+// Each frame that it still holds goes on using one of the room.
 pub fn Ring.unsubscribe(edit self, subscriber: Int) {
   require @subscriptions[subscriber].waiting.is_empty()
 

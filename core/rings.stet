@@ -2,13 +2,16 @@
 import ./mapping { MappingId }
 import ./ring { Ring }
 import ./space { SpaceId }
-import ./subscription { Order, Subscription }
+import ./subscription { Order, Publication, Subscription }
 
 // It's never used again for another feed.
 pub type FeedId = Int
 
 // One of a feed's frames, by its position in the ring.
 pub data Place { feed: FeedId, frame: Size }
+
+// A frame that was taken by the subscriber with some serial number.
+pub data Hold { feed: FeedId, subscriber: Int, taken: Publication }
 
 pub type Rings {
   all: Map<FeedId, Ring> = Map(),  // A closed one stays until its last subscriber leaves.
@@ -54,6 +57,15 @@ pub fn Rings.subscribe(edit self, feed: FeedId, subscriber: SpaceId, order: Orde
 pub fn Rings.claim_frame(edit self, feed: FeedId) -> Size { @all[feed].claim_frame() }
 
 pub fn Rings.publish(edit self, feed: FeedId, size: Size) -> Int { @all[feed].publish(size) }
+
+pub fn Rings.hold_oldest(edit self, feed: FeedId, subscriber: SpaceId) -> Publication {
+  @all[feed].hold_oldest(subscriber.serial)
+}
+
+// A loan can outlast its feed.
+pub fn Rings.end_hold(edit self, hold: Hold) {
+  if edit @all.get(hold.feed) is some(ring) { ring.end_hold(hold.subscriber, hold.taken) }
+}
 
 pub fn Rings.drop_oldest(edit self, feed: FeedId, subscriber: SpaceId) -> Size? {
   @all[feed].drop_oldest(subscriber.serial)

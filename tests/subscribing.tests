@@ -1,5 +1,5 @@
 // A feed, as its subscribers see it.
-import pagelend { Counts, Feed, Machine, Order, Process }
+import pagelend { Buffer, Counts, Feed, Machine, Order, Process }
 
 // The frames have two pages each.
 data Studio { machine: Machine, capture: Process, viewer: Process, feed: Feed }
@@ -18,15 +18,22 @@ fn Studio.publish(edit self) -> Int? {
   @machine.frames(@capture, @feed).find(frame)
 }
 
+fn Studio.borrow(edit self) -> Buffer {
+  :frame(_, loan) = @machine.take_frame(@viewer, @feed) else panic("a frame is waiting")
+  loan.buffer
+}
+
 fn Studio.counts(self) -> Counts { @machine.counts(@viewer, @feed) }
 
 test "a subscription uses its limit of the room, until it ends" {
-  Studio { machine: fresh, capture, viewer, feed } = Studio.new(4)
-  var machine = copy fresh
+  var studio = Studio.new(4)
+  (capture, viewer, feed) = (studio.capture, studio.viewer, studio.feed)
+  edit machine = studio.machine
   order = each(Order.all)
   expect machine.subscribe(viewer, feed, order, each(-1, 0)) fails :bad_limit
   expect machine.subscribe(viewer, feed, order, each(4, Int.max_value())) fails :no_room
   expect machine.counts(viewer, feed) fails :not_subscribed
+  expect machine.take_frame(viewer, feed) fails :not_subscribed
   expect machine.unsubscribe(viewer, feed) fails :not_subscribed
   expect machine.room(feed) == 3
 
@@ -47,8 +54,8 @@ test "a subscription uses its limit of the room, until it ends" {
 
 test "claims pass the frames that are waiting, and those that don't fit are missed" {
   (order, claims, counts) = each(
-    (Order.in_order, [1, 2, 3, 0, 3, 0], Counts { waiting: 2, missed: 4 }),
-    (Order.newest, [1, 2, 3, 0, 1, 2], Counts { waiting: 1, missed: 5 }),
+    (Order.in_order, [1, 2, 3, 0, 3, 0], Counts { waiting: 2, held: 0, missed: 4 }),
+    (Order.newest, [1, 2, 3, 0, 1, 2], Counts { waiting: 1, held: 0, missed: 5 }),
   )
 
   var studio = Studio.new(4)
@@ -80,5 +87,58 @@ test "a closed feed's frames stay for as long as they wait for anyone" {
   machine.exit(viewer)
   expect machine.free_pages() == 98
   if each(true, false) { machine.exit(capture) } else { machine.unsubscribe(capture, feed) }
+  expect machine.free_pages() == 100
+}
+
+test "a frame is held until its whole loan has ended" {
+  var studio = Studio.new(2)
+  (viewer, writer) = (studio.viewer, studio.machine.spawn())
+  studio.machine.subscribe(viewer, studio.feed, each(Order.all), 1)
+  expect studio.machine.take_frame(viewer, studio.feed) == :nothing_yet
+  _ = studio.publish()
+  loan = studio.borrow()
+  expect studio.machine.write(viewer, loan.address, [1]) fails :borrowed
+  onward = studio.machine.lend(viewer, writer, loan.part(0, 1)).buffer
+  studio.machine.release(viewer, loan)
+  for _ in 0..3 { expect studio.publish() == 1 }
+  expect studio.counts() == Counts { waiting: 0, held: 1, missed: 3 }
+
+  studio.machine.release(writer, onward)
+  expect studio.counts().held == 0 and studio.publish() == 0
+}
+
+test "a frame from an earlier subscription uses the room, and not the new limit" {
+  var studio = Studio.new(3)
+  (viewer, feed) = (studio.viewer, studio.feed)
+  studio.machine.subscribe(viewer, feed, :in_order, 2)
+  _ = studio.publish()
+  earlier = studio.borrow()
+  studio.machine.unsubscribe(viewer, feed)
+  expect studio.machine.room(feed) == 1
+
+  studio.machine.subscribe(viewer, feed, :in_order, 1)
+  _ = studio.publish()
+  later = studio.borrow()
+  studio.machine.release(viewer, earlier)
+  expect studio.machine.room(feed) == 1 and studio.counts().held == 1
+  studio.machine.release(viewer, later)
+  expect studio.machine.room(feed) == 1 and studio.counts().held == 0
+}
+
+test "a loan outlasts its feed" {
+  var studio = Studio.new(3)
+  (viewer, feed) = (studio.viewer, studio.feed)
+  studio.machine.subscribe(viewer, feed, :newest, 1)
+  frame = studio.machine.claim_frame(studio.capture, feed)
+  studio.machine.write(studio.capture, frame.address, "pixels")
+  _ = studio.machine.publish(studio.capture, feed, 6)
+  studio.machine.exit(studio.capture)
+  loan = studio.borrow()
+
+  edit machine = studio.machine
+  for _ in 0..2 { expect machine.take_frame(viewer, feed) == :ended }
+  machine.unsubscribe(viewer, feed)
+  expect machine.read(viewer, loan) == "pixels".bytes and machine.free_pages() == 97
+  machine.release(viewer, loan)
   expect machine.free_pages() == 100
 }
