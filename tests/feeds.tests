@@ -1,0 +1,171 @@
+// Capture feeds 1080p frames to a recorder and a preview, with the default costs.
+import pagelend { Buffer, Counts, Feed, Machine, Process }
+import ./helpers { zeros }
+
+const frame_size = 6_220_800
+
+data Scene { machine: Machine, capture: Process, recorder: Process, preview: Process, feed: Feed }
+
+fn Scene.bare(pages: Size, frames: Int) -> Scene {
+  var machine = Machine.new(pages)
+  (capture, recorder, preview) = (machine.spawn(), machine.spawn(), machine.spawn())
+  feed = machine.open_feed(capture, frames, frame_size)
+  Scene { machine, capture, recorder, preview, feed }
+}
+
+fn Scene.new() -> Scene {
+  var scene = Scene.bare(20_000, 6)
+  expect scene.room() == 5
+  scene.machine.subscribe(scene.recorder, scene.feed, :in_order, 3)
+  scene.machine.subscribe(scene.preview, scene.feed, :newest, 2)
+  scene
+}
+
+// Publishes a frame with its number in its first byte, and returns its position in the ring.
+fn Scene.publish(edit self, number: Int) -> Int? {
+  frame = @machine.claim_frame(@capture, @feed)
+  @machine.write(@capture, frame.address, [u8(number)])
+  expect @machine.publish(@capture, @feed) == number
+  @machine.frames(@capture, @feed).find(frame)
+}
+
+// Takes a frame, which has to be the one with this number.
+fn Scene.borrow(edit self, subscriber: Process, expected: Int) -> Buffer {
+  :frame(number, loan) = @machine.take_frame(subscriber, @feed) else panic("a frame is waiting")
+  expect number == expected and loan.buffer.size == frame_size
+  expect @machine.read(subscriber, loan.buffer.part(0, 1)) == [u8(expected)]
+  loan.buffer
+}
+
+fn Scene.borrow_and_return(edit self, subscriber: Process, expected: Int) {
+  loan = @borrow(subscriber, expected)
+  @machine.release(subscriber, loan)
+}
+
+fn Scene.counts(self, subscriber: Process) -> Counts { @machine.counts(subscriber, @feed) }
+
+fn Scene.room(self) -> Int { @machine.room(@feed) }
+
+test "a feed has only so much room, and the machine only so much memory" {
+  var scene = Scene.new()
+  expect scene.machine.free_pages() == 10_886 and scene.room() == 0
+  third = scene.machine.spawn()
+  expect scene.machine.subscribe(third, scene.feed, :in_order, 1) fails :no_room
+  expect scene.machine.open_feed(scene.capture, 8, frame_size) fails :out_of_memory
+  expect scene.machine.free_pages() == 10_886
+}
+
+test "a stalled recorder costs the preview nothing" {
+  var scene = Scene.new()
+  (recorder, preview) = (scene.recorder, scene.preview)
+  for number in 0..100 {
+    position = scene.publish(number)
+    if number < 8 { expect position == [0, 1, 2, 3, 4, 5, 3, 4][number] }
+    scene.borrow_and_return(preview, number)
+  }
+
+  expect scene.counts(recorder) == Counts { waiting: 3, held: 0, missed: 97 }
+  loans = List.filled_by(3, number => scene.borrow(recorder, number))
+  expect scene.machine.take_frame(recorder, scene.feed) == :nothing_yet
+  scene.machine.release(recorder, loans[0])
+  _ = scene.publish(100)
+  _ = scene.borrow(recorder, 100)
+}
+
+test "a preview gets the newest frame, while it's under its limit" {
+  var scene = Scene.new()
+  preview = scene.preview
+  _ = scene.publish(0)
+  first = scene.borrow(preview, 0)
+  for number in 1..=9 { _ = scene.publish(number) }
+  expect scene.counts(preview) == Counts { waiting: 1, held: 1, missed: 8 }
+  _ = scene.borrow(preview, 9)
+  _ = scene.publish(10)
+  expect scene.counts(preview) == Counts { waiting: 0, held: 2, missed: 9 }
+  scene.machine.release(preview, first)
+  _ = scene.publish(11)
+  _ = scene.borrow(preview, 11)
+}
+
+test "a subscriber sees only the bytes that were published" {
+  var scene = Scene.new()
+  (capture, recorder, feed) = (scene.capture, scene.recorder, scene.feed)
+  edit machine = scene.machine
+  frame = machine.claim_frame(capture, feed)
+  expect machine.claim_frame(capture, feed) == frame
+  ones = List.filled(frame_size, u8(1))
+  machine.write(capture, frame.address, ones)
+  _ = machine.publish(capture, feed, 100_000)
+
+  expect machine.read(capture, frame) == ones
+  expect machine.write(capture, frame.address, [2]) fails :not_claimed
+  expect machine.lend(capture, recorder, frame) fails :in_a_feed
+  expect machine.give(capture, recorder, frame) fails :in_a_feed
+  expect machine.release(capture, frame) fails :in_a_feed
+  expect machine.publish(capture, feed) fails :not_claimed
+
+  :frame(0, loan) = machine.take_frame(recorder, feed) else panic("the frame is waiting")
+  expect (loan.method, loan.work.copied_bytes) == (:remapping, 1696)
+  address = loan.buffer.address
+  expect machine.read(recorder, Buffer { address, size: 102_400 }) == ones[..100_000] + zeros(2400)
+  expect machine.read(recorder, Buffer { address: address + 102_400, size: 1 }) fails :unmapped
+}
+
+test "a frame that was lent onward keeps some room, after its subscriber has exited" {
+  var scene = Scene.new()
+  (recorder, writer) = (scene.recorder, scene.machine.spawn())
+  _ = scene.publish(0)
+  taken = scene.borrow(recorder, 0)
+  onward = scene.machine.lend(recorder, writer, taken).buffer
+  scene.machine.exit(recorder)
+  expect scene.room() == 2
+  expect scene.machine.subscribe(writer, scene.feed, :in_order, 3) fails :no_room
+
+  for number in 1..=50 { _ = scene.publish(number) }
+  expect scene.machine.read(writer, onward.part(0, 1)) == [0]
+  scene.machine.release(writer, onward)
+  expect scene.room() == 3
+}
+
+test "subscribers can take what's waiting once capture has exited" {
+  var scene = Scene.new()
+  (recorder, preview) = (scene.recorder, scene.preview)
+  for number in 0..3 { _ = scene.publish(number) }
+  scene.machine.exit(scene.capture)
+  expect scene.machine.free_pages() == 15_443
+  for number in 0..3 { scene.borrow_and_return(recorder, number) }
+  expect scene.machine.take_frame(recorder, scene.feed) == :ended
+  expect scene.machine.free_pages() == 18_481
+  scene.machine.unsubscribe(preview, scene.feed)
+  expect scene.machine.free_pages() == 20_000
+}
+
+test "a feed settles down" {
+  var scene = Scene.new()
+  (recorder, preview) = (scene.recorder, scene.preview)
+  var recording: Buffer? = none
+  for number in 0..48 {
+    before = scene.machine.work
+    _ = scene.publish(number)
+    scene.borrow_and_return(preview, number)
+    previous = replace(edit recording, scene.borrow(recorder, number))
+    if previous is some(finished) { scene.machine.release(recorder, finished) }
+
+    work = scene.machine.work.since(before)
+    if number >= 24 {
+      expect (work.copied_bytes, work.zeroed_bytes, work.page_edits) == (6144, 2048, 0)
+    }
+  }
+}
+
+test "a frame goes on waiting if there's no memory to take it" {
+  var scene = Scene.bare(3039, 2)
+  (recorder, other) = (scene.recorder, scene.preview)
+  scene.machine.subscribe(recorder, scene.feed, :in_order, 1)
+  byte = scene.machine.allocate(other, 1)
+  _ = scene.publish(0)
+  expect scene.machine.take_frame(recorder, scene.feed) fails :out_of_memory
+  expect scene.counts(recorder) == Counts { waiting: 1, held: 0, missed: 0 }
+  scene.machine.release(other, byte)
+  _ = scene.borrow(recorder, 0)
+}
