@@ -24,7 +24,17 @@ fn main() {
       routes,
     })
 
-    large = [6400, 262_144, 1_000_000, 512 * 4096, 3_110_400, 4_500_000]
+    large: List<Int> = [6400, 262_144, 1_000_000, 512 * 4096, 3_110_400, 4_500_000]
     compare(Trial { seed: u64(seed), steps: 600, pages: 2000 + seed * 500, sizes: large, routes })
+    for (steps, pages, sizes) in [(8000, 400, assorted), (1500, 4000, large)] {
+      compare(Trial {
+        seed: u64(seed),
+        steps,
+        pages: pages + seed * pages / 4,
+        sizes,
+        routes,
+        has_feeds: true,
+      })
+    }
   }
 }

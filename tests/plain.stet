@@ -1,7 +1,9 @@
 // The plainest machine that gives every answer that the package does, down to its addresses and its
 // counts of work. It has an entry for each page, and searches for whatever it needs. It shares no
 // logic with the package, and has to stay that way.
-import pagelend { Buffer, Costs, Method, Refusal, Routes, Transfer, Work }
+part plain_feeds
+
+import pagelend { Buffer, Costs, Counts, Delivery, Method, Order, Refusal, Routes, Transfer, Work }
 
 const page = 4096
 const slot = 512 * page
@@ -77,6 +79,7 @@ pub type Plain {
   spaces: List<Space> = [],
   exited: Set<Int> = Set(),
   tables: List<Table> = [],
+  feeds: List<Feed> = [],
 }
 
 pub fn Plain.new(pages: Size, routes: Routes) -> Plain {
@@ -97,6 +100,7 @@ pub fn Plain.spawn(edit self) -> Int {
 
 pub fn Plain.exit(edit self, process: Int) fails Refusal {
   if not @exited.add(process) { fail :exited }
+  @leave_feeds(process)
   all = Set.of(@spaces[process].slots.values())
   for id in all.filter(id => @tables[id].access != :closed) { @close(id) }
 }
@@ -104,19 +108,24 @@ pub fn Plain.exit(edit self, process: Int) fails Refusal {
 pub fn Plain.allocate(edit self, process: Int, size: Int) -> Buffer fails Refusal {
   if @exited.has(process) { fail :exited }
   if size <= 0 { fail :bad_size }
-  count = size.ceil_div(page)
-  if count > @free_pages() { fail :out_of_memory }
+  if size.ceil_div(page) > @free_pages() { fail :out_of_memory }
+  id = @add_zeros(process, size, :read_write)
+  @tables[id].buffer()
+}
 
+fn Plain.add_zeros(edit self, process: Int, size: Int, access: Access) -> Int {
+  count = size.ceil_div(page)
   id = @table_for(process, count, @find_ready(process, List.filled(count, 0), Range {}))
   @take_pages(id, Range {})
   @tables[id].bytes = Range { end: size }
   @work.zeroed_bytes += count * page
-  @set_access(id, :read_write)
-  @tables[id].buffer()
+  @set_access(id, access)
+  id
 }
 
 pub fn Plain.release(edit self, process: Int, buffer: Buffer) fails Refusal {
   id = @open_table_at(process, buffer.address)
+  if @is_frame(id) { fail :in_a_feed }
   if buffer != @tables[id].buffer() { fail :not_a_buffer }
   @close(id)
 }
@@ -144,10 +153,15 @@ pub data Request { is_gift: Bool, from: Int, to: Int, buffer: Buffer, only: Meth
 pub fn Plain.send(edit self, request: Request) -> Transfer fails Refusal {
   if @exited.has(request.to) { fail :exited }
   (source, sent) = @locate(request.from, request.buffer)
+  if @is_frame(source) { fail :in_a_feed }
   all = @tables[source].bytes
   if sent.start < all.start or sent.end > all.end { fail :past_the_end }
   if request.is_gift { @check_can_change(source, sent) }
+  @send_from(source, sent, request)
+}
 
+fn Plain.send_from(edit self, source: Int, sent: Range, request: Request) -> Transfer
+    fails Refusal {
   touched = sent.touched(page)
   pages = copy @tables[source].entries[touched.start..touched.end]
   bytes = Range { start: sent.start % page, end: sent.start % page + sent.size() }
@@ -274,6 +288,7 @@ fn Plain.locate(self, process: Int, buffer: Buffer) -> (Int, Range) fails Refusa
 
 fn Plain.check_can_change(self, id: Int, bytes: Range) fails Refusal {
   if @tables[id].lender is not none { fail :borrowed }
+  if @is_frame(id) and not @feeds.any(feed => feed.claimed == id) { fail :not_claimed }
   if @tables[id].has_lent(bytes) { fail :lent }
 }
 
@@ -344,8 +359,13 @@ fn Plain.close(edit self, id: Int) {
 
 // Returns the lender, if that ends a loan.
 fn Plain.retire_if_idle(edit self, id: Int) -> Int? {
+  if @is_waiting(id) { return none }
   edit held = @tables[id]
   if held.access != :closed or not held.loans.is_empty() { return none }
+  for edit feed in @feeds {
+    for edit member in feed.members { member.loans.retain(other => other != id) }
+  }
+
   for index, entry in held.entries {
     if entry != 0 and not held.foreign.has(index) { @is_free[entry] = true }
   }

@@ -1,5 +1,7 @@
 // Makes the same random calls on a Machine and on the plain one, and panics if any answer differs.
-import pagelend { Buffer, Costs, Machine, Method, Process, Refusal, Routes, page_size }
+part twin_feeds
+
+import pagelend { Buffer, Costs, Feed, Machine, Method, Order, Process, Refusal, Routes, page_size }
 import random
 import ./plain { Plain, Request }
 
@@ -9,6 +11,7 @@ pub data Trial {
   pages: Size,
   sizes: List<Int>,  // Of the buffers to allocate.
   routes: Routes = Routes {},
+  has_feeds: Bool = false,
 }
 
 data Held { process: Int, buffer: Buffer }
@@ -17,6 +20,7 @@ type Twins {
   fast: Machine,
   plain: Plain,
   processes: List<Process> = [],  // The plain machine names each by its position here.
+  feeds: List<Opened> = [],       // It names these in the same way.
   alive: List<Int> = [],
   held: List<Held> = [],
   once_held: List<Held> = [],
@@ -222,12 +226,19 @@ fn Twins.compare_totals(self) {
   if @fast.free_pages() != @plain.free_pages() {
     panic("the machines disagree on their free pages")
   }
+
+  for feed in max(0, @feeds.size - 3)..@feeds.size { @compare_counts(feed) }
 }
 
 pub fn compare(trial: Trial) {
   var twins = Twins.new(trial)
   for _ in 0..trial.steps {
-    twins.step(trial.sizes)
+    if trial.has_feeds and twins.rng.below(3) > 0 {
+      twins.step_a_feed(trial.sizes)
+    } else {
+      twins.step(trial.sizes)
+    }
+
     twins.compare_totals()
   }
 }
