@@ -71,3 +71,30 @@ test "what's kept ready is bounded, though the buffers never repeat" {
   expect machine.spaces.at(recorder.id).mappings().size == limit
   expect machine.mappings.size == pools.size + limit + 1
 }
+
+test "a turnover of feeds leaves nothing behind" {
+  var machine = Machine.new(64, routes: Routes { max_ready: 4 })
+  (capture, preview) = (machine.spawn(), machine.spawn())
+  for round in 0..200 {
+    recorder = machine.spawn()
+    feed = machine.open_feed(capture, 4, (1 + round % 8) * page_size)
+    machine.subscribe(recorder, feed, :in_order, 2)
+    machine.subscribe(preview, feed, :newest, 1)
+    for _ in 0..3 {
+      _ = machine.claim_frame(capture, feed)
+      _ = machine.publish(capture, feed)
+    }
+
+    _ = machine.take_frame(recorder, feed)
+    for turn in 0..3 {
+      match (round + turn) % 3 {
+        0 => machine.close_feed(capture, feed)
+        1 => machine.exit(recorder)
+        else => machine.unsubscribe(preview, feed)
+      }
+    }
+
+    expect machine.rings.all.is_empty() and machine.rings.by_process.is_empty()
+    expect machine.free_pages() == 64 and machine.mappings.size <= 10
+  }
+}

@@ -14,8 +14,9 @@ pub data Place { feed: FeedId, frame: Size }
 pub data Hold { feed: FeedId, subscriber: Int, taken: Publication }
 
 pub type Rings {
-  all: Map<FeedId, Ring> = Map(),  // A closed one stays until its last subscriber leaves.
-  by_process: Map<Int, Set<FeedId>> = Map(),  // By serial number. None is empty.
+  // A closed one stays until its last subscriber leaves.
+  pub readonly all: Map<FeedId, Ring> = Map(),
+  pub readonly by_process: Map<Int, Set<FeedId>> = Map(),  // By serial number. None is empty.
   next_id: FeedId = 1,
 }
 

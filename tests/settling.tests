@@ -1,5 +1,6 @@
 // Streams of 1080p frames, with the default costs.
-import pagelend { Buffer, Machine, Process, Routes, Work }
+import pagelend { Buffer, Machine, Order, Process, Routes, Work }
+import random
 import ./helpers { pattern, with_margins, zeros }
 
 const frame_size = 6_220_800
@@ -248,4 +249,48 @@ test "a stream that gives any part of a buffer edits at most two entries for eac
   })
 
   for work in rounds { expect work.page_edits <= 2 * kept_pages }
+}
+
+type Limit = Int where 1 <= it <= 4
+
+// The subscribers take and return frames at random, so they get the ring's frames in no set order.
+test "any feed of frames of one length settles down" (
+  seed: u64,
+  first: (Order, Limit),
+  second: (Order, Limit),
+  spare_frames: Limit,
+  extra: Extent,
+  unpublished: Extent,
+) {
+  (frames, length) = (first.1 + second.1 + spare_frames, 1 + extra)
+  var machine = Machine.new(200_000), rng = random.new(seed)
+  capture = machine.spawn()
+  subscribers = [machine.spawn(), machine.spawn()]
+  feed = machine.open_feed(capture, frames, length + unpublished)
+  for who, (order, limit) in [first, second] {
+    machine.subscribe(subscribers[who], feed, order, limit)
+  }
+
+  var held = List<(Process, Buffer)>(), unsettled = [0, 0], edits = machine.work.page_edits
+  for _ in 0..500 {
+    _ = machine.claim_frame(capture, feed)
+    _ = machine.publish(capture, feed, length)
+    for who, subscriber in subscribers {
+      if rng.below(3) > 0 and machine.take_frame(subscriber, feed) is :frame(_, loan) {
+        expect loan.method == :copying or loan.work.copied_bytes == length % 4096
+        expect loan.method == :remapping or length < 6 * 4096
+        unsettled[who] += Int(loan.work.page_edits > 0)
+        edits += loan.work.page_edits
+        held.push((subscriber, loan.buffer))
+      }
+
+      if rng.below(3) > 0 and not held.is_empty() {
+        (borrower, loan) = held.swap_remove(rng.below(held.size))
+        machine.release(borrower, loan)
+      }
+    }
+  }
+
+  // A subscriber edits entries for at most two laps' worth of frames, and nothing else edits any.
+  expect unsettled.all(takes => takes <= 2 * frames) and machine.work.page_edits == edits
 }
