@@ -103,7 +103,8 @@ pub fn Machine.take_frame(edit self, subscriber: Process, feed: Feed) -> Deliver
   @start_loan(source, target, plan)
   shown = @open(subscriber, target, :read_only)
   taken = @rings.hold_oldest(feed.id, subscriber.id)
-  @mappings[target].role = :taken(Hold { feed: feed.id, subscriber: subscriber.id.serial, taken })
+  hold = Hold { feed: feed.id, subscriber: subscriber.id.serial, taken }
+  @mappings[target].role = :taken(Box.of(hold))
   if not @rings.keeps(Place { feed: feed.id, frame: taken.frame }) {
     @mappings[source].role = :ordinary
   }

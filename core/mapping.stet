@@ -20,7 +20,7 @@ pub type MappingId = Size
 
 // What a buffer has to do with feeds. It's a frame while its feed is open, and after that for as
 // long as it waits for a subscriber.
-pub type Role = ordinary | frame(Place) | taken(Hold)
+pub type Role = ordinary | frame(Place) | taken(Box<Hold>)
 
 pub data Mapping {
   owner: SpaceId,
