@@ -9,7 +9,10 @@ pub spec fn Bits.holds(self, number: Int) -> Bool {
   0 <= number < 64 * @words.size and has_bit(@words[number / 64], number % 64)
 }
 
+pub spec fn Bits.limit(self) -> Int { 64 * @words.size }
+
 pub fn Bits.new(limit: Size) -> Bits {
+  claim result.limit() >= limit
   claim every number: Int { not result.holds(number) }
 
   Bits { words: List.filled(limit.ceil_div(64), u64(0)) }

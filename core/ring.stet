@@ -1,6 +1,6 @@
 // The books of one feed: its frames, and who is using each.
 import ./costs { Count }
-import ./frames { Frames }
+import ./frames { Frames, some_are_idle }
 import ./mapping { MappingId }
 import ./space { SpaceId }
 import ./subscription { Order, Publication, Subscription }
@@ -13,8 +13,25 @@ pub type Ring {
   pub readonly published: Count = 0,
   pub readonly room: Size,
   pub readonly subscriptions: Map<Int, Subscription> = Map(),  // By the process's serial number.
-  frames: Frames,
-  next: Size = 0,  // Where the next claim starts to look.
+  pub readonly frames: Frames,
+  pub readonly next: Size = 0,  // Where the next claim starts to look.
+}
+  claim @frames.uses.size == @mappings.size and @next <= @mappings.size
+  // Every frame but one is in the room, in use or promised to a subscriber.
+  claim @room + @frames.total_uses() + promised(@subscriptions) == @mappings.size - 1
+  claim every frame, uses in @frames.uses { uses.waiting == waiting_for(@subscriptions, frame) }
+  claim if @claimed is some(frame) {
+    not @is_closed and frame < @mappings.size and @frames.uses[frame].is_idle()
+  }
+  // Each publication since a subscriber came has been taken, is waiting or was missed.
+  claim every _, subscription in @subscriptions { subscription.accounted_for() == @published }
+
+spec fn promised(subscriptions: Map<Int, Subscription>) -> Int {
+  subscriptions.values().sum(subscription => subscription.spare())
+}
+
+spec fn waiting_for(subscriptions: Map<Int, Subscription>, frame: Int) -> Int {
+  subscriptions.values().sum(subscription => subscription.waits_for(frame))
 }
 
 pub fn Ring.new(producer: SpaceId, take mappings: List<MappingId>) -> Ring {
@@ -40,6 +57,15 @@ pub fn Ring.subscribe(edit self, subscriber: Int, order: Order, limit: Size) {
 }
 
 pub fn Ring.claim_frame(edit self) -> Size {
+  require not @is_closed
+
+  // Whatever the subscribers have done, there's a frame to claim.
+  claim never panics
+  claim @claimed == result and (old @claimed is none or old @claimed == result)
+  claim if old @claimed is none { @frames.is_next_idle(result, @next) }
+
+  proof sum_bounds(@subscriptions.values(), subscription => subscription.spare(), 0, 1 << 56)
+  proof some_are_idle(@frames)
   frame = @claimed else @frames.next_idle(@next) else panic("the room leaves a frame idle")
   @claimed = frame
   frame
@@ -47,19 +73,50 @@ pub fn Ring.claim_frame(edit self) -> Size {
 
 // Offers the claimed frame to each subscriber, and returns the publication's number.
 pub fn Ring.publish(edit self, size: Size) -> Count {
+  claim result == old @published and @published == result + 1 and @claimed is none
+  claim old @claimed is some(frame) and every serial, before in old @subscriptions {
+    @subscriptions[serial].follows(before, Publication { number: result, frame, size })
+  }
+
   frame = @claimed.take() else panic("a frame is claimed before it's published")
   publication = Publication { number: @published, frame, size }
   for _, edit subscription in @subscriptions {
-    if subscription.order == :newest and subscription.miss_oldest() is some(displaced) {
-      @frames.end_wait(displaced)
+    invariant @frames.uses.size == @mappings.size
+    invariant @room + @frames.total_uses() + promised(@subscriptions) == @mappings.size - 1
+    invariant every at, uses in @frames.uses { uses.waiting == waiting_for(@subscriptions, at) }
+    invariant every serial, before in old @subscriptions {
+      @subscriptions.has(serial)
+        and if _rest.has(serial) {
+          identical(@subscriptions[serial], before)
+        } else {
+          @subscriptions[serial].follows(before, publication)
+        }
     }
 
-    if subscription.offer(publication) { @frames.start_wait(frame) }
+    offer(edit subscription, publication, edit @frames)
   }
 
   @next = frame + 1
   @published += 1
   publication.number
+}
+
+fn offer(edit subscription: Subscription, publication: Publication, edit frames: Frames) {
+  proved require publication.number == subscription.accounted_for()
+  claim subscription.follows(old subscription, publication)
+  claim frames.uses.size == old frames.uses.size
+    and frames.total_uses() + subscription.spare()
+      == (old frames).total_uses() + (old subscription).spare()
+  claim every frame, uses in frames.uses {
+    uses.waiting - subscription.waits_for(frame)
+      == (old frames).uses[frame].waiting - (old subscription).waits_for(frame)
+  }
+
+  if subscription.order == :newest and subscription.miss_oldest() is some(displaced) {
+    frames.end_wait(displaced)
+  }
+
+  if subscription.offer(publication) { frames.start_wait(publication.frame) }
 }
 
 pub fn Ring.hold_oldest(edit self, subscriber: Int) -> Publication {
@@ -90,7 +147,7 @@ pub fn Ring.drop_oldest(edit self, subscriber: Int) -> Size? {
 pub fn Ring.unsubscribe(edit self, subscriber: Int) {
   require @subscriptions[subscriber].waiting.is_empty()
 
-  @room += @subscriptions[subscriber].spare()
+  @room += @subscriptions[subscriber].limit - @subscriptions[subscriber].held
   @subscriptions.swap_remove(subscriber)
 }
 
