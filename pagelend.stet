@@ -17,10 +17,11 @@ import ./core/mapping { Depth, Mapping, MappingId, loans_fault }
 import ./core/memory { Memory, no_page }
 import ./core/page_table { Access, directory_entry_bytes, pages_per_directory_entry }
 import ./core/ready { Seat }
-import ./core/rings { FeedId, Hold, Place, Rings }
+import ./core/rings { FeedId, Hold, Place, Rings, waiting_frame_is_kept }
 import ./core/sharing {
-  adds_no_stray, all_are_needed, changes_just, changes_nothing, frames_are_frozen, is_private,
-  is_stray, is_unowned, loans_are_linked, loans_last, nothing_is_lost, only_changes, only_closes,
+  adds_no_stray, all_are_needed, changes_just, changes_nothing, frames_are_frozen,
+  frames_are_linked, is_private, is_stray, is_unowned, loans_are_linked, loans_last,
+  nothing_is_lost, only_changes, only_closes, only_adds, only_changes_roles, only_closes_own,
   only_lets_go, only_recycles, only_retires, pages_are_owned_once,
 }
 import ./core/sleepers { Sleepers }
@@ -97,11 +98,13 @@ pub type Machine {
   claim every held in @mappings { held.is_sound() }
   claim pages_are_owned_once(@mappings, @memory)
   claim loans_are_linked(@mappings)
+  claim frames_are_linked(@mappings, @rings)
   // Only a running process has a buffer open, and its address space lists them all.
   claim every id, held in @mappings {
     if held.is_open() { @spaces.leads_to(held.owner, held.table.slots.start, id) }
   }
-  // No call changes a frame that's on loan, as either its lender or its borrower sees it.
+  // No call changes a frame that's on loan, as either its lender or its borrower sees it, or a
+  // feed's frame that isn't claimed.
   claim every pub method {
     frames_are_frozen(@mappings, @memory, old @mappings, old @memory)
   }
@@ -156,12 +159,17 @@ pub fn Machine.exit(edit self, process: Process) fails Refusal {
     every held in @mappings { held.owner != process.id or not held.is_open() }
   }
 
+  claim if succeeds {
+    every feed: FeedId { not @rings.involves(feed, process.id.serial) }
+  }
+
   if not @spaces.has(process.id) { fail :exited }
   @spaces.at(process.id).is_exiting = true
   @leave_feeds(process)
   listed = @spaces.at(process.id).mappings()
   for id in listed {
     invariant only_lets_go(@mappings, @memory, old @mappings, old @memory)
+    invariant every feed: FeedId { not @rings.involves(feed, process.id.serial) }
     invariant every other, held in @mappings {
       if held.is_open() and held.owner == process.id { _rest.has(other) }
     }
@@ -198,6 +206,18 @@ fn pages_for(size: Int) -> Int { (size - 1) / page_size + 1 }
 
 // Puts a mapping to use with new pages, and leaves it closed.
 inline fn Machine.add_zeros(edit self, process: Process, size: Size) -> MappingId {
+  proved require size > 0
+  claim only_recycles(@mappings, old @mappings, result)
+  claim changes_nothing(@mappings, @memory, old @mappings, old @memory)
+  claim adds_no_stray(@mappings, @memory, old @mappings, old @memory)
+  claim if all_are_needed(old @mappings, none) { all_are_needed(@mappings, result) }
+  claim @mappings[result].is_in_use
+    and @mappings[result].owner.serial == process.id.serial
+    and @mappings[result].lender is none
+    and not @mappings[result].is_frame()
+    and @mappings[result].bytes == Span { start: 0, end: size }
+    and @mappings[result].is_zeros(@memory)
+
   page_count = pages_for(size)
 
   // Nothing has to be cleared here.
@@ -222,6 +242,7 @@ pub fn Machine.release(edit self, process: Process, buffer: Buffer) fails Refusa
   claim changes_nothing(@mappings, @memory, old @mappings, old @memory)
   claim if succeeds {
     (old self).open_mapping_at(process, buffer.address) returns id
+      and not (old @mappings)[id].is_frame()
       and not @mappings[id].is_open()
       and only_closes(@mappings, old @mappings, id)
   }
@@ -280,7 +301,7 @@ pub fn Machine.write(edit self, process: Process, address: Int, contents: [u8]) 
     held = (old @mappings)[id]
     if held.lender is not none {
       fails :borrowed
-    } else if held.is_frame() and held.table.access == :read_only {
+    } else if held.is_unclaimed() {
       fails :not_claimed
     } else if any offset in bytes.start..bytes.end { held.is_lent(offset) } {
       fails :lent
@@ -300,7 +321,7 @@ pub fn Machine.write(edit self, process: Process, address: Int, contents: [u8]) 
     // This is the fault handler. A loan protects whole directory entries, so the handler lets a
     // write through if it's only near a loan.
     if held.lender is not none { fail :borrowed }
-    if held.is_frame() and held.table.access == :read_only { fail :not_claimed }
+    if held.is_unclaimed() { fail :not_claimed }
     if held.has_lent(bytes) { fail :lent }
   } else {
     proof loans_fault(held, bytes)
@@ -381,6 +402,7 @@ inline fn Machine.open(edit self, process: Process, id: MappingId, allowed: Acce
   spec before = (old @mappings)[id]
   proved require id < @mappings.size
     and before.is_in_use
+    and not before.is_frame()
     and before.owner.serial == process.id.serial
   proved require allowed != :closed and (before.lender is none or allowed == :read_only)
   claim @holds(process, result) and @guess_at(process, result) == id
@@ -419,6 +441,11 @@ fn Machine.add_mapping(edit self, process: Process, page_count: Size) -> Mapping
 // Ends a process's access to a buffer.
 fn Machine.close(edit self, process: Process, id: MappingId) {
   require @mappings[id].is_open(), @mappings[id].owner.serial == process.id.serial
+  proved require if @mappings.get(id) is some(held) and held.place() is some(place) {
+    @rings.kept(place)?.producer != process.id.serial
+  }
+
+  claim @rings.keeps_alike(old @rings) and @rings.involves_no_more(old @rings)
   claim only_lets_go(@mappings, @memory, old @mappings, old @memory)
   claim not @mappings[id].is_open() and only_closes(@mappings, old @mappings, id)
   claim if all_are_needed(old @mappings, none) { all_are_needed(@mappings, none) }
@@ -434,9 +461,11 @@ inline fn Machine.retire_unneeded(edit self, id: MappingId) {
   claim only_lets_go(@mappings, @memory, old @mappings, old @memory)
   claim only_closes(@mappings, old @mappings, none)
   claim if all_are_needed(old @mappings, id) { all_are_needed(@mappings, none) }
+  claim @rings.keeps_alike(old @rings) and @rings.involves_no_more(old @rings)
 
   var current = id
   while not @mappings[current].is_needed() {
+    invariant @rings.keeps_alike(old @rings) and @rings.involves_no_more(old @rings)
     invariant only_lets_go(@mappings, @memory, old @mappings, old @memory)
     invariant if all_are_needed(old @mappings, id) { all_are_needed(@mappings, current) }
 

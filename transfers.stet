@@ -40,15 +40,9 @@ pub fn Machine.lend(
   claim changes_nothing(@mappings, @memory, old @mappings, old @memory)
   claim only_closes(@mappings, old @mappings, none)
 
-  // The borrower has the bytes with zeros around them, and they're all on loan to it.
   claim if succeeds {
-    borrower = @guess_at(to, result.buffer)
     (old self).locate_source(from, to, buffer) returns (source, bytes)
-      and @holds(to, result.buffer)
-      and @mappings[borrower].has_received(@memory, (old @mappings)[source], old @memory, bytes)
-      and any loan in @mappings[source].loans.all {
-        loan.borrower == borrower and loan.bytes == bytes
-      }
+      and @has_borrowed(to, result.buffer, old self, source, bytes)
   }
 
   // It takes the method with the cheapest estimate, and does that work and some that's the same for
@@ -77,6 +71,23 @@ pub fn Machine.lend(
   shown = @open(to, target, :read_only)
   proof sharing.nothing_leaves_frames_frozen(@mappings, @memory, old @mappings, old @memory)
   Transfer { buffer: shown, method: plan.method, work: @work.since(before) }
+}
+
+// Whether a process has some bytes with zeros around them, and they're all on loan to it.
+spec fn Machine.has_borrowed(
+  self,
+  to: Process,
+  buffer: Buffer,
+  earlier: Machine,
+  source: Int,
+  bytes: Span,
+) -> Bool {
+  borrower = @guess_at(to, buffer)
+  sender = earlier.mappings.get(source) else return false
+  @holds(to, buffer)
+    and @mappings[borrower].has_received(@memory, sender, earlier.memory, bytes)
+    and @mappings.get(source) is some(lender)
+    and any loan in lender.loans.all { loan.borrower == borrower and loan.bytes == bytes }
 }
 
 // Whether a mapping that isn't in use yet has the sender's remapped pages, and otherwise has pages
@@ -123,6 +134,7 @@ inline fn Machine.start_loan(edit self, source: MappingId, target: MappingId, pl
   }
 
   claim @mappings[target].is_in_use
+    and @mappings[target].lender == source
     and @mappings[source].loans.all.has(Loan { borrower: target, bytes: plan.sent })
 
   position = @mappings[source].start_loan(Loan { borrower: target, bytes: plan.sent }, edit @work)
@@ -226,7 +238,8 @@ pub fn Machine.give(
 inline fn Machine.hand_over(edit self, source: MappingId, target: MappingId, plan: Plan) {
   spec giver = (old @mappings)[source]
   spec received = (old @mappings)[target]
-  proved require @is_delivered(source, target, plan) and giver.lender is none
+  proved require @is_delivered(source, target, plan)
+  proved require giver.is_open() and giver.lender is none and not giver.is_frame()
   proved require every offset in plan.sent.start..plan.sent.end { not giver.is_lent(offset) }
   claim @mappings.size == old @mappings.size and loans_last(@mappings, old @mappings)
   claim only_changes(@mappings, @memory, old @mappings, old @memory, source, plan.sent)
@@ -271,6 +284,7 @@ inline fn Machine.take_away(edit self, source: MappingId, plan: Plan) {
   spec giver = (old @mappings)[source]
   proved require source < @mappings.size and plan.is_coherent()
   proved require giver.is_open() and giver.lender is none and giver.bytes.covers(plan.sent)
+  proved require not giver.is_frame()
   proved require giver.table.entries.are_mapped(plan.pages.start, plan.pages.end)
   proved require every offset in plan.sent.start..plan.sent.end { not giver.is_lent(offset) }
   claim if plan.sent == giver.bytes {

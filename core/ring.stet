@@ -20,11 +20,15 @@ pub type Ring {
   // Every frame but one is in the room, in use or promised to a subscriber.
   claim @room + @frames.total_uses() + promised(@subscriptions) == @mappings.size - 1
   claim every frame, uses in @frames.uses { uses.waiting == waiting_for(@subscriptions, frame) }
+  claim every _, subscription in @subscriptions {
+    every waiting in subscription.queue() { waiting.frame < @mappings.size }
+  }
   claim if @claimed is some(frame) {
     not @is_closed and frame < @mappings.size and @frames.uses[frame].is_idle()
   }
   // Each publication since a subscriber came has been taken, is waiting or was missed.
   claim every _, subscription in @subscriptions { subscription.accounted_for() == @published }
+  claim every pub method { @mappings == old @mappings }
 
 spec fn promised(subscriptions: Map<Int, Subscription>) -> Int {
   subscriptions.values().sum(subscription => subscription.spare())
@@ -71,12 +75,21 @@ pub fn Ring.claim_frame(edit self) -> Size {
   frame
 }
 
+// Whether the frame that was claimed has been offered to each subscriber, under the next number.
+pub spec fn Ring.follows(self, earlier: Ring, size: Size) -> Bool {
+  frame = earlier.claimed else return false
+  @claimed is none
+    and @published == earlier.published + 1
+    and @next == frame + 1
+    and every serial, before in earlier.subscriptions {
+      @subscriptions.get(serial) is some(subscription)
+        and subscription.follows(before, Publication { number: earlier.published, frame, size })
+    }
+}
+
 // Offers the claimed frame to each subscriber, and returns the publication's number.
 pub fn Ring.publish(edit self, size: Size) -> Count {
-  claim result == old @published and @published == result + 1 and @claimed is none
-  claim old @claimed is some(frame) and every serial, before in old @subscriptions {
-    @subscriptions[serial].follows(before, Publication { number: result, frame, size })
-  }
+  claim @follows(old self, size) and result == old @published
 
   frame = @claimed.take() else panic("a frame is claimed before it's published")
   publication = Publication { number: @published, frame, size }
