@@ -38,15 +38,15 @@ pub fn Machine.open_feed(edit self, producer: Process, frames: Int, frame_size: 
 
   var ids = List<MappingId>()
   for count in 0..frames {
-    invariant ids.size == count and every added in ids {
+    invariant only_adds(@mappings, @memory, old @mappings, old @memory)
+    invariant if nothing_is_lost(old @mappings, old @memory) { nothing_is_lost(@mappings, @memory) }
+    invariant ids.size == count and every b in 0..count, a in 0..b { ids[a] != ids[b] }
+    invariant every added in ids {
       @mappings.get(added) is some(held)
         and held.bytes.size() == frame_size
         and held.is_zeros(@memory)
     }
 
-    invariant only_adds(@mappings, @memory, old @mappings, old @memory)
-    invariant if nothing_is_lost(old @mappings, old @memory) { nothing_is_lost(@mappings, @memory) }
-    invariant every b in 0..ids.size, a in 0..b { ids[a] != ids[b] }
     invariant every added in ids {
       @mappings.get(added) is some(held)
         and held.table.access == :read_only
@@ -233,11 +233,9 @@ pub fn Machine.take_frame(edit self, subscriber: Process, feed: Feed) -> Deliver
   target = @deliver(source, Process { id: ring.producer }, subscriber, plan)
   @start_loan(source, target, plan)
   shown = @open(subscriber, target, :read_only)
-  spec lent = @mappings
-  prove changes_nothing(lent, @memory, old @mappings, old @memory)
-    and loans_last(lent, old @mappings)
+  prove changes_nothing(@mappings, @memory, old @mappings, old @memory)
+    and loans_last(@mappings, old @mappings)
   number = @start_hold(subscriber, feed.id, target)
-  proof sharing.roles_change_nothing(@mappings, lent, @memory, old @mappings, old @memory)
   proof sharing.nothing_leaves_frames_frozen(@mappings, @memory, old @mappings, old @memory)
   :frame(number, Transfer { buffer: shown, method: plan.method, work: @work.since(before) })
 }
@@ -358,12 +356,9 @@ fn Machine.end_subscription(edit self, subscriber: Process, feed: FeedId) {
   claim only_closes(@mappings, old @mappings, none)
   claim @rings.involves_no_more(old @rings) and @rings.subscription(feed, subscriber.id) is none
 
-  loop {
+  while @rings.drop_oldest(feed, subscriber.id) is some(frame) {
     invariant only_lets_go(@mappings, @memory, old @mappings, old @memory)
-    invariant if all_are_needed(old @mappings, none) { all_are_needed(@mappings, none) }
-    invariant only_closes(@mappings, old @mappings, none) and @rings.involves_no_more(old @rings)
 
-    frame = @rings.drop_oldest(feed, subscriber.id) else break
     if @rings.keeps(Place { feed, frame }) { continue }
     id = @rings.at(feed).mappings[frame]
     @mappings[id].role = :ordinary
@@ -382,8 +377,6 @@ fn Machine.leave_feeds(edit self, process: Process) {
   feeds = @rings.feeds_of(process.id)
   for at, feed in feeds {
     invariant only_lets_go(@mappings, @memory, old @mappings, old @memory)
-    invariant if all_are_needed(old @mappings, none) { all_are_needed(@mappings, none) }
-    invariant only_closes_own(@mappings, old @mappings, process.id.serial)
     invariant every other: FeedId {
       if @rings.involves(other, process.id.serial) { feeds[at..].has(other) }
     }

@@ -465,7 +465,6 @@ inline fn Machine.retire_unneeded(edit self, id: MappingId) {
 
   var current = id
   while not @mappings[current].is_needed() {
-    invariant @rings.keeps_alike(old @rings) and @rings.involves_no_more(old @rings)
     invariant only_lets_go(@mappings, @memory, old @mappings, old @memory)
     invariant if all_are_needed(old @mappings, id) { all_are_needed(@mappings, current) }
 

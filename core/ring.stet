@@ -1,6 +1,6 @@
 // The books of one feed: its frames, and who is using each.
 import ./costs { Count }
-import ./frames { Frames, some_are_idle }
+import ./frames { Frames }
 import ./mapping { MappingId }
 import ./space { SpaceId }
 import ./subscription { Order, Publication, Subscription }
@@ -68,8 +68,8 @@ pub fn Ring.claim_frame(edit self) -> Size {
   claim @claimed == result and (old @claimed is none or old @claimed == result)
   claim if old @claimed is none { @frames.is_next_idle(result, @next) }
 
+  // No promise is negative, so there are fewer uses than frames.
   proof sum_bounds(@subscriptions.values(), subscription => subscription.spare(), 0, 1 << 56)
-  proof some_are_idle(@frames)
   frame = @claimed else @frames.next_idle(@next) else panic("the room leaves a frame idle")
   @claimed = frame
   frame
