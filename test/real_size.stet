@@ -1,5 +1,5 @@
 // Runs the package at sizes that would be too slow for an ordinary test.
-import pagelend { Buffer, Machine, Process, page_size }
+import pagelend { Buffer, Feed, Machine, Process, Transfer, page_size }
 
 const frame_size = 3840 * 2160 * 4
 
@@ -95,10 +95,105 @@ fn vast_machine() {
   }
 }
 
+fn publish(edit machine: Machine, capture: Process, feed: Feed, pixels: [u8]) {
+  frame = machine.claim_frame(capture, feed)
+  machine.write(capture, frame.address, pixels)
+  _ = machine.publish(capture, feed)
+}
+
+fn borrow(edit machine: Machine, subscriber: Process, feed: Feed, expected: Int) -> Transfer {
+  :frame(number, loan) = machine.take_frame(subscriber, feed) else panic("a frame is waiting")
+  insist(number == expected, "frames come in order")
+  loan
+}
+
+// A second of 4K video goes to a preview, while a recorder stalls.
+fn stalled_feed() {
+  pages = 6 * frame_size / page_size
+  var machine = Machine.new(pages)
+  (capture, recorder, preview) = (machine.spawn(), machine.spawn(), machine.spawn())
+  feed = machine.open_feed(capture, 6, frame_size)
+  machine.subscribe(recorder, feed, :in_order, 3)
+  machine.subscribe(preview, feed, :newest, 2)
+  picture = List.filled_by(frame_size + 60, i => u8(i % 251))
+  for number in 0..60 {
+    pixels = picture[number..number + frame_size]
+    publish(edit machine, capture, feed, pixels)
+    loan = borrow(edit machine, preview, feed, number)
+    insist(shows(machine, preview, loan.buffer, pixels), "the preview sees every frame")
+    insist(number < 7 or loan.work.page_edits == 0, "a feed settles down")
+    machine.release(preview, loan.buffer)
+  }
+
+  machine.exit(capture)
+  for number in 0..3 {
+    seen = borrow(edit machine, recorder, feed, number).buffer
+    pixels = picture[number..number + frame_size]
+    insist(shows(machine, recorder, seen, pixels), "the recorder's frames have waited")
+  }
+
+  machine.exit(recorder)
+  insist(machine.free_pages() == pages, "the feed's memory is freed")
+}
+
+// The longest feed of 1080p frames that has to settle down.
+fn longest_feed() {
+  var machine = Machine.new(6_100_000)
+  (capture, recorder) = (machine.spawn(), machine.spawn())
+  feed = machine.open_feed(capture, 4000, 1920 * 1080 * 3)
+  machine.subscribe(recorder, feed, :in_order, 3999)
+  for number in 0..3 * 4000 {
+    publish(edit machine, capture, feed, [])
+    loan = borrow(edit machine, recorder, feed, number)
+    insist(number < 2 * 4000 or loan.work.page_edits == 0, "the longest feed settles down")
+    machine.release(recorder, loan.buffer)
+  }
+}
+
+// All but one of a great many frames wait for one subscriber, so each claim has to pass them.
+fn deep_feed(frames: Size) {
+  var machine = Machine.new(frames)
+  (capture, recorder) = (machine.spawn(), machine.spawn())
+  feed = machine.open_feed(capture, frames, page_size)
+  machine.subscribe(recorder, feed, :in_order, frames - 1)
+  for _ in 0..2 * frames { publish(edit machine, capture, feed, []) }
+  insist(machine.counts(recorder, feed).missed == frames + 1, "the rest are missed")
+  machine.close_feed(capture, feed)
+  for number in 0..frames / 2 { _ = borrow(edit machine, recorder, feed, number) }
+  machine.exit(recorder)
+  insist(machine.free_pages() == frames, "the deep feed's memory is freed")
+}
+
+// A great many processes subscribe, either all to one feed or each to its own.
+fn audience(count: Size, is_one_feed: Bool) {
+  var machine = Machine.new(3 * count)
+  capture = machine.spawn()
+  (feed_count, frames) = if is_one_feed { (1, count + 1) } else { (count, 2) }
+  feeds = List.filled_by(feed_count, _ => machine.open_feed(capture, frames, 1))
+  viewers = List.filled_by(count, _ => machine.spawn())
+  for at, viewer in viewers {
+    machine.subscribe(viewer, feeds[at % feed_count], :newest, 1)
+  }
+
+  for _ in 0..5 {
+    for feed in feeds { publish(edit machine, capture, feed, []) }
+  }
+
+  machine.exit(capture)
+  for at, viewer in viewers { _ = borrow(edit machine, viewer, feeds[at % feed_count], 4) }
+  for viewer in viewers { machine.exit(viewer) }
+  insist(machine.free_pages() == 3 * count, "the audience's memory is freed")
+}
+
 fn main() {
   vast_machine()
   stream()
   longest_ring()
   crowd(false)
   crowd(true)
+  stalled_feed()
+  longest_feed()
+  deep_feed(200_000)
+  audience(200_000, true)
+  audience(200_000, false)
 }
