@@ -174,6 +174,12 @@ pub fn Machine.subscribe(edit self, subscriber: Process, feed: Feed, order: Orde
     fails Refusal {
   claim if fails { identical(self, old self) }
   claim identical(self, Machine { ..old self, rings: @rings })
+  claim if succeeds {
+    before = (old @rings).at(feed.id)
+    @rings.subscription(feed.id, subscriber.id) is some(added)
+      and (added.order, added.limit, added.first) == (order, limit, before.published)
+      and @rings.at(feed.id).room == before.room - limit
+  }
 
   if not @spaces.has(subscriber.id) { fail :exited }
   room = @room(feed)
@@ -192,8 +198,8 @@ pub fn Machine.take_frame(edit self, subscriber: Process, feed: Feed) -> Deliver
   // The subscriber gets the oldest, with zeros around it, by the method with the cheapest estimate.
   claim if (old self).check_subscriber(subscriber, feed) succeeds {
     earlier = (old @rings).at(feed.id)
-    queue = earlier.subscriptions[subscriber.id.serial].queue()
-    if queue.first() is some(next) {
+    subscribed = earlier.subscriptions[subscriber.id.serial]
+    if subscribed.queue().first() is some(next) {
       frame = earlier.mappings[next.frame]
       sent = Span { start: 0, end: next.size }
       if (old self).facts(frame, sent, subscriber, none).cheapest(old @costs) is some(method) {
@@ -201,7 +207,7 @@ pub fn Machine.take_frame(edit self, subscriber: Process, feed: Feed) -> Deliver
           and result is :frame(number, loan)
           and number == next.number
           and loan.method == method
-          and @rings.at(feed.id).subscriptions[subscriber.id.serial].queue() == queue[1..]
+          and @rings.at(feed.id).subscriptions[subscriber.id.serial].has_taken(subscribed, next)
           and @has_borrowed(subscriber, loan.buffer, old self, frame, sent)
       } else {
         fails
@@ -248,13 +254,14 @@ inline fn Machine.start_hold(
   borrower: MappingId,
 ) -> Count {
   spec ring = (old @rings).at(feed)
-  spec queue = ring.subscriptions[subscriber.id.serial].queue()
+  spec before = ring.subscriptions[subscriber.id.serial]
+  spec queue = before.queue()
   proved require @rings.subscription(feed, subscriber.id) is not none and not queue.is_empty()
   proved require @mappings.get(borrower) is some(held)
     and held.lender is some(source)
     and ring.mappings.get(queue[0].frame) == source
   claim result == queue[0].number
-    and @rings.at(feed).subscriptions[subscriber.id.serial].queue() == queue[1..]
+    and @rings.at(feed).subscriptions[subscriber.id.serial].has_taken(before, queue[0])
   claim only_changes_roles(@mappings, old @mappings)
   claim if nothing_is_lost(old @mappings, @memory) { nothing_is_lost(@mappings, @memory) }
 

@@ -56,6 +56,14 @@ pub spec fn Subscription.follows(self, before: Subscription, publication: Public
     and @queue() == if kept.size + before.held < before.limit { kept + [publication] } else { kept }
 }
 
+// Whether the oldest waiting frame has been taken, and is now held.
+pub spec fn Subscription.has_taken(self, before: Subscription, oldest: Publication) -> Bool {
+  before.queue() == [oldest] + @queue()
+    and @taken == before.taken + [oldest.number]
+    and @held == before.held + 1
+    and @missed == before.missed
+}
+
 pub fn Subscription.new(order: Order, limit: Size, first: Count) -> Subscription {
   claim result.queue().is_empty() and result.spare() == limit and result.accounted_for() == first
 
@@ -91,8 +99,7 @@ pub fn Subscription.miss_oldest(edit self) -> Size? {
 }
 
 pub fn Subscription.hold_oldest(edit self) -> Publication {
-  claim (old self).queue() == [result] + @queue() and @taken == old @taken + [result.number]
-  claim @held == old @held + 1 and @missed == old @missed
+  claim @has_taken(old self, result)
 
   oldest = @waiting.pop_front() else panic("a frame that's taken was waiting")
   @held += 1
