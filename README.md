@@ -32,7 +32,7 @@ A `Buffer` is just an address and a size, and `buffer.part(offset, size)` is a p
 | Call | What it does |
 |-|-|
 | `Machine.new(pages, costs, routes)` | Makes a machine with that many pages of 4,096 bytes. The last two are optional. |
-| `spawn()`, `exit(process)` | Starts or ends a process. An exit releases all that the process holds. |
+| `spawn()`, `exit(process)` | Starts or ends a process. An exit closes its feeds, ends its subscriptions and releases all that it holds. |
 | `allocate(process, size)` | Returns a buffer of zeros. |
 | `write(process, address, bytes)`, `read(process, buffer)` | Reaches memory through the process's page table. |
 | `scan(process, buffer, visit)` | Reads a page at a time, without copying. |
@@ -53,16 +53,64 @@ A `Buffer` is just an address and a size, and `buffer.part(offset, size)` is a p
 | `directory_edit` | 100,000 | A change to the entry that controls access to 512 pages |
 | `remap` | 2,000,000 | The fixed part of a remap |
 
+## Feeds
+A feed runs a ring of frames for its producer, and never waits for a slow subscriber.
+
+```stet
+import video/pagelend { Machine }
+
+fn main() {
+  var machine = Machine.new(pages: 20_000)
+  (capture, recorder, preview) = (machine.spawn(), machine.spawn(), machine.spawn())
+  feed = machine.open_feed(capture, frames: 6, frame_size: 1920 * 1080 * 3)
+  machine.subscribe(recorder, feed, :in_order, limit: 3)
+  machine.subscribe(preview, feed, :newest, limit: 2)
+
+  for _ in 0..100 {
+    frame = machine.claim_frame(capture, feed)
+    machine.write(capture, frame.address, "pixels")
+    _ = machine.publish(capture, feed)
+
+    // The preview gets every frame, though the recorder has stalled.
+    if machine.take_frame(preview, feed) is :frame(number, loan) {
+      seen = machine.read(preview, loan.buffer.part(0, 6))
+      Console.print("{number}: {seen.utf8_lossy()}")
+      machine.release(preview, loan.buffer)
+    }
+  }
+
+  counts = machine.counts(recorder, feed)
+  Console.print("{counts.waiting} waiting, {counts.missed} missed")  // 3 waiting, 97 missed
+}
+```
+
+| Call | What it does | Its own refusals |
+|-|-|-|
+| `open_feed(producer, frames, frame_size)` | Allocates two or more frames of zeros, each on its own pages. | `:too_few_frames`, `:bad_size`, `:out_of_memory` |
+| `claim_frame(producer, feed)` | Returns the next frame round the ring that's neither waiting nor held, with its bytes as they were. Until that's published, it returns the same one. | |
+| `publish(producer, feed, size)` | Publishes the claimed frame, or its first `size` bytes if that's given. Returns its number, counted from 0. | `:not_claimed`, `:bad_size`, `:past_the_end` |
+| `frames(producer, feed)` | Lists the frames, in their order round the ring. | |
+| `close_feed(producer, feed)` | Takes the frames from the producer. Each is freed as soon as it's neither waiting nor held. | |
+| `subscribe(subscriber, feed, order, limit)` | Has later frames wait for the subscriber, while it has fewer than `limit` waiting and held. It misses the others. With `:newest` in place of `:in_order`, a new frame first displaces the one that's waiting, which counts as missed. | `:closed`, `:already_subscribed`, `:bad_limit`, `:no_room` |
+| `take_frame(subscriber, feed)` | Returns `:frame(number, transfer)`, which is an ordinary loan of the oldest waiting frame. It's held until that loan has ended, with any that were made from it. If none is waiting, it returns `:nothing_yet`, or `:ended` once the feed is closed. | `:out_of_memory` |
+| `unsubscribe(subscriber, feed)` | Drops the waiting frames, and gives back the room. Each frame that's still held keeps one, until its loan ends. | |
+| `counts(subscriber, feed)` | Says how many frames are `waiting`, `held` and `missed`. | |
+| `room(feed)` | Says how much is left for the limits of new subscriptions. It starts at the number of frames less one. | `:closed` |
+
+A producer's calls are also refused with `:closed` or `:not_the_producer`, a subscriber's with `:not_subscribed`, and both with `:exited`. The producer can read all of its frames. A write to one that isn't claimed is refused with `:not_claimed`, and a loan, a gift or a release of any of them with `:in_a_feed`.
+
 ## What can catch you out
 - **Release a buffer only once.** Receivers get ordinary addresses, so a second release ends a later loan that has the same address and size, as it usually does in a steady stream. The lender may then write to that frame.
-- **Use a Process only with the machine that spawned it.** That isn't checked. Another machine may take it for one of its own, and let it reach that one's buffers.
+- **Use a Process or a Feed only with the machine that it came from.** That isn't checked. Another machine may take it for one of its own, and let it reach that one's buffers.
 - **A released buffer keeps all of its pages until its last loan ends,** even if that loan is a copy of one byte. So a receiver that only wants a frame's header should be given it, and not lent it.
 - **A gift needs a free page for each of its partial pages.** A full machine refuses it with `:out_of_memory`, even if the giver's own page was about to be freed.
+- **A take needs a free page for each one that it copies,** and a feed keeps none in reserve. If there are too few, the frame goes on waiting, and the subscriber misses later ones once it's at its limit. So leave room for the loans that all of the subscribers may hold.
+- **A subscriber that stalls keeps a closed feed's waiting frames,** until it takes them, unsubscribes or exits.
 
 ## Steady streams
 A route is busy if its sender made one of its receiver's last 4,096 transfers. When a mapping on a busy route is released, its directory entries are closed but its page entries stay, and each process keeps up to 16,384 of those. The next time the same pages come by, the directory is just reopened: lending a 1080p frame and getting it back takes 12 directory edits, in place of 1,519 page edits and those 12.
 
-So to settle down, a stream should lend from a ring of frames, allocate frames of one size, or give whole buffers round a circle. That takes two or three laps. A frame that starts and ends on page boundaries needs no copying at all.
+So to settle down, a stream should lend from a ring of frames, publish frames of one length to a feed, allocate frames of one size, or give whole buffers round a circle. That takes two or three laps. A frame that starts and ends on page boundaries needs no copying at all.
 
 A stream may also give part of each buffer that it allocates, such as the frame behind a header. A whole round then edits at most two entries for each page that the giver keeps. If the giver keeps fewer pages than it loses, those are entered in a new table and its directory is pointed at that, so the first table stays whole for the next buffer. Otherwise the gift's entries are cleared, and put back when the buffer is released. `work` counts all of that. A 1080p frame behind a header takes 2 page edits a round. With several gifts from one buffer, the bound is for each gift, and the pages that are kept just after it.
 
@@ -103,31 +151,38 @@ A frame whose pages are scattered takes longer: 4 µs for 12 MB with no two page
 
 Ready mappings are looked up by their pages, so a loan takes about as long with 16,000 of them as with four. An allocation or a copy that passes many whose pages are in use takes a step for each, and they're then left out of searches until those pages are freed. An exit takes a step for each that it drops, which is 2 ms for all 16,384.
 
+A publication takes a step for each subscriber, and a claim takes one for each 64 frames that it passes. Neither copies anything or edits a page's entry.
+
 ## What's proved, and what's only tested
 The proofs cover any machine and any series of calls. They're about calls that return, and don't show that a call can't panic or run forever.
 
 Proved:
-- **A lent frame doesn't change.** No call changes it, as either its lender or its borrower sees it, even once the lender has released it or exited. A write or a gift of lent or borrowed bytes is refused, however many loans there are, and a write to any other bytes that the process has is let through. A loan lasts until its borrower, and everyone who borrowed from that one, is done, and no longer.
+- **A lent frame doesn't change.** No call changes it, as either its lender or its borrower sees it, even once the lender has released it or exited. A write or a gift of lent or borrowed bytes is refused, however many loans there are, and a write to any other bytes that the process has is let through, unless they're in a feed's frame that isn't claimed. A loan lasts until its borrower, and everyone who borrowed from that one, is done, and no longer.
 - **A receiver sees only the buffer.** Straight after a `lend` or a `give`, by either method, it can read all of the pages that its buffer touches. It finds what the sender would have read, and zeros on each side. A new buffer is all zeros, as is every free page.
 - **Nobody changes another's bytes.** A write changes just the bytes that it names, in that one buffer, and a read returns what's there. A gift takes just the giver's own pages, and the giver of a part keeps the rest. No other call changes what any buffer holds, and no call closes another process's buffer.
 - **What's returned or given can't be reached.** A read or a write only reaches a buffer that the caller has open, and a release closes it. A new process is never taken for an earlier one. A giver loses the gift's whole pages, and no other buffer has any of the receiver's.
 - **The cheaper method is used.** If a transfer could be made by insisting on some method, then it's also made without insisting, and the work that it reports costs no more.
 - **A partial gift edits few of the giver's entries.** Its page edits, beyond the receiver's, are the fewer of the pages that the giver loses and those that it still has afterward.
-- **No page is lost.** Each page that's taken has one owner, which is a buffer that's open or has a loan out. So once no buffer is open, every page is free. The count of free pages is exact.
-- **A process that has exited holds nothing.** An exit closes every buffer that the process has, and only a running process ever has one open. So its loans have ended, apart from any that it lent onward to a borrower who isn't done.
+- **No page is lost.** Each page that's taken has one owner, which is a buffer that's open or has a loan out, or a closed feed's frame that waits for a subscriber. So once no buffer is open and no frame waits, every page is free. The count of free pages is exact.
+- **A process that has exited holds nothing.** An exit closes every buffer and feed that the process has, and ends its subscriptions. Only a running process ever has a buffer open. So its loans have ended, apart from any that it lent onward to a borrower who isn't done.
+- **No subscriber holds up a feed.** The producer's claim on an open feed is never refused, and the search for its frame can't come up empty or panic. It gets the next frame that's counted as neither waiting nor held. Whether a publication waits for a subscriber depends only on that one's order, limit and own counts. Claiming and publishing copy nothing, and edit no page's entry.
+- **A frame that's taken has the bytes that were published.** A frame that's waiting is never the claimed one, and no call changes a frame that isn't claimed, or frees one that's waiting. A take is a loan of the oldest waiting publication's bytes, under its number, with zeros on each side. It uses the method whose estimate is cheaper, and is only refused if neither is possible.
+- **Each publication is accounted for.** Those that a subscriber has taken, and then those that wait for it, are in order, with none twice and none from before it subscribed. With those that it missed, they add up to all that were published since.
 - **A call that's refused changes nothing.**
 
-The claims are on `Machine` and its calls, in terms that core/sharing.stet defines. laws.stet states the second and the fifth with the public calls alone.
+The claims are on `Machine` and its calls, in terms that core/sharing.stet defines, and on a feed's books in core/ring.stet and core/subscription.stet. laws.stet states the second and the fifth with the public calls alone.
 
 The proofs stop at the lists that find a process and its buffers, so these are only tested:
 - That an address goes on leading to the same buffer after the call that returned it, so that a later call on it isn't wrongly refused or sent to another of that process's buffers. The same goes for finding a process that's running.
 - That `release` accepts a whole buffer, and that `allocate` succeeds when there's room.
-- That a steady stream finds its ready mappings, and so edits no page's entry, that what's kept ready stays within its limits, and that an exit drops it all.
+- That a feed's frame is counted as held for just as long as its loan lasts, and against the right subscriber or the room. So it's only tested that a write to a claimed frame is never refused as `:lent`.
+- When the other calls on a feed are refused and why, and what `frames`, `room` and `counts` report.
+- That a steady stream or feed finds its ready mappings, and so edits no page's entry, that what's kept ready stays within its limits, and that an exit drops it all.
 - Which methods a caller may insist on, how `Costs.price` adds up, and the work of calls that aren't transfers.
 - That `scan` finds the same buffer as `read`. The pieces that it then cuts the buffer into are proved to be the same bytes.
 - That a process can go on getting buffers once it has been through all of its addresses.
 - Speed, and how much real memory is used.
 
-Besides examples, random calls are compared with a plain model, and both methods of each transfer are tried on a copy of the machine to see which really costs less. Every answer, down to addresses and counts of work, is also compared with that of the plain machine in tests/plain.stet, on random calls and on the streamer's session. Examples and generated streams show that streams settle down, and test/real_size.stet does that with 4K frames and at both limits of 4,000. test/backlog.stet checks that calls don't slow down as loans, buffers and processes pile up, and test/many_ready.stet does that for ready mappings.
+Besides examples, random calls are compared with a plain model, and both methods of each transfer are tried on a copy of the machine to see which really costs less. Every answer, down to addresses and counts of work, is also compared with that of the plain machine in tests/plain.stet, on random calls and on the streamer's session. tests/stalling.tests has subscribers take, stall, lend onward and leave at random, beside one that has to get every frame. Examples and generated streams show that streams and feeds settle down, and test/real_size.stet does that with 4K frames and at both limits of 4,000. It also runs feeds with 200,000 frames or subscribers. test/backlog.stet checks that calls don't slow down as loans, buffers and processes pile up, and test/many_ready.stet does that for ready mappings.
 
-Checked at run time, and relied on by the proofs: that what those lists find belongs to the right process, that a buffer is listed there when it's opened and that no other's listing or process is overwritten or removed, that a mapping that's used again is idle, of the right size and restored from any gifts, that a page isn't taken or freed twice or written while it's free, that a page is blank before it's copied into, that a process's buffers leave addresses for another, and the indexes and sums. A failure there is a panic, and means a bug in the package, or a call of `part` or `since` with arguments out of range.
+Checked at run time, and relied on by the proofs: that what those lists find belongs to the right process, that a buffer is listed there when it's opened and that no other's listing or process is overwritten or removed, that a mapping that's used again is idle, of the right size and restored from any gifts, that a page isn't taken or freed twice or written while it's free, that a page is blank before it's copied into, that a process's buffers leave addresses for another, that a frame that's taken has as many bytes as were published, and the indexes and sums. A failure there is a panic, and means a bug in the package, or a call of `part` or `since` with arguments out of range.
