@@ -1,8 +1,7 @@
 # Notes
 
 ## Open questions about the spec
-- **May one subscriber use up the memory that another's take needs?** A loan needs a page for each one that it copies, and the ticket's free pages leave none in reserve. So on a machine that's nearly full, a stalled subscriber's loans can get another's take refused, as any other buffer can. The frame goes on waiting, but that subscriber misses later ones once it's at its limit.
-- **If two subscribers leave while holding the same frame, how much room does it keep?** Here it's one for each of their loans, until that loan ends.
+- **What does a subscription from the latest frame get, if the producer has claimed that frame again?** A claim gets it when every other frame is waiting or held, and room can come free before it's published. The ticket has the latest publication wait, but its bytes may be overwritten by then, which would break rule 11, and nothing may be copied to keep them. So here the subscription succeeds with nothing waiting or missed, and starts from the next publication.
 
 ## Rules that must always hold
 1. A frame that I lent can't change until every borrower has returned it or exited, even if I free it or exit first.
@@ -15,9 +14,11 @@
 8. Once a process has exited, it holds nothing, and has no feed or subscription.
 9. What's kept ready stays bounded, even for buffers that never repeat.
 10. However long a subscriber stalls, or whoever it lends to, my claim on an open feed succeeds, and no other subscriber misses a frame because of it, so long as there's memory for its takes.
-11. A frame that I take has exactly the bytes that were published under its number. Each publication since I subscribed is taken once, in order, or is waiting, or is counted as missed.
+11. A frame that I take has exactly the bytes that were published under its number. Each publication since I subscribed, and the latest before that if I started from it, is taken once, in order, or is waiting, or is counted as missed.
 12. A feed of frames of one length settles down like any ring, and frames that are never taken cost no copying or page edits.
 13. A closed feed's frame is freed as soon as it's neither waiting nor held.
+14. Subscribing, even from the latest frame, copies nothing, edits no entries and takes no pages.
+15. My subscribing changes no other subscriber's counts or waiting frames, and uses up no publication's number.
 
 ## Other rules that a user would notice
 - A write to a lent frame is refused with `:lent`. It isn't turned into a copy. A write to a feed's frame that isn't claimed is refused with `:not_claimed`, whether or not it's on loan.
@@ -44,5 +45,6 @@
 - Closing a feed drops a claim that wasn't published.
 - A call that needs an open feed is refused with `:closed` before it's asked who the producer is. A call by a process that has exited is refused with `:exited` before either.
 - A producer may subscribe to its own feed.
-- A process that subscribes again starts with counts of zero. Frames that it still holds from before use the feed's room, and not its new limit.
+- A process that subscribes again starts with none held or missed. Frames that it still holds from before use the feed's room, and not its new limit. If it starts from the latest frame, that waits even if it still holds it, and taking it makes a second loan.
+- Subscribers that leave while holding the same frame keep one of the room for each of their loans.
 - A subscriber that has been told "ended" stays subscribed, and can ask for its counts, until it leaves.
