@@ -266,7 +266,14 @@ inline fn Machine.start_hold(
   claim if nothing_is_lost(old @mappings, @memory) { nothing_is_lost(@mappings, @memory) }
 
   taken = @rings.hold_oldest(feed, subscriber.id)
-  @mappings[borrower].role = :taken(Box.of(Hold { feed, subscriber: subscriber.id.serial, taken }))
+  hold = Hold {
+    feed,
+    subscriber: subscriber.id.serial,
+    subscription: @rings.at(feed).subscriptions[subscriber.id.serial].id,
+    frame: taken.frame,
+  }
+
+  @mappings[borrower].role = :taken(Box.of(hold))
   if not @rings.keeps(Place { feed, frame: taken.frame }) {
     @mappings[@rings.at(feed).mappings[taken.frame]].role = :ordinary
   }

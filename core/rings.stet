@@ -3,7 +3,7 @@ import ./costs { Count }
 import ./mapping { MappingId }
 import ./ring { Ring }
 import ./space { SpaceId }
-import ./subscription { Order, Publication, Subscription }
+import ./subscription { Order, Publication, Subscription, SubscriptionId }
 
 // It's never used again for another feed.
 pub type FeedId = Int
@@ -11,8 +11,8 @@ pub type FeedId = Int
 // One of a feed's frames, by its position in the ring.
 pub data Place { feed: FeedId, frame: Size }
 
-// A frame that was taken by the subscriber with some serial number.
-pub data Hold { feed: FeedId, subscriber: Int, taken: Publication }
+// A frame that was taken by the subscriber with some serial number, under one of its subscriptions.
+pub data Hold { feed: FeedId, subscriber: Int, subscription: SubscriptionId, frame: Size }
 
 pub type Rings {
   // A closed one stays until its last subscriber leaves.
@@ -177,7 +177,9 @@ pub fn Rings.hold_oldest(edit self, feed: FeedId, subscriber: SpaceId) -> Public
 pub fn Rings.end_hold(edit self, hold: Hold) {
   claim @keeps_alike(old self) and @involves_no_more(old self)
 
-  if edit @all.get(hold.feed) is some(ring) { ring.end_hold(hold.subscriber, hold.taken) }
+  if edit @all.get(hold.feed) is some(ring) {
+    ring.end_hold(hold.subscriber, hold.subscription, hold.frame)
+  }
 }
 
 pub fn Rings.drop_oldest(edit self, feed: FeedId, subscriber: SpaceId) -> Size? {

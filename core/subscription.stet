@@ -7,7 +7,11 @@ pub type Order = in_order | newest
 // The first `size` bytes of the frame at some position in the ring.
 pub data Publication { number: Count, frame: Size, size: Size }
 
+// It's never used again for another subscription to the same feed.
+pub type SubscriptionId = Int
+
 pub type Subscription {
+  pub readonly id: SubscriptionId,
   pub readonly order: Order,
   pub readonly limit: Size,
   pub readonly first: Count,  // The number of the first publication that it's offered.
@@ -41,7 +45,8 @@ pub spec fn Subscription.waits_for(self, frame: Int) -> Int {
 
 // Whether two are the same, but for which frames have waited and been missed.
 pub spec fn Subscription.has_taken_alike(self, other: Subscription) -> Bool {
-  @order == other.order
+  @id == other.id
+    and @order == other.order
     and @limit == other.limit
     and @first == other.first
     and @held == other.held
@@ -64,10 +69,15 @@ pub spec fn Subscription.has_taken(self, before: Subscription, oldest: Publicati
     and @missed == before.missed
 }
 
-pub fn Subscription.new(order: Order, limit: Size, first: Count) -> Subscription {
+pub fn Subscription.new(
+  id: SubscriptionId,
+  order: Order,
+  limit: Size,
+  first: Count,
+) -> Subscription {
   claim result.queue().is_empty() and result.spare() == limit and result.accounted_for() == first
 
-  Subscription { order, limit, first }
+  Subscription { id, order, limit, first }
 }
 
 // Returns whether the publication waits. If it doesn't, it's missed.

@@ -125,6 +125,23 @@ test "a frame from an earlier subscription uses the room, and not the new limit"
   expect studio.machine.room(feed) == 1 and studio.counts().held == 0
 }
 
+test "subscribers that leave holding the same frame keep one of the room each" {
+  var studio = Studio.new(3)
+  (viewer, other, feed) = (studio.viewer, studio.machine.spawn(), studio.feed)
+  for process in [viewer, other] { studio.machine.subscribe(process, feed, :in_order, 1) }
+  _ = studio.publish()
+  for process in [viewer, other] {
+    expect studio.machine.take_frame(process, feed) is :frame(0, _)
+    studio.machine.unsubscribe(process, feed)
+  }
+
+  expect studio.machine.room(feed) == 0
+  studio.machine.exit(viewer)
+  expect studio.machine.room(feed) == 1
+  studio.machine.exit(other)
+  expect studio.machine.room(feed) == 2
+}
+
 test "a loan outlasts its feed" {
   var studio = Studio.new(3)
   (viewer, feed) = (studio.viewer, studio.feed)
