@@ -169,9 +169,16 @@ pub fn Machine.close_feed(edit self, producer: Process, feed: Feed) fails Refusa
 }
 
 // Has later publications wait for a process, while it has fewer frames than its limit. That uses as
-// much of the feed's room.
-pub fn Machine.subscribe(edit self, subscriber: Process, feed: Feed, order: Order, limit: Int)
-    fails Refusal {
+// much of the feed's room. With `from_latest`, the most recent publication waits for it at once,
+// unless the producer has claimed that frame again.
+pub fn Machine.subscribe(
+  edit self,
+  subscriber: Process,
+  feed: Feed,
+  order: Order,
+  limit: Int,
+  from_latest: Bool = false,
+) fails Refusal {
   claim if fails { identical(self, old self) }
   claim identical(self, Machine { ..old self, rings: @rings })
   claim if succeeds {
@@ -186,7 +193,7 @@ pub fn Machine.subscribe(edit self, subscriber: Process, feed: Feed, order: Orde
   if @rings.subscription(feed.id, subscriber.id) is not none { fail :already_subscribed }
   if limit < 1 { fail :bad_limit }
   if limit > room { fail :no_room }
-  @rings.subscribe(feed.id, subscriber.id, order, limit)
+  @rings.subscribe(feed.id, subscriber.id, order, limit, from_latest)
 }
 
 // Lends a subscriber its oldest waiting frame. If there's too little memory, that goes on waiting.

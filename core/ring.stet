@@ -11,6 +11,7 @@ pub type Ring {
   pub readonly is_closed: Bool = false,
   pub readonly claimed: Size? = none,
   pub readonly published: Count = 0,
+  pub readonly latest: Publication? = none,  // The last one, until its frame is claimed again.
   pub readonly room: Size,
   pub readonly subscriptions: Map<Int, Subscription> = Map(),  // By the process's serial number.
   pub readonly frames: Frames,
@@ -54,11 +55,14 @@ pub fn Ring.involves(self, serial: Int) -> Bool {
   @subscriptions.has(serial) or (not @is_closed and @producer.serial == serial)
 }
 
-pub fn Ring.subscribe(edit self, subscriber: Int, order: Order, limit: Size) {
+pub fn Ring.subscribe(edit self, subscriber: Int, order: Order, limit: Size, from_latest: Bool) {
   require not @subscriptions.has(subscriber), limit <= @room
 
+  start = if from_latest { @latest } else { none }
+  var added = Subscription.new(@next_subscription, order, limit, start?.number else @published)
+  if start is some(publication) { offer(edit added, publication, edit @frames) }
   @room -= limit
-  @subscriptions[subscriber] = Subscription.new(@next_subscription, order, limit, @published)
+  @subscriptions[subscriber] = added
   @next_subscription += 1
 }
 
@@ -74,6 +78,7 @@ pub fn Ring.claim_frame(edit self) -> Size {
   proof sum_bounds(@subscriptions.values(), subscription => subscription.spare(), 0, 1 << 56)
   frame = @claimed else @frames.next_idle(@next) else panic("the room leaves a frame idle")
   @claimed = frame
+  if @latest?.frame == frame { @latest = none }
   frame
 }
 
@@ -111,6 +116,7 @@ pub fn Ring.publish(edit self, size: Size) -> Count {
     offer(edit subscription, publication, edit @frames)
   }
 
+  @latest = publication
   @next = frame + 1
   @published += 1
   publication.number

@@ -1,5 +1,5 @@
 // Capture feeds 1080p frames to a recorder and a preview, with the default costs.
-import pagelend { Buffer, Counts, Feed, Machine, Process }
+import pagelend { Buffer, Counts, Feed, Machine, Order, Process }
 import ./helpers { zeros }
 
 const frame_size = 6_220_800
@@ -19,6 +19,17 @@ fn Scene.new() -> Scene {
   scene.machine.subscribe(scene.recorder, scene.feed, :in_order, 3)
   scene.machine.subscribe(scene.preview, scene.feed, :newest, 2)
   scene
+}
+
+// Capture has published some frames, and nobody has subscribed.
+fn Scene.unwatched(published: Size) -> Scene {
+  var scene = Scene.bare(20_000, 6)
+  for number in 0..published { _ = scene.publish(number) }
+  scene
+}
+
+fn Scene.start_from_latest(edit self, subscriber: Process, order: Order, limit: Int) {
+  @machine.subscribe(subscriber, @feed, order, limit, from_latest: true)
 }
 
 // Publishes a frame with its number in its first byte, and returns its position in the ring.
@@ -168,4 +179,90 @@ test "a frame goes on waiting if there's no memory to take it" {
   expect scene.counts(recorder) == Counts { waiting: 1, held: 0, missed: 0 }
   scene.machine.release(other, byte)
   _ = scene.borrow(recorder, 0)
+}
+
+test "the latest frame waits for a new subscriber that asks for it, at no cost" {
+  var scene = Scene.unwatched(8)
+  (recorder, preview) = (scene.recorder, scene.preview)
+  before = scene.machine.work
+  scene.start_from_latest(preview, :newest, 2)
+  expect scene.counts(preview) == Counts { waiting: 1, held: 0, missed: 0 }
+  expect scene.room() == 3 and scene.machine.free_pages() == 10_886
+  expect scene.machine.work == before
+
+  scene.machine.subscribe(recorder, scene.feed, :in_order, 3)
+  expect scene.machine.take_frame(recorder, scene.feed) == :nothing_yet
+  _ = scene.borrow(preview, 7)
+  expect scene.machine.take_frame(preview, scene.feed) == :nothing_yet
+  _ = scene.publish(8)
+  for subscriber in [preview, recorder] { _ = scene.borrow(subscriber, 8) }
+}
+
+test "there's no latest frame until one is published" {
+  var scene = Scene.unwatched(0)
+  preview = scene.preview
+  scene.start_from_latest(preview, :newest, 2)
+  expect scene.counts(preview) == Counts { waiting: 0, held: 0, missed: 0 }
+  expect scene.machine.take_frame(preview, scene.feed) == :nothing_yet
+  _ = scene.publish(0)
+  _ = scene.borrow(preview, 0)
+}
+
+test "claims pass the frame that a recorder started from, which counts toward its limit" {
+  var scene = Scene.unwatched(8)
+  recorder = scene.recorder
+  scene.start_from_latest(recorder, :in_order, 2)
+  for at, position in [2, 3, 4, 5, 0, 3, 4, 5] { expect scene.publish(8 + at) == position }
+  expect scene.counts(recorder) == Counts { waiting: 2, held: 0, missed: 7 }
+  for number in [7, 8] { _ = scene.borrow(recorder, number) }
+}
+
+test "a later frame displaces the one that a preview started from" {
+  var scene = Scene.unwatched(8)
+  preview = scene.preview
+  scene.start_from_latest(preview, :newest, 1)
+  _ = scene.publish(8)
+  expect scene.counts(preview) == Counts { waiting: 1, held: 0, missed: 1 }
+  _ = scene.borrow(preview, 8)
+}
+
+test "the latest frame has the length that was published" {
+  var scene = Scene.unwatched(0)
+  (capture, preview, feed) = (scene.capture, scene.preview, scene.feed)
+  edit machine = scene.machine
+  frame = machine.claim_frame(capture, feed)
+  ones = List.filled(frame_size, u8(1))
+  machine.write(capture, frame.address, ones)
+  _ = machine.publish(capture, feed, 100_000)
+
+  machine.subscribe(preview, feed, :newest, 2, from_latest: true)
+  :frame(0, loan) = machine.take_frame(preview, feed) else panic("the frame is waiting")
+  expect (loan.method, loan.work.copied_bytes) == (:remapping, 1696)
+  address = loan.buffer.address
+  expect machine.read(preview, Buffer { address, size: 102_400 }) == ones[..100_000] + zeros(2400)
+  expect machine.read(preview, Buffer { address: address + 102_400, size: 1 }) fails :unmapped
+}
+
+test "a preview needs room to start from a frame that the recorder missed" {
+  var scene = Scene.unwatched(0)
+  (recorder, preview) = (scene.recorder, scene.preview)
+  scene.machine.subscribe(recorder, scene.feed, :in_order, 3)
+  for number in 0..10 { _ = scene.publish(number) }
+  expect scene.start_from_latest(preview, :newest, 3) fails :no_room
+  expect scene.room() == 2
+  scene.start_from_latest(preview, :newest, 2)
+  _ = scene.borrow(preview, 9)
+  expect scene.counts(recorder) == Counts { waiting: 3, held: 0, missed: 7 }
+}
+
+test "the frame that a preview started from can be taken once capture has exited" {
+  var scene = Scene.unwatched(3)
+  (recorder, preview) = (scene.recorder, scene.preview)
+  scene.start_from_latest(preview, :newest, 2)
+  scene.machine.exit(scene.capture)
+  expect scene.machine.free_pages() == 18_481
+  expect scene.start_from_latest(recorder, :in_order, 1) fails :closed
+  scene.borrow_and_return(preview, 2)
+  expect scene.machine.take_frame(preview, scene.feed) == :ended
+  expect scene.machine.free_pages() == 20_000
 }

@@ -52,6 +52,20 @@ test "a subscription uses its limit of the room, until it ends" {
   expect machine.room(feed) fails :closed
 }
 
+test "a subscription from the latest frame is refused like any other" {
+  var studio = Studio.new(4)
+  _ = studio.publish()
+  (viewer, feed, order) = (studio.viewer, studio.feed, each(Order.all))
+  edit machine = studio.machine
+  expect machine.subscribe(viewer, feed, order, 0, from_latest: true) fails :bad_limit
+  expect machine.subscribe(viewer, feed, order, 4, from_latest: true) fails :no_room
+  machine.subscribe(viewer, feed, order, 2)
+  expect machine.subscribe(viewer, feed, order, 1, from_latest: true) fails :already_subscribed
+  expect machine.take_frame(viewer, feed) == :nothing_yet
+  machine.exit(viewer)
+  expect machine.subscribe(viewer, feed, order, 1, from_latest: true) fails :exited
+}
+
 test "claims pass the frames that are waiting, and those that don't fit are missed" {
   (order, claims, counts) = each(
     (Order.in_order, [1, 2, 3, 0, 3, 0], Counts { waiting: 2, held: 0, missed: 4 }),
@@ -158,4 +172,60 @@ test "a loan outlasts its feed" {
   expect machine.read(viewer, loan) == "pixels".bytes and machine.free_pages() == 97
   machine.release(viewer, loan)
   expect machine.free_pages() == 100
+}
+
+test "a process can start again from a frame that it still holds" {
+  var studio = Studio.new(3)
+  (viewer, feed, order) = (studio.viewer, studio.feed, each(Order.all))
+  _ = studio.publish()
+  studio.machine.subscribe(viewer, feed, order, 2, from_latest: true)
+  earlier = studio.borrow()
+  studio.machine.unsubscribe(viewer, feed)
+  studio.machine.subscribe(viewer, feed, order, 1, from_latest: true)
+  expect studio.counts() == Counts { waiting: 1, held: 0, missed: 0 }
+  later = studio.borrow()
+
+  // The loans have the same number, but the earlier uses the room and the later the limit.
+  (first, second, room, held) = each((earlier, later, 1, 1), (later, earlier, 0, 0))
+  studio.machine.release(viewer, first)
+  expect studio.machine.room(feed) == room and studio.counts().held == held
+  studio.machine.release(viewer, second)
+  expect studio.machine.room(feed) == 1 and studio.counts().held == 0
+}
+
+test "a subscriber can start from the latest frame while another is claimed" {
+  var studio = Studio.new(2)
+  (capture, viewer, feed) = (studio.capture, studio.viewer, studio.feed)
+  edit machine = studio.machine
+  machine.write(capture, machine.claim_frame(capture, feed).address, "slide")
+  _ = machine.publish(capture, feed, 5)
+  machine.write(capture, machine.claim_frame(capture, feed).address, "draft")
+  expect machine.publish(capture, feed, 0) fails :bad_size
+
+  machine.subscribe(viewer, feed, each(Order.all), 1, from_latest: true)
+  :frame(0, loan) = machine.take_frame(viewer, feed) else panic("the slide is waiting")
+  expect machine.read(viewer, loan.buffer) == "slide".bytes
+}
+
+test "a subscriber starts from the next frame if the latest has been claimed again" {
+  var studio = Studio.new(2)
+  (capture, viewer, feed) = (studio.capture, studio.viewer, studio.feed)
+  stalled = studio.machine.spawn()
+  studio.machine.subscribe(stalled, feed, :in_order, 1)
+  for position in [0, 1] { expect studio.publish() == position }
+
+  edit machine = studio.machine
+  frame = machine.claim_frame(capture, feed)
+  expect frame == machine.frames(capture, feed)[1]
+  if each(true, false) { machine.write(capture, frame.address, "draft") }
+  machine.exit(stalled)
+  machine.subscribe(viewer, feed, each(Order.all), 1, from_latest: true)
+  expect machine.counts(viewer, feed) == Counts { waiting: 0, held: 0, missed: 0 }
+  expect machine.take_frame(viewer, feed) == :nothing_yet
+
+  expect machine.claim_frame(capture, feed) == frame
+  machine.write(capture, frame.address, "slide")
+  _ = machine.publish(capture, feed, 5)
+  :frame(2, loan) = machine.take_frame(viewer, feed) else panic("the slide is waiting")
+  expect machine.read(viewer, loan.buffer) == "slide".bytes
 }
