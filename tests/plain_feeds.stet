@@ -20,7 +20,7 @@ data Feed {
   frames: List<Int>,  // Their tables.
   tried: Int = 0,     // How many frames its claims have looked at.
   claimed: Int? = none,
-  published: Int = 0,
+  published: List<Publication> = [],
   members: List<Member> = [],
   is_closed: Bool = false,
 }
@@ -72,8 +72,9 @@ pub fn Plain.publish(edit self, producer: Int, feed: Int, part: Int?) -> Int fai
 
   @set_access(table, :read_only)
   edit running = @feeds[feed]
-  number = running.published
-  (running.claimed, running.published) = (none, number + 1)
+  number = running.published.size
+  running.claimed = none
+  running.published.push(Publication { number, table, size })
   for edit member in running.members {
     if member.has_left { continue }
     if member.order == :newest { member.missed += member.waiting.take().size }
@@ -92,13 +93,27 @@ pub fn Plain.close_feed(edit self, producer: Int, feed: Int) fails Refusal {
   @shut(feed)
 }
 
-pub fn Plain.subscribe(edit self, process: Int, feed: Int, order: Order, limit: Int) fails Refusal {
+pub fn Plain.subscribe(
+  edit self,
+  process: Int,
+  feed: Int,
+  order: Order,
+  limit: Int,
+  from_latest: Bool,
+) fails Refusal {
   if @exited.has(process) { fail :exited }
   if @feeds[feed].is_closed { fail :closed }
   if @feeds[feed].member(process) is not none { fail :already_subscribed }
   if limit < 1 { fail :bad_limit }
   if limit > @room(feed) { fail :no_room }
-  @feeds[feed].members.push(Member { process, order, limit })
+
+  edit running = @feeds[feed]
+  var member = Member { process, order, limit }
+  if from_latest and running.published.last() is some(latest) and running.claimed != latest.table {
+    member.waiting.push(latest)
+  }
+
+  running.members.push(member)
 }
 
 pub fn Plain.take_frame(edit self, process: Int, feed: Int) -> Delivery fails Refusal {

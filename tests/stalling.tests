@@ -10,10 +10,10 @@ type Limit = Int where 1 <= it <= 3
 type Length = Int where 1 <= it <= frame_size
 type SpareFrames = Int where 1 <= it <= 6
 
-// A u8 picks one of the loans that are out.
+// A u8 picks one of the loans that are out, and a Bool is whether to start from the latest frame.
 type Step =
   | publish(Length)
-  | subscribe(Who, Order, Limit)
+  | subscribe(Who, Order, Limit, Bool)
   | take_frame(Who)
   | lend_on(u8, Who)
   | release(u8)
@@ -56,11 +56,13 @@ fn Show.publish(edit self, length: Length) {
   @machine.release(@prompt, loan.buffer)
 }
 
-fn Show.subscribe(edit self, who: Who, order: Order, limit: Limit) {
+fn Show.subscribe(edit self, who: Who, order: Order, limit: Limit, from_latest: Bool) {
   edit viewer = @viewers[who]
   if viewer.subscribed is not none or limit > @machine.room(@feed) { return }
-  @machine.subscribe(viewer.process, @feed, order, limit)
-  viewer.subscribed = Subscribed { first: @published.size, limit }
+  @machine.subscribe(viewer.process, @feed, order, limit, from_latest)
+  waiting = if from_latest and not @published.is_empty() { 1 } else { 0 }
+  expect @machine.counts(viewer.process, @feed).waiting == waiting
+  viewer.subscribed = Subscribed { first: @published.size - waiting, limit }
 }
 
 fn Show.take_frame(edit self, who: Who) {
@@ -78,7 +80,7 @@ fn Show.take_frame(edit self, who: Who) {
 fn Show.step(edit self, step: Step) {
   match step {
     :publish(length) => @publish(length)
-    :subscribe(who, order, limit) => @subscribe(who, order, limit)
+    :subscribe(who, order, limit, from_latest) => @subscribe(who, order, limit, from_latest)
     :take_frame(who) => @take_frame(who)
     :lend_on(_, _) | :release(_) if @loans.is_empty() => {}
     :lend_on(pick, who) => {

@@ -58,11 +58,11 @@ fn Twins.publish(edit self, process: Int, feed: Int) {
 }
 
 fn Twins.subscribe(edit self, process: Int, feed: Int) {
-  (order, limit) = (@pick(Order.all), @pick([0, 1, 1, 2, 3]))
+  (order, limit, from_latest) = (@pick(Order.all), @pick([0, 1, 1, 2, 3]), @pick([false, true]))
   end_alike(
     "subscribe",
-    () => @fast.subscribe(@processes[process], @feeds[feed].feed, order, limit),
-    () => @plain.subscribe(process, feed, order, limit),
+    () => @fast.subscribe(@processes[process], @feeds[feed].feed, order, limit, from_latest),
+    () => @plain.subscribe(process, feed, order, limit, from_latest),
   )
 }
 
