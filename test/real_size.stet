@@ -185,6 +185,32 @@ fn audience(count: Size, is_one_feed: Bool) {
   insist(machine.free_pages() == 3 * count, "the audience's memory is freed")
 }
 
+// A great many previews open during one still slide, on a machine that has no page to spare.
+fn latecomers(count: Size, size: Size) {
+  pages = (count + 1) * size / page_size
+  var machine = Machine.new(pages)
+  capture = machine.spawn()
+  feed = machine.open_feed(capture, count + 1, size)
+  slide = List.filled_by(size, i => u8(i % 251))
+  publish(edit machine, capture, feed, slide)
+  previews = List.filled_by(count, _ => machine.spawn())
+  before = machine.work
+  for preview in previews {
+    machine.subscribe(preview, feed, :newest, 1, from_latest: true)
+  }
+
+  insist(machine.work == before, "subscribing takes no work")
+
+  machine.exit(capture)
+  for preview in previews {
+    seen = borrow(edit machine, preview, feed, 0).buffer
+    insist(shows(machine, preview, seen, slide), "a late preview sees the slide")
+    machine.exit(preview)
+  }
+
+  insist(machine.free_pages() == pages, "the slide's memory is freed")
+}
+
 fn main() {
   vast_machine()
   stream()
@@ -196,4 +222,6 @@ fn main() {
   deep_feed(200_000)
   audience(200_000, true)
   audience(200_000, false)
+  latecomers(5, frame_size)
+  latecomers(200_000, page_size)
 }
