@@ -179,12 +179,22 @@ pub fn Machine.subscribe(
   limit: Int,
   from_latest: Bool = false,
 ) fails Refusal {
+  claim succeeds
+    == (@spaces.has(subscriber.id)
+      and (old @rings).is_open(feed.id)
+      and (old @rings).subscription(feed.id, subscriber.id) is none
+      and 1 <= limit <= (old @rings).at(feed.id).room)
   claim if fails { identical(self, old self) }
   claim identical(self, Machine { ..old self, rings: @rings })
+  claim every other: FeedId {
+    other == feed.id or identical(@rings.all.get(other), (old @rings).all.get(other))
+  }
+
   claim if succeeds {
     before = (old @rings).at(feed.id)
     @rings.subscription(feed.id, subscriber.id) is some(added)
-      and (added.order, added.limit, added.first) == (order, limit, before.published)
+      and (added.order, added.limit) == (order, limit)
+      and @rings.at(feed.id).has_added(before, subscriber.id.serial, from_latest)
       and @rings.at(feed.id).room == before.room - limit
   }
 

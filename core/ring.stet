@@ -31,6 +31,14 @@ pub type Ring {
   // Each publication since a subscriber came has been taken, is waiting or was missed.
   claim every _, subscription in @subscriptions { subscription.accounted_for() == @published }
   claim every pub method { @mappings == old @mappings }
+  // An open feed has its last publication for new subscribers, unless that one's frame is claimed.
+  claim if @latest is some(latest) {
+    latest.number == @published - 1 and latest.frame == @next - 1 and @claimed != latest.frame
+  } else {
+    @published == 0 or @is_closed or (@claimed is some(frame) and frame == @next - 1)
+  }
+  // Only publishing sets it, so its frame hasn't been claimed at any time since.
+  claim every pub method except [publish] { @latest is none or @latest == old @latest }
 
 spec fn promised(subscriptions: Map<Int, Subscription>) -> Int {
   subscriptions.values().sum(subscription => subscription.spare())
@@ -55,8 +63,26 @@ pub fn Ring.involves(self, serial: Int) -> Bool {
   @subscriptions.has(serial) or (not @is_closed and @producer.serial == serial)
 }
 
+// Whether a subscriber has come, with just the latest publication waiting if it asked for that, and
+// has left the others and the publications as they were.
+pub spec fn Ring.has_added(self, before: Ring, subscriber: Int, from_latest: Bool) -> Bool {
+  added = @subscriptions.get(subscriber) else return false
+  (if from_latest and before.latest is some(latest) {
+    added.queue() == [latest] and added.first == latest.number
+  } else {
+    added.queue().is_empty() and added.first == before.published
+  })
+    and (added.held, added.missed) == (0, 0)
+    and (@published, @latest) == (before.published, before.latest)
+    and every serial, other in before.subscriptions {
+      @subscriptions.has(serial) and identical(@subscriptions[serial], other)
+    }
+}
+
 pub fn Ring.subscribe(edit self, subscriber: Int, order: Order, limit: Size, from_latest: Bool) {
-  require not @subscriptions.has(subscriber), limit <= @room
+  require not @is_closed, not @subscriptions.has(subscriber), 1 <= limit <= @room
+
+  claim @has_added(old self, subscriber, from_latest)
 
   start = if from_latest { @latest } else { none }
   var added = Subscription.new(@next_subscription, order, limit, start?.number else @published)
@@ -74,6 +100,11 @@ pub fn Ring.claim_frame(edit self) -> Size {
   claim @claimed == result and (old @claimed is none or old @claimed == result)
   claim if old @claimed is none { @frames.is_next_idle(result, @next) }
 
+  // The latest publication is only given up if there's no other frame to claim.
+  claim if @latest != old @latest {
+    every other, uses in @frames.uses { other == result or not uses.is_idle() }
+  }
+
   // No promise is negative, so there are fewer uses than frames.
   proof sum_bounds(@subscriptions.values(), subscription => subscription.spare(), 0, 1 << 56)
   frame = @claimed else @frames.next_idle(@next) else panic("the room leaves a frame idle")
@@ -87,6 +118,7 @@ pub spec fn Ring.follows(self, earlier: Ring, size: Size) -> Bool {
   frame = earlier.claimed else return false
   @claimed is none
     and @published == earlier.published + 1
+    and @latest == Publication { number: earlier.published, frame, size }
     and @next == frame + 1
     and every serial, before in earlier.subscriptions {
       @subscriptions.get(serial) is some(subscription)
