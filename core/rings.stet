@@ -225,6 +225,7 @@ pub fn Rings.close(edit self, feed: FeedId) {
   }
 
   @all[feed].close()
+  prove every place: Place { place.feed == feed or @kept(place) == (old self).kept(place) }
   @forget(feed, @all[feed].producer)
 }
 
