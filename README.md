@@ -91,7 +91,7 @@ fn main() {
 | `publish(producer, feed, size)` | Publishes the claimed frame, or its first `size` bytes if that's given. Returns its number, counted from 0. | `:not_claimed`, `:bad_size`, `:past_the_end` |
 | `frames(producer, feed)` | Lists the frames, in their order round the ring. | |
 | `close_feed(producer, feed)` | Takes the frames from the producer. Each is freed as soon as it's neither waiting nor held. | |
-| `subscribe(subscriber, feed, order, limit)` | Has later frames wait for the subscriber, while it has fewer than `limit` waiting and held. It misses the others. With `:newest` in place of `:in_order`, a new frame first displaces the one that's waiting, which counts as missed. | `:closed`, `:already_subscribed`, `:bad_limit`, `:no_room` |
+| `subscribe(subscriber, feed, order, limit, from_latest)` | Has later frames wait for the subscriber, while it has fewer than `limit` waiting and held. It misses the others. With `:newest` in place of `:in_order`, a new frame first displaces the one that's waiting, which counts as missed. `from_latest` is optional, and described below. | `:closed`, `:already_subscribed`, `:bad_limit`, `:no_room` |
 | `take_frame(subscriber, feed)` | Returns `:frame(number, transfer)`, which is an ordinary loan of the oldest waiting frame. It's held until that loan has ended, with any that were made from it. If none is waiting, it returns `:nothing_yet`, or `:ended` once the feed is closed. | `:out_of_memory` |
 | `unsubscribe(subscriber, feed)` | Drops the waiting frames, and gives back the room. Each frame that's still held keeps one, until its loan ends. | |
 | `counts(subscriber, feed)` | Says how many frames are `waiting`, `held` and `missed`. | |
@@ -99,12 +99,22 @@ fn main() {
 
 A producer's calls are also refused with `:closed` or `:not_the_producer`, a subscriber's with `:not_subscribed`, and both with `:exited`. The producer can read all of its frames. A write to one that isn't claimed is refused with `:not_claimed`, and a loan, a gift or a release of any of them with `:in_a_feed`.
 
+### Starting from the latest frame
+A new subscriber is told `:nothing_yet` until the next publication. To show a still picture at once, it can start from the latest frame:
+
+```stet
+machine.subscribe(preview, feed, :newest, limit: 2, from_latest: true)
+```
+
+The most recent publication then waits for it, with its own number and length, whether or not anyone else has had it. That works with either order. It's like any waiting frame, so it counts toward the limit, can be displaced and can be taken once the feed has closed. Earlier publications aren't counted as missed, and if there has been none, nothing waits. Subscribing copies nothing, edits no entries and takes no pages.
+
 ## What can catch you out
 - **Release a buffer only once.** Receivers get ordinary addresses, so a second release ends a later loan that has the same address and size, as it usually does in a steady stream. The lender may then write to that frame.
 - **Use a Process or a Feed only with the machine that it came from.** That isn't checked. Another machine may take it for one of its own, and let it reach that one's buffers.
 - **A released buffer keeps all of its pages until its last loan ends,** even if that loan is a copy of one byte. So a receiver that only wants a frame's header should be given it, and not lent it.
 - **A gift needs a free page for each of its partial pages.** A full machine refuses it with `:out_of_memory`, even if the giver's own page was about to be freed.
 - **A take needs a free page for each one that it copies,** and a feed keeps none in reserve. If there are too few, the frame goes on waiting, and the subscriber misses later ones once it's at its limit. So leave room for the loans that all of the subscribers may hold.
+- **`from_latest` finds nothing if the producer has claimed the latest frame again,** since it may have been overwritten. The subscription succeeds with nothing waiting or missed, and starts from the next publication. A claim only gets that frame when all of the others are waiting or held. So a producer that publishes seldom should wait to claim until it has something to draw.
 - **A subscriber that stalls keeps a closed feed's waiting frames,** until it takes them, unsubscribes or exits.
 
 ## Steady streams
@@ -167,7 +177,9 @@ Proved:
 - **A process that has exited holds nothing.** An exit closes every buffer and feed that the process has, and ends its subscriptions. Only a running process ever has a buffer open. So its loans have ended, apart from any that it lent onward to a borrower who isn't done.
 - **No subscriber holds up a feed.** The producer's claim on an open feed is never refused, and the search for its frame can't come up empty or panic. It gets the next frame that's counted as neither waiting nor held. Whether a publication waits for a subscriber depends only on that one's order, limit and own counts. Claiming and publishing copy nothing, and edit no page's entry.
 - **A frame that's taken has the bytes that were published.** A frame that's waiting is never the claimed one, and no call changes a frame that isn't claimed, or frees one that's waiting. A take is a loan of the oldest waiting publication's bytes, under its number, with zeros on each side. It uses the method whose estimate is cheaper, and is only refused if neither is possible.
-- **Each publication is accounted for.** Those that a subscriber has taken, and then those that wait for it, are in order, with none twice and none from before it subscribed. With those that it missed, they add up to all that were published since.
+- **A subscriber can start from the latest frame.** The most recent publication, if there is one, then waits for it with its number and length, and none is missed. That frame hasn't been claimed since it was published. Nothing waits if the producer has claimed it again, which it only does when every other frame is counted as waiting or held. Asking for it makes no difference to whether the subscription succeeds.
+- **Subscribing disturbs nobody.** It copies nothing, edits no entries, takes no pages and uses up no publication's number. It changes no other subscriber's counts or waiting frames, and uses just its limit of the room.
+- **Each publication is accounted for.** Those that a subscriber has taken, and then those that wait for it, are in order, with none twice and none from before the one that it started from. With those that it missed, they add up to all that were published from that one on.
 - **A call that's refused changes nothing.**
 
 The claims are on `Machine` and its calls, in terms that core/sharing.stet defines, and on a feed's books in core/ring.stet and core/subscription.stet. laws.stet states the second and the fifth with the public calls alone.
@@ -176,7 +188,7 @@ The proofs stop at the lists that find a process and its buffers, so these are o
 - That an address goes on leading to the same buffer after the call that returned it, so that a later call on it isn't wrongly refused or sent to another of that process's buffers. The same goes for finding a process that's running.
 - That `release` accepts a whole buffer, and that `allocate` succeeds when there's room.
 - That a feed's frame is counted as held for just as long as its loan lasts, and against the right subscriber or the room. So it's only tested that a write to a claimed frame is never refused as `:lent`.
-- When the other calls on a feed are refused and why, and what `frames`, `room` and `counts` report.
+- Which refusal a call on a feed gets, when calls other than a claim or a subscription are refused, and what `frames`, `room` and `counts` report.
 - That a steady stream or feed finds its ready mappings, and so edits no page's entry, that what's kept ready stays within its limits, and that an exit drops it all.
 - Which methods a caller may insist on, how `Costs.price` adds up, and the work of calls that aren't transfers.
 - That `scan` finds the same buffer as `read`. The pieces that it then cuts the buffer into are proved to be the same bytes.
