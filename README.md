@@ -167,7 +167,7 @@ A publication takes a step for each subscriber, and a claim takes one for each 6
 The proofs cover any machine and any series of calls. They're about calls that return, and don't show that a call can't panic or run forever.
 
 Proved:
-- **A lent frame doesn't change.** No call changes it, as either its lender or its borrower sees it, even once the lender has released it or exited. A write or a gift of lent or borrowed bytes is refused, however many loans there are, and a write to any other bytes that the process has is let through, unless they're in a feed's frame that isn't claimed. A loan lasts until its borrower, and everyone who borrowed from that one, is done, and no longer.
+- **A lent frame doesn't change.** No call changes it, as either its lender or its borrower sees it, even once the lender has released it or exited. A write or a gift of lent or borrowed bytes is refused, however many loans there are. A write to any other bytes that the process has is let through, unless they're in a feed's frame that isn't claimed. A loan lasts until its borrower, and everyone who borrowed from that one, is done, and no longer.
 - **A receiver sees only the buffer.** Straight after a `lend` or a `give`, by either method, it can read all of the pages that its buffer touches. It finds what the sender would have read, and zeros on each side. A new buffer is all zeros, as is every free page.
 - **Nobody changes another's bytes.** A write changes just the bytes that it names, in that one buffer, and a read returns what's there. A gift takes just the giver's own pages, and the giver of a part keeps the rest. No other call changes what any buffer holds, and no call closes another process's buffer.
 - **What's returned or given can't be reached.** A read or a write only reaches a buffer that the caller has open, and a release closes it. A new process is never taken for an earlier one. A giver loses the gift's whole pages, and no other buffer has any of the receiver's.
@@ -175,26 +175,37 @@ Proved:
 - **A partial gift edits few of the giver's entries.** Its page edits, beyond the receiver's, are the fewer of the pages that the giver loses and those that it still has afterward.
 - **No page is lost.** Each page that's taken has one owner, which is a buffer that's open or has a loan out, or a closed feed's frame that waits for a subscriber. So once no buffer is open and no frame waits, every page is free. The count of free pages is exact.
 - **A process that has exited holds nothing.** An exit closes every buffer and feed that the process has, and ends its subscriptions. Only a running process ever has a buffer open. So its loans have ended, apart from any that it lent onward to a borrower who isn't done.
-- **No subscriber holds up a feed.** The producer's claim on an open feed is never refused, and the search for its frame can't come up empty or panic. It gets the next frame that's counted as neither waiting nor held. Whether a publication waits for a subscriber depends only on that one's order, limit and own counts. Claiming and publishing copy nothing, and edit no page's entry.
-- **A frame that's taken has the bytes that were published.** A frame that's waiting is never the claimed one, and no call changes a frame that isn't claimed, or frees one that's waiting. A take is a loan of the oldest waiting publication's bytes, under its number, with zeros on each side. It uses the method whose estimate is cheaper, and is only refused if neither is possible.
-- **A subscriber can start from the latest frame.** The most recent publication, if there is one, then waits for it with its number and length, and none is missed. That frame hasn't been claimed since it was published. Nothing waits if the producer has claimed it again, which it only does when every other frame is counted as waiting or held. Asking for it makes no difference to whether the subscription succeeds.
+- **No subscriber holds up a feed.** The producer's claim on an open feed is never refused, and the search for its frame can't come up empty or panic. It gets the next frame that's counted as neither waiting nor held. When a frame is published, whether it waits for a subscriber depends only on that one's order, limit and counts. Claiming and publishing copy nothing, and edit no page's entry.
+- **A frame that's taken has the bytes that were published.** A frame that's waiting is never the claimed one, and no call changes a frame that isn't claimed, or frees one that's waiting. A take is a loan of the oldest waiting publication's bytes, under its number, with zeros on each side. It uses the method that the table of costs says is cheaper, and is only refused if neither is possible.
+- **A subscriber can start from the latest frame.** The most recent publication, if there is one, waits for it with its number and length, unless the producer has claimed that frame again. Then nothing waits. A claim only gets that frame when all of the others are counted as waiting or held. Asking for the latest frame counts none as missed, and makes no difference to whether the subscription succeeds.
 - **Subscribing disturbs nobody.** It copies nothing, edits no entries, takes no pages and uses up no publication's number. It changes no other subscriber's counts or waiting frames, and uses just its limit of the room.
-- **Each publication is accounted for.** Those that a subscriber has taken, and then those that wait for it, are in order, with none twice and none from before the one that it started from. With those that it missed, they add up to all that were published from that one on.
+- **Each publication is accounted for.** A subscriber gets publications in order, with none twice and none from before the one that it started from. Those that it has taken, has waiting and has missed add up to all that were published from that one on.
 - **A call that's refused changes nothing.**
 
-The claims are on `Machine` and its calls, in terms that core/sharing.stet defines, and on a feed's books in core/ring.stet and core/subscription.stet. laws.stet states the second and the fifth with the public calls alone.
+The claims are on `Machine` and its calls, in terms that core/sharing.stet defines, and on a feed's books in core/ring.stet and core/subscription.stet. laws.stet uses the public calls alone to state that a receiver sees only the buffer, and that the cheaper method is used.
 
-The proofs stop at the lists that find a process and its buffers, so these are only tested:
+Only tested:
 - That an address goes on leading to the same buffer after the call that returned it, so that a later call on it isn't wrongly refused or sent to another of that process's buffers. The same goes for finding a process that's running.
 - That `release` accepts a whole buffer, and that `allocate` succeeds when there's room.
 - That a feed's frame is counted as held for just as long as its loan lasts, and against the right subscriber or the room. So it's only tested that a write to a claimed frame is never refused as `:lent`.
-- Which refusal a call on a feed gets, when calls other than a claim or a subscription are refused, and what `frames`, `room` and `counts` report.
+- That a subscriber that takes a frame, returns one or leaves doesn't cost another subscriber its waiting frames.
+- When `open_feed`, `close_feed` and `unsubscribe` are refused, which refusal any call on a feed gets, and what `frames`, `room` and `counts` report.
 - That a steady stream or feed finds its ready mappings, and so edits no page's entry, that what's kept ready stays within its limits, and that an exit drops it all.
-- Which methods a caller may insist on, how `Costs.price` adds up, and the work of calls that aren't transfers.
+- Which methods are possible for a loan, a gift or a take, and so when one is refused for lack of memory.
+- How `Costs.price` adds up, and the work that's reported for calls other than `lend` and `give`, beyond what's said above. That includes a take's.
 - That `scan` finds the same buffer as `read`. The pieces that it then cuts the buffer into are proved to be the same bytes.
 - That a process can go on getting buffers once it has been through all of its addresses.
 - Speed, and how much real memory is used.
 
-Besides examples, random calls are compared with a plain model, and both methods of each transfer are tried on a copy of the machine to see which really costs less. Every answer, down to addresses and counts of work, is also compared with that of the plain machine in tests/plain.stet, on random calls and on the streamer's session. tests/stalling.tests has subscribers take, stall, lend onward and leave at random, beside one that has to get every frame. Examples and generated streams show that streams and feeds settle down, and test/real_size.stet does that with 4K frames and at both limits of 4,000. It also runs feeds with 200,000 frames or subscribers. test/backlog.stet checks that calls don't slow down as loans, buffers and processes pile up, and test/many_ready.stet does that for ready mappings.
+Besides examples, random calls are compared with a plain model, and both methods of each transfer are tried on a copy of the machine to see which really costs less. Every answer, down to addresses and counts of work, is also compared with that of the plain machine in tests/plain.stet, on random calls and on the streamer's session. tests/stalling.tests has subscribers take, stall, lend onward and leave at random, beside one that has to get every frame. Examples and generated streams check that some kinds of stream and feed settle down, and test/real_size.stet does that with 4K frames and at both limits of 4,000. It also runs feeds with 200,000 frames or subscribers. test/backlog.stet checks that calls don't slow down as loans, buffers and processes pile up, and test/many_ready.stet does that for ready mappings.
 
-Checked at run time, and relied on by the proofs: that what those lists find belongs to the right process, that a buffer is listed there when it's opened and that no other's listing or process is overwritten or removed, that a mapping that's used again is idle, of the right size and restored from any gifts, that a page isn't taken or freed twice or written while it's free, that a page is blank before it's copied into, that a process's buffers leave addresses for another, that a frame that's taken has as many bytes as were published, and the indexes and sums. A failure there is a panic, and means a bug in the package, or a call of `part` or `since` with arguments out of range.
+Checked at run time, and relied on by the proofs:
+- A buffer that's found by its address belongs to the right process.
+- A buffer is listed in its process when it's opened, and no other buffer's or process's listing is overwritten or removed.
+- A process has addresses left for another buffer.
+- A mapping that's used again is idle, of the right size and restored from any gifts.
+- A page isn't taken or freed twice, or written while it's free, and is blank before it's copied into.
+- A frame that's taken has as many bytes as were published.
+- Indexes and sums are in range.
+
+A check that fails is a panic, and means a bug in the package, or a call of `part` or `since` with arguments out of range.
