@@ -1,7 +1,7 @@
 # Notes
 
 ## Open questions about the spec
-- **What does a subscription from the latest frame get, if the producer has claimed that frame again?** A claim gets it when every other frame is waiting or held, and room can come free before it's published. The ticket has the latest publication wait, but its bytes may be overwritten by then, which would break rule 11, and nothing may be copied to keep them. So here the subscription succeeds with nothing waiting or missed, and starts from the next publication.
+None.
 
 ## Rules that must always hold
 1. A frame that I lent can't change until every borrower has returned it or exited, even if I free it or exit first.
@@ -44,6 +44,7 @@
 - A claim and a publication each count an edit to the frame's directory entries, since they change what the producer may do with it.
 - Closing a feed drops a claim that wasn't published.
 - A call that needs an open feed is refused with `:closed` before it's asked who the producer is. A call by a process that has exited is refused with `:exited` before either.
+- If the producer has claimed the latest frame again, a subscription from it succeeds with nothing waiting or missed, and starts from the next publication.
 - A producer may subscribe to its own feed.
 - A process that subscribes again starts with none held or missed. Frames that it still holds from before use the feed's room, and not its new limit. If it starts from the latest frame, that waits even if it still holds it, and taking it makes a second loan.
 - Subscribers that leave while holding the same frame keep one of the room for each of their loans.

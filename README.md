@@ -116,18 +116,20 @@ The most recent publication then waits for it, with its own number and length, w
 - **A take needs a free page for each one that it copies,** and a feed keeps none in reserve. If there are too few, the frame goes on waiting, and the subscriber misses later ones once it's at its limit. So leave room for the loans that all of the subscribers may hold.
 - **`from_latest` finds nothing if the producer has claimed the latest frame again,** since it may have been overwritten. The subscription succeeds with nothing waiting or missed, and starts from the next publication. A claim only gets that frame when all of the others are waiting or held. So a producer that publishes seldom should wait to claim until it has something to draw.
 - **A subscriber that stalls keeps a closed feed's waiting frames,** until it takes them, unsubscribes or exits.
+- **A `:newest` subscriber that's holding its limit misses a publication for good.** Returning a frame doesn't bring it back. To get the latest frame, unsubscribe, and subscribe again with `from_latest: true`.
+- **Unsubscribe once you're told `:ended`.** Each subscription takes a little real memory until then, even if its feed's frames have all been freed.
 
 ## Steady streams
 A route is busy if its sender made one of its receiver's last 4,096 transfers. When a mapping on a busy route is released, its directory entries are closed but its page entries stay, and each process keeps up to 16,384 of those. The next time the same pages come by, the directory is just reopened: lending a 1080p frame and getting it back takes 12 directory edits, in place of 1,519 page edits and those 12.
 
-So to settle down, a stream should lend from a ring of frames, publish frames of one length to a feed, allocate frames of one size, or give whole buffers round a circle. That takes two or three laps. A frame that starts and ends on page boundaries needs no copying at all.
+So to settle down, a stream should lend from a ring of frames, publish frames of one length to a feed, allocate frames of one size, or give whole buffers round a circle. That takes two or three laps. A frame that starts and ends on page boundaries needs no copying at all. A buffer that's never sent is on no route, so it needn't settle down: keep a scratch frame, and don't allocate one each time.
 
 A stream may also give part of each buffer that it allocates, such as the frame behind a header. A whole round then edits at most two entries for each page that the giver keeps. If the giver keeps fewer pages than it loses, those are entered in a new table and its directory is pointed at that, so the first table stays whole for the next buffer. Otherwise the gift's entries are cleared, and put back when the buffer is released. `work` counts all of that. A 1080p frame behind a header takes 2 page edits a round. With several gifts from one buffer, the bound is for each gift, and the pages that are kept just after it.
 
 ### Limits
 With no `Routes` given, a stream settles down with up to 4,000 buffers in rotation in a process, and up to 4,000 transfers from others between two frames.
 
-A process never keeps more than 16,384 mappings ready, even for buffers that never repeat. That's under 15 MB for buffers of up to 2 MiB, and more for larger or scattered ones. To keep another, it drops the longest idle of the sender that has the most, if that's over 4,096, and otherwise the longest idle of all. What the process allocates itself counts as one more sender's. So up to three senders can't crowd out a fourth's frames, whatever they send. More can, but only if the process needs over 16,384 mappings in one lap.
+A process never keeps more than 16,384 mappings ready, even for buffers that never repeat. That's under 15 MB for buffers of up to 2 MiB, and more for larger or scattered ones. To keep another, it drops the longest idle of the sender that has the most, if that's over 4,096, and otherwise the longest idle of all. What the process allocates itself counts as one more sender's. So up to three senders can't crowd out a fourth's frames, whatever they send. More can, but only if the process needs over 16,384 mappings in one lap. In such a lap, a sender's own buffers that never repeat can crowd out its frames too.
 
 `Routes { history, max_ready }` gives just those limits, and one that's left out has its default of 4,096 or 16,384. With any other `max_ready`, a process always drops the mapping that's been idle longest.
 
