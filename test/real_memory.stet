@@ -1,5 +1,6 @@
 // Checks that what's kept ready stays within the real memory that README.md gives.
 import pagelend { Machine, page_size }
+import random
 import unix { Process }
 
 const megabyte = 1_000_000
@@ -34,7 +35,44 @@ fn mux(packets: Size) {
   insist_under(45 * megabyte, peak_memory(), "a muxer of {packets} packets")
 }
 
+// What a process does with each of its buffers.
+data Use { loans: Size, gifts: Size, is_released_first: Bool }
+
+// A process is given more buffers than it keeps ready. Each has 2 MiB, and none repeats.
+fn fill_up(use: Use) {
+  var machine = Machine.new(65_536)
+  (sender, keeper, receiver) = (machine.spawn(), machine.spawn(), machine.spawn())
+  for round in 0..60_000 {
+    pool = machine.allocate(sender, 61_000 * page_size)
+    buffer = machine.give(sender, keeper, pool.part(round * page_size, 2 << 20)).buffer
+    machine.release(sender, pool)
+    for at in 0..use.gifts {
+      gift = machine.give(keeper, receiver, buffer.part((1 + 2 * at) * page_size, page_size))
+      machine.release(receiver, gift.buffer)
+    }
+
+    loans = List.filled_by(use.loans, _ => machine.lend(keeper, receiver, buffer.part(0, 9)).buffer)
+    if use.is_released_first { machine.release(keeper, buffer) }
+    for loan in loans { machine.release(receiver, loan) }
+    if not use.is_released_first { machine.release(keeper, buffer) }
+  }
+}
+
 fn main() {
+  // The peak never falls, so the lowest limit comes first.
+  at_start = peak_memory()
+  var rng = random.new(1)
+  for scale in 1..=8 {
+    use = Use {
+      loans: rng.below(1 << scale),
+      gifts: rng.below(1 << scale),
+      is_released_first: rng.below(2) == 0,
+    }
+
+    fill_up(use)
+    insist_under(15 * megabyte, peak_memory() - at_start, "{use}")
+  }
+
   mux(150)
   mux(1500)
 }
