@@ -12,7 +12,7 @@ None.
 6. No memory is lost: when everyone has let go of a buffer, its pages are free again.
 7. A call that's refused changes nothing.
 8. Once a process has exited, it holds nothing, and has no feed or subscription.
-9. What's kept ready stays bounded, even for buffers that never repeat.
+9. What's kept ready stays bounded, even for buffers that never repeat, and within the real memory that README.md gives, however its buffers were used.
 10. However long a subscriber stalls, or whoever it lends to, my claim on an open feed succeeds, and no other subscriber misses a frame because of it, so long as there's memory for its takes.
 11. A frame that I take has exactly the bytes that were published under its number. Each publication since I subscribed, and the latest before that if I started from it, is taken once, in order, or is waiting, or is counted as missed.
 12. A feed of frames of one length settles down like any ring, and frames that are never taken cost no copying or page edits.

@@ -12,7 +12,7 @@ import ./core/access
 import ./core/choice { Choice, remapped_pages }
 import ./core/costs
 import ./core/entries { Entries, Landmarks, all_are_counted, new_edits_all }
-import ./core/loans { Loan }
+import ./core/loans { Loan, Loans }
 import ./core/mapping { Depth, Mapping, MappingId, loans_fault }
 import ./core/memory { Memory, no_page }
 import ./core/page_table { Access, directory_entry_bytes, pages_per_directory_entry }
@@ -510,6 +510,7 @@ inline fn Machine.retire(edit self, id: MappingId, spared: Span) -> MappingId? {
   held.is_in_use = false
   held.foreign = span.nothing
   held.role = :ordinary
+  held.loans = Loans()  // It has none left, but would keep room for as many as it ever had.
   lender = held.lender.take()
   position = held.loan_position
   if lender is some(source) {
