@@ -1,13 +1,13 @@
 // Checks that what's kept ready stays within the real memory that README.md gives.
-import pagelend { Machine, page_size }
+import pagelend { Buffer, Machine, Process, page_size }
 import random
-import unix { Process }
+import unix
 
 const megabyte = 1_000_000
 const packet_size = 1316
 
 fn peak_memory() -> Int {
-  :ok(_, _, peak) = Process.resource_usage() else panic("the host reports peak memory")
+  :ok(_, _, peak) = unix.Process.resource_usage() else panic("the host reports peak memory")
   peak
 }
 
@@ -38,40 +38,45 @@ fn mux(packets: Size) {
 // What a process does with each of its buffers.
 data Use { loans: Size, gifts: Size, is_released_first: Bool }
 
-// A process is given more buffers than it keeps ready. Each has 2 MiB, and none repeats.
-fn fill_up(use: Use) {
+fn Use.apply(self, edit machine: Machine, keeper: Process, receiver: Process, buffer: Buffer) {
+  for at in 0..@gifts {
+    gift = machine.give(keeper, receiver, buffer.part((1 + 2 * at) * page_size, page_size))
+    machine.release(receiver, gift.buffer)
+  }
+
+  loans = List.filled_by(@loans, _ => machine.lend(keeper, receiver, buffer.part(0, 9)).buffer)
+  if @is_released_first { machine.release(keeper, buffer) }
+  for loan in loans { machine.release(receiver, loan) }
+  if not @is_released_first { machine.release(keeper, buffer) }
+}
+
+// A process is given more buffers than it keeps ready. Each has about 2 MiB, and none repeats.
+// They're all on one machine, since the host's allocator doesn't give back all of a discarded one.
+fn fill_up(uses: [Use]) {
+  at_start = peak_memory()
   var machine = Machine.new(65_536)
   (sender, keeper, receiver) = (machine.spawn(), machine.spawn(), machine.spawn())
-  for round in 0..60_000 {
-    pool = machine.allocate(sender, 61_000 * page_size)
-    buffer = machine.give(sender, keeper, pool.part(round * page_size, 2 << 20)).buffer
-    machine.release(sender, pool)
-    for at in 0..use.gifts {
-      gift = machine.give(keeper, receiver, buffer.part((1 + 2 * at) * page_size, page_size))
-      machine.release(receiver, gift.buffer)
+  for number, use in uses {
+    for round in 0..40_000 {
+      pool = machine.allocate(sender, 41_000 * page_size)
+      part = pool.part(round * page_size, (2 << 20) - number * page_size)
+      buffer = machine.give(sender, keeper, part).buffer
+      use.apply(edit machine, keeper, receiver, buffer)
+      machine.release(sender, pool)
     }
 
-    loans = List.filled_by(use.loans, _ => machine.lend(keeper, receiver, buffer.part(0, 9)).buffer)
-    if use.is_released_first { machine.release(keeper, buffer) }
-    for loan in loans { machine.release(receiver, loan) }
-    if not use.is_released_first { machine.release(keeper, buffer) }
+    insist_under(15 * megabyte, peak_memory() - at_start, "{use}")
   }
 }
 
 fn main() {
   // The peak never falls, so the lowest limit comes first.
-  at_start = peak_memory()
   var rng = random.new(1)
-  for scale in 1..=8 {
-    use = Use {
-      loans: rng.below(1 << scale),
-      gifts: rng.below(1 << scale),
-      is_released_first: rng.below(2) == 0,
-    }
-
-    fill_up(use)
-    insist_under(15 * megabyte, peak_memory() - at_start, "{use}")
-  }
+  fill_up(List.filled_by(8, scale => Use {
+    loans: rng.below(2 << scale),
+    gifts: rng.below(2 << scale),
+    is_released_first: rng.below(2) == 0,
+  }))
 
   mux(150)
   mux(1500)
