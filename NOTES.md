@@ -8,7 +8,7 @@ None.
 2. I receive exactly the buffer's bytes, and never see a byte from outside it.
 3. Once I've returned a frame or given it away, I can't reach its pages, however many mappings are kept ready.
 4. Each transfer uses whichever permitted method costs less according to the table.
-5. Within README.md's limits, my steady stream of large frames copies only their partial pages, and edits no page's entry. The one exception is giving part of a buffer, where a whole round may edit two entries for each page that the giver keeps.
+5. Within README.md's limits, my steady stream of large frames copies only their partial pages, and edits no page's entry, whoever has exited before. The one exception is giving part of a buffer, where a whole round may edit two entries for each page that the giver keeps.
 6. No memory is lost: when everyone has let go of a buffer, its pages are free again.
 7. A call that's refused changes nothing.
 8. Once a process has exited, it holds nothing, and has no feed or subscription.

@@ -129,7 +129,7 @@ A stream may also give part of each buffer that it allocates, such as the frame 
 ### Limits
 With no `Routes` given, a stream settles down with up to 4,000 buffers in rotation in a process, and up to 4,000 transfers from others between two frames.
 
-A process never keeps more than 16,384 mappings ready, even for buffers that never repeat. That's under 15 MB of real memory for buffers of up to 2 MiB, however many loans they've had, and more for larger or scattered ones. To keep another, it drops the longest idle of the sender that has the most, if that's over 4,096, and otherwise the longest idle of all. What the process allocates itself counts as one more sender's. So up to three senders can't crowd out a fourth's frames, whatever they send. More can, but only if the process needs over 16,384 mappings in one lap. In such a lap, a sender's own buffers that never repeat can crowd out its frames too.
+A process never keeps more than 16,384 mappings ready, even for buffers that never repeat. That's under 15 MB of real memory for buffers of up to 2 MiB, however many loans they've had, and more for larger or scattered ones. To keep another, it drops the longest idle of the sender that has the most, if that's over 4,096, and otherwise the longest idle of all. What the process allocates itself counts as one more sender's. So do those of all the senders that have exited, which also go in place of any that has been idle for less time. So up to three senders can't crowd out a fourth's frames, whatever they send. More can, but only if the process needs over 16,384 mappings in one lap. In such a lap, a sender's own buffers that never repeat can crowd out its frames too.
 
 `Routes { history, max_ready }` gives just those limits, and one that's left out has its default of 4,096 or 16,384. With any other `max_ready`, a process always drops the mapping that's been idle longest.
 

@@ -227,7 +227,7 @@ inline fn Machine.add_zeros(edit self, process: Process, size: Size) -> MappingI
   id = @reuse_or_add(process, found, page_count)
   edit held = @mappings[id]
   held.is_in_use = true
-  held.sender = space.no_serial
+  held.sender = none
   held.bytes = Span { start: 0, end: size }
   held.table.entries.take_all(edit @memory, edit @work)
   proof all_are_counted(held.table.entries, page_count)

@@ -131,12 +131,22 @@ inline fn Machine.restore(edit self, id: MappingId) -> Landmarks {
 
 fn Machine.keep_or_remove(edit self, id: MappingId, landmarks: Landmarks) {
   if not @is_worth_keeping(id) { return @remove_mapping(id) }
-  edit ready = @spaces.at(@mappings[id].owner).ready
-  ready.add(id, landmarks, @mappings[id].sender)
-  if ready.size <= @routes.max_ready { return }
+  Mapping { owner, sender, .. } = @mappings[id]
+  @spaces.at(owner).ready.add(id, landmarks, sender)
+  if sender is some(process) and not @spaces.has(process) {
+    @spaces.at(owner).ready.end_share(process)
+  }
 
+  if @spaces.at(owner).ready.size > @routes.max_ready { @drop_ready(owner) }
+}
+
+fn Machine.drop_ready(edit self, owner: SpaceId) {
   // Buffers that never repeat would push out every other sender's. But a caller that chose the
   // limit may have meant all of it for one sender.
-  extra = if @routes.max_ready == space.default_max_ready { ready.oldest_extra() } else { none }
-  @remove_mapping(ready.remove(extra else ready.oldest(), edit @sleepers))
+  if @routes.max_ready == space.default_max_ready and not @spaces.at(owner).ready.has_shares() {
+    @spaces.start_shares(owner)
+  }
+
+  edit ready = @spaces.at(owner).ready
+  @remove_mapping(ready.remove(ready.oldest_extra() else ready.oldest(), edit @sleepers))
 }

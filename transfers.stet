@@ -527,7 +527,7 @@ inline fn Machine.deliver(
       (sent.is_on_busy_route, received.is_on_busy_route) = (true, true)
     }
 
-    received.sender = from.id.serial
+    received.sender = from.id
     received.receive(
       sent.table.entries,
       plan.pages.start,

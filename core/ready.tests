@@ -30,7 +30,7 @@ test "ready mappings are found and dropped as they would be in one list" (steps:
     match step {
       :add(first, count) => {
         for number in 0..=Int(count) % 40 {
-          ready.add(next_id, landmarks(first + number), number % 2)
+          ready.add(next_id, landmarks(first + number), none)
           plain.push((next_id, landmarks(first + number)))
           next_id += 1
         }
