@@ -101,7 +101,7 @@ inline fn Machine.reuse_or_add(
   }
 
   seat = ready else return @add_mapping(process, page_count)
-  id = @spaces.at(process.id).ready.remove(seat, edit @sleepers)
+  id = @spaces.at(process.id).ready.reuse(seat, edit @sleepers)
   if not @mappings[id].is_ready_for(process.id, page_count) {
     panic("a ready mapping is as it's listed")
   }
@@ -147,6 +147,5 @@ fn Machine.drop_ready(edit self, owner: SpaceId) {
     @spaces.start_shares(owner)
   }
 
-  edit ready = @spaces.at(owner).ready
-  @remove_mapping(ready.remove(ready.oldest_extra() else ready.oldest(), edit @sleepers))
+  @remove_mapping(@spaces.at(owner).ready.drop_one(edit @sleepers))
 }

@@ -1,69 +1,146 @@
 // Which of a process's ready mappings came from each sender, and who has more than a fair share.
+//
+// A sender's share may be too small for a whole lap of its frames and the packets between them. So
+// its regulars, whose pages have come round again after a long time, are dropped after the rest.
 import sorted { SortedMap }
 import ./ready { Links, Seat, end }
+import ./space { default_max_ready }
 
 pub const fair_share = 4096
 
-data Queue { oldest: Seat, newest: Seat = end, size: Size = 0 }
+// A mapping's size and its middle page, by which a later one for the same buffer is recognized.
+pub type Signature = u64
 
-data Member { sender: Int = 0, turn: Int = 0, links: Links = Links {}, is_orphan: Bool = false }
+data Queue { oldest: Seat = end, newest: Seat = end, size: u32 = 0 }
+
+data Share { regulars: Queue = Queue {}, others: Queue = Queue {} }
+
+fn Share.size(self) -> Size { @regulars.size + @others.size }
+
+type Standing = regular | other | orphan
+
+fn Share.queue(self, standing: Standing) -> edit Queue {
+  if standing == :regular { @regulars } else { @others }
+}
+
+data Member {
+  sender: Int = 0,
+  turn: Int = 0,
+  earlier_drops: Int = 0,
+  signature: Signature = 0,
+  standing: Standing = :other,
+  links: Links = Links {},
+}
 
 pub type Shares {
-  queues: Map<Int, Queue> = Map(),                  // By the sender's serial number. None is empty.
+  by_sender: Map<Int, Share> = Map(),               // By the sender's serial number. None is empty.
   members: List<Member> = [],                       // By seat.
   greedy: List<Int> = [],                           // The senders that have more than a fair share.
   orphans: SortedMap<Int, Seat> = SortedMap.new(),  // Those whose senders have exited, by turn.
+  drops: Int = 0,
+  // The mappings that will be regulars if they come back. The earlier ones are forgotten together.
+  absent: Set<Signature> = Set(),
+  absent_earlier: Set<Signature> = Set(),
 }
 
 pub fn Shares.new() -> Shares { Shares {} }
 
-// Finds the oldest mapping of the sender that has the most, if that's more than a fair share. The
+// Picks a mapping to drop, unless every sender is within its share.
+pub fn Shares.pick_extra(edit self) -> Seat? {
+  @drops += 1
+  seat = try @extra()
+  @note_absent(seat)
+  seat
+}
+
+// Finds a mapping of the sender that has the most, if that's more than a fair share. The
 // senders that have exited count as one, and their oldest also goes in place of any that's newer.
-pub fn Shares.oldest_extra(self) -> Seat? {
+fn Shares.extra(self) -> Seat? {
   orphan = @orphans.first()?.value
-  sender = @greedy.max_by(other => @queues[other].size) else {
+  sender = @greedy.max_by(other => @by_sender[other].size()) else {
     return if @orphans.size > fair_share { orphan } else { none }
   }
 
-  queue = @queues[sender]
-  if @orphans.size >= queue.size { orphan } else { @older(queue.oldest, orphan else end) }
+  share = @by_sender[sender]
+  if @orphans.size >= share.size() { orphan } else { @older(@first_to_go(share), orphan else end) }
 }
 
-// A later mapping has a higher turn.
-pub fn Shares.add(edit self, seat: Seat, sender: Int, turn: Int) {
+fn Shares.first_to_go(self, share: Share) -> Seat {
+  regular = share.regulars.oldest
+  if regular == end { return share.others.oldest }
+
+  // Regulars mustn't fill a share, or stay in it for ever once their stream has ended.
+  is_spared = share.regulars.size < fair_share
+    and @drops - @members[regular].earlier_drops <= default_max_ready
+  if is_spared { share.others.oldest } else { @older(regular, share.others.oldest) }
+}
+
+// Each mapping that's added has the next turn.
+pub fn Shares.add(edit self, seat: Seat, sender: Int, turn: Int, signature: Signature) {
   if seat >= @members.size { @members.grow_to(seat + 1, Member {}) }
-  edit queue = @queues.get_or_insert(sender, Queue { oldest: seat })
+  is_back = @absent.has(signature) or @absent_earlier.has(signature)
+  standing: Standing = if is_back { :regular } else { :other }
+  edit share = @by_sender.get_or_insert(sender, Share {})
+  edit queue = share.queue(standing)
   older = replace(edit queue.newest, seat)
-  @members[seat] = Member { sender, turn, links: Links { older } }
+  if older == end { queue.oldest = seat }
+  @members[seat] = Member {
+    sender,
+    turn,
+    earlier_drops: @drops,
+    signature,
+    standing,
+    links: Links { older },
+  }
+
   @members[older].links.newer = seat
   queue.size += 1
-  if queue.size == fair_share + 1 { @greedy.push(sender) }
+  if share.size() == fair_share + 1 { @greedy.push(sender) }
 }
 
 pub fn Shares.remove(edit self, seat: Seat) {
-  Member { sender, turn, links, is_orphan } = @members[seat]
-  if is_orphan {
-    _ = @orphans.remove(turn)
-    return
+  Member { turn, standing, .. } = @members[seat]
+  if standing == :orphan { _ = @orphans.remove(turn) } else { @leave_share(seat) }
+}
+
+pub fn Shares.note_reuse(edit self, seat: Seat, last_turn: Int) {
+  Member { turn, standing, .. } = @members[seat]
+
+  // One that comes round sooner than this is never the extra, and may just be a packet that's sent
+  // twice.
+  if standing == :regular or last_turn - turn >= fair_share { @note_absent(seat) }
+}
+
+fn Shares.note_absent(edit self, seat: Seat) {
+  if @absent.size == default_max_ready {
+    swap(edit @absent, edit @absent_earlier)
+    @absent.clear()
   }
 
-  @members[links.older].links.newer = links.newer
-  @members[links.newer].links.older = links.older
-  edit queue = @queues[sender]
-  if links.older == end { queue.oldest = links.newer }
-  if links.newer == end { queue.newest = links.older }
-  queue.size -= 1
-  if queue.size == fair_share { @greedy.retain(other => other != sender) }
-  if queue.size == 0 { @queues.swap_remove(sender) }
+  @absent.add(@members[seat].signature)
 }
 
 // Takes away the share of a sender that has exited.
 pub fn Shares.end_share(edit self, sender: Int) {
-  while @queues.get(sender)?.oldest is some(seat) {
-    @remove(seat)
-    @members[seat].is_orphan = true
+  while @by_sender.get(sender) is some(share) {
+    seat = if share.others.size > 0 { share.others.oldest } else { share.regulars.oldest }
+    @leave_share(seat)
+    @members[seat].standing = :orphan
     _ = @orphans.put(@members[seat].turn, seat)
   }
+}
+
+fn Shares.leave_share(edit self, seat: Seat) {
+  Member { sender, standing, links, .. } = @members[seat]
+  @members[links.older].links.newer = links.newer
+  @members[links.newer].links.older = links.older
+  edit share = @by_sender[sender]
+  edit queue = share.queue(standing)
+  if links.older == end { queue.oldest = links.newer }
+  if links.newer == end { queue.newest = links.older }
+  queue.size -= 1
+  if share.size() == fair_share { @greedy.retain(other => other != sender) }
+  if share.size() == 0 { @by_sender.swap_remove(sender) }
 }
 
 // Returns whichever has been idle longer. The second may be `end`, for none.

@@ -12,7 +12,7 @@ test "the extra mapping is the oldest of a sender with the most, or an older orp
   for step in start + steps {
     match step {
       :add(sender) => {
-        shares.add(next, sender % 3, next)
+        shares.add(next, sender % 3, next, next)
         plain[sender % 3].push(next)
         next += 1
       }
@@ -22,8 +22,8 @@ test "the extra mapping is the oldest of a sender with the most, or an older orp
       }
       :remove_extra => {
         most = max(plain[exited].size, max(plain[0].size, plain[1].size))
-        expect (shares.oldest_extra() is not none) == (most > fair_share)
-        seat = shares.oldest_extra() else continue
+        expect (shares.extra() is not none) == (most > fair_share)
+        seat = shares.extra() else continue
         expect plain.any(seats => seats.size == most and (seats + plain[exited]).min() == seat)
         shares.remove(seat)
         for edit seats in plain { seats.retain(other => other != seat) }
@@ -36,6 +36,25 @@ test "the extra mapping is the oldest of a sender with the most, or an older orp
     }
   }
 
-  expect shares.queues.size == plain[..exited].count(seats => not seats.is_empty())
+  expect shares.by_sender.size == plain[..exited].count(seats => not seats.is_empty())
   expect shares.orphans.values() == plain[exited].sorted()
+}
+
+test "a regular outlasts its sender's other mappings, until it's been away too long" {
+  var shares = Shares.new()
+  for seat in Seat(1)..=fair_share + 1 { shares.add(seat, 1, seat, seat) }
+  expect shares.pick_extra() == 1
+  shares.remove(1)
+
+  regular: Seat = fair_share + 2
+  shares.add(regular, 1, regular, 1)
+  for seat in regular + 1..=regular + default_max_ready {
+    dropped = shares.pick_extra() else panic("the sender has more than its share")
+    expect dropped != regular
+    shares.remove(dropped)
+    shares.add(seat, 1, seat, seat)
+  }
+
+  expect shares.pick_extra() == regular
+  expect max(shares.absent.size, shares.absent_earlier.size) == default_max_ready
 }
