@@ -172,6 +172,34 @@ test "a new ring takes the room that it needs from a stream that has ended" {
   }
 }
 
+test "a ring that's lent with and without its header settles down, and shows no more than before" {
+  var machine = Machine.new(65_536)
+  (capture, recorder) = (machine.spawn(), machine.spawn())
+  ring = List.filled_by(3, _ => machine.allocate(capture, 64 + frame_size))
+  rounds = warm_work(edit machine, 9, 1000, (edit running, number) => {
+    lend_and_return(edit running, capture, recorder, ring[number % 3])
+    lend_and_return(edit running, capture, recorder, ring[number % 3].part(64, frame_size))
+  })
+
+  for work in rounds { expect (work.page_edits, work.copied_bytes) == (0, 10_304) }
+
+  frame = ring[1009 % 3]
+  ones = List.filled(frame.size, u8(1))
+  machine.write(capture, frame.address, ones)
+  first = machine.lend(capture, recorder, frame).buffer
+  machine.release(recorder, first)
+  second = machine.lend(capture, recorder, frame.part(64, frame_size)).buffer
+  expect machine.read(recorder, with_margins(second)) == zeros(64) + ones[64..] + zeros(960)
+  machine.write(capture, frame.address, pattern(64, 0))
+  expect machine.write(capture, frame.address + 64, [2]) fails :lent
+  machine.release(recorder, second)
+  for loan in [first, second] {
+    expect machine.read(recorder, loan.part(0, 1)) fails :unmapped
+  }
+
+  expect machine.free_pages() == 60_979
+}
+
 fn give_behind_header(edit machine: Machine, capture: Process, recorder: Process) {
   buffer = machine.allocate(capture, 64 + frame_size)
   machine.release(recorder, machine.give(capture, recorder, buffer.part(64, frame_size)).buffer)
