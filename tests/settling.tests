@@ -200,6 +200,38 @@ test "a ring that's lent with and without its header settles down, and shows no 
   expect machine.free_pages() == 60_979
 }
 
+// These are few, so that two views often touch the same pages and differ in their partial ones.
+table Margin | size: Int {
+  flush      | 0
+  header     | 64
+  page       | 4096
+  more       | 5000
+}
+
+data View { before: Margin, after: Margin, is_held: Bool }
+
+test "a ring settles down, whatever views of each frame one process is lent" (
+  views: List<View>,
+  extra: Margin,
+) {
+  var machine = Machine.new(65_536)
+  (capture, recorder) = (machine.spawn(), machine.spawn())
+  ring = List.filled_by(3, _ => machine.allocate(capture, 30 * 4096 + extra.size))
+  rounds = warm_work(edit machine, 9, 9, (edit running, number) => {
+    frame = ring[number % 3]
+    var held = List<Buffer>()
+    for view in views {
+      part = frame.part(view.before.size, frame.size - view.before.size - view.after.size)
+      loan = running.lend(capture, recorder, part).buffer
+      if view.is_held { held.push(loan) } else { running.release(recorder, loan) }
+    }
+
+    for loan in held { running.release(recorder, loan) }
+  })
+
+  for work in rounds { expect work.page_edits == 0 }
+}
+
 fn give_behind_header(edit machine: Machine, capture: Process, recorder: Process) {
   buffer = machine.allocate(capture, 64 + frame_size)
   machine.release(recorder, machine.give(capture, recorder, buffer.part(64, frame_size)).buffer)
