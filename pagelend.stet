@@ -11,12 +11,12 @@ part feeds, laws, routes, transfers
 import ./core/access
 import ./core/choice { Choice, remapped_pages }
 import ./core/costs
-import ./core/entries { Entries, Landmarks, all_are_counted, new_edits_all }
+import ./core/entries { Entries, all_are_counted, new_edits_all }
 import ./core/loans { Loan, Loans }
 import ./core/mapping { Depth, Mapping, MappingId, loans_fault }
 import ./core/memory { Memory, no_page }
 import ./core/page_table { Access, directory_entry_bytes, pages_per_directory_entry }
-import ./core/ready { Seat }
+import ./core/ready { Seat, View }
 import ./core/rings { FeedId, Hold, Place, Rings, waiting_frame_is_kept }
 import ./core/sharing {
   adds_no_stray, all_are_needed, changes_just, changes_nothing, frames_are_frozen,
@@ -470,8 +470,8 @@ inline fn Machine.retire_unneeded(edit self, id: MappingId) {
 
     if @mappings[current].role is :taken(hold) { @rings.end_hold(hold) }
     lender = @retire(current, @mappings[current].foreign)
-    landmarks = @restore(current)
-    @keep_or_remove(current, landmarks)
+    awaited = @restore(current)
+    @keep_or_remove(current, awaited)
     current = lender else return
   }
 }

@@ -14,8 +14,7 @@ inline fn Machine.ready_with_pages(
 ) -> Seat? {
   require whole.size() > 0
 
-  page = sent.page(pages.start + whole.start)
-  @spaces.at(process.id).ready.with_page(pages.size(), whole.start, page)
+  @spaces.at(process.id).ready.with_view(View(sent, pages, whole))
 }
 
 // Finds a ready mapping that can have its old pages back.
@@ -117,22 +116,21 @@ fn Machine.is_worth_keeping(self, id: MappingId) -> Bool {
     and not @spaces.at(held.owner).is_exiting
 }
 
-// Undoes what gifts did to a retired mapping that's to be kept. Returns the landmarks to list it
-// by.
-inline fn Machine.restore(edit self, id: MappingId) -> Landmarks {
+// Undoes what gifts did to a retired mapping that's to be kept. Returns the page that it awaits.
+inline fn Machine.restore(edit self, id: MappingId) -> u32 {
   proved require id < @mappings.size and not @mappings[id].is_in_use
   claim changes_just(@mappings, old @mappings, id)
   claim identical(@mappings[id], Mapping { ..(old @mappings)[id], table: @mappings[id].table })
   claim only_lets_go(@mappings, @memory, old @mappings, old @memory)
 
-  if not @is_worth_keeping(id) { return @mappings[id].table.entries.landmarks }
+  if not @is_worth_keeping(id) { return @mappings[id].table.entries.landmarks.middle_page }
   @mappings[id].table.restore(edit @work)
 }
 
-fn Machine.keep_or_remove(edit self, id: MappingId, landmarks: Landmarks) {
+fn Machine.keep_or_remove(edit self, id: MappingId, awaited: u32) {
   if not @is_worth_keeping(id) { return @remove_mapping(id) }
   Mapping { owner, sender, .. } = @mappings[id]
-  @spaces.at(owner).ready.add(id, landmarks, sender)
+  @spaces.at(owner).ready.add(id, @mappings[id].view(), awaited, sender)
   if sender is some(process) and not @spaces.has(process) {
     @spaces.at(owner).ready.end_share(process)
   }

@@ -14,12 +14,7 @@ import ./span { Span, nothing, page_size }
 
 // The pages that are asked for most often. A buffer's first whole page is its first or its second,
 // and only the first and the last can be partial.
-pub data Landmarks {
-  page_count: u32 = 0,
-  first_pages: [u32; 2] = [0, 0],
-  middle_page: u32 = 0,
-  last_page: u32 = 0,
-}
+pub data Landmarks { first_pages: [u32; 2] = [0, 0], middle_page: u32 = 0, last_page: u32 = 0 }
 
 pub type Entries {
   pub readonly size: PageCount,
@@ -37,7 +32,6 @@ spec fn agree(runs: [Run], size: Int, main: Run, landmarks: Landmarks) -> Bool {
   main.end <= size
     and (main.page != no_page or main.end == 0)
     and is_run(runs, main.start, main.end, main.page)
-    and landmarks.page_count == size
     and landmarks.first_pages[0] == named(runs, 0)
     and landmarks.first_pages[1] == named(runs, min(1, size - 1))
     and landmarks.middle_page == named(runs, size / 2)
@@ -82,7 +76,7 @@ pub fn Entries.new(size: PageCount) -> Entries {
   claim result.size == size and every entry in 0..size { result.at(entry) == no_page }
 
   runs: List<Run> = [Run { start: 0, end: u32(size), page: u32(no_page) }]
-  Entries { size, landmarks: Landmarks { page_count: u32(size) }, runs }
+  Entries { size, runs }
 }
 
 pub inline fn Entries.page(self, entry: Size) -> Page {
@@ -638,7 +632,6 @@ fn landmarks_of(runs: [Run], size: Size) -> (Run, Landmarks) {
   proof each_run_is_named(runs, 0, size)
   middle = runs[run_at(runs, size / 2)]
   landmarks = Landmarks {
-    page_count: u32(size),
     first_pages: [u32(page_in(runs, 0)), u32(page_in(runs, min(1, size - 1)))],
     middle_page: u32(middle.page_at(size / 2)),
     last_page: u32(page_in(runs, size - 1)),

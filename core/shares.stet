@@ -8,7 +8,7 @@ import ./space { default_max_ready }
 
 pub const fair_share = 4096
 
-// A mapping's size and its middle page, by which a later one for the same buffer is recognized.
+// The hash of a mapping's view, by which a later one for the same buffer is recognized.
 pub type Signature = u64
 
 data Queue { oldest: Seat = end, newest: Seat = end, size: u32 = 0 }

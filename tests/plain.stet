@@ -34,6 +34,7 @@ data Table {
   access: Access = :closed,
   bytes: Range = Range {},
   foreign: Range = Range {},
+  last_shared: Range? = none,
   lender: Int? = none,
   loans: Map<Int, Range> = Map(),
   is_busy: Bool = false,
@@ -223,6 +224,7 @@ fn Plain.fill(edit self, id: Int, pages: [Int], bytes: Range, shared: Range) {
   }
 
   @take_pages(id, shared)
+  if shared.size() > 0 { @tables[id].last_shared = shared }
   @tables[id].bytes = bytes
   targets = pieces(@tables[id].entries, bytes)
   for index, piece in pieces(pages, bytes) {
@@ -297,7 +299,9 @@ fn Plain.find_ready(self, process: Int, pages: [Int], shared: Range) -> Int? {
     entries = @tables[id].entries
     entries.size == pages.size
       and if shared.size() > 0 {
-        entries[shared.start] == pages[shared.start]
+        middle = (shared.start + shared.end) / 2
+        (@tables[id].last_shared else @tables[id].bytes.whole()) == shared
+          and entries[middle] == pages[middle]
       } else {
         @is_free[entries[@tables[id].awaited else (pages.size / 2)]]
       }
