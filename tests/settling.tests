@@ -276,6 +276,57 @@ test "in a warm stream, the giver keeps its header and loses the frame at once" 
   }
 }
 
+// Holds a buffer, and releases the one from so many rounds before.
+fn hold_for(
+  edit machine: Machine,
+  process: Process,
+  edit held: List<Buffer>,
+  buffer: Buffer,
+  rounds: Size,
+) {
+  held.push(buffer)
+  if held.size > rounds { machine.release(process, held.remove(0)) }
+}
+
+// With headers kept for 100 rounds, there's too little memory for each to have a frame of its own.
+test "keeping a header doesn't unsettle the frames" {
+  (lag, warm_up, free_pages) = each((1, 24, 65_534), (3, 24, 65_530), (100, 200, 65_336))
+  var machine = Machine.new(65_536), held = List<Buffer>()
+  (capture, splitter, recorder) = (machine.spawn(), machine.spawn(), machine.spawn())
+  rounds = warm_work(edit machine, warm_up, 1000, (edit running, number) => {
+    buffer = running.give(capture, splitter, running.allocate(capture, 64 + frame_size)).buffer
+    running.release(recorder, running.give(splitter, recorder, buffer.part(64, frame_size)).buffer)
+    hold_for(edit running, splitter, edit held, buffer, lag)
+    expect number < warm_up or running.free_pages() == free_pages
+  })
+
+  for work in rounds { expect work.copied_bytes == 10_304 and work.page_edits <= 4 }
+}
+
+test "a buffer that's given as two parts keeps to its bound, though one is held longer" {
+  (sizes, lags, copied, free_pages, bound) = each(
+    ([frame_size, frame_size], [1, 0], 6144, 64_017, 3044),
+    ([2_073_600, 1_036_800], [0, 1], 5632, 65_282, 512),
+  )
+
+  pages = each(65_536, 1_000_000)
+  var machine = Machine.new(pages), recorded = List<Buffer>(), shown = List<Buffer>()
+  (capture, recorder, preview) = (machine.spawn(), machine.spawn(), machine.spawn())
+  rounds = warm_work(edit machine, 24, 1000, (edit running, number) => {
+    both = running.allocate(capture, sizes.sum())
+    first = running.give(capture, recorder, both.part(0, sizes[0])).buffer
+    second = running.give(capture, preview, both.part(sizes[0], sizes[1])).buffer
+    running.release(capture, both)
+    hold_for(edit running, recorder, edit recorded, first, lags[0])
+    hold_for(edit running, preview, edit shown, second, lags[1])
+    expect number < 24 or running.free_pages() == free_pages + pages - 65_536
+  })
+
+  for work in rounds {
+    expect work.copied_bytes == copied and work.page_edits <= bound
+  }
+}
+
 type Extent = Int where 0 <= it <= 8_000_000
 
 test "a stream that gives any part of a buffer edits at most two entries for each page kept" (
