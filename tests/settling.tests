@@ -339,12 +339,7 @@ test "a stream that gives any part of a buffer edits at most two entries for eac
   size = 30_000 + extra
   given_pages = (before + size) / 4096 - before.ceil_div(4096)
   kept_pages = (before + size + after).ceil_div(4096) - given_pages
-
-  // A camera that gave the whole buffer uses its pages again once the middle one is free. That's
-  // too soon if the recorder still has some others, which is outside README.md's limits.
-  middle = (given_pages + kept_pages) / 2
-  is_middle_given = before.ceil_div(4096) <= middle < (before + size) / 4096
-  most_held = if is_relayed and not is_middle_given { 0 } else { lag % 4 }
+  most_held = lag % 4
   var machine = Machine.new(200_000), held = Deque<Buffer>()
   (camera, capture, recorder) = (machine.spawn(), machine.spawn(), machine.spawn())
   rounds = warm_work(edit machine, 12, 4, (edit running, _) => {
