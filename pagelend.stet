@@ -84,6 +84,7 @@ pub type Machine {
   pub readonly work: Work = Work {},  // Everything that the machine has done so far.
   pub costs: Costs,                   // This may be changed at any time.
   routes: Routes,
+  allowed_edits: i128 = 0,  // Two for each page that the giver of a part has kept.
   memory: Memory,
   spaces: Spaces = Spaces(),
   sleepers: Sleepers = Sleepers(),
@@ -229,9 +230,10 @@ inline fn Machine.add_zeros(edit self, process: Process, size: Size) -> MappingI
   held.is_in_use = true
   held.sender = none
   held.bytes = Span { start: 0, end: size }
-  held.table.entries.take_all(edit @memory, edit @work)
+  lost = held.table.entries.take_all(edit @memory, edit @work)
   proof all_are_counted(held.table.entries, page_count)
   @work.zeroed_bytes += page_count * page_size
+  @note_outcome(process, page_count, found, lost)
   id
 }
 

@@ -1,8 +1,8 @@
 part of pagelend
 
-// Keeps mappings ready along busy routes, and finds one that suits a new buffer. A search looks at
-// just one entry of each. That can only affect how many edits are saved, since all of the entries
-// are checked later.
+// Keeps mappings ready along busy routes, and finds one that suits a new buffer. A search may look
+// at just one entry of each. That can only affect how many edits are saved, since all of the
+// entries are checked later.
 
 // Finds a ready mapping that has shown these pages before, given which of them are whole.
 inline fn Machine.ready_with_pages(
@@ -19,13 +19,39 @@ inline fn Machine.ready_with_pages(
 
 // Finds a ready mapping that can have its old pages back.
 fn Machine.ready_with_free_pages(self, process: Process, page_count: Size) -> Seat? {
-  @spaces.at(process.id).ready.with_free_pages(page_count, @memory)
+  @spaces.at(process.id).ready.with_free_pages(
+    page_count,
+    @memory,
+    id => @mappings[id].table.entries.first_taken_page(@memory),
+  )
 }
 
 // Saves the next search for free pages from passing the same mappings as the last. A search can't
 // do that itself, since its call may yet be refused.
 inline fn Machine.set_aside(edit self, process: Process, page_count: Size, found: Seat?) {
-  @spaces.at(process.id).ready.set_aside(page_count, found, @memory, edit @sleepers)
+  @spaces.at(process.id).ready.set_aside(
+    page_count,
+    found,
+    @memory,
+    id => @mappings[id].table.entries.first_taken_page(@memory),
+    edit @sleepers,
+  )
+}
+
+// Notes what a search for free pages found, and which of its pages that mapping had lost.
+inline fn Machine.note_outcome(
+  edit self,
+  process: Process,
+  page_count: Size,
+  found: Seat?,
+  take lost: List<Span>,
+) {
+  if found is none {
+    @spaces.at(process.id).ready.note_miss(page_count)
+  } else if not lost.is_empty() {
+    excess = @work.page_edits - @allowed_edits
+    @spaces.at(process.id).ready.note_patch(page_count, lost, excess, @memory)
+  }
 }
 
 // Whatever frees the pages of some entries has to call this, while those entries still name them.

@@ -343,6 +343,7 @@ inline fn Machine.take_away(edit self, source: MappingId, plan: Plan) {
 
     if plan.method == :copying { @wake_sleepers(source, plan.sent.whole_pages()) }
     @mappings[source].cut_out(plan.sent, plan.method == :copying, edit @memory, edit @work)
+    @allowed_edits += 2 * @mappings[source].table.kept_pages()
     proof sharing.loses_unlent_pages(old @mappings, @mappings, source, plan.sent.whole_pages())
     proof sharing.loss_is_contained(
       old @mappings,
@@ -521,7 +522,7 @@ inline fn Machine.deliver(
   }
 
   is_busy = @spaces.at(to.id).note_sender(from.id.serial, @routes)
-  @mappings.edit_two(source, target, (edit sent, edit received) => {
+  lost = @mappings.edit_two(source, target, (edit sent, edit received) => {
     // The sender's mapping is kept too, for when it gets the buffer back or allocates the next one.
     if is_busy {
       (sent.is_on_busy_route, received.is_on_busy_route) = (true, true)
@@ -539,6 +540,11 @@ inline fn Machine.deliver(
   })
 
   proof all_are_counted(@mappings[target].table.entries, plan.pages.size())
-  if plan.method == :remapping { @work.remaps += 1 }
+  if plan.method == :remapping {
+    @work.remaps += 1
+  } else {
+    @note_outcome(to, plan.pages.size(), plan.ready, lost)
+  }
+
   target
 }

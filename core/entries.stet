@@ -284,14 +284,19 @@ pub inline fn Entries.take_ends(edit self, remapped: Span, edit memory: Memory, 
   @has_holes = false
 }
 
-// Gives a free page of its own to every entry.
-pub fn Entries.take_all(edit self, edit memory: Memory, edit work: Work) {
+// Gives a free page of its own to every entry. Returns the pages that it named and couldn't have.
+pub fn Entries.take_all(edit self, edit memory: Memory, edit work: Work) -> ignorable List<Span> {
   claim work.adds_edits(old work, (old self).missing_outside(nothing, old memory))
   claim @size == old @size and @took_pages(nothing, old memory, memory)
   claim memory.has_same_bytes(old memory)
 
   are_free = @runs.all(run => run.page != no_page and memory.are_available(run.pages()))
-  if not are_free { return @mend(nothing, edit memory, edit work) }
+  if not are_free {
+    lost = @taken_pages(memory)
+    @mend(nothing, edit memory, edit work)
+    return lost
+  }
+
   proof each_run_is_named(@runs, 0, @size)
   prove every entry in 0..@size { not memory.is_taken(@at(entry)) } by {
     entry_has_run(@runs, 0, @size, entry)
@@ -318,6 +323,30 @@ pub fn Entries.take_all(edit self, edit memory: Memory, edit work: Work) {
   }
 
   @has_holes = false
+  []
+}
+
+// Lists the pages that the entries name, and that aren't free.
+fn Entries.taken_pages(self, memory: Memory) -> List<Span> {
+  var taken = List<Span>()
+  for run in @runs {
+    var left = run.pages()
+    while run.page != no_page and left.size() > 0 {
+      free = memory.first_free(left)
+      if free.start > left.start { taken.push(Span { start: left.start, end: free.start }) }
+      left = Span { start: free.end, end: left.end }
+    }
+  }
+
+  taken
+}
+
+pub fn Entries.first_taken_page(self, memory: Memory) -> Page? {
+  for run in @runs {
+    if memory.first_taken(run.pages()) is some(page) { return page }
+  }
+
+  none
 }
 
 // Gives a page to each entry that isn't remapped, when some of them need other pages. An entry

@@ -108,6 +108,11 @@ pub fn Memory.are_available(self, pages: Span) -> Bool {
   @taken.first_present(pages) == pages.end
 }
 
+pub fn Memory.first_taken(self, pages: Span) -> Page? {
+  page = @taken.first_present(pages)
+  if page < pages.end { page } else { none }
+}
+
 pub fn Memory.count_taken(self, pages: Span) -> Size {
   claim result == @taken_in(pages.start, pages.end)
 

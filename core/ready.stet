@@ -10,6 +10,7 @@ import sorted { Iter, SortedMap }
 import ./entries { Entries }
 import ./mapping { MappingId }
 import ./memory { Memory, Page, no_page }
+import ./patches { Patches }
 import ./shares { Shares }
 import ./sleepers { Sleepers }
 import ./space { SpaceId, no_serial }
@@ -61,8 +62,15 @@ data Occupant {
   place: Place = :chained,
   view: View = View {},
   awaited: u32 = 0,  // It can't have its old pages back unless this one is free.
+  awaits_all: Bool = false,
   all: Links = Links {},
   chains: [Links; 2] = [Links {}; 2],
+}
+
+// Returns a page that has to be freed before the mapping is used for a buffer of its own.
+inline fn Occupant.obstacle(self, memory: Memory, first_taken: fn(MappingId) -> Page?) -> Page? {
+  if not memory.is_available(@awaited) { return @awaited }
+  if @awaits_all { first_taken(@id) } else { none }
 }
 
 fn Occupant.count_in(self, edit shares: Shares, seat: Seat) {
@@ -79,6 +87,7 @@ pub type Ready {
   last_turn: Int = 0,
   unchained: SortedMap<(Size, Int), Seat> = SortedMap.new(),  // By size and turn.
   shares: Box<Shares>? = none,  // Most processes never fill up, and so never need these.
+  patches: Box<Patches>? = none,
 }
 
 pub fn Ready.new() -> Ready { Ready {} }
@@ -94,15 +103,21 @@ pub inline fn Ready.with_view(self, view: View) -> Seat? {
   @search(by_view, view.hash(), occupant => occupant.view == view)
 }
 
-// Finds the latest mapping of a given size that can have its old pages back.
-pub fn Ready.with_free_pages(self, page_count: Size, memory: Memory) -> Seat? {
+// Finds the latest mapping of a given size that can have its old pages back. `first_taken` finds
+// one that a mapping names, and that isn't free.
+pub fn Ready.with_free_pages(
+  self,
+  page_count: Size,
+  memory: Memory,
+  first_taken: fn(MappingId) -> Page?,
+) -> Seat? {
   chained = @search(by_size, u64(page_count), occupant => {
-    occupant.view.page_count == page_count and memory.is_available(occupant.awaited)
+    occupant.view.page_count == page_count and occupant.obstacle(memory, first_taken) is none
   })
 
   if @unchained.is_empty() { return chained }
   for later in @unchained_after(page_count, chained else end).descending() {
-    if memory.is_available(@seats[later.value].awaited) { return later.value }
+    if @seats[later.value].obstacle(memory, first_taken) is none { return later.value }
   }
 
   chained
@@ -114,30 +129,52 @@ pub fn Ready.set_aside(
   page_count: Size,
   found: Seat?,
   memory: Memory,
+  first_taken: fn(MappingId) -> Page?,
   edit sleepers: Sleepers,
 ) {
   if @size <= left_in_chain { return }
   var next = @buckets[@bucket(u64(page_count))][by_size], passed = 0
   while next != end {
     seat = next
-    Occupant { view, awaited, .. } = @seats[seat]
-    if view.page_count == page_count and memory.is_available(awaited) { break }
+    occupant = @seats[seat]
+    if occupant.view.page_count == page_count and occupant.obstacle(memory, first_taken) is none {
+      break
+    }
+
     next = @seats[seat].chains[by_size].older
     passed += 1
-    if passed > left_in_chain { @move_aside(seat, memory, edit sleepers) }
+    if passed > left_in_chain { @move_aside(seat, memory, first_taken, edit sleepers) }
   }
 
   if @unchained.is_empty() { return }
   for seat in @unchained_after(page_count, found else end).map((_, later) => later) {
-    @move_aside(seat, memory, edit sleepers)
+    @move_aside(seat, memory, first_taken, edit sleepers)
   }
 }
 
-// Lets searches find a mapping that's out of its chain, since its middle page is free.
+// Lets searches find a mapping that's out of its chain, since the page that it awaited is free.
 pub fn Ready.wake(edit self, seat: Seat) {
   edit occupant = @seats[seat]
   occupant.place = :unchained
   _ = @unchained.put((occupant.view.page_count, occupant.turn), seat)
+}
+
+// Notes that a mapping was used for a new buffer or a copy, though it had lost some pages.
+pub fn Ready.note_patch(
+  edit self,
+  page_count: Size,
+  take lost: List<Span>,
+  excess: i128,
+  memory: Memory,
+) {
+  var patches = @patches.take() else Box.of(Patches())
+  patches.note_patch(page_count, lost, excess, memory)
+  @patches = patches
+}
+
+// Notes that none suited a new buffer or a copy.
+pub fn Ready.note_miss(edit self, page_count: Size) {
+  if edit @patches is some(patches) { patches.note_new_mapping(page_count) }
 }
 
 pub fn Ready.oldest(self) -> Seat {
@@ -183,7 +220,17 @@ pub fn Ready.add(edit self, id: MappingId, view: View, awaited: u32, sender: Spa
   @vacant = @seats[seat].all.older
   older = replace(edit @seats[end].all.older, seat)
   @last_turn += 1
-  @seats[seat] = Occupant { id, sender, turn: @last_turn, view, awaited, all: Links { older } }
+  awaits_all = @patches is some(patches) and patches.should_wait(view.page_count)
+  @seats[seat] = Occupant {
+    id,
+    sender,
+    turn: @last_turn,
+    view,
+    awaited,
+    awaits_all,
+    all: Links { older },
+  }
+
   @seats[older].all.newer = seat
   for table in 0..=by_size { @chain(table, seat) }
   if edit @shares is some(counted) { @seats[seat].count_in(edit counted, seat) }
@@ -209,10 +256,16 @@ fn Ready.unchained_after(self, page_count: Size, seat: Seat) -> Iter<(Size, Int)
   @unchained.iter().greater_than((page_count, @seats[seat].turn)).at_most((page_count, @last_turn))
 }
 
-fn Ready.move_aside(edit self, seat: Seat, memory: Memory, edit sleepers: Sleepers) {
+fn Ready.move_aside(
+  edit self,
+  seat: Seat,
+  memory: Memory,
+  first_taken: fn(MappingId) -> Page?,
+  edit sleepers: Sleepers,
+) {
   @leave_place(seat, edit sleepers)
-  page = @seats[seat].awaited
-  if memory.is_available(page) { return @wake(seat) }
+  page = @seats[seat].obstacle(memory, first_taken) else return @wake(seat)
+  @seats[seat].awaited = u32(page)
   @seats[seat].place = :asleep
   sleepers.add(page, @seats[seat].id, seat)
 }

@@ -5,6 +5,14 @@ import ./span { Span }
 type Step = add(u8, u8) | reuse_with_view(u8) | reuse_with_free_pages(u8) | remove_oldest | flip(u8)
 
 const pages = 5
+const waiting_size = 2
+
+// The first is the one that a mapping awaits.
+fn named_by(id: MappingId) -> [Page; 2] { [1 + id % pages, 1 + id / 3 % pages] }
+
+fn first_taken(id: MappingId, memory: Memory) -> Page? {
+  named_by(id).first_where(page => not memory.is_available(page))
+}
 
 // Three of these sizes share a bucket.
 fn view_of(number: Size) -> View {
@@ -16,31 +24,38 @@ fn view_of(number: Size) -> View {
 }
 
 test "ready mappings are found and dropped as they would be in one list" (steps: List<Step>) {
-  var ready = Ready.new(), plain = List<(MappingId, View, u32)>()
+  var ready = Ready.new(), plain = List<(MappingId, View)>()
   var memory = Memory.new(pages), sleepers = Sleepers.new(), next_id = 0
   var owners = List.filled(pages, Entries.new(1)), work = Work {}
+
+  // The same patch twice makes one size wait for all of its pages.
+  for _ in 0..2 {
+    ready.note_patch(waiting_size, [Span { start: 1, end: 2 }], 0, memory)
+  }
+
   for edit owner in owners { owner.take_all(edit memory, edit work) }
   for step in steps {
     var seat: Seat? = none, position: Int? = none
     match step {
       :add(first, count) => {
         for number in 0..=Int(count) % 40 {
-          (view, awaited) = (view_of(first + number), u32(1 + (first + number) % pages))
-          ready.add(next_id, view, awaited, none)
-          plain.push((next_id, view, awaited))
+          ready.add(next_id, view_of(first + number), u32(named_by(next_id)[0]), none)
+          plain.push((next_id, view_of(first + number)))
           next_id += 1
         }
       }
       :reuse_with_view(number) => {
         seat = ready.with_view(view_of(number))
-        position = plain.find_last_where(((_, view, _)) => view == view_of(number))
+        position = plain.find_last_where(((_, view)) => view == view_of(number))
       }
       :reuse_with_free_pages(number) => {
         size = view_of(number).page_count
-        seat = ready.with_free_pages(size, memory)
-        ready.set_aside(size, seat, memory, edit sleepers)
+        seat = ready.with_free_pages(size, memory, id => first_taken(id, memory))
+        ready.set_aside(size, seat, memory, id => first_taken(id, memory), edit sleepers)
         position = plain.find_last_where(
-          ((_, view, awaited)) => view.page_count == size and memory.is_available(awaited)
+          ((id, view)) => view.page_count == size
+            and memory.is_available(named_by(id)[0])
+            and (size != waiting_size or first_taken(id, memory) is none)
         )
       }
       :remove_oldest => {

@@ -14,7 +14,10 @@ test "any pipeline settles down, whoever holds which parts of its buffers" (
   }
 }
 
-test "so does one on a machine with twice the memory that its buffers need" (seed: u64, longest_hold: Hold) {
+test "so does one on a machine with twice the memory that its buffers need" (
+  seed: u64,
+  longest_hold: Hold,
+) {
   var rng = random.new(seed)
   for _ in 0..10 {
     pipeline = Pipeline.draw(edit rng, 1, longest_hold)

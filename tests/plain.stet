@@ -39,6 +39,7 @@ data Table {
   loans: Map<Int, Range> = Map(),
   is_busy: Bool = false,
   awaited: Int? = none,  // The entry that has to name a free page, if it isn't the middle one.
+  awaits_all: Bool = false,
 }
 
 fn Table.buffer(self) -> Buffer {
@@ -63,11 +64,15 @@ fn Table.protected(self) -> Int {
   if @access == :read_write { count } else { 0 }
 }
 
+data Patch { count: Int, lost: List<Int>, excess: Int, is_first: Bool }
+
 data Space {
   slots: Map<Int, Int> = Map(),
   next_slot: Int = 1,
   senders: List<Int> = [],
   ready: List<Int> = [],
+  patches: List<Patch> = [],
+  waiting: Map<Int, Int> = Map(),  // How many more new tables each size may have while it waits.
 }
 
 pub type Plain {
@@ -77,6 +82,7 @@ pub type Plain {
   memory: List<u8>,
   is_free: List<Bool>,
   next_search: Int = 0,
+  kept_by_givers: Int = 0,
   spaces: List<Space> = [],
   exited: Set<Int> = Set(),
   tables: List<Table> = [],
@@ -250,6 +256,7 @@ fn Plain.take_away(edit self, id: Int, sent: Range, method: Method) {
   }
 
   if lost.size() * 3 >= giver.entries.size { giver.awaited = (lost.start + lost.end) / 2 }
+  @kept_by_givers += kept
   @work.page_edits += min(kept, lost.size())
   for index in lost.start..lost.end {
     if method == :copying { @is_free[giver.entries[index]] = true }
@@ -304,6 +311,7 @@ fn Plain.find_ready(self, process: Int, pages: [Int], shared: Range) -> Int? {
           and entries[middle] == pages[middle]
       } else {
         @is_free[entries[@tables[id].awaited else (pages.size / 2)]]
+          and (not @tables[id].awaits_all or entries.all(entry => @is_free[entry]))
       }
   })
 }
@@ -326,6 +334,7 @@ fn Plain.table_for(edit self, process: Int, count: Int, ready: Int?) -> Int {
 // Gives a page of zeros to each entry that isn't shared.
 fn Plain.take_pages(edit self, id: Int, shared: Range) {
   edit entries = @tables[id].entries
+  lost = entries.filter(entry => not @is_free[entry])
   for index in 0..entries.size {
     if shared.has(index) { continue }
     if @is_free[entries[index]] { @is_free[entries[index]] = false } else { entries[index] = 0 }
@@ -342,6 +351,38 @@ fn Plain.take_pages(edit self, id: Int, shared: Range) {
 
     if not shared.has(index) { @memory.chunk(entries[index], page).fill(0) }
   }
+
+  if shared.size() == 0 and not lost.is_empty() { @note_loss(id, lost) }
+}
+
+fn Plain.note_loss(edit self, id: Int, take lost: List<Int>) {
+  (count, free) = (@tables[id].entries.size, @free_pages())
+  edit space = @spaces[@tables[id].process]
+  is_new = lost.has(0)
+  if is_new {
+    if edit space.waiting.get(count) is some(left) { left -= 1 }
+    return space.waiting.retain((_, left) => left > 0)
+  }
+
+  var patch = Patch { count, lost, excess: @work.page_edits - 2 * @kept_by_givers, is_first: true }
+  if space.patches.find_last_where(other => other.is_like(patch) and other.is_first)
+      is some(first) {
+    lap = space.patches[first..].sum(other => other.count)
+    patch.is_first = lap / count * (count - patch.lost.size) > free
+    is_over_bound = space.patches.last_where(other => other.is_like(patch)) is some(last)
+      and patch.excess > last.excess
+    if not patch.is_first
+        and space.patches[first].lost.all(entry => @is_free[entry])
+        and (2 * lap <= free or is_over_bound) {
+      space.waiting[count] = min(4 * (free / count + 1), 4096)
+    }
+  }
+
+  space.patches.push(patch)
+}
+
+fn Patch.is_like(self, other: Patch) -> Bool {
+  @count == other.count and @lost.size == other.lost.size
 }
 
 fn Plain.set_access(edit self, id: Int, access: Access) {
@@ -384,6 +425,7 @@ fn Plain.retire_if_idle(edit self, id: Int) -> Int? {
       if replace(edit held.entries[index], entry) != entry { @work.page_edits += 1 }
     }
 
+    held.awaits_all = space.waiting.has(held.entries.size)
     space.ready.push(id)
     dropped = if space.ready.size > @routes.max_ready { space.ready.remove(0) } else { none }
   }

@@ -327,6 +327,38 @@ test "a buffer that's given as two parts keeps to its bound, though one is held 
   }
 }
 
+test "a crop that's given, lent onward and held keeps to its bound" {
+  var machine = Machine.new(65_536), held = List<Buffer>()
+  (capture, filter) = (machine.spawn(), machine.spawn())
+  previews = List.filled_by(each(1, 2), _ => machine.spawn())
+  rounds = warm_work(edit machine, 6, 1000, (edit running, _) => {
+    frame = running.allocate(capture, 8_294_400)
+    crop = running.give(capture, filter, frame.part(0, 2_457_600)).buffer
+    running.release(capture, frame)
+    for preview in previews { lend_and_return(edit running, filter, preview, crop) }
+    hold_for(edit running, filter, edit held, crop, 1)
+  })
+
+  for work in rounds { expect work.page_edits <= 2850 }
+}
+
+test "a stream doesn't wait for a small gift that's held for too long" {
+  lag = each(100, 1000)
+  var machine = Machine.new(65_536), held = List<Buffer>()
+  (capture, archive) = (machine.spawn(), machine.spawn())
+  previews = List.filled_by(3, _ => machine.spawn())
+  rounds = warm_work(edit machine, 3, 400, (edit running, _) => {
+    frame = running.allocate(capture, frame_size)
+    for preview in previews { lend_and_return(edit running, capture, preview, frame) }
+    strip = running.give(capture, archive, frame.part(40_960, 40_960)).buffer
+    running.release(capture, frame)
+    hold_for(edit running, archive, edit held, strip, lag)
+  })
+
+  // The strip's ten pages are entered in five mappings, and cleared and put back in one.
+  for work in rounds { expect work.page_edits == 70 }
+}
+
 type Extent = Int where 0 <= it <= 8_000_000
 
 test "a stream that gives any part of a buffer edits at most two entries for each page kept" (

@@ -1,0 +1,47 @@
+const size = 100
+
+// Patches a buffer that lacks one page.
+fn Patches.lose(edit self, page: Size, excess: Int, memory: Memory) {
+  @note_patch(size, [Span { start: page, end: page + 1 }], excess, memory)
+}
+
+// Whether buffers come to wait, on a machine of 1,000 pages, if a page is away for so many patches.
+fn waits_after(lap: Size, excess_each: Int) -> Bool {
+  var patches = Patches(), memory = Memory.new(1000)
+  memory.take_page(1)
+  for number in 0..=lap {
+    if patches.should_wait(size) { panic("nothing waits for a page that hasn't come back") }
+    if number == lap { memory.free_page(1) }
+    patches.lose(1 + number, number * excess_each, memory)
+  }
+
+  patches.should_wait(size)
+}
+
+test waits_after {
+  5, 0  => true
+  6, 0  => false
+  6, 1  => true
+  10, 1 => true
+  11, 1 => false
+}
+
+test "buffers are patched again once waiting has failed" {
+  var patches = Patches()
+  for page in 1..=2 { patches.lose(page, 0, Memory.new(1000)) }
+  for _ in 0..44 {
+    expect patches.should_wait(size)
+    patches.note_new_mapping(size)
+  }
+
+  expect not patches.should_wait(size)
+}
+
+test "what's remembered of patches is bounded" {
+  var patches = Patches()
+  memory = Memory.new(1_000_000)
+  for number in 0..6 * most_remembered {
+    patches.note_patch(2 + number / 2, [Span { start: 1, end: 2 }], 0, memory)
+    expect patches.series.size + patches.waiting.size <= most_remembered
+  }
+}
