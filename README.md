@@ -133,9 +133,7 @@ A process never keeps more than 16,384 mappings ready, even for buffers that nev
 
 `Routes { history, max_ready }` gives just those limits, and one that's left out has its default of 4,096 or 16,384. With any other `max_ready`, a process always drops the mapping that's been idle longest.
 
-A ready mapping holds no memory, so a stream also needs to find its old pages free, all together, when it comes round. It may go on editing entries in these cases:
-- Another buffer has some of them just then. That happens on a machine with too little memory for each buffer in rotation to have pages of its own, and now and then beside buffers that never repeat, since those work their way round memory.
-- Two streams of newly allocated buffers meet in one process, and their buffers have the same number of pages, but not the same partial ones. They can then spoil each other's mappings. A page of padding in one stream's buffers keeps them apart.
+A ready mapping holds no memory, so a stream also needs to find its old pages free, all together, when it comes round. It may go on editing entries if another buffer has some of them just then. That happens on a machine with too little memory for each buffer in rotation to have pages of its own, and now and then beside buffers that never repeat, since those work their way round memory.
 
 ## Speed and memory
 The counts of work are the simulated machine's, and the package does less than they say. It keeps entries for consecutive pages as one run. A page takes real memory only from its first write, and its zeros needn't be filled in or copied. A `write` or a `read` of 256 KiB or more may be shared among the cores. `scan` is quicker than `read`, and needs no memory for a copy.

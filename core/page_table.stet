@@ -142,8 +142,7 @@ pub fn PageTable.cut(edit self, pages: Span, edit work: Work) {
 
 // Gives a closed table its entries from before any gifts, so that it suits the same pages again.
 // Closing the directory has already pointed it back at them, so only the cleared ones are edits.
-// Returns the page that has to be free for it to be used again. That's usually the middle one,
-// since the pages at the ends of a borrower's table are free even while the lender has the rest.
+// Returns the page that has to be free for it to be used again.
 pub fn PageTable.restore(edit self, edit work: Work) -> u32 {
   require @access == :closed
   claim @entries.size == old @entries.size

@@ -10,6 +10,8 @@ const waiting_size = 2
 // The first is the one that a mapping awaits.
 fn named_by(id: MappingId) -> [Page; 2] { [1 + id % pages, 1 + id / 3 % pages] }
 
+fn is_for_remaps(id: MappingId) -> Bool { id % 7 == 6 }
+
 fn first_taken(id: MappingId, memory: Memory) -> Page? {
   named_by(id).first_where(page => not memory.is_available(page))
 }
@@ -39,7 +41,8 @@ test "ready mappings are found and dropped as they would be in one list" (steps:
     match step {
       :add(first, count) => {
         for number in 0..=Int(count) % 40 {
-          ready.add(next_id, view_of(first + number), u32(named_by(next_id)[0]), none)
+          awaited: u32? = if is_for_remaps(next_id) { none } else { u32(named_by(next_id)[0]) }
+          ready.add(next_id, view_of(first + number), awaited, none)
           plain.push((next_id, view_of(first + number)))
           next_id += 1
         }
@@ -54,6 +57,7 @@ test "ready mappings are found and dropped as they would be in one list" (steps:
         ready.set_aside(size, seat, memory, id => first_taken(id, memory), edit sleepers)
         position = plain.find_last_where(
           ((id, view)) => view.page_count == size
+            and not is_for_remaps(id)
             and memory.is_available(named_by(id)[0])
             and (size != waiting_size or first_taken(id, memory) is none)
         )

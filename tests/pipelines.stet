@@ -34,7 +34,11 @@ pub fn Pipeline.draw(edit rng: random.Rng, buffers: Size, longest_hold: Size) ->
   var pipeline = Pipeline {}
   for _ in 0..buffers {
     first = pipeline.stages.size
-    size = (100 + rng.below(2000)) * page_size + draw_margin(edit rng, page_size)
+
+    // It often has about as many pages as another, so that they could be taken for each other.
+    pages = pipeline.stages.get(rng.below(2 * first + 1)).map(stage => stage.size / page_size)
+      else (100 + rng.below(2000))
+    size = max(pages * page_size + draw_margin(edit rng, page_size), least_size + 1)
     pipeline.add(edit rng, :allocation, size, longest_hold)
     for _ in 0..1 + rng.below(6) {
       pipeline.pass_on(edit rng, first + rng.below(pipeline.stages.size - first), longest_hold)

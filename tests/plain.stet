@@ -34,7 +34,7 @@ data Table {
   access: Access = :closed,
   bytes: Range = Range {},
   foreign: Range = Range {},
-  last_shared: Range? = none,
+  has_own_pages: Bool = false,
   lender: Int? = none,
   loans: Map<Int, Range> = Map(),
   is_busy: Bool = false,
@@ -230,7 +230,6 @@ fn Plain.fill(edit self, id: Int, pages: [Int], bytes: Range, shared: Range) {
   }
 
   @take_pages(id, shared)
-  if shared.size() > 0 { @tables[id].last_shared = shared }
   @tables[id].bytes = bytes
   targets = pieces(@tables[id].entries, bytes)
   for index, piece in pieces(pages, bytes) {
@@ -307,10 +306,10 @@ fn Plain.find_ready(self, process: Int, pages: [Int], shared: Range) -> Int? {
     entries.size == pages.size
       and if shared.size() > 0 {
         middle = (shared.start + shared.end) / 2
-        (@tables[id].last_shared else @tables[id].bytes.whole()) == shared
-          and entries[middle] == pages[middle]
+        @tables[id].bytes.whole() == shared and entries[middle] == pages[middle]
       } else {
-        @is_free[entries[@tables[id].awaited else (pages.size / 2)]]
+        @tables[id].has_own_pages
+          and @is_free[entries[@tables[id].awaited else (pages.size / 2)]]
           and (not @tables[id].awaits_all or entries.all(entry => @is_free[entry]))
       }
   })
@@ -333,6 +332,7 @@ fn Plain.table_for(edit self, process: Int, count: Int, ready: Int?) -> Int {
 
 // Gives a page of zeros to each entry that isn't shared.
 fn Plain.take_pages(edit self, id: Int, shared: Range) {
+  if shared.size() == 0 { @tables[id].has_own_pages = true }
   edit entries = @tables[id].entries
   lost = entries.filter(entry => not @is_free[entry])
   for index in 0..entries.size {

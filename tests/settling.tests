@@ -359,6 +359,21 @@ test "a stream doesn't wait for a small gift that's held for too long" {
   for work in rounds { expect work.page_edits == 70 }
 }
 
+test "a filter settles down, though its output has as many pages as the crop that it borrows" {
+  output_size = each(2_764_800, 2_764_700)
+  var machine = Machine.new(65_536), held = List<Buffer>()
+  (capture, filter, recorder) = (machine.spawn(), machine.spawn(), machine.spawn())
+  rounds = warm_work(edit machine, 6, 1000, (edit running, _) => {
+    frame = running.allocate(capture, 8_294_400)
+    lend_and_return(edit running, capture, filter, frame.part(0, 2_764_800))
+    running.release(capture, frame)
+    output = running.give(filter, recorder, running.allocate(filter, output_size)).buffer
+    hold_for(edit running, recorder, edit held, output, 1)
+  })
+
+  for work in rounds { expect work.page_edits == 0 }
+}
+
 type Extent = Int where 0 <= it <= 8_000_000
 
 test "a stream that gives any part of a buffer edits at most two entries for each page kept" (
