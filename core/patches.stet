@@ -3,21 +3,29 @@
 // A mapping that's used while some of its pages are taken gets others in their place. If they've
 // gone for good, that patch is the cheapest answer. But if part of every buffer is held for a few
 // rounds, then every buffer is patched, and so is each mapping that it passes through. So once the
-// pages from one patch have come back, and another buffer is short of as many, buffers of that size
+// pages from one patch have come back, and another buffer has the same gap, buffers of that size
 // get new mappings until there are enough to go round.
 import ./memory { Memory }
-import ./shares { fair_share }
 import ./span { Span }
 
-// The patches to buffers of one size that each lacked the same number of pages.
-data Series { first_lost: List<Span>, patched_before: Int, last_excess: i128 }
+// What a buffer was short of. It's the same in each round of a steady stream.
+data Gap { page_count: u32, lacked: u32 }
 
-// Buffers that never repeat could be patched in any number of ways.
+// Some patched buffers, and their total size.
+data Tally { buffers: Int = 0, pages: Int = 0 }
+
+// The patches that have filled one gap.
+data Series { first_lost: List<Span>, before: Tally, last_excess: i128, count: Int = 1 }
+
+// Buffers that never repeat could have any number of gaps.
 const most_remembered = 4096
 
+// A few of theirs are the same by chance, but seldom so many, or one in so many of all the patches.
+const beyond_chance = 8
+
 pub type Patches {
-  patched: Int = 0,  // The total size, in pages, of the buffers that were patched.
-  series: Map<(Size, Size), Series> = Map(),
+  patched: Tally = Tally {},
+  series: Map<Gap, Series> = Map(),
   // The sizes that wait, each with how many new mappings it may have before it's patched again.
   waiting: Map<Size, Int> = Map(),
 }
@@ -34,33 +42,40 @@ pub fn Patches.note_patch(
   excess: i128,
   memory: Memory,
 ) {
-  if @series.size + @waiting.size >= most_remembered { self = Patches {} }
-  lacked = lost.sum(pages => pages.size())
-  patched_before = @patched
-  @patched += page_count
-  first = Series { first_lost: lost, patched_before, last_excess: excess }
-  edit series = @series.get((page_count, lacked)) else {
-    @series[(page_count, lacked)] = first
+  gap = Gap { page_count: u32(page_count), lacked: u32(lost.sum(pages => pages.size())) }
+  patch = Series { first_lost: lost, before: @patched, last_excess: excess }
+  @patched = Tally { buffers: @patched.buffers + 1, pages: @patched.pages + page_count }
+  edit series = @series.get(gap) else {
+    if @series.size == most_remembered { @series.clear() }
+    @series[gap] = patch
     return
   }
 
-  lap = patched_before - series.patched_before
-  is_over_bound = excess > series.last_excess
-  series.last_excess = excess
-  if lap / page_count * (page_count - lacked) > memory.free_pages {
+  lap = patch.before.pages - series.before.pages
+  if lap / page_count * (page_count - gap.lacked) > memory.free_pages {
     // Those pages have been away so long that a mapping for each buffer would use up memory.
-    series = first
-  } else if series.first_lost.all(pages => memory.are_available(pages)) {
-    // With little memory to spare, new mappings may land on each other's pages. That's only worth
-    // the risk if the patches cost more than a steady stream may.
-    has_room = 2 * lap <= memory.free_pages
-    if has_room or is_over_bound { @waiting[page_count] = most_new_mappings(page_count, memory) }
+    series = patch
+    return
   }
+
+  // With little memory to spare, new mappings may land on each other's pages. That's only worth the
+  // risk if the patches cost more than a steady stream may.
+  is_worth_it = 2 * lap <= memory.free_pages or excess > series.last_excess
+  series.last_excess = excess
+  series.count += 1
+  if is_worth_it and series.has_come_round(@patched, memory) { @start_waiting(gap) }
 }
 
-// Waiting has failed if the new mappings go round memory a few times, or pass a fair share.
-fn most_new_mappings(page_count: Size, memory: Memory) -> Int {
-  min(4 * (memory.free_pages / page_count + 1), fair_share)
+fn Series.has_come_round(self, patched: Tally, memory: Memory) -> Bool {
+  (@count >= beyond_chance or @count * beyond_chance >= patched.buffers - @before.buffers)
+    and @first_lost.all(pages => memory.are_available(pages))
+}
+
+// Each patch in the series stands for a mapping that's missing, and the hold may vary.
+fn Patches.start_waiting(edit self, gap: Gap) {
+  if @waiting.size == most_remembered { @waiting.clear() }
+  @waiting.get_or_insert(gap.page_count, 0) += 2 * @series[gap].count
+  @series.swap_remove(gap)
 }
 
 pub fn Patches.note_new_mapping(edit self, page_count: Size) {

@@ -29,7 +29,7 @@ test waits_after {
 test "buffers are patched again once waiting has failed" {
   var patches = Patches()
   for page in 1..=2 { patches.lose(page, 0, Memory.new(1000)) }
-  for _ in 0..44 {
+  for _ in 0..4 {
     expect patches.should_wait(size)
     patches.note_new_mapping(size)
   }
@@ -41,7 +41,22 @@ test "what's remembered of patches is bounded" {
   var patches = Patches()
   memory = Memory.new(1_000_000)
   for number in 0..6 * most_remembered {
-    patches.note_patch(2 + number / 2, [Span { start: 1, end: 2 }], 0, memory)
-    expect patches.series.size + patches.waiting.size <= most_remembered
+    // Every other size is patched twice, and so waits.
+    patches.note_patch(2 + number * 2 / 3, [Span { start: 1, end: 2 }], 0, memory)
+    expect max(patches.series.size, patches.waiting.size) <= most_remembered
   }
+}
+
+test "among many other patches, a gap has to come up more often before anything waits" {
+  var patches = Patches()
+  memory = Memory.new(1_000_000)
+  for round in 0..beyond_chance {
+    expect not patches.should_wait(size)
+    patches.lose(1, 0, memory)
+    for other in 1..=20 {
+      patches.note_patch(size + 20 * round + other, [Span { start: 1, end: 2 }], 0, memory)
+    }
+  }
+
+  expect patches.should_wait(size)
 }

@@ -64,7 +64,7 @@ fn Table.protected(self) -> Int {
   if @access == :read_write { count } else { 0 }
 }
 
-data Patch { count: Int, lost: List<Int>, excess: Int, is_first: Bool }
+data Patch { count: Int, lost: List<Int>, excess: Int, is_forgotten: Bool = false }
 
 data Space {
   slots: Map<Int, Int> = Map(),
@@ -364,25 +364,33 @@ fn Plain.note_loss(edit self, id: Int, take lost: List<Int>) {
     return space.waiting.retain((_, left) => left > 0)
   }
 
-  var patch = Patch { count, lost, excess: @work.page_edits - 2 * @kept_by_givers, is_first: true }
-  if space.patches.find_last_where(other => other.is_like(patch) and other.is_first)
-      is some(first) {
-    lap = space.patches[first..].sum(other => other.count)
-    patch.is_first = lap / count * (count - patch.lost.size) > free
-    is_over_bound = space.patches.last_where(other => other.is_like(patch)) is some(last)
-      and patch.excess > last.excess
-    if not patch.is_first
-        and space.patches[first].lost.all(entry => @is_free[entry])
-        and (2 * lap <= free or is_over_bound) {
-      space.waiting[count] = min(4 * (free / count + 1), 4096)
-    }
+  patch = Patch { count, lost, excess: @work.page_edits - 2 * @kept_by_givers }
+  series = space.patches.filter(other => other.is_like(patch))
+  first =
+    space.patches.find_where(other => other.is_like(patch)) else return space.patches.push(patch)
+  lap = space.patches[first..].sum(other => other.count)
+  if lap / count * (count - patch.lost.size) > free {
+    space.forget_like(patch)
+    return space.patches.push(patch)
   }
 
   space.patches.push(patch)
+  if series[0].lost.all(entry => @is_free[entry])
+      and 8 * (series.size + 1) >= min(64, space.patches.size - first)
+      and (2 * lap <= free or patch.excess > series[series.size - 1].excess) {
+    space.waiting.get_or_insert(count, 0) += 2 * (series.size + 1)
+    space.forget_like(patch)
+  }
+}
+
+fn Space.forget_like(edit self, patch: Patch) {
+  for edit other in @patches {
+    if other.is_like(patch) { other.is_forgotten = true }
+  }
 }
 
 fn Patch.is_like(self, other: Patch) -> Bool {
-  @count == other.count and @lost.size == other.lost.size
+  not @is_forgotten and @count == other.count and @lost.size == other.lost.size
 }
 
 fn Plain.set_access(edit self, id: Int, access: Access) {

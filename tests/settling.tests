@@ -374,6 +374,25 @@ test "a filter settles down, though its output has as many pages as the crop tha
   for work in rounds { expect work.page_edits == 0 }
 }
 
+test "two halves settle down, though one is released in batches, whose size changes" {
+  var machine = Machine.new(each(65_536, 1_000_000)), held = List<Buffer>()
+  (capture, recorder, preview) = (machine.spawn(), machine.spawn(), machine.spawn())
+  for batch in [3, 12, 5] {
+    rounds = warm_work(edit machine, 3 * batch, 120, (edit running, number) => {
+      both = running.allocate(capture, 2 * frame_size)
+      held.push(running.give(capture, recorder, both.part(0, frame_size)).buffer)
+      second = running.give(capture, preview, both.part(frame_size, frame_size)).buffer
+      running.release(capture, both)
+      running.release(preview, second)
+      if (number + 1) % batch == 0 {
+        for half in held.take() { running.release(recorder, half) }
+      }
+    })
+
+    for work in rounds { expect work.page_edits <= 3044 }
+  }
+}
+
 type Extent = Int where 0 <= it <= 8_000_000
 
 test "a stream that gives any part of a buffer edits at most two entries for each page kept" (
