@@ -122,7 +122,7 @@ The most recent publication then waits for it, with its own number and length, w
 ## Steady streams
 A route is busy if its sender made one of its receiver's last 4,096 transfers. When a mapping on a busy route is released, its directory entries are closed but its page entries stay, and each process keeps up to 16,384 of those. The next time the same pages come by, the directory is just reopened: lending a 1080p frame and getting it back takes 12 directory edits, in place of 1,519 page edits and those 12.
 
-So to settle down, a stream should lend from a ring of frames, publish frames of one length to a feed, allocate frames of one size, or give whole buffers round a circle. That takes two or three laps. A frame that starts and ends on page boundaries needs no copying at all. A buffer that's never sent is on no route, so it needn't settle down: keep a scratch frame, and don't allocate one each time.
+So to settle down, a stream should lend from a ring of frames, publish frames of one length to a feed, allocate frames of one size, or give whole buffers round a circle. That takes two or three laps, and on rare occasions four. A frame that starts and ends on page boundaries needs no copying at all. A buffer that's never sent is on no route, so it needn't settle down: keep a scratch frame, and don't allocate one each time.
 
 A stream may also give part of each buffer that it allocates, such as the frame behind a header. A whole round then edits at most two entries for each page that the giver keeps. If the giver keeps fewer pages than it loses, those are entered in a new table and its directory is pointed at that, so the first table stays whole for the next buffer. Otherwise the gift's entries are cleared, and put back when the buffer is released. `work` counts all of that. A 1080p frame behind a header takes 2 page edits a round. With several gifts from one buffer, the bound is for each gift, and the pages that are kept just after it.
 

@@ -7,9 +7,12 @@ test "any pipeline settles down, whoever holds which parts of its buffers" (
   longest_hold: Hold,
 ) {
   var machine = Machine.new(1_000_000), rng = random.new(seed)
+
+  // Two streams that allocate the same number of pages in one process may swap mappings at first.
+  laps = if buffers == 1 { 3 } else { 4 }
   for _ in 0..20 {
     pipeline = Pipeline.draw(edit rng, buffers, longest_hold)
-    expect pipeline.last_unsettled(edit machine, 6 * pipeline.lap()) < 3 * pipeline.lap()
+    expect pipeline.last_unsettled(edit machine, 8 * pipeline.lap()) < laps * pipeline.lap()
     expect machine.free_pages() == 1_000_000
   }
 }
