@@ -81,7 +81,7 @@ fn Occupant.count_in(self, edit shares: Shares, seat: Seat) {
 pub type Ready {
   pub readonly size: Size = 0,
   seats: List<Occupant> = [],
-  // The newest seat in each table's chain. There's a power of two of them, and at least one for
+  // The newest seat in each table's chain. There's a power of two of them, and at least two for
   // each seat.
   buckets: List<[Seat; 2]> = [],
   vacant: Seat = end,  // Vacant seats are chained by `all.older`.
@@ -320,7 +320,7 @@ fn Ready.add_seat(edit self) {
   if @seats.is_empty() { @seats.push(Occupant {}) }
   @vacant = Seat(@seats.size)
   @seats.push(Occupant {})
-  if @seats.size <= @buckets.size { return }
+  if 2 * @seats.size <= @buckets.size { return }
 
   @buckets = List.filled(max(16, 2 * @buckets.size), [end; 2])
   for seat in @oldest_first() {

@@ -4,6 +4,7 @@
 // its regulars, whose pages have come round again after a long time, are dropped after the rest.
 import sorted { SortedMap }
 import ./ready { Links, Seat, end }
+import ./recent { Recent }
 import ./space { default_max_ready }
 
 pub const fair_share = 4096
@@ -38,9 +39,7 @@ pub type Shares {
   greedy: List<Int> = [],                           // The senders that have more than a fair share.
   orphans: SortedMap<Int, Seat> = SortedMap.new(),  // Those whose senders have exited, by turn.
   drops: Int = 0,
-  // The mappings that will be regulars if they come back. The earlier ones are forgotten together.
-  absent: Set<Signature> = Set(),
-  absent_earlier: Set<Signature> = Set(),
+  absent: Recent = Recent(),  // Those that will be regulars if they return.
 }
 
 pub fn Shares.new() -> Shares { Shares {} }
@@ -78,8 +77,7 @@ fn Shares.first_to_go(self, share: Share) -> Seat {
 // Each mapping that's added has the next turn.
 pub fn Shares.add(edit self, seat: Seat, sender: Int, turn: Int, signature: Signature) {
   if seat >= @members.size { @members.grow_to(seat + 1, Member {}) }
-  is_back = @absent.has(signature) or @absent_earlier.has(signature)
-  standing: Standing = if is_back { :regular } else { :other }
+  standing: Standing = if @absent.may_have(signature) { :regular } else { :other }
   edit share = @by_sender.get_or_insert(sender, Share {})
   edit queue = share.queue(standing)
   older = replace(edit queue.newest, seat)
@@ -111,14 +109,7 @@ pub fn Shares.note_reuse(edit self, seat: Seat, last_turn: Int) {
   if standing == :regular or last_turn - turn >= fair_share { @note_absent(seat) }
 }
 
-fn Shares.note_absent(edit self, seat: Seat) {
-  if @absent.size == default_max_ready {
-    swap(edit @absent, edit @absent_earlier)
-    @absent.clear()
-  }
-
-  @absent.add(@members[seat].signature)
-}
+fn Shares.note_absent(edit self, seat: Seat) { @absent.add(@members[seat].signature) }
 
 // Takes away the share of a sender that has exited.
 pub fn Shares.end_share(edit self, sender: Int) {

@@ -56,5 +56,4 @@ test "a regular outlasts its sender's other mappings, until it's been away too l
   }
 
   expect shares.pick_extra() == regular
-  expect max(shares.absent.size, shares.absent_earlier.size) == default_max_ready
 }
