@@ -214,6 +214,8 @@ test "an exit can free the pages that many ready mappings name" {
     _ = machine.allocate(borrower, frame_size)
   }
 
+  for frame in frames { _ = machine.give(capture, recorder, frame) }
+  _ = machine.allocate(capture, frame_size)
   for process in each([capture, recorder], [recorder, capture]) { machine.exit(process) }
   expect machine.free_pages() == 4000
 }
