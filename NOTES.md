@@ -1,7 +1,7 @@
 # Notes
 
 ## Open questions about the spec
-None.
+- **How much memory does it take for "each buffer in rotation to have pages of its own"?** A stream whose parts are held for different times settled in every trial with twice that many pages. With just that many, its new mappings can land on each other's pages, and about one drawn stream in 100 never settles. Here that's taken to be README.md's limit on too little memory.
 
 ## Rules that must always hold
 1. A frame that I lent can't change until every borrower has returned it or exited, even if I free it or exit first.
@@ -38,6 +38,7 @@ None.
 - A borrower that lends a frame onward keeps its whole loan going until the later borrower is done.
 - An empty buffer can't be allocated or transferred. Reading or writing no bytes succeeds at any address.
 - A process may lend or give to itself.
+- An allocation or a copy never uses a mapping that was made for a remap.
 - A ready mapping holds no physical memory, and its addresses are used again. So are other free addresses, once a process has been through all 2^56. An address that was released may thus come to name a later buffer, as a freed pointer can.
 - Each count in `work` goes up to 2^63, which is 36 years of newly allocated 8K frames at 60 a second. A call that would take it further panics.
 - A feed's first claim gets its first frame, and each later one looks onward from the frame that was last published.

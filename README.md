@@ -126,10 +126,17 @@ So to settle down, a stream should lend from a ring of frames, publish frames of
 
 A stream may also give part of each buffer that it allocates, such as the frame behind a header. A whole round then edits at most two entries for each page that the giver keeps. If the giver keeps fewer pages than it loses, those are entered in a new table and its directory is pointed at that, so the first table stays whole for the next buffer. Otherwise the gift's entries are cleared, and put back when the buffer is released. `work` counts all of that. A 1080p frame behind a header takes 2 page edits a round. With several gifts from one buffer, the bound is for each gift, and the pages that are kept just after it.
 
+The parts may be lent or given onward, and each held for its own time. At first, a new buffer gets other pages in place of those that are still held. Once those are seen to come back, each buffer in rotation gets pages of its own, if there's memory for that. One process may also get several views of a frame, such as with and without its header. Each has its own mapping.
+
 ### Limits
 With no `Routes` given, a stream settles down with up to 4,000 buffers in rotation in a process, and up to 4,000 transfers from others between two frames.
 
-A process never keeps more than 16,384 mappings ready, even for buffers that never repeat. That's under 15 MB of real memory for buffers of up to 2 MiB, however many loans they've had, and more for larger or scattered ones. To keep another, it drops the longest idle of the sender that has the most, if that's over 4,096, and otherwise the longest idle of all. What the process allocates itself counts as one more sender's. So do those of all the senders that have exited, which also go in place of any that has been idle for less time. So up to three senders can't crowd out a fourth's frames, whatever they send. More can, but only if the process needs over 16,384 mappings in one lap. In such a lap, a sender's own buffers that never repeat can crowd out its frames too.
+A process never keeps more than 16,384 mappings ready, even for buffers that never repeat. That's under 15 MB of real memory for buffers of up to 2 MiB, however many loans they've had, and more for larger or scattered ones. To keep another, it drops the longest idle of the sender that has the most, if that's over 4,096, and otherwise the longest idle of all:
+- What the process allocates itself counts as one more sender's.
+- The senders that have exited count as one, and their mappings also go before any newer one of the sender that has the most. So a sender that restarts settles down as it did the first time.
+- A sender's frames that keep coming round are dropped after its buffers that don't.
+
+So up to three senders can't crowd out a fourth's frames, whatever they send. More can, but only if the process needs over 16,384 mappings in one lap. In such a lap, a sender's own buffers that never repeat can crowd out its frames too.
 
 `Routes { history, max_ready }` gives just those limits, and one that's left out has its default of 4,096 or 16,384. With any other `max_ready`, a process always drops the mapping that's been idle longest.
 
@@ -196,7 +203,7 @@ Only tested:
 - That a process can go on getting buffers once it has been through all of its addresses.
 - Speed, and how much real memory is used.
 
-Besides examples, random calls are compared with a plain model, and both methods of each transfer are tried on a copy of the machine to see which really costs less. Every answer, down to addresses and counts of work, is also compared with that of the plain machine in tests/plain.stet, on random calls and on the streamer's session. tests/stalling.tests has subscribers take, stall, lend onward and leave at random, beside one that has to get every frame. Examples and generated streams check that some kinds of stream and feed settle down, and test/real_size.stet does that with 4K frames and at both limits of 4,000. It also runs feeds with 200,000 frames or subscribers. test/backlog.stet checks that calls don't slow down as loans, buffers and processes pile up, and test/many_ready.stet does that for ready mappings.
+Besides examples, random calls are compared with a plain model, and both methods of each transfer are tried on a copy of the machine to see which really costs less. Every answer, down to addresses and counts of work, is also compared with that of the plain machine in tests/plain.stet, on random calls and on the streamer's session. tests/stalling.tests has subscribers take, stall, lend onward and leave at random, beside one that has to get every frame. Examples and generated streams check that some kinds of stream and feed settle down, and test/real_size.stet does that with 4K frames and at both limits of 4,000. It also runs feeds with 200,000 frames or subscribers. tests/pipelines.stet draws streams whose parts are given, lent and held for different times, test/crowding.stet has a ring follow senders that exit, idle or trickle packets, and test/real_memory.stet measures what ready mappings take. test/backlog.stet checks that calls don't slow down as loans, buffers and processes pile up, and test/many_ready.stet does that for ready mappings.
 
 Checked at run time, and relied on by the proofs:
 - A buffer that's found by its address belongs to the right process.
