@@ -142,6 +142,8 @@ So up to three senders can't crowd out a fourth's frames, whatever they send. Mo
 
 A ready mapping holds no memory, so a stream also needs to find its old pages free, all together, when it comes round. It may go on editing entries if another buffer has some of them just then. That happens on a machine with too little memory for each buffer in rotation to have pages of its own, and now and then beside buffers that never repeat, since those work their way round memory.
 
+A stream whose parts are held for different times is only promised to settle with twice the pages that its buffers in rotation need. To count those, add up the pages of each buffer that a round allocates, rounded up, and two more for each loan or gift in the round. Multiply that by the rounds in a lap, which is one more than the most rounds that any part is held for.
+
 ## Speed and memory
 The counts of work are the simulated machine's, and the package does less than they say. It keeps entries for consecutive pages as one run. A page takes real memory only from its first write, and its zeros needn't be filled in or copied. A `write` or a `read` of 256 KiB or more may be shared among the cores. `scan` is quicker than `read`, and needs no memory for a copy.
 
