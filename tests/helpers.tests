@@ -1,4 +1,4 @@
-import pagelend { Buffer, Machine, Process, page_size }
+import pagelend { Buffer, Machine, Method, Process, Transfer, page_size }
 
 // Returns bytes that are never zero, and differ from page to page and from seed to seed.
 pub fn pattern(size: Size, seed: Size) -> List<u8> {
@@ -12,6 +12,18 @@ pub fn filled(edit machine: Machine, process: Process, size: Size, seed: Size = 
   buffer = machine.allocate(process, size)
   machine.write(process, buffer.address, pattern(size, seed))
   buffer
+}
+
+pub fn lend_and_return(
+  edit machine: Machine,
+  from: Process,
+  to: Process,
+  buffer: Buffer,
+  only: Method? = none,
+) -> ignorable Transfer {
+  loan = machine.lend(from, to, buffer, only)
+  machine.release(to, loan.buffer)
+  loan
 }
 
 // Widens a buffer to all of the pages that it touches.

@@ -1,9 +1,11 @@
-// Streams of 1080p frames, with the default costs.
+// The work that a stream does in each round, once it has warmed up, with the default costs. A test
+// of which ready mapping one call finds belongs in routes.tests.
 import pagelend { Buffer, Machine, Order, Process, Routes, Work }
 import random
-import ./helpers { pattern, with_margins, zeros }
+import ./helpers { filled, lend_and_return, pattern, with_margins, zeros }
 
-const frame_size = 6_220_800
+const frame_size = 6_220_800         // 1080p
+const small_size = 10 * 4096 + 1000  // Ten whole pages, and a partial one.
 
 // Returns the work of each round, after some to warm up.
 fn warm_work(
@@ -20,8 +22,74 @@ fn warm_work(
   })
 }
 
-fn lend_and_return(edit machine: Machine, from: Process, to: Process, buffer: Buffer) {
-  machine.release(to, machine.lend(from, to, buffer).buffer)
+test "a ring of lent frames settles down, though the recorder lags" {
+  var machine = Machine.new(each(40, 400))
+  capture = machine.spawn()
+  preview = machine.spawn()
+  recorder = machine.spawn()
+  pool = machine.allocate(capture, 3 * small_size + 1)
+  var queue = Deque<Buffer>()
+  rounds = warm_work(edit machine, 8, 20, (edit running, number) => {
+    frame = pool.part(1 + number % 3 * small_size, small_size)
+    running.write(capture, frame.address, pattern(small_size, number))
+    lend_and_return(edit running, capture, preview, frame)
+    queue.push_back(running.lend(capture, recorder, frame).buffer)
+    if queue.size == 3 and queue.pop_front() is some(oldest) {
+      expect running.read(recorder, oldest) == pattern(small_size, number - 2)
+      running.release(recorder, oldest)
+    }
+  })
+
+  // Each frame has nine whole pages.
+  for work in rounds {
+    expect work.page_edits == 0 and work.copied_bytes == 2 * (small_size - 9 * 4096)
+  }
+}
+
+test "a stream settles down when each frame is newly allocated" {
+  var machine = Machine.new(each(12, 400))
+  capture = machine.spawn()
+  recorder = machine.spawn()
+  is_gift = each(true, false)
+  rounds = warm_work(edit machine, 8, 20, (edit running, number) => {
+    frame = filled(edit running, capture, small_size, number)
+    sent = if is_gift {
+      running.give(capture, recorder, frame)
+    } else {
+      running.lend(capture, recorder, frame)
+    }
+
+    if not is_gift { running.release(capture, frame) }
+    expect running.read(recorder, sent.buffer) == pattern(small_size, number)
+    running.release(recorder, sent.buffer)
+  })
+
+  for work in rounds { expect work.page_edits == 0 and work.copied_bytes == 1000 }
+}
+
+test "a frame that's given round a circle needs only directory edits" {
+  var machine = Machine.new(400)
+  circle = List.filled_by(3, _ => machine.spawn())
+  var frame = machine.allocate(circle[0], 10 * 4096)
+  rounds = warm_work(edit machine, 8, 20, (edit running, _) => {
+    for at, process in circle {
+      frame = running.give(process, circle[(at + 1) % 3], frame).buffer
+    }
+  })
+
+  for work in rounds { expect work == Work { directory_edits: 3 * 2, remaps: 3 } }
+}
+
+test "a stream of small copies edits no page entries either" {
+  var machine = Machine.new(400)
+  capture = machine.spawn()
+  preview = machine.spawn()
+  sound = machine.allocate(capture, 6000)
+  rounds = warm_work(edit machine, 8, 20, (edit running, _) => {
+    lend_and_return(edit running, capture, preview, sound)
+  })
+
+  for work in rounds { expect work.page_edits == 0 and work.remaps == 0 }
 }
 
 test "sound doesn't unsettle the video" {
