@@ -1,64 +1,28 @@
 // Capture feeds 1080p frames to a recorder and a preview, with the default costs.
-import pagelend { Buffer, Counts, Feed, Machine, Order, Process }
+import pagelend { Buffer, Counts }
 import ./helpers { zeros }
+import ./scene { Scene }
 
 const frame_size = 6_220_800
 
-data Scene { machine: Machine, capture: Process, recorder: Process, preview: Process, feed: Feed }
-
-fn Scene.bare(pages: Size, frames: Int) -> Scene {
-  var machine = Machine.new(pages)
-  (capture, recorder, preview) = (machine.spawn(), machine.spawn(), machine.spawn())
-  feed = machine.open_feed(capture, frames, frame_size)
-  Scene { machine, capture, recorder, preview, feed }
+// Capture has published some frames to a feed of six, and nobody has subscribed.
+fn unwatched(published: Size) -> Scene {
+  var scene = Scene.new(6, frame_size, pages: 20_000)
+  for number in 0..published { _ = scene.publish(number) }
+  scene
 }
 
-fn Scene.new() -> Scene {
-  var scene = Scene.bare(20_000, 6)
+// The recorder and the preview have subscribed, and nothing has been published.
+fn watched() -> Scene {
+  var scene = unwatched(0)
   expect scene.room() == 5
   scene.machine.subscribe(scene.recorder, scene.feed, :in_order, 3)
   scene.machine.subscribe(scene.preview, scene.feed, :newest, 2)
   scene
 }
 
-// Capture has published some frames, and nobody has subscribed.
-fn Scene.unwatched(published: Size) -> Scene {
-  var scene = Scene.bare(20_000, 6)
-  for number in 0..published { _ = scene.publish(number) }
-  scene
-}
-
-fn Scene.start_from_latest(edit self, subscriber: Process, order: Order, limit: Int) {
-  @machine.subscribe(subscriber, @feed, order, limit, from_latest: true)
-}
-
-// Publishes a frame with its number in its first byte, and returns its position in the ring.
-fn Scene.publish(edit self, number: Int) -> Int? {
-  frame = @machine.claim_frame(@capture, @feed)
-  @machine.write(@capture, frame.address, [u8(number)])
-  expect @machine.publish(@capture, @feed) == number
-  @machine.frames(@capture, @feed).find(frame)
-}
-
-// Takes a frame, which has to be the one with this number.
-fn Scene.borrow(edit self, subscriber: Process, expected: Int) -> Buffer {
-  :frame(number, loan) = @machine.take_frame(subscriber, @feed) else panic("a frame is waiting")
-  expect number == expected and loan.buffer.size == frame_size
-  expect @machine.read(subscriber, loan.buffer.part(0, 1)) == [u8(expected)]
-  loan.buffer
-}
-
-fn Scene.borrow_and_return(edit self, subscriber: Process, expected: Int) {
-  loan = @borrow(subscriber, expected)
-  @machine.release(subscriber, loan)
-}
-
-fn Scene.counts(self, subscriber: Process) -> Counts { @machine.counts(subscriber, @feed) }
-
-fn Scene.room(self) -> Int { @machine.room(@feed) }
-
 test "a feed has only so much room, and the machine only so much memory" {
-  var scene = Scene.new()
+  var scene = watched()
   expect scene.machine.free_pages() == 10_886 and scene.room() == 0
   third = scene.machine.spawn()
   expect scene.machine.subscribe(third, scene.feed, :in_order, 1) fails :no_room
@@ -67,7 +31,7 @@ test "a feed has only so much room, and the machine only so much memory" {
 }
 
 test "a stalled recorder costs the preview nothing" {
-  var scene = Scene.new()
+  var scene = watched()
   (recorder, preview) = (scene.recorder, scene.preview)
   for number in 0..100 {
     position = scene.publish(number)
@@ -84,7 +48,7 @@ test "a stalled recorder costs the preview nothing" {
 }
 
 test "a preview gets the newest frame, while it's under its limit" {
-  var scene = Scene.new()
+  var scene = watched()
   preview = scene.preview
   _ = scene.publish(0)
   first = scene.borrow(preview, 0)
@@ -99,7 +63,7 @@ test "a preview gets the newest frame, while it's under its limit" {
 }
 
 test "a subscriber sees only the bytes that were published" {
-  var scene = Scene.new()
+  var scene = watched()
   (capture, recorder, feed) = (scene.capture, scene.recorder, scene.feed)
   edit machine = scene.machine
   frame = machine.claim_frame(capture, feed)
@@ -123,7 +87,7 @@ test "a subscriber sees only the bytes that were published" {
 }
 
 test "a frame that was lent onward keeps some room, after its subscriber has exited" {
-  var scene = Scene.new()
+  var scene = watched()
   (recorder, writer) = (scene.recorder, scene.machine.spawn())
   _ = scene.publish(0)
   taken = scene.borrow(recorder, 0)
@@ -139,7 +103,7 @@ test "a frame that was lent onward keeps some room, after its subscriber has exi
 }
 
 test "subscribers can take what's waiting once capture has exited" {
-  var scene = Scene.new()
+  var scene = watched()
   (recorder, preview) = (scene.recorder, scene.preview)
   for number in 0..3 { _ = scene.publish(number) }
   scene.machine.exit(scene.capture)
@@ -152,7 +116,7 @@ test "subscribers can take what's waiting once capture has exited" {
 }
 
 test "a feed settles down" {
-  var scene = Scene.new()
+  var scene = watched()
   (recorder, preview) = (scene.recorder, scene.preview)
   var recording: Buffer? = none
   for number in 0..48 {
@@ -170,7 +134,7 @@ test "a feed settles down" {
 }
 
 test "a frame goes on waiting if there's no memory to take it" {
-  var scene = Scene.bare(3039, 2)
+  var scene = Scene.new(2, frame_size, pages: 3039)
   (recorder, other) = (scene.recorder, scene.preview)
   scene.machine.subscribe(recorder, scene.feed, :in_order, 1)
   byte = scene.machine.allocate(other, 1)
@@ -182,7 +146,7 @@ test "a frame goes on waiting if there's no memory to take it" {
 }
 
 test "the latest frame waits for a new subscriber that asks for it, at no cost" {
-  var scene = Scene.unwatched(8)
+  var scene = unwatched(8)
   (recorder, preview) = (scene.recorder, scene.preview)
   before = scene.machine.work
   scene.start_from_latest(preview, :newest, 2)
@@ -199,7 +163,7 @@ test "the latest frame waits for a new subscriber that asks for it, at no cost" 
 }
 
 test "there's no latest frame until one is published" {
-  var scene = Scene.unwatched(0)
+  var scene = unwatched(0)
   preview = scene.preview
   scene.start_from_latest(preview, :newest, 2)
   expect scene.counts(preview) == Counts { waiting: 0, held: 0, missed: 0 }
@@ -209,7 +173,7 @@ test "there's no latest frame until one is published" {
 }
 
 test "claims pass the frame that a recorder started from, which counts toward its limit" {
-  var scene = Scene.unwatched(8)
+  var scene = unwatched(8)
   recorder = scene.recorder
   scene.start_from_latest(recorder, :in_order, 2)
   for at, position in [2, 3, 4, 5, 0, 3, 4, 5] { expect scene.publish(8 + at) == position }
@@ -218,7 +182,7 @@ test "claims pass the frame that a recorder started from, which counts toward it
 }
 
 test "a later frame displaces the one that a preview started from" {
-  var scene = Scene.unwatched(8)
+  var scene = unwatched(8)
   preview = scene.preview
   scene.start_from_latest(preview, :newest, 1)
   _ = scene.publish(8)
@@ -227,7 +191,7 @@ test "a later frame displaces the one that a preview started from" {
 }
 
 test "the latest frame has the length that was published" {
-  var scene = Scene.unwatched(0)
+  var scene = unwatched(0)
   (capture, preview, feed) = (scene.capture, scene.preview, scene.feed)
   edit machine = scene.machine
   frame = machine.claim_frame(capture, feed)
@@ -244,7 +208,7 @@ test "the latest frame has the length that was published" {
 }
 
 test "a preview needs room to start from a frame that the recorder missed" {
-  var scene = Scene.unwatched(0)
+  var scene = unwatched(0)
   (recorder, preview) = (scene.recorder, scene.preview)
   scene.machine.subscribe(recorder, scene.feed, :in_order, 3)
   for number in 0..10 { _ = scene.publish(number) }
@@ -256,7 +220,7 @@ test "a preview needs room to start from a frame that the recorder missed" {
 }
 
 test "the frame that a preview started from can be taken once capture has exited" {
-  var scene = Scene.unwatched(3)
+  var scene = unwatched(3)
   (recorder, preview) = (scene.recorder, scene.preview)
   scene.start_from_latest(preview, :newest, 2)
   scene.machine.exit(scene.capture)
