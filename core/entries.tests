@@ -50,7 +50,8 @@ fn entries_of(runs: [(u8, u8)]) -> Entries {
     size += 1 + length % 3
   }
 
-  Entries { size, runs: all }
+  (main, landmarks) = landmarks_of(all, size)
+  Entries { size, landmarks, main, runs: all }
 }
 
 test "differences are counted as they would be entry by entry" (

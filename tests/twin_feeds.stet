@@ -4,20 +4,6 @@ part of twins
 
 data Opened { feed: Feed, producer: Int, frame_size: Int }
 
-fn end_alike(what: Str, fast: fn() fails Refusal, plain: fn() fails Refusal) {
-  _ = agree(
-    what,
-    () => {
-      fast()
-      true
-    },
-    () => {
-      plain()
-      true
-    },
-  )
-}
-
 fn Twins.open_feed(edit self, sizes: [Int]) {
   producer = @pick(copy @alive)
   frames = @pick([1, 2, 3, 4, 6])

@@ -28,6 +28,7 @@ type Twins {
   rng: random.Rng,
 }
 
+// Makes a call on both machines, and returns their answer unless they refused it.
 fn agree<T: Equal + Owned + Copy>(
   what: Str,
   fast: fn() -> T fails Refusal,
@@ -36,6 +37,21 @@ fn agree<T: Equal + Owned + Copy>(
   answer = outcome(fast)
   if answer != outcome(plain) { panic("the machines disagree on {what}") }
   answer.0
+}
+
+// The same, for a call that has no answer but a refusal.
+fn end_alike(what: Str, fast: fn() fails Refusal, plain: fn() fails Refusal) {
+  _ = agree(
+    what,
+    () => {
+      fast()
+      true
+    },
+    () => {
+      plain()
+      true
+    },
+  )
 }
 
 fn outcome<T: Owned>(call: fn() -> T fails Refusal) -> (T?, Refusal?) {
@@ -61,17 +77,7 @@ fn Twins.spawn(edit self) {
 }
 
 fn Twins.exit(edit self, process: Int) {
-  _ = agree(
-    "exit",
-    () => {
-      @fast.exit(@processes[process])
-      true
-    },
-    () => {
-      @plain.exit(process)
-      true
-    },
-  )
+  end_alike("exit", () => @fast.exit(@processes[process]), () => @plain.exit(process))
   @held.retain(held => held.process != process)
   @alive.retain(other => other != process)
   if @alive.size < 3 { @spawn() }
@@ -98,16 +104,10 @@ fn Twins.allocate_anything(edit self, process: Int, sizes: [Int]) {
 
 fn Twins.write(edit self, process: Int, part: Buffer) {
   contents = @noise[@rng.below(256)..][..part.size]
-  _ = agree(
+  end_alike(
     "write",
-    () => {
-      @fast.write(@processes[process], part.address, contents)
-      true
-    },
-    () => {
-      @plain.write(process, part.address, contents)
-      true
-    },
+    () => @fast.write(@processes[process], part.address, contents),
+    () => @plain.write(process, part.address, contents),
   )
 }
 
@@ -162,16 +162,10 @@ fn Twins.send(edit self, request: Request) -> Held? {
 }
 
 fn Twins.release(edit self, held: Held) {
-  _ = agree(
+  end_alike(
     "release",
-    () => {
-      @fast.release(@processes[held.process], held.buffer)
-      true
-    },
-    () => {
-      @plain.release(held.process, held.buffer)
-      true
-    },
+    () => @fast.release(@processes[held.process], held.buffer),
+    () => @plain.release(held.process, held.buffer),
   )
 
   @held.retain(other => other != held)
