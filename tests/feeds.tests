@@ -230,3 +230,35 @@ test "the frame that a preview started from can be taken once capture has exited
   expect scene.machine.take_frame(preview, scene.feed) == :ended
   expect scene.machine.free_pages() == 20_000
 }
+
+test "a preview that missed a frame at its limit gets it by subscribing again" {
+  var scene = Scene.new(3, frame_size, pages: 65_536)
+  (preview, feed) = (scene.preview, scene.feed)
+  scene.machine.subscribe(preview, feed, :newest, 1)
+  _ = scene.publish(0)
+  first = scene.borrow(preview, 0)
+  _ = scene.publish(1)
+  scene.machine.release(preview, first)
+  expect scene.machine.take_frame(preview, feed) == :nothing_yet
+  expect scene.counts(preview) == Counts { waiting: 0, held: 0, missed: 1 }
+
+  scene.machine.unsubscribe(preview, feed)
+  scene.start_from_latest(preview, :newest, 1)
+  expect scene.counts(preview) == Counts { waiting: 1, held: 0, missed: 0 }
+  _ = scene.borrow(preview, 1)
+}
+
+test "a recorder that's told that the feed has ended has its counts until it leaves" {
+  var scene = Scene.new(3, frame_size, pages: 65_536)
+  (recorder, feed) = (scene.recorder, scene.feed)
+  scene.machine.subscribe(recorder, feed, :in_order, 2)
+  for number in 0..5 { _ = scene.publish(number) }
+  scene.machine.close_feed(scene.capture, feed)
+  for number in 0..2 { _ = scene.borrow(recorder, number) }
+  expect scene.machine.take_frame(recorder, feed) == :ended
+  expect scene.counts(recorder) == Counts { waiting: 0, held: 2, missed: 3 }
+
+  scene.machine.unsubscribe(recorder, feed)
+  expect scene.counts(recorder) fails :not_subscribed
+  expect scene.machine.free_pages() == 62_496
+}

@@ -92,3 +92,36 @@ test "a partial gift edits the giver's entries for the pages lost or kept, which
   machine.release(capture, pool)
   expect machine.work.since(before) == Work { page_edits: 40 + 980, directory_edits: 4 }
 }
+
+test "a full machine refuses a gift that has a partial page" {
+  var machine = Machine.new(1519)
+  (capture, recorder) = (machine.spawn(), machine.spawn())
+  frame = machine.allocate(capture, 6_220_800)
+  before = machine.work
+  expect machine.give(capture, recorder, frame) fails :out_of_memory
+  expect machine.work == before
+  expect machine.write(capture, frame.address, [1]) succeeds
+}
+
+test "a full machine remaps a gift of whole pages" {
+  var machine = Machine.new(1519)
+  (capture, recorder) = (machine.spawn(), machine.spawn())
+  gift = machine.give(capture, recorder, machine.allocate(capture, 6_221_824))
+  expect (gift.method, gift.work.copied_bytes) == (:remapping, 0)
+}
+
+test "a process can lend and give to itself" {
+  var machine = Machine.new(65_536)
+  capture = machine.spawn()
+  frame = machine.allocate(capture, 6_220_800)
+  loan = machine.lend(capture, capture, frame).buffer
+  expect machine.free_pages() == 64_016
+  expect machine.write(capture, loan.address, [1]) fails :borrowed
+  expect machine.write(capture, frame.address, [1]) fails :lent
+
+  machine.release(capture, loan)
+  gift = machine.give(capture, capture, frame).buffer
+  expect machine.read(capture, frame) fails :unmapped
+  expect machine.write(capture, gift.address, [1]) succeeds
+  expect machine.free_pages() == 64_017
+}

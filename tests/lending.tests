@@ -1,6 +1,6 @@
 import pagelend { Buffer, Machine, Process }
 import random
-import ./helpers { filled, pattern, with_margins, zeros }
+import ./helpers { filled, lend_and_return, pattern, with_margins, zeros }
 
 // With the default costs, the first is copied and the second is remapped.
 const sizes = [5000, 50_000]
@@ -177,4 +177,35 @@ test "a loan that's refused freezes nothing" {
   machine.exit(preview)
   expect machine.lend(capture, preview, frame) fails :exited
   expect machine.write(capture, frame.address, [0]) succeeds
+}
+
+test "a second release ends a later loan that has the same address" {
+  var machine = Machine.new(65_536)
+  (capture, preview) = (machine.spawn(), machine.spawn())
+  frame = machine.allocate(capture, 6_220_800)
+  returned = List.filled_by(3, _ => lend_and_return(edit machine, capture, preview, frame).buffer)
+  fourth = machine.lend(capture, preview, frame).buffer
+  expect fourth == returned[2]
+  expect machine.write(capture, frame.address, [1]) fails :lent
+
+  machine.release(preview, returned[2])
+  expect machine.read(preview, fourth) fails :unmapped
+  expect machine.write(capture, frame.address, [1]) succeeds
+}
+
+test "a loan of a header keeps all of a released frame's pages, and a gift of it doesn't" {
+  var machine = Machine.new(65_536)
+  (capture, preview) = (machine.spawn(), machine.spawn())
+  frame = machine.allocate(capture, 6_220_800)
+  (is_gift, free_pages) = each((false, 64_016), (true, 65_535))
+  header = if is_gift {
+    machine.give(capture, preview, frame.part(0, 64))
+  } else {
+    machine.lend(capture, preview, frame.part(0, 64))
+  }
+
+  machine.release(capture, frame)
+  expect machine.free_pages() == free_pages
+  machine.release(preview, header.buffer)
+  expect machine.free_pages() == 65_536
 }

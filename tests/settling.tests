@@ -1,6 +1,6 @@
 // The work that a stream does in each round, once it has warmed up, with the default costs. A test
 // of which ready mapping one call finds belongs in routes.tests.
-import pagelend { Buffer, Machine, Order, Process, Routes, Work }
+import pagelend { Buffer, Machine, Method, Order, Process, Routes, Work }
 import random
 import ./helpers { filled, lend_and_return, pattern, with_margins, zeros }
 
@@ -90,6 +90,20 @@ test "a stream of small copies edits no page entries either" {
   })
 
   for work in rounds { expect work.page_edits == 0 and work.remaps == 0 }
+}
+
+test "a stream that has been copied goes on being copied only up to five whole pages" {
+  (size, method) = each((20_480, Method.copying), (24_576, Method.remapping))
+  var machine = Machine.new(65_536)
+  (capture, preview) = (machine.spawn(), machine.spawn())
+  frame = machine.allocate(capture, size)
+  for _ in 0..2 {
+    lend_and_return(edit machine, capture, preview, frame, only: :copying)
+  }
+
+  for _ in 0..100 {
+    expect lend_and_return(edit machine, capture, preview, frame).method == method
+  }
 }
 
 test "sound doesn't unsettle the video" {
@@ -392,6 +406,32 @@ test "a buffer that's given as two parts keeps to its bound, though one is held 
 
   for work in rounds {
     expect work.copied_bytes == copied and work.page_edits <= bound
+  }
+}
+
+// A round allocates 761 pages and makes four gifts, and a lap has four rounds. So by README.md's
+// count, the buffers in rotation need 3,076 pages.
+test "planes that are held for different times settle with twice the pages that they need" {
+  (sizes, lags) = ([2_073_600, 518_400, 518_400], [1, 3, 0])
+  var machine = Machine.new(6200), held = List.filled(3, List<Buffer>())
+  (capture, splitter) = (machine.spawn(), machine.spawn())
+  receivers = List.filled_by(3, _ => machine.spawn())
+  rounds = warm_work(edit machine, 24, 1000, (edit running, _) => {
+    buffer = running.give(capture, splitter, running.allocate(capture, 3_114_496)).buffer
+    planes = List.filled_by(3, at => {
+      plane = buffer.part(4096 + sizes[..at].sum(), sizes[at])
+      running.give(splitter, receivers[at], plane).buffer
+    })
+
+    running.release(splitter, buffer)
+    for at, lag in lags {
+      hold_for(edit running, receivers[at], edit held[at], planes[at], lag)
+    }
+  })
+
+  // The splitter keeps 255 pages, then 130, then 4.
+  for work in rounds {
+    expect work.copied_bytes == 11_264 and work.page_edits <= 778
   }
 }
 
