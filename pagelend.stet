@@ -228,7 +228,7 @@ inline fn Machine.add_zeros(edit self, process: Process, size: Size) -> MappingI
   id = @reuse_or_add(process, found, page_count)
   edit held = @mappings[id]
   held.is_in_use = true
-  held.has_own_pages = true
+  held.is_only_for_remaps = false
   held.sender = none
   held.bytes = Span { start: 0, end: size }
   lost = held.table.entries.take_all(edit @memory, edit @work)

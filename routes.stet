@@ -155,9 +155,9 @@ inline fn Machine.restore(edit self, id: MappingId) -> u32 {
 
 fn Machine.keep_or_remove(edit self, id: MappingId, awaited: u32) {
   if not @is_worth_keeping(id) { return @remove_mapping(id) }
-  Mapping { owner, sender, has_own_pages, .. } = @mappings[id]
+  Mapping { owner, sender, is_only_for_remaps, .. } = @mappings[id]
   @spaces.at(owner).ready
-    .add(id, @mappings[id].view(), if has_own_pages { awaited } else { none }, sender)
+    .add(id, @mappings[id].view(), if is_only_for_remaps { none } else { awaited }, sender)
   if sender is some(process) and not @spaces.has(process) {
     @spaces.at(owner).ready.end_share(process)
   }

@@ -279,7 +279,7 @@ pub inline fn Entries.take_ends(edit self, remapped: Span, edit memory: Memory, 
 
   var are_free = true
   @each_end(remapped, (_, page) => { are_free = are_free & memory.is_available(page) })
-  if not are_free { return @mend(remapped, edit memory, edit work) }
+  if not are_free { return @patch(remapped, edit memory, edit work) }
   @each_end(remapped, (_, page) => memory.take_page(page))
   @has_holes = false
 }
@@ -293,7 +293,7 @@ pub fn Entries.take_all(edit self, edit memory: Memory, edit work: Work) -> igno
   are_free = @runs.all(run => run.page != no_page and memory.are_available(run.pages()))
   if not are_free {
     lost = @taken_pages(memory)
-    @mend(nothing, edit memory, edit work)
+    @patch(nothing, edit memory, edit work)
     return lost
   }
 
@@ -352,7 +352,7 @@ pub fn Entries.first_taken_page(self, memory: Memory) -> Page? {
 // Gives a page to each entry that isn't remapped, when some of them need other pages. An entry
 // keeps the page that it names if that's free, and all of those are taken first so that none is
 // lost to another entry.
-fn Entries.mend(edit self, remapped: Span, edit memory: Memory, edit work: Work) {
+fn Entries.patch(edit self, remapped: Span, edit memory: Memory, edit work: Work) {
   proved require @are_mapped(remapped.start, remapped.end)
   claim work.adds_edits(old work, (old self).missing_outside(remapped, old memory))
   claim @took_pages(remapped, old memory, memory) and memory.has_same_bytes(old memory)

@@ -1,10 +1,10 @@
-// Decides which of a process's ready mappings wait until all of their pages are free.
+// Decides which of a process's ready mappings aren't used until all of their pages are free.
 //
 // A mapping that's used while some of its pages are taken gets others in their place. If they've
 // gone for good, that patch is the cheapest answer. But if part of every buffer is held for a few
 // rounds, then every buffer is patched, and so is each mapping that it passes through. So once the
-// pages from one patch have come back, and another buffer has the same gap, buffers of that size
-// get new mappings until there are enough to go round.
+// pages from one patch have come back, and another buffer has the same gap, patching is paused for
+// that size. Its buffers get new mappings until there are enough to go round.
 import ./memory { Memory }
 import ./span { Span }
 
@@ -26,13 +26,13 @@ const beyond_chance = 8
 pub type Patches {
   patched: Tally = Tally {},
   series: Map<Gap, Series> = Map(),
-  // The sizes that wait, each with how many new mappings it may have before it's patched again.
-  waiting: Map<Size, Int> = Map(),
+  // The paused sizes, each with how many new mappings it may have before it's patched again.
+  paused: Map<Size, Int> = Map(),
 }
 
 pub fn Patches.new() -> Patches { Patches {} }
 
-pub fn Patches.should_wait(self, page_count: Size) -> Bool { @waiting.has(page_count) }
+pub fn Patches.is_paused(self, page_count: Size) -> Bool { @paused.has(page_count) }
 
 // `excess` is the machine's count of page edits, less those that its partial gifts allow.
 pub fn Patches.note_patch(
@@ -63,7 +63,7 @@ pub fn Patches.note_patch(
   is_worth_it = 2 * lap <= memory.free_pages or excess > series.last_excess
   series.last_excess = excess
   series.count += 1
-  if is_worth_it and series.has_come_round(@patched, memory) { @start_waiting(gap) }
+  if is_worth_it and series.has_come_round(@patched, memory) { @pause(gap) }
 }
 
 fn Series.has_come_round(self, patched: Tally, memory: Memory) -> Bool {
@@ -72,14 +72,14 @@ fn Series.has_come_round(self, patched: Tally, memory: Memory) -> Bool {
 }
 
 // Each patch in the series stands for a mapping that's missing, and the hold may vary.
-fn Patches.start_waiting(edit self, gap: Gap) {
-  if @waiting.size == most_remembered { @waiting.clear() }
-  @waiting.get_or_insert(gap.page_count, 0) += 2 * @series[gap].count
+fn Patches.pause(edit self, gap: Gap) {
+  if @paused.size == most_remembered { @paused.clear() }
+  @paused.get_or_insert(gap.page_count, 0) += 2 * @series[gap].count
   @series.swap_remove(gap)
 }
 
 pub fn Patches.note_new_mapping(edit self, page_count: Size) {
-  edit left = @waiting.get(page_count) else return
+  edit left = @paused.get(page_count) else return
   left -= 1
-  if left == 0 { @waiting.swap_remove(page_count) }
+  if left == 0 { @paused.swap_remove(page_count) }
 }

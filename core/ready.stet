@@ -54,13 +54,13 @@ const left_in_chain = 16
 
 // Where a search for free pages finds a mapping: in its chain, among the unchained, or nowhere. One
 // that was made for a remap is never found, since its sender will want those pages back.
-type Place = chained | unchained | asleep | only_for_remaps
+type Whereabouts = chained | unchained | asleep | only_for_remaps
 
 data Occupant {
   id: MappingId = 0,
   sender: SpaceId? = none,
   turn: Int = 0,  // A later mapping has a higher one.
-  place: Place = :only_for_remaps,
+  whereabouts: Whereabouts = :only_for_remaps,
   view: View = View {},
   awaited: u32 = 0,  // It can't have its old pages back unless this one is free.
   awaits_all: Bool = false,
@@ -156,7 +156,7 @@ pub fn Ready.set_aside(
 // Lets searches find a mapping that's out of its chain, since the page that it awaited is free.
 pub fn Ready.wake(edit self, seat: Seat) {
   edit occupant = @seats[seat]
-  occupant.place = :unchained
+  occupant.whereabouts = :unchained
   _ = @unchained.put((occupant.view.page_count, occupant.turn), seat)
 }
 
@@ -227,9 +227,9 @@ pub fn Ready.add(edit self, id: MappingId, view: View, awaited: u32?, sender: Sp
   @chain(by_view, seat)
   if awaited is some(page) {
     edit occupant = @seats[seat]
-    occupant.place = :chained
+    occupant.whereabouts = :chained
     occupant.awaited = page
-    occupant.awaits_all = @patches is some(patches) and patches.should_wait(view.page_count)
+    occupant.awaits_all = @patches is some(patches) and patches.is_paused(view.page_count)
     @chain(by_size, seat)
   }
 
@@ -245,7 +245,7 @@ pub fn Ready.remove(edit self, seat: Seat, edit sleepers: Sleepers) -> MappingId
   @seats[all.older].all.newer = all.newer
   @seats[all.newer].all.older = all.older
   @unchain(by_view, seat)
-  @leave_place(seat, edit sleepers)
+  @withdraw(seat, edit sleepers)
   @seats[seat].all.older = replace(edit @vacant, seat)
   if edit @shares is some(counted) { counted.remove(seat) }
   @size -= 1
@@ -263,16 +263,17 @@ fn Ready.move_aside(
   first_taken: fn(MappingId) -> Page?,
   edit sleepers: Sleepers,
 ) {
-  @leave_place(seat, edit sleepers)
+  @withdraw(seat, edit sleepers)
   page = @seats[seat].obstacle(memory, first_taken) else return @wake(seat)
   @seats[seat].awaited = u32(page)
-  @seats[seat].place = :asleep
+  @seats[seat].whereabouts = :asleep
   sleepers.add(page, @seats[seat].id, seat)
 }
 
-inline fn Ready.leave_place(edit self, seat: Seat, edit sleepers: Sleepers) {
-  Occupant { id, turn, place, view, awaited, .. } = @seats[seat]
-  match place {
+// Takes a mapping out of the list that its whereabouts name.
+inline fn Ready.withdraw(edit self, seat: Seat, edit sleepers: Sleepers) {
+  Occupant { id, turn, whereabouts, view, awaited, .. } = @seats[seat]
+  match whereabouts {
     :chained => @unchain(by_size, seat)
     :unchained => { _ = @unchained.remove((view.page_count, turn)) }
     :asleep => sleepers.remove(awaited, id)
@@ -325,7 +326,7 @@ fn Ready.add_seat(edit self) {
   @buckets = List.filled(max(16, 2 * @buckets.size), [end; 2])
   for seat in @oldest_first() {
     @chain(by_view, seat)
-    if @seats[seat].place == :chained { @chain(by_size, seat) }
+    if @seats[seat].whereabouts == :chained { @chain(by_size, seat) }
   }
 }
 

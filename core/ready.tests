@@ -5,7 +5,7 @@ import ./span { Span }
 type Step = add(u8, u8) | reuse_with_view(u8) | reuse_with_free_pages(u8) | remove_oldest | flip(u8)
 
 const pages = 5
-const waiting_size = 2
+const paused_size = 2
 
 // The first is the one that a mapping awaits.
 fn named_by(id: MappingId) -> [Page; 2] { [1 + id % pages, 1 + id / 3 % pages] }
@@ -30,9 +30,9 @@ test "ready mappings are found and dropped as they would be in one list" (steps:
   var memory = Memory.new(pages), sleepers = Sleepers.new(), next_id = 0
   var owners = List.filled(pages, Entries.new(1)), work = Work {}
 
-  // The same patch twice makes one size wait for all of its pages.
+  // The same patch twice pauses one size, whose mappings then await all of their pages.
   for _ in 0..2 {
-    ready.note_patch(waiting_size, [Span { start: 1, end: 2 }], 0, memory)
+    ready.note_patch(paused_size, [Span { start: 1, end: 2 }], 0, memory)
   }
 
   for edit owner in owners { owner.take_all(edit memory, edit work) }
@@ -59,7 +59,7 @@ test "ready mappings are found and dropped as they would be in one list" (steps:
           ((id, view)) => view.page_count == size
             and not is_for_remaps(id)
             and memory.is_available(named_by(id)[0])
-            and (size != waiting_size or first_taken(id, memory) is none)
+            and (size != paused_size or first_taken(id, memory) is none)
         )
       }
       :remove_oldest => {

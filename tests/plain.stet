@@ -34,7 +34,7 @@ data Table {
   access: Access = :closed,
   bytes: Range = Range {},
   foreign: Range = Range {},
-  has_own_pages: Bool = false,
+  is_only_for_remaps: Bool = true,
   lender: Int? = none,
   loans: Map<Int, Range> = Map(),
   is_busy: Bool = false,
@@ -72,7 +72,7 @@ data Space {
   senders: List<Int> = [],
   ready: List<Int> = [],
   patches: List<Patch> = [],
-  waiting: Map<Int, Int> = Map(),  // How many more new tables each size may have while it waits.
+  paused: Map<Int, Int> = Map(),  // How many more new tables a size gets before it's patched again.
 }
 
 pub type Plain {
@@ -308,7 +308,7 @@ fn Plain.find_ready(self, process: Int, pages: [Int], shared: Range) -> Int? {
         middle = (shared.start + shared.end) / 2
         @tables[id].bytes.whole() == shared and entries[middle] == pages[middle]
       } else {
-        @tables[id].has_own_pages
+        not @tables[id].is_only_for_remaps
           and @is_free[entries[@tables[id].awaited else (pages.size / 2)]]
           and (not @tables[id].awaits_all or entries.all(entry => @is_free[entry]))
       }
@@ -332,7 +332,7 @@ fn Plain.table_for(edit self, process: Int, count: Int, ready: Int?) -> Int {
 
 // Gives a page of zeros to each entry that isn't shared.
 fn Plain.take_pages(edit self, id: Int, shared: Range) {
-  if shared.size() == 0 { @tables[id].has_own_pages = true }
+  if shared.size() == 0 { @tables[id].is_only_for_remaps = false }
   edit entries = @tables[id].entries
   lost = entries.filter(entry => not @is_free[entry])
   for index in 0..entries.size {
@@ -360,8 +360,8 @@ fn Plain.note_loss(edit self, id: Int, take lost: List<Int>) {
   edit space = @spaces[@tables[id].process]
   is_new = lost.has(0)
   if is_new {
-    if edit space.waiting.get(count) is some(left) { left -= 1 }
-    return space.waiting.retain((_, left) => left > 0)
+    if edit space.paused.get(count) is some(left) { left -= 1 }
+    return space.paused.retain((_, left) => left > 0)
   }
 
   patch = Patch { count, lost, excess: @work.page_edits - 2 * @kept_by_givers }
@@ -378,7 +378,7 @@ fn Plain.note_loss(edit self, id: Int, take lost: List<Int>) {
   if series[0].lost.all(entry => @is_free[entry])
       and 8 * (series.size + 1) >= min(64, space.patches.size - first)
       and (2 * lap <= free or patch.excess > series[series.size - 1].excess) {
-    space.waiting.get_or_insert(count, 0) += 2 * (series.size + 1)
+    space.paused.get_or_insert(count, 0) += 2 * (series.size + 1)
     space.forget_like(patch)
   }
 }
@@ -433,7 +433,7 @@ fn Plain.retire_if_idle(edit self, id: Int) -> Int? {
       if replace(edit held.entries[index], entry) != entry { @work.page_edits += 1 }
     }
 
-    held.awaits_all = space.waiting.has(held.entries.size)
+    held.awaits_all = space.paused.has(held.entries.size)
     space.ready.push(id)
     dropped = if space.ready.size > @routes.max_ready { space.ready.remove(0) } else { none }
   }

@@ -32,7 +32,7 @@ test "the mapping that's been idle longest is dropped" {
     == List.filled(7, 10)
 }
 
-test "a ready mapping shows nothing while it waits, and nothing old when it reopens" {
+test "a ready mapping shows nothing while it's closed, and nothing old when it reopens" {
   var machine = Machine.new(400)
   capture = machine.spawn()
   preview = machine.spawn()
@@ -62,7 +62,7 @@ test "a ready mapping counts in the choice of method" {
   expect machine.lend(capture, preview, frame).method == :remapping
 }
 
-test "a stale entry in a ready mapping is paid for and mended" {
+test "a stale entry in a ready mapping is paid for and corrected" {
   remap = each(u32(9), 10)
   var machine = Machine.new(400)
   capture = machine.spawn()
