@@ -3,7 +3,7 @@
 part proofs/access
 
 import ./entries { Entries }
-import ./memory { Memory, Page, no_page }
+import ./memory { Memory, no_page }
 import ./span { Span, page_size }
 import ./store { chunk_bytes, overwritten, parallel_bytes }
 

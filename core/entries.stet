@@ -7,14 +7,13 @@ part proofs/entries
 import ./costs { Work }
 import ./memory { Memory, Page, PageCount, no_page }
 import ./runs {
-  Run, append, are_part_of, are_tiled, each_run_is_named, end_of, entry_has_run, is_run, lead_in,
-  named, no_run, page_after, page_in, replace_span, run_at, runs_over, start_of,
+  Run, append, are_part_of, are_tiled, each_run_is_named, entry_has_run, is_run, lead_in, named,
+  no_run, page_in, replace_span, run_at, runs_over, start_of,
 }
 import ./span { Span, nothing, page_size }
 
-// The pages that are asked for most often. A buffer's first whole page is its first or its second,
-// and only the first and the last can be partial.
-pub data Landmarks { first_pages: [u32; 2] = [0, 0], middle_page: u32 = 0, last_page: u32 = 0 }
+// The pages that are asked for most often. Only the first and the last can be partial.
+pub data Landmarks { first_page: u32 = 0, middle_page: u32 = 0, last_page: u32 = 0 }
 
 pub type Entries {
   pub readonly size: PageCount,
@@ -32,8 +31,7 @@ spec fn agree(runs: [Run], size: Int, main: Run, landmarks: Landmarks) -> Bool {
   main.end <= size
     and (main.page != no_page or main.end == 0)
     and is_run(runs, main.start, main.end, main.page)
-    and landmarks.first_pages[0] == named(runs, 0)
-    and landmarks.first_pages[1] == named(runs, min(1, size - 1))
+    and landmarks.first_page == named(runs, 0)
     and landmarks.middle_page == named(runs, size / 2)
     and landmarks.last_page == named(runs, size - 1)
 }
@@ -83,7 +81,7 @@ pub inline fn Entries.page(self, entry: Size) -> Page {
   claim entry < @size and result == @at(entry)
 
   if @main.start <= entry < @main.end { return entry - @main.start + @main.page }
-  if entry == 0 { @landmarks.first_pages[0] } else { @search_for_page(entry) }
+  if entry == 0 { @landmarks.first_page } else { @search_for_page(entry) }
 }
 
 // Cuts a span of entries where its runs end, and calls visit with each part and its first page.
@@ -108,7 +106,7 @@ pub inline fn Entries.each_run<E>(self, span: Span, visit: fn(Span, Page) fails 
 pub inline fn Entries.each_end(self, whole: Span, visit: fn(Size, Page)) {
   require whole.start <= 1, @size - 1 <= whole.end, whole.size() > 0
 
-  if whole.start == 1 { visit(0, @landmarks.first_pages[0]) }
+  if whole.start == 1 { visit(0, @landmarks.first_page) }
   if whole.end < @size { visit(@size - 1, @landmarks.last_page) }
 }
 
@@ -661,7 +659,7 @@ fn landmarks_of(runs: [Run], size: Size) -> (Run, Landmarks) {
   proof each_run_is_named(runs, 0, size)
   middle = runs[run_at(runs, size / 2)]
   landmarks = Landmarks {
-    first_pages: [u32(page_in(runs, 0)), u32(page_in(runs, min(1, size - 1)))],
+    first_page: u32(page_in(runs, 0)),
     middle_page: u32(middle.page_at(size / 2)),
     last_page: u32(page_in(runs, size - 1)),
   }

@@ -9,7 +9,7 @@
 import sorted { Iter, SortedMap }
 import ./entries { Entries }
 import ./mapping { MappingId }
-import ./memory { Memory, Page, no_page }
+import ./memory { Memory, Page }
 import ./patches { Patches }
 import ./shares { Shares }
 import ./sleepers { Sleepers }

@@ -10,7 +10,10 @@ pub data Routes {
   // A route is busy if its sender made one of this many latest transfers to its receiver.
   history: Size = 4096,
   // A process keeps this many mappings ready. Beyond that, it drops the one that's been idle
-  // longest. With the default, it first drops those of any sender that has over a quarter of them.
+  // longest. With the default, it first drops those of the sender that has the most, if that's over
+  // a quarter of them. The senders that have exited count as one, and theirs also go before any
+  // newer one of that sender's. A sender's frames that keep coming round go after its other
+  // buffers.
   max_ready: Size = default_max_ready,
 }
 

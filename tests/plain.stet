@@ -1,6 +1,11 @@
-// The plainest machine that gives every answer that the package does, down to its addresses and its
-// counts of work. It has an entry for each page, and searches for whatever it needs. It shares no
-// logic with the package, and has to stay that way.
+// The plainest machine that gives the package's answers, down to its addresses and its counts of
+// work. It has an entry for each page, and searches for whatever it needs. It shares no logic with
+// the package, and has to stay that way.
+//
+// It leaves out three things that only a long run reaches, and its answers differ from there on:
+// - It has no senders' shares, so a full process always drops the mapping that's been idle longest.
+// - It has no limit on what it remembers of patches.
+// - It never runs out of addresses, and so never goes round them.
 part plain_feeds
 
 import pagelend { Buffer, Costs, Counts, Delivery, Method, Order, Refusal, Routes, Transfer, Work }
