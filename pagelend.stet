@@ -14,7 +14,7 @@ import ./core/costs
 import ./core/entries { Entries, all_are_counted, new_edits_all }
 import ./core/loans { Loan, Loans }
 import ./core/mapping { Depth, Mapping, MappingId, loans_fault }
-import ./core/memory { Memory, no_page }
+import ./core/memory { Memory, Page, no_page }
 import ./core/page_table { Access, directory_entry_bytes, pages_per_directory_entry }
 import ./core/ready { Seat, View }
 import ./core/rings { FeedId, Hold, Place, Rings, waiting_frame_is_kept }
@@ -473,8 +473,7 @@ inline fn Machine.retire_unneeded(edit self, id: MappingId) {
 
     if @mappings[current].role is :taken(hold) { @rings.end_hold(hold) }
     lender = @retire(current, @mappings[current].foreign)
-    awaited = @restore(current)
-    @keep_or_remove(current, awaited)
+    @keep_or_remove(current)
     current = lender else return
   }
 }

@@ -142,22 +142,25 @@ fn Machine.is_worth_keeping(self, id: MappingId) -> Bool {
     and not @spaces.at(held.owner).is_exiting
 }
 
-// Undoes what gifts did to a retired mapping that's to be kept. Returns the page that it awaits.
-inline fn Machine.restore(edit self, id: MappingId) -> u32 {
+// Keeps a retired mapping ready, with the entries that it had before any gifts, or else removes it.
+inline fn Machine.keep_or_remove(edit self, id: MappingId) {
   proved require id < @mappings.size and not @mappings[id].is_in_use
   claim changes_just(@mappings, old @mappings, id)
   claim identical(@mappings[id], Mapping { ..(old @mappings)[id], table: @mappings[id].table })
   claim only_lets_go(@mappings, @memory, old @mappings, old @memory)
 
-  if not @is_worth_keeping(id) { return @mappings[id].table.entries.landmarks.middle_page }
-  @mappings[id].table.restore(edit @work)
+  if not @is_worth_keeping(id) { return @remove_mapping(id) }
+  edit held = @mappings[id]
+
+  // This comes first, since a table that's restored has forgotten its gifts.
+  awaited: Page? = if held.is_only_for_remaps { none } else { held.table.awaited_page() }
+  held.table.restore(edit @work)
+  @keep_ready(id, awaited)
 }
 
-fn Machine.keep_or_remove(edit self, id: MappingId, awaited: u32) {
-  if not @is_worth_keeping(id) { return @remove_mapping(id) }
-  Mapping { owner, sender, is_only_for_remaps, .. } = @mappings[id]
-  @spaces.at(owner).ready
-    .add(id, @mappings[id].view(), if is_only_for_remaps { none } else { awaited }, sender)
+fn Machine.keep_ready(edit self, id: MappingId, awaited: Page?) {
+  Mapping { owner, sender, .. } = @mappings[id]
+  @spaces.at(owner).ready.add(id, @mappings[id].view(), awaited, sender)
   if sender is some(process) and not @spaces.has(process) {
     @spaces.at(owner).ready.end_share(process)
   }

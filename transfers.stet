@@ -335,7 +335,7 @@ inline fn Machine.take_away(edit self, source: MappingId, plan: Plan) {
     prove plan.pages.start == 0
     sent.table.set_access(:closed, edit @work)
     _ = @retire(source, plan.remapped)
-    @keep_or_remove(source, @mappings[source].table.entries.landmarks.middle_page)
+    @keep_or_remove(source)
   } else {
     prove every entry in plan.sent.whole_pages().start..plan.sent.whole_pages().end {
       not giver.is_lent(entry * page_size) and not giver.has_lent_whole(entry)

@@ -12,12 +12,12 @@ import ./runs {
 }
 import ./span { Span, nothing, page_size }
 
-// The pages that are asked for most often. Only the first and the last can be partial.
-pub data Landmarks { first_page: u32 = 0, middle_page: u32 = 0, last_page: u32 = 0 }
+// The pages that are asked for most often, since only they can be partial.
+data Landmarks { first_page: u32 = 0, last_page: u32 = 0 }
 
 pub type Entries {
   pub readonly size: PageCount,
-  pub readonly landmarks: Landmarks = Landmarks {},
+  landmarks: Landmarks = Landmarks {},
   main: Run = no_run,      // A copy of the middle run, unless that's a hole.
   runs: List<Run>,         // They're in order, and cover every entry.
   has_holes: Bool = true,  // This saves searching the runs of most tables.
@@ -32,7 +32,6 @@ spec fn agree(runs: [Run], size: Int, main: Run, landmarks: Landmarks) -> Bool {
     and (main.page != no_page or main.end == 0)
     and is_run(runs, main.start, main.end, main.page)
     and landmarks.first_page == named(runs, 0)
-    and landmarks.middle_page == named(runs, size / 2)
     and landmarks.last_page == named(runs, size - 1)
 }
 
@@ -660,7 +659,6 @@ fn landmarks_of(runs: [Run], size: Size) -> (Run, Landmarks) {
   middle = runs[run_at(runs, size / 2)]
   landmarks = Landmarks {
     first_page: u32(page_in(runs, 0)),
-    middle_page: u32(middle.page_at(size / 2)),
     last_page: u32(page_in(runs, size - 1)),
   }
 

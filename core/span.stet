@@ -9,6 +9,8 @@ pub const nothing = Span { start: 0, end: 0 }
 
 pub fn Span.size(self) -> Size { @end - @start }
 
+pub fn Span.middle(self) -> Size { @start + @size() / 2 }
+
 pub fn Span.has(self, number: Int) -> Bool { @start <= number < @end }
 
 pub fn Span.covers(self, other: Span) -> Bool { @start <= other.start and other.end <= @end }
