@@ -3,14 +3,11 @@
 // A sender's share may be too small for a whole lap of its frames and the packets between them. So
 // its regulars, whose pages have come round again after a long time, are dropped after the rest.
 import sorted { SortedMap }
-import ./ready { Links, Seat, end }
+import ./ready { Links, Occupant, Seat, end }
 import ./recent { Recent }
-import ./space { default_max_ready }
+import ./space { SpaceId, default_max_ready, no_serial }
 
 pub const fair_share = 4096
-
-// The hash of a mapping's view, by which a later one for the same buffer is recognized.
-pub type Signature = u64
 
 data Queue { oldest: Seat = end, newest: Seat = end, size: u32 = 0 }
 
@@ -24,14 +21,12 @@ fn Share.queue(self, standing: Standing) -> edit Queue {
   if standing == :regular { @regulars } else { @others }
 }
 
-data Member {
-  sender: Int = 0,
-  turn: Int = 0,
-  earlier_drops: Int = 0,
-  signature: Signature = 0,
-  standing: Standing = :other,
-  links: Links = Links {},
-}
+// What only shares need to know of a seat. Its sender, turn and view are in its Occupant, so the
+// methods here are passed the process's seats.
+data Member { earlier_drops: Int = 0, standing: Standing = :other, links: Links = Links {} }
+
+// What a process allocates itself counts as one more sender's.
+fn sender_of(occupant: Occupant) -> Int { occupant.sender?.serial else no_serial }
 
 pub type Shares {
   by_sender: Map<Int, Share> = Map(),               // By the sender's serial number. None is empty.
@@ -39,90 +34,89 @@ pub type Shares {
   greedy: List<Int> = [],                           // The senders that have more than a fair share.
   orphans: SortedMap<Int, Seat> = SortedMap.new(),  // Those whose senders have exited, by turn.
   drops: Int = 0,
-  absent: Recent = Recent(),  // Those that will be regulars if they return.
+  absent: Recent = Recent(),  // Hashes of the views that will be regulars if they return.
 }
 
 pub fn Shares.new() -> Shares { Shares {} }
 
 // Picks a mapping to drop, unless every sender is within its share.
-pub fn Shares.pick_extra(edit self) -> Seat? {
+pub fn Shares.pick_extra(edit self, seats: [Occupant]) -> Seat? {
   @drops += 1
-  seat = try @extra()
-  @note_absent(seat)
+  seat = try @extra(seats)
+  @absent.add(seats[seat].view.hash())
   seat
 }
 
 // Finds a mapping of the sender that has the most, if that's more than a fair share. The
 // senders that have exited count as one, and their oldest also goes in place of any that's newer.
-fn Shares.extra(self) -> Seat? {
+fn Shares.extra(self, seats: [Occupant]) -> Seat? {
   orphan = @orphans.first()?.value
   sender = @greedy.max_by(other => @by_sender[other].size()) else {
     return if @orphans.size > fair_share { orphan } else { none }
   }
 
   share = @by_sender[sender]
-  if @orphans.size >= share.size() { orphan } else { @older(@first_to_go(share), orphan else end) }
+  if @orphans.size >= share.size() {
+    orphan
+  } else {
+    longer_idle(seats, @first_to_go(seats, share), orphan else end)
+  }
 }
 
-fn Shares.first_to_go(self, share: Share) -> Seat {
+fn Shares.first_to_go(self, seats: [Occupant], share: Share) -> Seat {
   regular = share.regulars.oldest
   if regular == end { return share.others.oldest }
 
   // Regulars mustn't fill a share, or stay in it for ever once their stream has ended.
   is_spared = share.regulars.size < fair_share
     and @drops - @members[regular].earlier_drops <= default_max_ready
-  if is_spared { share.others.oldest } else { @older(regular, share.others.oldest) }
+  if is_spared { share.others.oldest } else { longer_idle(seats, regular, share.others.oldest) }
 }
 
 // Each mapping that's added has the next turn.
-pub fn Shares.add(edit self, seat: Seat, sender: Int, turn: Int, signature: Signature) {
+pub fn Shares.add(edit self, seats: [Occupant], seat: Seat) {
   if seat >= @members.size { @members.grow_to(seat + 1, Member {}) }
-  standing: Standing = if @absent.may_have(signature) { :regular } else { :other }
+  standing: Standing = if @absent.may_have(seats[seat].view.hash()) { :regular } else { :other }
+  sender = sender_of(seats[seat])
   edit share = @by_sender.get_or_insert(sender, Share {})
   edit queue = share.queue(standing)
   older = replace(edit queue.newest, seat)
   if older == end { queue.oldest = seat }
-  @members[seat] = Member {
-    sender,
-    turn,
-    earlier_drops: @drops,
-    signature,
-    standing,
-    links: Links { older },
-  }
-
+  @members[seat] = Member { earlier_drops: @drops, standing, links: Links { older } }
   @members[older].links.newer = seat
   queue.size += 1
   if share.size() == fair_share + 1 { @greedy.push(sender) }
 }
 
-pub fn Shares.remove(edit self, seat: Seat) {
-  Member { turn, standing, .. } = @members[seat]
-  if standing == :orphan { _ = @orphans.remove(turn) } else { @leave_share(seat) }
-}
-
-pub fn Shares.note_reuse(edit self, seat: Seat, last_turn: Int) {
-  Member { turn, standing, .. } = @members[seat]
-
-  // One that comes round sooner than this is never the extra, and may just be a packet that's sent
-  // twice.
-  if standing == :regular or last_turn - turn >= fair_share { @note_absent(seat) }
-}
-
-fn Shares.note_absent(edit self, seat: Seat) { @absent.add(@members[seat].signature) }
-
-// Takes away the share of a sender that has exited.
-pub fn Shares.end_share(edit self, sender: Int) {
-  while @by_sender.get(sender) is some(share) {
-    seat = if share.others.size > 0 { share.others.oldest } else { share.regulars.oldest }
-    @leave_share(seat)
-    @members[seat].standing = :orphan
-    _ = @orphans.put(@members[seat].turn, seat)
+pub fn Shares.remove(edit self, seats: [Occupant], seat: Seat) {
+  if @members[seat].standing == :orphan {
+    _ = @orphans.remove(seats[seat].turn)
+  } else {
+    @leave_share(seats, seat)
   }
 }
 
-fn Shares.leave_share(edit self, seat: Seat) {
-  Member { sender, standing, links, .. } = @members[seat]
+pub fn Shares.note_reuse(edit self, seats: [Occupant], seat: Seat, last_turn: Int) {
+  // One that comes round sooner than this is never the extra, and may just be a packet that's sent
+  // twice.
+  if @members[seat].standing == :regular or last_turn - seats[seat].turn >= fair_share {
+    @absent.add(seats[seat].view.hash())
+  }
+}
+
+// Takes away the share of a sender that has exited.
+pub fn Shares.end_share(edit self, seats: [Occupant], sender: SpaceId) {
+  while @by_sender.get(sender.serial) is some(share) {
+    seat = if share.others.size > 0 { share.others.oldest } else { share.regulars.oldest }
+    @leave_share(seats, seat)
+    @members[seat].standing = :orphan
+    _ = @orphans.put(seats[seat].turn, seat)
+  }
+}
+
+fn Shares.leave_share(edit self, seats: [Occupant], seat: Seat) {
+  sender = sender_of(seats[seat])
+  Member { standing, links, .. } = @members[seat]
   @members[links.older].links.newer = links.newer
   @members[links.newer].links.older = links.older
   edit share = @by_sender[sender]
@@ -135,6 +129,6 @@ fn Shares.leave_share(edit self, seat: Seat) {
 }
 
 // Returns whichever has been idle longer. The second may be `end`, for none.
-fn Shares.older(self, seat: Seat, other: Seat) -> Seat {
-  if other != end and @members[other].turn < @members[seat].turn { other } else { seat }
+fn longer_idle(seats: [Occupant], seat: Seat, other: Seat) -> Seat {
+  if other != end and seats[other].turn < seats[seat].turn { other } else { seat }
 }
