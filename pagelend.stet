@@ -16,7 +16,7 @@ import ./core/loans { Loan, Loans }
 import ./core/mapping { Depth, Mapping, MappingId, loans_fault }
 import ./core/memory { Memory, Page, no_page }
 import ./core/page_table { Access, directory_entry_bytes, pages_per_directory_entry }
-import ./core/ready { Seat, View }
+import ./core/ready { Ready, Seat, View }
 import ./core/rings { FeedId, Hold, Place, Rings, waiting_frame_is_kept }
 import ./core/sharing {
   adds_no_stray, all_are_needed, changes_just, changes_nothing, frames_are_frozen,
@@ -88,6 +88,7 @@ pub type Machine {
   memory: Memory,
   spaces: Spaces = Spaces(),
   sleepers: Sleepers = Sleepers(),
+  crowded: Set<SpaceId> = Set(),  // The processes that count their senders' shares.
   rings: Rings = Rings(),
   // One that was removed stays here, closed, until its id is used again.
   mappings: List<Mapping> = [],
@@ -178,10 +179,8 @@ pub fn Machine.exit(edit self, process: Process) fails Refusal {
     if @mappings[id].is_open() { @close(process, id) }
   }
 
-  var exited = @spaces.remove(process.id)
-  while exited.ready.size > 0 {
-    @remove_mapping(exited.ready.remove(exited.ready.oldest(), edit @sleepers))
-  }
+  exited = @spaces.remove(process.id)
+  @close_routes(process.id, take exited.ready)
 }
 
 // Gives a process a buffer of zeros, which starts at the start of a page.

@@ -160,20 +160,38 @@ inline fn Machine.keep_or_remove(edit self, id: MappingId) {
 
 fn Machine.keep_ready(edit self, id: MappingId, awaited: Page?) {
   Mapping { owner, sender, .. } = @mappings[id]
-  @spaces.at(owner).ready.add(id, @mappings[id].view(), awaited, sender)
-  if sender is some(process) and not @spaces.has(process) {
-    @spaces.at(owner).ready.end_share(process)
-  }
-
-  if @spaces.at(owner).ready.size > @routes.max_ready { @drop_ready(owner) }
+  is_orphan = sender is some(process) and not @spaces.has(process)
+  edit ready = @spaces.at(owner).ready
+  ready.add(id, @mappings[id].view(), awaited, sender, is_orphan)
+  if ready.size > @routes.max_ready { @drop_ready(owner) }
 }
 
 fn Machine.drop_ready(edit self, owner: SpaceId) {
   // Buffers that never repeat would push out every other sender's. But a caller that chose the
   // limit may have meant all of it for one sender.
   if @routes.max_ready == space.default_max_ready and not @spaces.at(owner).ready.has_shares() {
-    @spaces.start_shares(owner)
+    @start_shares(owner)
   }
 
   @remove_mapping(@spaces.at(owner).ready.drop_one(edit @sleepers))
+}
+
+fn Machine.start_shares(edit self, owner: SpaceId) {
+  var exited = @spaces.at(owner).ready.senders()
+  exited.retain(sender => not @spaces.has(sender))
+  @spaces.at(owner).ready.start_shares(exited)
+  @crowded.add(owner)
+}
+
+// Drops the ready mappings of a process that has exited, and ends its share of the others'.
+//
+// That only reaches the mappings that are counted by now. A receiver may still be using one, or may
+// not have filled up yet, so `keep_ready` and `start_shares` ask whether a sender has exited as
+// they count its mappings. Marking those here would take a search of every mapping at each exit.
+fn Machine.close_routes(edit self, process: SpaceId, take ready: Ready) {
+  @crowded.swap_remove(process)
+  for receiver in @crowded { @spaces.at(receiver).ready.end_share(process) }
+  while ready.size > 0 {
+    @remove_mapping(ready.remove(ready.oldest(), edit @sleepers))
+  }
 }

@@ -42,7 +42,7 @@ test "ready mappings are found and dropped as they would be in one list" (steps:
       :add(first, count) => {
         for number in 0..=Int(count) % 40 {
           awaited: Page? = if is_for_remaps(next_id) { none } else { named_by(next_id)[0] }
-          ready.add(next_id, view_of(first + number), awaited, none)
+          ready.add(next_id, view_of(first + number), awaited, sender: none, is_orphan: false)
           plain.push((next_id, view_of(first + number)))
           next_id += 1
         }

@@ -74,8 +74,17 @@ fn Shares.first_to_go(self, seats: [Occupant], share: Share) -> Seat {
 }
 
 // Each mapping that's added has the next turn.
-pub fn Shares.add(edit self, seats: [Occupant], seat: Seat) {
+pub fn Shares.add(edit self, seats: [Occupant], seat: Seat, is_orphan: Bool) {
   if seat >= @members.size { @members.grow_to(seat + 1, Member {}) }
+  if is_orphan { @join_orphans(seats, seat) } else { @join_share(seats, seat) }
+}
+
+fn Shares.join_orphans(edit self, seats: [Occupant], seat: Seat) {
+  @members[seat].standing = :orphan
+  _ = @orphans.put(seats[seat].turn, seat)
+}
+
+fn Shares.join_share(edit self, seats: [Occupant], seat: Seat) {
   standing: Standing = if @absent.may_have(seats[seat].view.hash()) { :regular } else { :other }
   sender = sender_of(seats[seat])
   edit share = @by_sender.get_or_insert(sender, Share {})
@@ -109,8 +118,7 @@ pub fn Shares.end_share(edit self, seats: [Occupant], sender: SpaceId) {
   while @by_sender.get(sender.serial) is some(share) {
     seat = if share.others.size > 0 { share.others.oldest } else { share.regulars.oldest }
     @leave_share(seats, seat)
-    @members[seat].standing = :orphan
-    _ = @orphans.put(seats[seat].turn, seat)
+    @join_orphans(seats, seat)
   }
 }
 

@@ -1,6 +1,6 @@
 import ./ready { View }
 
-type Step = add(u8) | remove(u16) | remove_extra | exit(u8)
+type Step = add(u8) | add_orphan | remove(u16) | remove_extra | exit(u8)
 
 const exited = 3
 
@@ -10,7 +10,7 @@ fn process(number: Size) -> SpaceId { SpaceId { serial: 1 + number, position: nu
 fn Shares.seat(edit self, edit seats: List<Occupant>, sender: Size, page: Size) -> ignorable Seat {
   seat = Seat(seats.size)
   seats.push(Occupant { sender: process(sender), turn: seat, view: View { page: u32(page) } })
-  @add(seats, seat)
+  @add(seats, seat, is_orphan: sender == exited)
   seat
 }
 
@@ -24,6 +24,7 @@ test "the extra mapping is the oldest of a sender with the most, or an older orp
   for step in start + steps {
     match step {
       :add(sender) => plain[sender % 3].push(shares.seat(edit seats, sender % 3, seats.size))
+      :add_orphan => plain[exited].push(shares.seat(edit seats, exited, seats.size))
       :remove(number) => {
         edit theirs = plain[number % 4]
         if not theirs.is_empty() { shares.remove(seats, theirs.remove(number % theirs.size)) }

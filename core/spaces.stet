@@ -4,8 +4,7 @@ import ./space { Space, SpaceId, no_serial }
 
 pub type Spaces {
   all: List<Space> = [],
-  vacant: List<Size> = [],    // Positions whose process has exited.
-  filled: Set<Size> = Set(),  // Positions whose process counts its senders' shares.
+  vacant: List<Size> = [],  // Positions whose process has exited.
   pub readonly next_serial: Int = 1,
 }
 
@@ -38,17 +37,7 @@ pub fn Spaces.remove(edit self, id: SpaceId) -> Space {
   require @has(id)
 
   @vacant.push(id.position)
-  @filled.swap_remove(id.position)
-  for position in @filled { @all[position].ready.end_share(id) }
   replace(edit @all[id.position], Space(no_serial))
-}
-
-// Has a process that has filled up with ready mappings count its running senders' shares of them.
-pub fn Spaces.start_shares(edit self, id: SpaceId) {
-  @filled.add(id.position)
-  for sender in @at(id).ready.start_shares() {
-    if not @has(sender) { @at(id).ready.end_share(sender) }
-  }
 }
 
 // The mapping that a process keeps ready in a seat.
