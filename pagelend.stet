@@ -222,18 +222,13 @@ inline fn Machine.add_zeros(edit self, process: Process, size: Size) -> MappingI
 
   // Nothing has to be cleared here.
   proof memory.free_pages_are_zeros(@memory)
-  found = @ready_with_free_pages(process, page_count)
-  @set_aside(process, page_count, found)
-  id = @reuse_or_add(process, found, page_count)
+  id = @mapping_with_new_pages(process, page_count)
   edit held = @mappings[id]
   held.is_in_use = true
-  held.is_only_for_remaps = false
   held.sender = none
   held.bytes = Span { start: 0, end: size }
-  lost = held.table.entries.take_all(edit @memory, edit @work)
   proof all_are_counted(held.table.entries, page_count)
   @work.zeroed_bytes += page_count * page_size
-  @note_outcome(process, page_count, found, lost)
   id
 }
 

@@ -1,8 +1,147 @@
 part of pagelend
 
-// Keeps mappings ready along busy routes, and finds one that suits a new buffer. A search may look
-// at just one entry of each. That can only affect how many edits are saved, since all of the
-// entries are checked later.
+// The policy for ready mappings. These keep their entries once their buffer is gone, so that the
+// same pages can come by again with no edits.
+//
+// - A mapping is kept ready if it has been on a busy route. See `keep_or_remove`.
+// - A remap gets the latest one that has shown the same view of its pages. See `mapping_for_remap`.
+// - An allocation or a copy gets the latest one of its size that can have its old pages back. See
+//   `mapping_with_new_pages`, and core/patches.stet for when it needs all of them.
+// - A process that has too many drops one. See `drop_ready`, and core/shares.stet for which.
+// - An exit drops them all. See `close_routes`.
+//
+// A search may look at just one entry of each mapping. That can only affect how many edits are
+// saved, since all of the entries are checked later.
+
+// Returns a closed mapping for an allocation or a copy, which has taken a free page for each entry.
+inline fn Machine.mapping_with_new_pages(
+  edit self,
+  process: Process,
+  page_count: Size,
+) -> MappingId {
+  claim only_recycles(@mappings, old @mappings, result)
+    and @mappings[result].is_ready_for(process.id, page_count)
+  claim @mappings[result].table.entries.took_pages(span.nothing, old @memory, @memory)
+    and @memory.has_same_bytes(old @memory)
+
+  found = @ready_with_free_pages(process, page_count)
+  @set_aside(process, page_count, found)
+  id = @reuse_or_add(process, found, page_count)
+  edit held = @mappings[id]
+  held.is_only_for_remaps = false
+  proof if found is none {
+    new_edits_all(held.table.entries, span.nothing, held.table.entries, 0, @memory)
+  }
+
+  lost = held.table.entries.take_all(edit @memory, edit @work)
+  @note_outcome(process, page_count, found, lost)
+  id
+}
+
+// Returns a closed mapping for a remap, whose entries have yet to be checked.
+inline fn Machine.mapping_for_remap(
+  edit self,
+  process: Process,
+  source: MappingId,
+  plan: Plan,
+) -> MappingId {
+  claim only_recycles(@mappings, old @mappings, result)
+    and @mappings[result].is_ready_for(process.id, plan.pages.size())
+
+  page_count = plan.pages.size()
+  found = @ready_with_pages(process, @mappings[source].table.entries, plan.pages, plan.remapped)
+  if plan.was_weighed {
+    @set_aside(process, page_count, @ready_with_free_pages(process, page_count))
+  }
+
+  @reuse_or_add(process, found, page_count)
+}
+
+inline fn Machine.reuse_or_add(
+  edit self,
+  process: Process,
+  ready: Seat?,
+  page_count: Size,
+) -> MappingId {
+  claim only_recycles(@mappings, old @mappings, result)
+    and @mappings[result].is_ready_for(process.id, page_count)
+
+  claim if ready is some(seat) {
+    (old @spaces).listed(process.id, seat) == result and identical(@mappings, old @mappings)
+  } else {
+    every entry in 0..page_count { @mappings[result].page(entry) == no_page }
+  }
+
+  seat = ready else return @add_mapping(process, page_count)
+  id = @spaces.at(process.id).ready.reuse(seat, edit @sleepers)
+  if not @mappings[id].is_ready_for(process.id, page_count) {
+    panic("a ready mapping is as it's listed")
+  }
+
+  id
+}
+
+// Keeps a retired mapping ready, with the entries that it had before any gifts, or else removes it.
+inline fn Machine.keep_or_remove(edit self, id: MappingId) {
+  proved require id < @mappings.size and not @mappings[id].is_in_use
+  claim changes_just(@mappings, old @mappings, id)
+  claim identical(@mappings[id], Mapping { ..(old @mappings)[id], table: @mappings[id].table })
+  claim only_lets_go(@mappings, @memory, old @mappings, old @memory)
+
+  if not @is_worth_keeping(id) { return @remove_mapping(id) }
+  edit held = @mappings[id]
+
+  // This comes first, since a table that's restored has forgotten its gifts.
+  awaited: Page? = if held.is_only_for_remaps { none } else { held.table.awaited_page() }
+  held.table.restore(edit @work)
+  @keep_ready(id, awaited)
+}
+
+fn Machine.is_worth_keeping(self, id: MappingId) -> Bool {
+  held = @mappings[id]
+  held.is_on_busy_route
+    and @routes.max_ready > 0
+    and @spaces.has(held.owner)
+    and not @spaces.at(held.owner).is_exiting
+}
+
+fn Machine.keep_ready(edit self, id: MappingId, awaited: Page?) {
+  Mapping { owner, sender, .. } = @mappings[id]
+  is_orphan = sender is some(process) and not @spaces.has(process)
+  edit ready = @spaces.at(owner).ready
+  ready.add(id, @mappings[id].view(), awaited, sender, is_orphan)
+  if ready.size > @routes.max_ready { @drop_ready(owner) }
+}
+
+fn Machine.drop_ready(edit self, owner: SpaceId) {
+  // Buffers that never repeat would push out every other sender's. But a caller that chose the
+  // limit may have meant all of it for one sender.
+  if @routes.max_ready == space.default_max_ready and not @spaces.at(owner).ready.has_shares() {
+    @start_shares(owner)
+  }
+
+  @remove_mapping(@spaces.at(owner).ready.drop_one(edit @sleepers))
+}
+
+fn Machine.start_shares(edit self, owner: SpaceId) {
+  var exited = @spaces.at(owner).ready.senders()
+  exited.retain(sender => not @spaces.has(sender))
+  @spaces.at(owner).ready.start_shares(exited)
+  @crowded.add(owner)
+}
+
+// Drops the ready mappings of a process that has exited, and ends its share of the others'.
+//
+// That only reaches the mappings that are counted by now. A receiver may still be using one, or may
+// not have filled up yet, so `keep_ready` and `start_shares` ask whether a sender has exited as
+// they count its mappings. Marking those here would take a search of every mapping at each exit.
+fn Machine.close_routes(edit self, process: SpaceId, take ready: Ready) {
+  @crowded.swap_remove(process)
+  for receiver in @crowded { @spaces.at(receiver).ready.end_share(process) }
+  while ready.size > 0 {
+    @remove_mapping(ready.remove(ready.oldest(), edit @sleepers))
+  }
+}
 
 // Finds a ready mapping that has shown these pages before, given which of them are whole.
 inline fn Machine.ready_with_pages(
@@ -74,17 +213,10 @@ inline fn Machine.ready_for(
 }
 
 // How many entries a transfer would edit. With no ready mapping, that's all of them.
-spec fn Machine.edits(
-  self,
-  process: Process,
-  ready: Seat?,
-  sent: Entries,
-  pages: Span,
-  remapped: Span,
-) -> Int {
+spec fn Machine.edits(self, process: Process, sent: Entries, pages: Span, remapped: Span) -> Int {
   claim 0 <= result <= pages.size()
 
-  if ready is some(seat)
+  if @ready_for(process, sent, pages, remapped) is some(seat)
       and @spaces.listed(process.id, seat) is some(id)
       and @mappings.get(id) is some(held)
       and held.size() == pages.size()
@@ -102,96 +234,10 @@ fn Machine.edits_needed(
   pages: Span,
   remapped: Span,
 ) -> Size {
-  claim result == @edits(process, @ready_for(process, sent, pages, remapped), sent, pages, remapped)
+  claim result == @edits(process, sent, pages, remapped)
 
   seat = @ready_for(process, sent, pages, remapped) else return pages.size()
   held = @mappings[@spaces.at(process.id).ready.id(seat)]
   if not held.is_ready_for(process.id, pages.size()) { panic("a ready mapping is as it's listed") }
   held.table.entries.edits_needed(remapped, sent, pages.start, @memory)
-}
-
-inline fn Machine.reuse_or_add(
-  edit self,
-  process: Process,
-  ready: Seat?,
-  page_count: Size,
-) -> MappingId {
-  claim only_recycles(@mappings, old @mappings, result)
-    and @mappings[result].is_ready_for(process.id, page_count)
-
-  claim if ready is some(seat) {
-    (old @spaces).listed(process.id, seat) == result and identical(@mappings, old @mappings)
-  } else {
-    every entry in 0..page_count { @mappings[result].page(entry) == no_page }
-  }
-
-  seat = ready else return @add_mapping(process, page_count)
-  id = @spaces.at(process.id).ready.reuse(seat, edit @sleepers)
-  if not @mappings[id].is_ready_for(process.id, page_count) {
-    panic("a ready mapping is as it's listed")
-  }
-
-  id
-}
-
-fn Machine.is_worth_keeping(self, id: MappingId) -> Bool {
-  held = @mappings[id]
-  held.is_on_busy_route
-    and @routes.max_ready > 0
-    and @spaces.has(held.owner)
-    and not @spaces.at(held.owner).is_exiting
-}
-
-// Keeps a retired mapping ready, with the entries that it had before any gifts, or else removes it.
-inline fn Machine.keep_or_remove(edit self, id: MappingId) {
-  proved require id < @mappings.size and not @mappings[id].is_in_use
-  claim changes_just(@mappings, old @mappings, id)
-  claim identical(@mappings[id], Mapping { ..(old @mappings)[id], table: @mappings[id].table })
-  claim only_lets_go(@mappings, @memory, old @mappings, old @memory)
-
-  if not @is_worth_keeping(id) { return @remove_mapping(id) }
-  edit held = @mappings[id]
-
-  // This comes first, since a table that's restored has forgotten its gifts.
-  awaited: Page? = if held.is_only_for_remaps { none } else { held.table.awaited_page() }
-  held.table.restore(edit @work)
-  @keep_ready(id, awaited)
-}
-
-fn Machine.keep_ready(edit self, id: MappingId, awaited: Page?) {
-  Mapping { owner, sender, .. } = @mappings[id]
-  is_orphan = sender is some(process) and not @spaces.has(process)
-  edit ready = @spaces.at(owner).ready
-  ready.add(id, @mappings[id].view(), awaited, sender, is_orphan)
-  if ready.size > @routes.max_ready { @drop_ready(owner) }
-}
-
-fn Machine.drop_ready(edit self, owner: SpaceId) {
-  // Buffers that never repeat would push out every other sender's. But a caller that chose the
-  // limit may have meant all of it for one sender.
-  if @routes.max_ready == space.default_max_ready and not @spaces.at(owner).ready.has_shares() {
-    @start_shares(owner)
-  }
-
-  @remove_mapping(@spaces.at(owner).ready.drop_one(edit @sleepers))
-}
-
-fn Machine.start_shares(edit self, owner: SpaceId) {
-  var exited = @spaces.at(owner).ready.senders()
-  exited.retain(sender => not @spaces.has(sender))
-  @spaces.at(owner).ready.start_shares(exited)
-  @crowded.add(owner)
-}
-
-// Drops the ready mappings of a process that has exited, and ends its share of the others'.
-//
-// That only reaches the mappings that are counted by now. A receiver may still be using one, or may
-// not have filled up yet, so `keep_ready` and `start_shares` ask whether a sender has exited as
-// they count its mappings. Marking those here would take a search of every mapping at each exit.
-fn Machine.close_routes(edit self, process: SpaceId, take ready: Ready) {
-  @crowded.swap_remove(process)
-  for receiver in @crowded { @spaces.at(receiver).ready.end_share(process) }
-  while ready.size > 0 {
-    @remove_mapping(ready.remove(ready.oldest(), edit @sleepers))
-  }
 }

@@ -13,8 +13,10 @@ data Plan {
   pages: Span,     // The sender's entries that the bytes touch.
   bytes: Span,     // These are counted from the first of those pages.
   remapped: Span,  // Which of the receiver's entries are to share the sender's pages.
-  ready: Seat?,    // Which of the receiver's ready mappings to use.
-  has_sought_free_pages: Bool,
+  // Weighing the methods searches the ready mappings for free pages, to price a copy. Even if a
+  // remap then wins, those that the search passed have to be set aside, or every later transfer
+  // would pass them again.
+  was_weighed: Bool,
 }
 
 // Whether a plan's parts agree with each other.
@@ -400,14 +402,8 @@ spec fn Machine.facts(self, source: Int, sent: Span, to: Process, only: Method?)
     bytes,
     free_pages: @memory.free_pages,
     only,
-    edits_to_copy: @edits(
-      to,
-      @ready_for(to, entries, pages, span.nothing),
-      entries,
-      pages,
-      span.nothing,
-    ),
-    edits_to_remap: @edits(to, @ready_for(to, entries, pages, whole), entries, pages, whole),
+    edits_to_copy: @edits(to, entries, pages, span.nothing),
+    edits_to_remap: @edits(to, entries, pages, whole),
   }
 }
 
@@ -425,12 +421,7 @@ inline fn Machine.plan(self, source: MappingId, sent: Span, to: Process, only: M
     fails
   }
 
-  claim if succeeds {
-    result.is_coherent()
-      and result.sent == sent
-      and result.ready
-        == @ready_for(to, @mappings[source].table.entries, result.pages, result.remapped)
-  }
+  claim if succeeds { result.is_coherent() and result.sent == sent }
 
   touched = sent.touched(page_size)
   entries = @mappings[source].table.entries
@@ -439,9 +430,7 @@ inline fn Machine.plan(self, source: MappingId, sent: Span, to: Process, only: M
   foregone = choice.foregone(bytes, @memory.free_pages, only, @costs)
   method = foregone else @weigh(entries, touched, bytes, to, only)
   remapped = remapped_pages(method, bytes)
-  ready = @ready_for(to, entries, touched, remapped)
-  has_sought_free_pages = foregone != :remapping
-  Plan { method, sent, pages: touched, bytes, remapped, ready, has_sought_free_pages }
+  Plan { method, sent, pages: touched, bytes, remapped, was_weighed: foregone is none }
 }
 
 // Prices both methods, with the ready mapping that each would use.
@@ -500,51 +489,34 @@ inline fn Machine.deliver(
     Work { ..old @work, remaps: @work.remaps },
     copied: plan.bytes.size() - plan.remapped.size() * page_size,
     zeroed: plan.pages.size() * page_size - plan.bytes.size(),
-    page_edits: (old self).edits(to, plan.ready, sender.table.entries, plan.pages, plan.remapped),
+    page_edits: (old self).edits(to, sender.table.entries, plan.pages, plan.remapped),
   )
   claim @work.remaps == old @work.remaps + Int(plan.method == :remapping)
   claim @mappings[result].has_received(@memory, sender, old @memory, plan.sent)
 
   proof sharing.shown_pages_are_taken(@mappings, @memory)
-  if plan.has_sought_free_pages {
-    @set_aside(to, plan.pages.size(), @ready_with_free_pages(to, plan.pages.size()))
-  }
-
-  target = @reuse_or_add(to, plan.ready, plan.pages.size())
-  proof if plan.ready is none {
-    new_edits_all(
-      @mappings[target].table.entries,
-      plan.remapped,
-      sender.table.entries,
-      plan.pages.start,
-      @memory,
-    )
+  target = match plan.method {
+    :copying => @mapping_with_new_pages(to, plan.pages.size())
+    :remapping => @mapping_for_remap(to, source, plan)
   }
 
   is_busy = @spaces.at(to.id).note_sender(from.id.serial, @routes)
-  lost = @mappings.edit_two(source, target, (edit sent, edit received) => {
+  @mappings.edit_two(source, target, (edit sent, edit received) => {
     // The sender's mapping is kept too, for when it gets the buffer back or allocates the next one.
     if is_busy {
       (sent.is_on_busy_route, received.is_on_busy_route) = (true, true)
     }
 
     received.sender = from.id
-    received.receive(
-      sent.table.entries,
-      plan.pages.start,
-      plan.bytes,
-      plan.remapped,
-      edit @memory,
-      edit @work,
-    )
+    entries = sent.table.entries
+    first = plan.pages.start
+    match plan.method {
+      :copying => received.copy_from(entries, first, plan.bytes, edit @memory, edit @work)
+      :remapping => received.remap_from(entries, first, plan.bytes, edit @memory, edit @work)
+    }
   })
 
   proof all_are_counted(@mappings[target].table.entries, plan.pages.size())
-  if plan.method == :remapping {
-    @work.remaps += 1
-  } else {
-    @note_outcome(to, plan.pages.size(), plan.ready, lost)
-  }
-
+  if plan.method == :remapping { @work.remaps += 1 }
   target
 }
