@@ -82,7 +82,7 @@ inline fn Machine.reuse_or_add(
 }
 
 // Keeps a retired mapping ready, with the entries that it had before any gifts, or else removes it.
-inline fn Machine.keep_or_remove(edit self, id: MappingId) {
+fn Machine.keep_or_remove(edit self, id: MappingId) {
   proved require id < @mappings.size and not @mappings[id].is_in_use
   claim changes_just(@mappings, old @mappings, id)
   claim identical(@mappings[id], Mapping { ..(old @mappings)[id], table: @mappings[id].table })
@@ -94,7 +94,13 @@ inline fn Machine.keep_or_remove(edit self, id: MappingId) {
   // This comes first, since a table that's restored has forgotten its gifts.
   awaited: Page? = if held.is_only_for_remaps { none } else { held.table.awaited_page() }
   held.table.restore(edit @work)
-  @keep_ready(id, awaited)
+
+  Mapping { owner, sender, .. } = held
+  view = held.view()
+  is_orphan = sender is some(process) and not @spaces.has(process)
+  edit ready = @spaces.at(owner).ready
+  ready.add(id, view, awaited, sender, is_orphan)
+  if ready.size > @routes.max_ready { @drop_ready(owner) }
 }
 
 fn Machine.is_worth_keeping(self, id: MappingId) -> Bool {
@@ -103,14 +109,6 @@ fn Machine.is_worth_keeping(self, id: MappingId) -> Bool {
     and @routes.max_ready > 0
     and @spaces.has(held.owner)
     and not @spaces.at(held.owner).is_exiting
-}
-
-fn Machine.keep_ready(edit self, id: MappingId, awaited: Page?) {
-  Mapping { owner, sender, .. } = @mappings[id]
-  is_orphan = sender is some(process) and not @spaces.has(process)
-  edit ready = @spaces.at(owner).ready
-  ready.add(id, @mappings[id].view(), awaited, sender, is_orphan)
-  if ready.size > @routes.max_ready { @drop_ready(owner) }
 }
 
 fn Machine.drop_ready(edit self, owner: SpaceId) {
@@ -133,7 +131,7 @@ fn Machine.start_shares(edit self, owner: SpaceId) {
 // Drops the ready mappings of a process that has exited, and ends its share of the others'.
 //
 // That only reaches the mappings that are counted by now. A receiver may still be using one, or may
-// not have filled up yet, so `keep_ready` and `start_shares` ask whether a sender has exited as
+// not have filled up yet, so `keep_or_remove` and `start_shares` ask whether a sender has exited as
 // they count its mappings. Marking those here would take a search of every mapping at each exit.
 fn Machine.close_routes(edit self, process: SpaceId, take ready: Ready) {
   @crowded.swap_remove(process)

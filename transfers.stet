@@ -512,7 +512,8 @@ inline fn Machine.deliver(
     first = plan.pages.start
     match plan.method {
       :copying => received.copy_from(entries, first, plan.bytes, edit @memory, edit @work)
-      :remapping => received.remap_from(entries, first, plan.bytes, edit @memory, edit @work)
+      :remapping =>
+        received.remap_from(entries, first, plan.bytes, plan.remapped, edit @memory, edit @work)
     }
   })
 
