@@ -23,6 +23,11 @@ inline fn Machine.mapping_with_new_pages(
     and @mappings[result].is_ready_for(process.id, page_count)
   claim @mappings[result].table.entries.took_pages(span.nothing, old @memory, @memory)
     and @memory.has_same_bytes(old @memory)
+  claim every sent: Entries, pages: Span {
+    if pages.size() == page_count {
+      @work.adds_edits(old @work, (old self).edits(process, sent, pages, span.nothing))
+    }
+  }
 
   found = @ready_with_free_pages(process, page_count)
   @set_aside(process, page_count, found)
@@ -45,8 +50,13 @@ inline fn Machine.mapping_for_remap(
   source: MappingId,
   plan: Plan,
 ) -> MappingId {
+  spec sent = (old @mappings)[source].table.entries
+  proved require source < @mappings.size and sent.are_mapped(plan.pages.start, plan.pages.end)
+  proved require plan.remapped.end <= plan.pages.size()
   claim only_recycles(@mappings, old @mappings, result)
     and @mappings[result].is_ready_for(process.id, plan.pages.size())
+  claim @mappings[result].table.entries.edits(plan.remapped, sent, plan.pages.start, @memory)
+    == (old self).edits(process, sent, plan.pages, plan.remapped)
 
   page_count = plan.pages.size()
   found = @ready_with_pages(process, @mappings[source].table.entries, plan.pages, plan.remapped)
@@ -54,7 +64,12 @@ inline fn Machine.mapping_for_remap(
     @set_aside(process, page_count, @ready_with_free_pages(process, page_count))
   }
 
-  @reuse_or_add(process, found, page_count)
+  id = @reuse_or_add(process, found, page_count)
+  proof if found is none {
+    new_edits_all(@mappings[id].table.entries, plan.remapped, sent, plan.pages.start, @memory)
+  }
+
+  id
 }
 
 inline fn Machine.reuse_or_add(
@@ -83,10 +98,12 @@ inline fn Machine.reuse_or_add(
 
 // Keeps a retired mapping ready, with the entries that it had before any gifts, or else removes it.
 fn Machine.keep_or_remove(edit self, id: MappingId) {
-  proved require id < @mappings.size and not @mappings[id].is_in_use
+  spec retired = (old @mappings)[id]
+  proved require id < @mappings.size and not retired.is_in_use
   claim changes_just(@mappings, old @mappings, id)
-  claim identical(@mappings[id], Mapping { ..(old @mappings)[id], table: @mappings[id].table })
+  claim identical(@mappings[id], Mapping { ..retired, table: @mappings[id].table })
   claim only_lets_go(@mappings, @memory, old @mappings, old @memory)
+  claim if retired.table.kept_pages() == retired.size() { @work == old @work }
 
   if not @is_worth_keeping(id) { return @remove_mapping(id) }
   edit held = @mappings[id]
