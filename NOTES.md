@@ -19,7 +19,6 @@ Machines and buffers:
 - An empty buffer can't be allocated or transferred. Reading or writing no bytes succeeds at any address.
 - A process can read all of any page that it has, and write all of one that it owns, even past its buffer's ends. It can only transfer what's inside the buffer.
 - A ready mapping's addresses are used again. So are other free addresses, once a process has been through all 2^56. An address that was released may thus come to name a later buffer, as a freed pointer can.
-- An allocation or a copy never uses a mapping that was made for a remap.
 - Each count in `work` goes up to 2^63, which is 36 years of newly allocated 8K frames at 60 a second. A call that would take it further panics.
 
 Loans and gifts:
@@ -29,7 +28,14 @@ Loans and gifts:
 - Both methods have the same effect on what each process may read and write. A frame that's lent by copying is frozen too.
 - A receiver's address has the same offset in its page as the sender's had.
 - The bytes next to a lent frame can be written, even in the same page. The fault that lets such a write through isn't counted as work.
+- If the giver of a part keeps fewer pages than it loses, `work` counts entering those in a new table and pointing its directory at that. Otherwise it counts clearing the gift's entries.
 - The holes that a partial gift leaves stay until the buffer is released. A release then counts an edit for each entry that it puts back to keep the mapping ready.
+
+Ready mappings:
+- An allocation or a copy never uses a mapping that was made for a remap.
+- When parts of a stream's buffers are held, a new buffer at first gets other pages in their place. Once they're seen to come back, each buffer in rotation gets pages of its own, if there's memory for that.
+- When a full process looks for the sender with the most mappings, what it allocated itself counts as one more sender's. The senders that have exited count as one, and theirs also go before any newer one of the sender that has the most.
+- A sender loses its longest idle mapping, but its frames that keep coming round go after its buffers that don't.
 
 Feeds:
 - A feed's first claim gets its first frame, and each later one looks onward from the frame that was last published.
