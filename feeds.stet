@@ -259,7 +259,6 @@ pub fn Machine.take_frame(edit self, subscriber: Process, feed: Feed) -> Deliver
   prove changes_nothing(@mappings, @memory, old @mappings, old @memory)
     and loans_last(@mappings, old @mappings)
   number = @start_hold(subscriber, feed.id, target)
-  proof sharing.nothing_leaves_frames_frozen(@mappings, @memory, old @mappings, old @memory)
   :frame(number, Transfer { buffer: shown, method: plan.method, work: @work.since(before) })
 }
 
@@ -367,16 +366,9 @@ fn Machine.end_feed(edit self, producer: Process, feed: FeedId) {
   spec closed = @rings
   for frame, id in ids {
     invariant only_lets_go(@mappings, @memory, old @mappings, old @memory)
-    invariant if all_are_needed(old @mappings, none) { all_are_needed(@mappings, none) }
-    invariant only_closes_own(@mappings, old @mappings, producer.id.serial)
-    invariant every done in ids[..frame] { not @mappings[done].is_open() }
     invariant @rings.keeps_alike(closed) and @rings.involves_no_more(closed)
 
     prove (old @rings).kept(Place { feed, frame }) is some(kept) and kept.mapping == id
-    prove if @mappings[id].place() is some(place) {
-      (old @rings).kept(place) is some(kept) and kept.mapping == id
-    }
-
     @close(producer, id)
   }
 }

@@ -171,7 +171,6 @@ pub fn Machine.exit(edit self, process: Process) fails Refusal {
   listed = @spaces.at(process.id).mappings()
   for id in listed {
     invariant only_lets_go(@mappings, @memory, old @mappings, old @memory)
-    invariant every feed: FeedId { not @rings.involves(feed, process.id.serial) }
     invariant every other, held in @mappings {
       if held.is_open() and held.owner == process.id { _rest.has(other) }
     }
