@@ -1,5 +1,5 @@
 # pagelend
-A streamer's capture, preview and recording programs all need the same large frames. This package simulates a machine on which they share those frames with almost no copying. One process lends or gives a buffer to another, which reads it at an ordinary address. The package remaps the buffer's pages, and copies only the partial ones at its ends, unless a table of costs says that copying it all is cheaper.
+A streamer's capture, preview and recording programs all need the same large frames. This package simulates a machine on which they share those frames with almost no copying. One process lends or gives a buffer to another, which reads it at an ordinary address. The package remaps the buffer's pages by editing page table entries, and copies only the partial pages at its ends, unless a table of costs says that copying it all is cheaper. A steady stream soon settles down, and then needs almost no edits either.
 
 ## Lending a frame
 Add the package to your project with `stet add DIR video/pagelend`, where DIR is this folder. This program lends a 1080p frame from capture to a preview:
@@ -26,7 +26,7 @@ fn main() {
 ```
 
 ## Feeding several processes
-For a stream of frames, open a *feed*. Its producer claims a frame from a ring, draws on it and publishes it. The frame then *waits* until a subscriber takes it, and is *held* until that loan ends. A subscriber that has its limit of frames waiting and held *misses* new ones, so it never holds up the others.
+For a stream of frames, open a *feed*. Its producer claims a frame from a ring, draws on it and publishes it. The frame then *waits* until a subscriber takes it, and is *held* until that loan ends. A subscriber that has its limit of frames waiting and held *misses* new ones, so it never holds up the others. It can ask for frames in order, or for just the newest.
 
 ```stet
 import video/pagelend { Machine }
@@ -66,7 +66,7 @@ Proved:
 - **A receiver sees only the buffer.** Straight after a loan or a gift, it finds the sender's bytes, with zeros on each side. A new buffer is all zeros.
 - **Nobody changes another's bytes.** A write changes just the bytes that it names, and a gift takes just the giver's pages. No other call changes what a buffer holds, and none closes another process's buffer.
 - **What's returned or given can't be reached.** A release closes the buffer, and a giver loses the gift's whole pages.
-- **The cheaper method is used.** If a loan or a gift could be made by insisting on a method, it's also made without insisting, and the work that it reports costs no more.
+- **The cheaper method is used.** If a loan or a gift could be made by insisting on a method, it's also made without insisting, and the work that it reports costs no more. A take also uses the method that the table says is cheaper.
 - **A partial gift edits few of the giver's entries:** one for each page that it loses or for each that it keeps, whichever are fewer.
 - **No page is lost.** Once no buffer is open and no frame waits, every page is free.
 - **A process that has exited holds nothing:** no buffer, feed or subscription. A new process is never taken for it.
@@ -136,7 +136,7 @@ A producer's calls are also refused with `:closed` or `:not_the_producer`, a sub
 ## What can catch you out
 - **Release a buffer only once.** A second release ends a later loan that has the same address and size, as it usually does in a steady stream. The lender may then write to that frame.
 - **Use a Process or a Feed only with the machine that it came from.** That isn't checked, and another machine may let it reach someone else's buffers.
-- **Give a frame's header, and don't lend it.** A released buffer keeps all of its pages until its last loan ends, even if that's a copy of one byte.
+- **If a receiver only wants a frame's header, give it, and don't lend it.** A released buffer keeps all of its pages until its last loan ends, even if that's a copy of one byte.
 - **Leave a free page for each partial page of a gift.** A full machine refuses it with `:out_of_memory`, even if the giver's own page was about to be freed.
 - **Leave room for the loans that all subscribers may hold.** A take needs a free page for each one that it copies, and a feed reserves none. If there are too few, the frame goes on waiting, and the subscriber misses later ones once it's at its limit.
 - **If you publish seldom, don't claim until you have something to draw.** When all of the other frames are waiting or held, a claim gets the latest one again. A subscription `from_latest` then succeeds with nothing waiting or missed, and starts from the next publication.
