@@ -44,6 +44,8 @@ test "a remap edits only the entries that differ" {
 
 // Makes entries from pairs of a run's size and its first page.
 fn entries_of(runs: [(u8, u8)]) -> Entries {
+  require not runs.is_empty()
+
   var all = List<Run>(), size = 0
   for (length, page) in runs {
     append(edit all, span(size, size + 1 + length % 3), 1 + page % 8)
